@@ -40,6 +40,7 @@ spec fn labels_added_up(parts: [Part]) -> Int {
 pub fn Load.total(self) -> Int {
   claim result == labels_added_up(@parts)
   claim every part in @parts { part.kg <= result }
+  claim 1 <= result <= 12 * 5000
 
   @parts.sum(part => part.kg)
 }
@@ -47,12 +48,30 @@ pub fn Load.total(self) -> Int {
 // The part's turning effect about the middle of the skid, in kilogram centimeters.
 pub fn Part.moment(self) -> Int { @kg * @x }
 
-pub fn Load.moment(self) -> Int { @parts.sum(part => part.moment()) }
+pub fn Load.moment(self) -> Int {
+  claim -200 * @total() <= result <= 200 * @total()
+
+  @parts.sum(part => part.moment())
+}
+
+fn Load.height_moment(self) -> Int {
+  claim 0 <= result <= 100 * @total()
+
+  @parts.sum(part => part.kg * part.kind.center)
+}
 
 pub fn Load.balance_point(self) -> Point {
+  // The parts' turning effects cancel about this point, apart from rounding.
+  claim (result.x * F64(@total()) - F64(@parts.sum(part => part.kg * part.x))).abs() <= 1e-6
+  claim (result.y * F64(@total()) - F64(@parts.sum(part => part.kg * part.kind.center))).abs()
+    <= 1e-6
+
+  // It's between the pad eyes and below them, so a hanging load can't roll over.
+  claim result.x.abs() <= 201.0 and 0.0 <= result.y <= 101.0
+  claim never panics
+
   total = F64(@total())
-  height_moment = @parts.sum(part => part.kg * part.kind.center)
-  Point { x: F64(@moment()) / total, y: F64(height_moment) / total }
+  Point { x: F64(@moment()) / total, y: F64(@height_moment()) / total }
 }
 
 // Where the load would balance, from side to side, if its small heavy parts weren't there.

@@ -1,0 +1,76 @@
+// How a load hangs from a hook by two slings. The slings are cut to reach the hook wherever it's
+// placed, and don't stretch, so the hook, slings and skid swing as one rigid piece.
+import ./geometry { Point, Turn }
+import ./load { Load, eye_height, half_span }
+
+pub table Side | label: Str | eye_x: Int {
+  left         | "Left"     | -half_span
+  right        | "Right"    | half_span
+}
+
+pub const hook_reach = 160
+pub const least_rise = 100
+pub const most_rise = 300
+
+pub type HookPosition = Int where -hook_reach <= it <= hook_reach
+
+// How far the hook is above the pad eyes. The less it is, the shallower the slings are.
+pub type Rise = Int where least_rise <= it <= most_rise
+
+pub data Rig { load: Load, hook_x: HookPosition, rise: Rise }
+
+pub fn Side.eye(self) -> Point { Point { x: F64(@eye_x), y: F64(eye_height) } }
+
+pub fn Rig.hook(self) -> Point { Point { x: F64(@hook_x), y: F64(eye_height + @rise) } }
+
+// How the load has turned about the hook once it's at rest.
+pub fn Rig.settled_turn(self) -> Turn { Turn.to_plumb(@load.balance_point() - @hook()) }
+
+// Where a point of the load comes to rest, measured from the hook.
+pub fn Rig.settled(self, point: Point) -> Point { @settled_turn().apply(point - @hook()) }
+
+pub proof fn settles_with_balance_point_under_hook(rig: Rig) {
+  claim rig.settled(rig.load.balance_point()).x.abs() <= 1e-9
+  claim rig.settled(rig.load.balance_point()).y < 0.0
+}
+
+// The tilt in degrees, which is positive when the left end hangs low.
+pub fn Rig.tilt(self) -> F64 { @settled_turn().degrees() }
+
+// Where the plumb line from the hook crosses the line between the pad eyes. The balance point is
+// below the eyes, so this is always between them, and neither sling ever goes slack.
+pub fn Rig.plumb_crossing(self) -> Point {
+  to_balance = @load.balance_point() - @hook()
+  @hook() + to_balance * (F64(@rise) / -to_balance.y)
+}
+
+// The hook's height above the line between the pad eyes, along the plumb line.
+pub fn Rig.plumb_height(self) -> F64 { (@hook() - @plumb_crossing()).length() }
+
+pub fn Rig.sling_length(self, side: Side) -> F64 { (@hook() - side.eye()).length() }
+
+// The sling's angle to the top of the frame, in degrees.
+pub fn Rig.sling_angle(self, side: Side) -> F64 {
+  F64(@rise).atan2(F64((side.eye_x - @hook_x).abs())).to_degrees()
+}
+
+// How far the plumb line is from the other sling's pad eye.
+pub fn Rig.lever(self, side: Side) -> F64 {
+  match side {
+    :left => F64(half_span) - @plumb_crossing().x
+    :right => F64(half_span) + @plumb_crossing().x
+  }
+}
+
+// The part of the weight that a sling would carry if it hung straight down.
+pub fn Rig.share(self, side: Side) -> F64 { F64(@load.total()) * @lever(side) / F64(2 * half_span) }
+
+// How many times its share a sling pulls, because of its slant.
+pub fn Rig.slant_factor(self, side: Side) -> F64 { @sling_length(side) / @plumb_height() }
+
+fn Rig.exact_pull(self, side: Side) -> F64 { @share(side) * @slant_factor(side) }
+
+// The pull in a sling, to the nearest kilogram, as a load cell would show it.
+pub fn Rig.pull(self, side: Side) -> Int {
+  @exact_pull(side).round().to_int() else panic("a sling's pull is always finite")
+}

@@ -1,0 +1,55 @@
+import ./load { Part }
+import ./samples { lopsided_load }
+
+fn bare_frame() -> Load { Load { parts: [Part { kind: :frame, x: 0, kg: 1200 }] } }
+
+test "an even load hangs level, and each sling pulls more than half of it" {
+  // Each sling is the long side of a 3-4-5 triangle, so it pulls 5/3 of its 600 kg.
+  rig = Rig { load: bare_frame(), hook_x: 0, rise: 180 }
+  expect rig.tilt() == 0.0
+  expect (rig.pull(:left), rig.pull(:right)) == (1000, 1000)
+  expect rig.sling_angle(:left).is_near(36.87, 0.01)
+}
+
+test "with the hook over the balance point, the nearer sling carries more" {
+  // The shares are 1,250 and 750 kg, and the slings are 300 and 384.2 cm long.
+  rig = Rig { load: lopsided_load(), hook_x: -60, rise: 240 }
+  expect rig.tilt() == 0.0
+  expect (rig.pull(:left), rig.pull(:right)) == (1563, 1201)
+  expect rig.sling_angle(:left).is_near(53.13, 0.01)
+    and rig.sling_angle(:right).is_near(38.66, 0.01)
+}
+
+test "with the hook at the middle, the heavy end drops" {
+  // The balance point is 60 cm across and 360 cm down, so the slings end up 45° ± 9.46° from plumb.
+  rig = Rig { load: lopsided_load(), hook_x: 0, rise: 240 }
+  expect rig.tilt().is_near(9.46, 0.01)
+  expect rig.settled(Side.left.eye()).y < rig.settled(Side.right.eye()).y
+  expect (rig.pull(:left), rig.pull(:right)) == (1627, 1162)
+}
+
+test "a settled load has nothing left to turn it" (rig: Rig) {
+  turning = rig.load.parts.sum(part => {
+    F64(part.kg) * rig.settled(Point { x: F64(part.x), y: F64(part.kind.center) }).x
+  })
+
+  expect turning.abs() < 1e-6
+}
+
+test "the two pulls hold up exactly the weight, and cancel sideways" (rig: Rig) {
+  var force = Point {}
+  for side in Side.all {
+    eye = rig.settled(side.eye())
+    expect rig.exact_pull(side) > 0.0
+    force = force - eye * (rig.exact_pull(side) / eye.length())
+  }
+
+  expect force.x.abs() < 1e-6 and (force.y - F64(rig.load.total())).abs() < 1e-6
+}
+
+test "on a level load, shallower slings pull harder" (rise: Rise) {
+  if rise == most_rise { return }
+  shallow = Rig { load: lopsided_load(), hook_x: -60, rise }
+  steep = Rig { ..shallow, rise: most_rise }
+  for side in Side.all { expect shallow.exact_pull(side) > steep.exact_pull(side) }
+}
