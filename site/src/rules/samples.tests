@@ -1,5 +1,8 @@
 // Loads with round numbers, for tests whose answers are worked out by hand.
+import ./attempt { Attempt }
 import ./load { Load, Part }
+import ./rigging { HookPosition, Rig }
+import ./scoring { Estimate }
 
 // It weighs 2,000 kg, and balances 60 cm left of the middle and 70 cm up.
 pub fn lopsided_load() -> Load {
@@ -23,4 +26,11 @@ pub fn gearbox_load() -> Load {
       Part { kind: :gearbox, x: 120, kg: 1000 },
     ],
   }
+}
+
+// A lift of the lopsided load, with the hook 240 cm above the pad eyes. The pulls are 1,563 and
+// 1,201 kg with the hook at -60, and 1,627 and 1,162 kg with it at 0.
+pub fn lopsided_attempt(hook_x: HookPosition, left: Estimate, right: Estimate) -> Attempt {
+  rig = Rig { load: lopsided_load(), hook_x, rise: 240 }
+  Attempt { rig, left_estimate: left, right_estimate: right }
 }

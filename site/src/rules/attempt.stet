@@ -1,0 +1,74 @@
+// One lift by a trainee: where they put the hook, what they estimated, and how that turned out.
+import ./rigging { Rig, Side }
+import ./scoring { Estimate, Reading }
+
+pub const level_degrees = 3.0
+const even_percent = 3
+
+pub data Attempt { rig: Rig, left_estimate: Estimate, right_estimate: Estimate }
+
+// A verdict is about the trainee's prediction, and never about the lift. There's no case that
+// approves one, and the best that can be earned still says so.
+pub table Verdict | label: Str            | advice: Str {
+  underestimated  | "Pull underestimated" | "Guessing low is how a sling gets overloaded."
+  tilted          | "Load tilted"         | "The hook wasn't over the balance point."
+  overestimated   | "Pull overestimated"  | "High is the better way to miss, but get closer."
+  well_judged     | "Well judged"         | "Good practice, but it doesn't approve a real lift."
+}
+
+// Whether the trainee picked the sling that carries more.
+pub type Call = correct | wrong | too_close_to_call
+
+pub fn Attempt.reading(self, side: Side) -> Reading {
+  estimate = if side == :left { @left_estimate } else { @right_estimate }
+  Reading { estimate, pull: @rig.pull(side) }
+}
+
+pub fn Attempt.priority(self) -> Int { @reading(:left).priority() + @reading(:right).priority() }
+
+// How far right of the balance point the hook was, in centimeters.
+pub fn Attempt.hook_miss(self) -> F64 { F64(@rig.hook_x) - @rig.load.balance_point().x }
+
+// The tilt is rounded as it's shown, so that the verdict agrees with the figure.
+pub fn is_level(tilt: F64) -> Bool { tilt.abs().round_to(1) <= level_degrees }
+
+pub fn Attempt.verdict(self) -> Verdict {
+  left = @reading(:left).accuracy()
+  right = @reading(:right).accuracy()
+  if left == :under or right == :under { return :underestimated }
+  if not is_level(@rig.tilt()) { return :tilted }
+  if left == :over or right == :over { return :overestimated }
+  :well_judged
+}
+
+pub fn heavier_side(left: Int, right: Int) -> Side? {
+  if left == right { return none }
+  if left > right { Side.left } else { Side.right }
+}
+
+pub fn Attempt.call(self) -> Call {
+  (left, right) = (@rig.pull(:left), @rig.pull(:right))
+  if (left - right).abs() * 100 <= max(left, right) * even_percent { return :too_close_to_call }
+  predicted = heavier_side(@left_estimate, @right_estimate)
+  if predicted == heavier_side(left, right) { :correct } else { :wrong }
+}
+
+// Two lifts differ only in that one sling was underestimated in the first, and overestimated by as
+// much in the second.
+pub spec fn are_equal_misses(low: Attempt, high: Attempt, side: Side) -> Bool {
+  pull = low.rig.pull(side)
+  (under, over, is_other_same) = match side {
+    :left => (low.left_estimate, high.left_estimate, low.right_estimate == high.right_estimate)
+    :right => (low.right_estimate, high.right_estimate, low.left_estimate == high.left_estimate)
+  }
+
+  identical(low.rig, high.rig) and is_other_same and under < pull and pull - under == over - pull
+}
+
+pub proof fn underestimated_lift_outranks_overestimated(low: Attempt, high: Attempt, side: Side) {
+  claim if low.priority() returns low_priority {
+    if high.priority() returns high_priority {
+      if are_equal_misses(low, high, side) { low_priority > high_priority }
+    }
+  }
+}

@@ -1,0 +1,38 @@
+import ./load { Load, Part }
+import ./samples { lopsided_attempt }
+
+test "a level lift with close estimates is well judged" {
+  expect lopsided_attempt(-60, 1600, 1200).verdict() == :well_judged
+}
+
+test "an underestimate of either sling is the verdict, whatever else went wrong" {
+  expect lopsided_attempt(-60, 1400, 1200).verdict() == :underestimated
+  expect lopsided_attempt(0, 3000, 1000).verdict() == :underestimated
+}
+
+test "a tilt is named before an overestimate" {
+  expect lopsided_attempt(0, 3000, 1200).verdict() == :tilted
+  expect lopsided_attempt(-60, 1600, 1400).verdict() == :overestimated
+}
+
+test "a tilt that's shown as 3.0° is level, and 3.2° isn't" {
+  expect lopsided_attempt(-41, 1600, 1200).verdict() == :well_judged
+  expect lopsided_attempt(-80, 1600, 1250).verdict() == :tilted
+}
+
+test "a lift's priority adds up both slings" {
+  expect lopsided_attempt(-60, 1463, 1251).priority() == 300 + 50
+}
+
+test "the call is right when the larger estimate is on the sling that pulls more" {
+  expect lopsided_attempt(-60, 2, 1).call() == :correct
+  expect lopsided_attempt(-60, 1300, 1400).call() == :wrong
+  expect lopsided_attempt(-60, 1400, 1400).call() == :wrong
+}
+
+test "nobody is marked wrong when the pulls are nearly even" {
+  load = Load { parts: [Part { kind: :motor, x: 2, kg: 1000 }] }
+  rig = Rig { load, hook_x: 2, rise: 240 }
+  expect rig.pull(:left) < rig.pull(:right)
+  expect Attempt { rig, left_estimate: 720, right_estimate: 700 }.call() == :too_close_to_call
+}
