@@ -1,0 +1,7 @@
+.shade { fill: #08131d; opacity: 0.45 }
+.beam { fill: var(--safety-yellow); stroke: #6b4c00; stroke-width: 1.5 }
+.plate { fill: #111b24 }
+
+text { text-anchor: middle }
+.name { fill: #d3dfe8; font-size: 13.5px }
+.weight { fill: white; font-size: 15.5px; font-weight: 700 }

@@ -1,0 +1,58 @@
+// The skid and its labeled parts. The picture's y points down, so heights are negated here.
+import ./equipment { Equipment, drawn_height }
+import ../rules/load { Load, Part, eye_height, floor_height, half_span }
+import ../rules/rigging { Side }
+import ../wording { kilograms }
+
+const rail_height = eye_height - 12
+
+pub view Skid(load: Load) {
+  <Frame/>
+  for i, part in load.parts key i {
+    <g class="part" transform="translate({part.x} 0)">
+      if part.kind == :frame { <FrameLabel part={part}/> } else { <LabeledPart part={part}/> }
+    </g>
+  }
+}
+
+view Frame() {
+  <rect class="shade" x={-half_span} y={-rail_height} width={2 * half_span} height={rail_height}/>
+  for side in Side.all {
+    <g transform="translate({side.eye_x} {-eye_height})">
+      <rect class="beam" x="-7" width="14" height={eye_height}/>
+      <circle class="beam" r="12"/>
+    </g>
+  }
+  <rect
+    class="beam"
+    x={-half_span - 7}
+    y={-rail_height - 4}
+    width={2 * half_span + 14}
+    height="12"
+  />
+  <rect
+    class="beam"
+    x={-half_span - 10}
+    y={-floor_height}
+    width={2 * half_span + 20}
+    height={floor_height}
+    rx="3"
+  />
+}
+
+view FrameLabel(part: Part) {
+  <g transform="translate(0 {-rail_height - 9})">
+    <rect class="plate" x="-60" y="-12" width="120" height="24" rx="4"/>
+    <text class="name" x="-33" y="5">{part.kind.label}</text>
+    <text class="weight" x="22" y="5.5">{kilograms(part.kg)}</text>
+  </g>
+}
+
+view LabeledPart(part: Part) {
+  <g transform="translate(0 {-floor_height})">
+    <Equipment kind={part.kind}/>
+    <text class="name" y={-drawn_height(part.kind) - 6}>{part.kind.label}</text>
+  </g>
+  <rect class="plate" x="-39" y="-25.5" width="78" height="23" rx="4"/>
+  <text class="weight" y="-8.5">{kilograms(part.kg)}</text>
+}
