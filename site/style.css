@@ -41,6 +41,8 @@ main {
 
 .drill { display: grid; grid-template-columns: minmax(0, 1fr) 25rem; gap: var(--gutter); align-items: start }
 
+.panel { padding: 1.25rem; border: 1px solid var(--border); border-radius: 14px; background: var(--card) }
+
 @media (max-width: 56rem) {
   .drill { grid-template-columns: minmax(0, 1fr) }
 }

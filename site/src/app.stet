@@ -1,4 +1,4 @@
-import ./rules/drill { opening_drill }
+import ./plan_form { PlanForm }
 import ./stage { Stage }
 
 view Page() {
@@ -8,7 +8,8 @@ view Page() {
   </header>
   <main>
     <div class="drill">
-      <Stage load={opening_drill().load}/>
+      <Stage/>
+      <div class="panel"><PlanForm/></div>
     </div>
   </main>
 }

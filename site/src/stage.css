@@ -13,8 +13,11 @@
 svg {
   width: min(100%, max(26rem, (100dvh - 8.5rem) * 600 / 652));
   overflow: visible;
+  cursor: ew-resize;
+  touch-action: pan-y pinch-zoom;
 }
 
+.plumb { stroke: white; stroke-width: 1.5; stroke-dasharray: 3 6; opacity: 0.75 }
 .stencil { fill: #d9b44a; font-size: 12px; font-weight: 600; letter-spacing: 3px; text-anchor: middle }
 
 .gross { position: absolute; inset: 1rem auto auto 1.25rem; display: block; margin: 0; pointer-events: none }
