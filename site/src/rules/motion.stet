@@ -1,0 +1,64 @@
+// Where a rig is in the world as it's hoisted, with the deck at y = 0. The swing on the way is only
+// for show, but it ends at exactly the turn that the rigging rules give.
+import math { pi }
+import ./geometry { Point, Turn }
+import ./load { eye_height, half_span }
+import ./rigging { Rig }
+
+const clearance = 42.0
+
+// The rig has turned about its hook, which is at `pivot` on the load and at `hook` in the world.
+pub data Pose { turn: Turn, pivot: Point, hook: Point }
+
+pub fn Pose.place(self, point: Point) -> Point { @hook + @turn.apply(point - @pivot) }
+
+fn corners() -> List<Point> {
+  (x, y) = (F64(half_span + 10), F64(eye_height))
+  [Point { x: -x }, Point { x }, Point { x: -x, y }, Point { x, y }]
+}
+
+// `progress` goes from 0, on the deck, to 1, hanging at rest.
+pub fn pose(rig: Rig, progress: F64) -> Pose {
+  claim if progress >= 1.0 { identical(result.turn, rig.settled_turn()) }
+  claim identical(result.pivot, rig.hook())
+
+  turn = if progress >= 1.0 {
+    rig.settled_turn()
+  } else {
+    Turn.by_degrees(rig.tilt() * swing(progress))
+  }
+
+  // The light end rises first, and the heavy end stays on the deck until it's lifted clear.
+  lowest = corners().map(corner => turn.apply(corner - rig.hook()).y).min() else 0.0
+  gap = clearance * ease((progress - 0.12) / 0.45)
+  Pose { turn, pivot: rig.hook(), hook: Point { x: rig.hook().x, y: gap - lowest } }
+}
+
+// How much of its final tilt the load has. It overshoots, and dies away to 1.
+fn swing(progress: F64) -> F64 {
+  1.0
+    - (1.0 - progress * progress).powi(3) * (1.0 - 0.9 * progress).powi(3)
+      * (3.5 * pi * progress).cos()
+}
+
+// Goes from 0 to 1 with a gentle start and stop.
+fn ease(progress: F64) -> F64 {
+  t = progress.clamp(0.0, 1.0)
+  t * t * (3.0 - 2.0 * t)
+}
+
+// A point of the world is shown at x * zoom + shift, and y * zoom.
+pub data Camera { zoom: F64, shift: F64 }
+
+// Pans and pulls back as the load rises, so that it ends up inside a view of this size.
+pub fn camera(rig: Rig, progress: F64, width: F64, height: F64) -> Camera {
+  (room_for_tags, room_for_hook_block) = (60.0, 85.0)
+  settled = pose(rig, 1.0)
+  points = corners().map(corner => settled.place(corner))
+  left = (points.map(point => point.x).min() else 0.0) - room_for_tags
+  right = (points.map(point => point.x).max() else 0.0) + room_for_tags
+  top = max(settled.hook.y, points.map(point => point.y).max() else 0.0) + room_for_hook_block
+  zoom = min(1.0, min(width / (right - left), height / top))
+  amount = ease(progress / 0.4)
+  Camera { zoom: 1.0 + (zoom - 1.0) * amount, shift: -(left + right) / 2.0 * zoom * amount }
+}
