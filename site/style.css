@@ -12,6 +12,11 @@
   font-variant-numeric: tabular-nums;
 }
 
+.left { --sling: var(--left-sling) }
+.right { --sling: var(--right-sling) }
+
+button.large { width: 100%; min-height: 2.9rem; font-size: 1.05rem; font-weight: 650 }
+
 body { background: var(--sidebar) }
 
 .masthead {

@@ -1,4 +1,6 @@
 import ./plan_form { PlanForm }
+import ./rules/scoring { Estimate }
+import ./session
 import ./stage { Stage }
 
 view Page() {
@@ -7,9 +9,18 @@ view Page() {
     <p class="notice">"Practice only. This page never approves a real lift."</p>
   </header>
   <main>
-    <div class="drill">
-      <Stage/>
-      <div class="panel"><PlanForm/></div>
-    </div>
+    <DrillScreen/>
   </main>
+}
+
+view DrillScreen() {
+  var left: Estimate? = none
+  var right: Estimate? = none
+
+  <div class="drill">
+    <Stage left_estimate={@left} right_estimate={@right}/>
+    <div class="panel">
+      if session.is_planning { <PlanForm left={edit @left} right={edit @right}/> }
+    </div>
+  </div>
 }

@@ -1,16 +1,61 @@
-// The trainee's plan for a lift.
-import ./rules/rigging { hook_reach }
+// The trainee's plan for a lift: a place for the hook, and an estimate for each sling.
+import ./rules/attempt { heavier_side }
+import ./rules/rigging { Side, hook_reach }
+import ./rules/scoring { Estimate }
 import ./session
 import ./wording
 
-pub view PlanForm() {
-  <form>
+pub view PlanForm(edit left: Estimate?, edit right: Estimate?) {
+  live is_ready = session.hook_x is not none and @left is not none and @right is not none
+
+  <form on.submit={if @left is some(left) and @right is some(right) { session.lift(left, right) }}>
     <section>
       <h3><span class="step">"1"</span>"Place the hook"</h3>
       <p class="muted">"Put it over the point where you think the load balances."</p>
       <HookSlider/>
     </section>
+    <section>
+      <h3><span class="step">"2"</span>"Estimate each sling’s pull"</h3>
+      <p class="muted">"What will a load cell in each sling read, once the load hangs free?"</p>
+      <EstimateField side={:left} estimate={edit @left}/>
+      <EstimateField side={:right} estimate={edit @right}/>
+    </section>
+    <section>
+      <p class="prediction" role="status">{prediction(@left, @right)}</p>
+      <button class="primary large" disabled={not @is_ready}>"Take the weight"</button>
+    </section>
   </form>
+}
+
+// Says what's still missing from the plan, or else what it predicts.
+fn prediction(left: Estimate?, right: Estimate?) -> Text {
+  if session.hook_x is none { return "Start by placing the hook." }
+  (some(left_kg), some(right_kg)) = (left, right) else return "Enter a pull for both slings."
+  side = heavier_side(left_kg, right_kg) else return "Your call: both slings carry the same."
+  "Your call: the {side.name} sling carries more."
+}
+
+view EstimateField(side: Side, edit estimate: Estimate?) {
+  // The slider's range depends on the weight alone, so that it gives nothing away.
+  live most = 2 * session.rig.load.total()
+
+  <div class="estimate {side.name}">
+    <label for="pull-{side.name}">"{side.label} sling"</label>
+    <div class="input">
+      <input id="pull-{side.name}" inputmode="numeric" autocomplete="off" value={edit @estimate}/>
+      <span class="muted">"kg"</span>
+    </div>
+    <input
+      type="range"
+      aria-label="{side.label} sling slider"
+      tabindex="-1"
+      min="0"
+      max={@most}
+      step="10"
+      value={Int(@estimate else 0)}
+      on.input={@estimate = Estimate.of(value)}
+    />
+  </div>
 }
 
 view HookSlider() {
@@ -25,6 +70,11 @@ view HookSlider() {
     max={hook_reach}
     value={session.rig.hook_x}
     on.input={session.place_hook(value)}
+    // Choosing the place where the hook is parked changes no value, so there's no input event.
+    on.pointerup={session.place_hook(session.rig.hook_x)}
+    on.keydown={
+      if event.key is "ArrowRight" | "ArrowUp" | "End" { session.place_hook(session.rig.hook_x) }
+    }
   />
   <p class="position">{@position}</p>
 }

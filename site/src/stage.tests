@@ -1,4 +1,5 @@
-import test_tabs { BrowserTab, css, open_blank_tab, open_tab }
+import test_tabs { BrowserTab, css, open_blank_tab, open_tab, wait }
+import ./steps { lift, open_still_tab }
 
 with test_tabs
 
@@ -40,4 +41,47 @@ test "a touch that's interrupted puts the hook back, and a second finger is igno
 
   tab.cancel_touch()
   expect hook_position(tab) == "0.20 m right of the middle"
+}
+
+// The figures below are from solving the triangle of forces separately.
+test "the load swings, and then its tags show the true pulls" {
+  tab = open_tab("/")
+  lift(tab, 0, 1000, 900)
+  wait(1s)
+  expect tab.texts(css(".tag .pull")) == ["1,000?", "900?"]
+  wait(2s)
+  expect tab.texts(css(".tag .pull")) == ["1,665 kg", "1,108 kg"]
+  expect tab.texts(css(".tilt dd")) == ["11.3°"]
+  expect tab.texts(css(".tag .angle")) == ["Left · 56°", "Right · 34°"]
+}
+
+fn center(tab: BrowserTab, selector: Str) -> Point {
+  box = tab.bounding_box(css(selector))
+  Point { x: box.x + box.width / 2.0, y: box.y + box.height / 2.0 }
+}
+
+test "on the screen, the balance mark ends up under the hook, and the slings on their pad eyes" {
+  hook_x = each(-140, 0, 160)
+  tab = open_still_tab()
+  expect tab.count(css(".balance")) == 0
+  lift(tab, hook_x, 1000, 900)
+  (mark, hook) = (center(tab, ".balance .halo"), center(tab, ".hook .link"))
+  expect mark.x.is_near(hook.x, 0.5) and mark.y > hook.y
+
+  (left, right) = (center(tab, ".left .shackle"), center(tab, ".right .shackle"))
+  expect (left - center(tab, ".left .eye")).length() < 0.5
+  expect (right - center(tab, ".right .eye")).length() < 0.5
+
+  // The load balances 72 cm left of the middle, so any hook to the right of that drops the left
+  // end.
+  expect (left.y > right.y) == (hook_x > -72)
+}
+
+test "the hook can't be dragged once the load is in the air" {
+  tab = open_still_tab()
+  lift(tab, 0, 1000, 900)
+  tab.point_at(css(picture), -72.0, -400.0)
+  tab.pointer_down()
+  tab.pointer_up()
+  expect tab.texts(css(".tilt dd")) == ["11.3°"]
 }

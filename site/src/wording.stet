@@ -5,6 +5,8 @@ pub fn kilograms(kg: Int) -> Text { "{kg.with_commas()} kg" }
 
 pub fn meters(centimeters: F64) -> Text { "{(centimeters.abs().round() / 100.0).to_fixed(2)} m" }
 
+pub fn degrees(angle: F64) -> Text { "{angle.abs().round_to(1).to_fixed(1)}°" }
+
 // A place along the skid, such as "0.72 m left of the middle".
 pub fn place(x: F64) -> Text {
   if x.round() == 0.0 { return "at the middle" }

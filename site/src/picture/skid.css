@@ -5,3 +5,7 @@
 text { text-anchor: middle }
 .name { fill: #d3dfe8; font-size: 13.5px }
 .weight { fill: white; font-size: 15.5px; font-weight: 700 }
+
+.balance circle { fill: white; stroke: #111b24; stroke-width: 2 }
+.balance .halo { fill: #ff4f8b; stroke: none; opacity: 0.65 }
+.balance path { fill: #111b24 }

@@ -1,5 +1,6 @@
 // The skid and its labeled parts. The picture's y points down, so heights are negated here.
 import ./equipment { Equipment, drawn_height }
+import ../rules/geometry { Point }
 import ../rules/load { Load, Part, eye_height, floor_height, half_span }
 import ../rules/rigging { Side }
 import ../wording { kilograms }
@@ -18,9 +19,9 @@ pub view Skid(load: Load) {
 view Frame() {
   <rect class="shade" x={-half_span} y={-rail_height} width={2 * half_span} height={rail_height}/>
   for side in Side.all {
-    <g transform="translate({side.eye_x} {-eye_height})">
+    <g class={side.name} transform="translate({side.eye_x} {-eye_height})">
       <rect class="beam" x="-7" width="14" height={eye_height}/>
-      <circle class="beam" r="12"/>
+      <circle class="beam eye" r="12"/>
     </g>
   }
   <rect
@@ -55,4 +56,13 @@ view LabeledPart(part: Part) {
   </g>
   <rect class="plate" x="-39" y="-25.5" width="78" height="23" rx="4"/>
   <text class="weight" y="-8.5">{kilograms(part.kg)}</text>
+}
+
+// The quartered circle that marks a center of gravity.
+pub view BalanceMark(at: Point) {
+  <g class="balance" transform="translate({at.x} {-at.y})">
+    <circle class="halo" r="22"/>
+    <circle r="13"/>
+    <path d="M -13 0 h 26 a 13 13 0 0 1 -13 13 v -26 a 13 13 0 0 0 -13 13"/>
+  </g>
 }

@@ -1,6 +1,3 @@
-.left { --sling: var(--left-sling) }
-.right { --sling: var(--right-sling) }
-
 .wire { stroke: #aebcc6; stroke-width: 2.5 }
 .link { fill: none; stroke: #e4ebef; stroke-width: 3.5 }
 .horn { fill: none; stroke: #e5564a; stroke-width: 7; stroke-linecap: round }

@@ -49,11 +49,6 @@ pub fn Rig.plumb_height(self) -> F64 { (@hook() - @plumb_crossing()).length() }
 
 pub fn Rig.sling_length(self, side: Side) -> F64 { (@hook() - side.eye()).length() }
 
-// The sling's angle to the top of the frame, in degrees.
-pub fn Rig.sling_angle(self, side: Side) -> F64 {
-  F64(@rise).atan2(F64((side.eye_x - @hook_x).abs())).to_degrees()
-}
-
 // How far the plumb line is from the other sling's pad eye.
 pub fn Rig.lever(self, side: Side) -> F64 {
   match side {

@@ -8,7 +8,6 @@ test "an even load hangs level, and each sling pulls more than half of it" {
   rig = Rig { load: bare_frame(), hook_x: 0, rise: 180 }
   expect rig.tilt() == 0.0
   expect (rig.pull(:left), rig.pull(:right)) == (1000, 1000)
-  expect rig.sling_angle(:left).is_near(36.87, 0.01)
 }
 
 test "with the hook over the balance point, the nearer sling carries more" {
@@ -16,8 +15,6 @@ test "with the hook over the balance point, the nearer sling carries more" {
   rig = Rig { load: lopsided_load(), hook_x: -60, rise: 240 }
   expect rig.tilt() == 0.0
   expect (rig.pull(:left), rig.pull(:right)) == (1563, 1201)
-  expect rig.sling_angle(:left).is_near(53.13, 0.01)
-    and rig.sling_angle(:right).is_near(38.66, 0.01)
 }
 
 test "with the hook at the middle, the heavy end drops" {

@@ -1,0 +1,50 @@
+import test_tabs { css, open_tab }
+import ./steps { plan }
+
+with test_tabs
+
+test "the load can't be lifted until the plan is whole, and the form says what's missing" {
+  tab = open_tab("/")
+  tab.type("Left sling", "1500")
+  tab.type("Right sling", "1200")
+  tab.press_in("Right sling", "enter")
+  expect tab.is_visible("Start by placing the hook.") and tab.is_disabled("Take the weight")
+
+  tab.type("Hook position", "-50")
+  expect tab.is_enabled("Take the weight")
+
+  tab.type("Right sling", "")
+  expect tab.is_visible("Enter a pull for both slings.") and tab.is_disabled("Take the weight")
+}
+
+test "an estimate that isn't a pull is refused" {
+  tab = open_tab("/")
+  plan(tab, -50, 1500, 1200)
+  tab.type("Left sling", each("0", "-5", "lots", "100000"))
+  expect tab.is_disabled("Take the weight")
+}
+
+test "an estimate can be typed as the labels are written, or set by its slider" {
+  tab = open_tab("/")
+  tab.type("Hook position", "-50")
+  tab.type("Left sling", "1,500")
+  tab.type("Right sling slider", "1250")
+  expect tab.value("Right sling") == "1250"
+  expect tab.texts(css(".tag .pull")) == ["1,500?", "1,250?"]
+}
+
+test "the estimates say which sling the trainee expects to carry more" {
+  tab = open_tab("/")
+  plan(tab, -50, 1500, 1200)
+  expect tab.is_visible("Your call: the left sling carries more.")
+  tab.type("Right sling", "1600")
+  expect tab.is_visible("Your call: the right sling carries more.")
+  tab.type("Right sling", "1500")
+  expect tab.is_visible("Your call: both slings carry the same.")
+}
+
+test "the hook can be placed just where it was parked" {
+  tab = open_tab("/")
+  tab.press_in("Hook position", "end")
+  expect tab.texts(css(".position")) == ["1.60 m right of the middle"]
+}
