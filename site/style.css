@@ -15,6 +15,10 @@
 .left { --sling: var(--left-sling) }
 .right { --sling: var(--right-sling) }
 
+.well_judged { --tone: var(--success); --tone-soft: var(--success-soft) }
+.tilted, .overestimated { --tone: var(--warning); --tone-soft: var(--warning-soft) }
+.underestimated { --tone: var(--destructive); --tone-soft: var(--destructive-soft) }
+
 button.large { width: 100%; min-height: 2.9rem; font-size: 1.05rem; font-weight: 650 }
 
 body { background: var(--sidebar) }
@@ -47,6 +51,8 @@ main {
 .drill { display: grid; grid-template-columns: minmax(0, 1fr) 25rem; gap: var(--gutter); align-items: start }
 
 .panel { padding: 1.25rem; border: 1px solid var(--border); border-radius: 14px; background: var(--card) }
+
+.hoisting { display: flex; align-items: center; justify-content: center; gap: 0.6rem; min-height: 26rem; font-size: 1.1rem }
 
 @media (max-width: 56rem) {
   .drill { grid-template-columns: minmax(0, 1fr) }

@@ -1,3 +1,4 @@
+import ./debrief { Debrief }
 import ./plan_form { PlanForm }
 import ./rules/scoring { Estimate }
 import ./session
@@ -20,7 +21,11 @@ view DrillScreen() {
   <div class="drill">
     <Stage left_estimate={@left} right_estimate={@right}/>
     <div class="panel">
-      if session.is_planning { <PlanForm left={edit @left} right={edit @right}/> }
+      match session.attempt {
+        none => <PlanForm left={edit @left} right={edit @right}/>
+        some(attempt) if session.is_settled => <Debrief attempt={attempt}/>
+        some(_) => <p class="hoisting"><span class="spinner"></span>"Taking the weight…"</p>
+      }
     </div>
   </div>
 }

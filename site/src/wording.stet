@@ -7,6 +7,11 @@ pub fn meters(centimeters: F64) -> Text { "{(centimeters.abs().round() / 100.0).
 
 pub fn degrees(angle: F64) -> Text { "{angle.abs().round_to(1).to_fixed(1)}°" }
 
+pub fn miss(kg: Int) -> Text {
+  if kg == 0 { return "Exact" }
+  "{kilograms(kg.abs())} {if kg < 0 { "under" } else { "over" }}"
+}
+
 // A place along the skid, such as "0.72 m left of the middle".
 pub fn place(x: F64) -> Text {
   if x.round() == 0.0 { return "at the middle" }

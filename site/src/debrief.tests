@@ -1,0 +1,47 @@
+import test_tabs { css, open_tab, wait }
+import ./steps { lift }
+
+with test_tabs
+
+// The opening load balances 72 cm left of the middle. With the hook there, the pulls are 1,587 and
+// 1,148 kg. With it at the middle they're 1,665 and 1,108 kg, and at -140 cm, 1,484 and 1,115 kg.
+
+test "the debrief waits for the load to settle, and then takes the focus" {
+  tab = open_tab("/")
+  lift(tab, -72, 1587, 1200)
+  expect tab.is_visible("Taking the weight…") and not tab.is_visible("Well judged")
+  wait(3s)
+  expect tab.is_focused(css(".verdict h3", text: "Well judged"))
+  expect tab.texts(css(".findings li")) == [
+    "Your hook was right over the balance point.",
+    "The left sling carried more, as you called it.",
+  ]
+  expect tab.texts(css(".result .miss.success")) == ["Exact", "52 kg over"]
+}
+
+test "a poor lift gets each of its misses, in words and on the bars" {
+  tab = open_tab("/")
+  lift(tab, 0, 1000, 1400)
+  wait(3s)
+  expect tab.texts(css(".verdict h3")) == ["Pull underestimated"]
+  expect tab.texts(css(".findings li:not(.good)")) == [
+    "Your hook was 0.72 m right of the balance point, so the left end hung 11.3° low.",
+    "The left sling carried more, which wasn’t your call.",
+  ]
+  expect tab.texts(css(".result strong")) == ["1,665 kg", "1,000 kg", "1,108 kg", "1,400 kg"]
+  expect tab.texts(css(".result.left .miss.danger")) == ["665 kg under"]
+  expect tab.texts(css(".result.right .miss.warning")) == ["292 kg over"]
+
+  // The bars run to 2,332 kg.
+  expect (tab.attribute(css(".right .fill"), "style") else "").contains("47.5%")
+  expect (tab.attribute(css(".right .marker"), "style") else "").contains("60%")
+}
+
+test "a hook that's too far left drops the right end" {
+  tab = open_tab("/")
+  lift(tab, -140, 1500, 1150)
+  wait(3s)
+  expect tab.texts(css(".verdict h3")) == ["Load tilted"]
+  expect tab.texts(css(".findings li:not(.good)"))
+    == ["Your hook was 0.68 m left of the balance point, so the right end hung 10.7° low."]
+}
