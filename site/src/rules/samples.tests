@@ -1,7 +1,8 @@
 // Loads with round numbers, for tests whose answers are worked out by hand.
 import ./attempt { Attempt }
+import ./habits { Habit }
 import ./load { Load, Part }
-import ./rigging { HookPosition, Rig }
+import ./rigging { HookPosition, Rig, Rise, Side, hook_reach }
 import ./scoring { Estimate }
 
 // It weighs 2,000 kg, and balances 60 cm left of the middle and 70 cm up.
@@ -33,4 +34,20 @@ pub fn gearbox_load() -> Load {
 pub fn lopsided_attempt(hook_x: HookPosition, left: Estimate, right: Estimate) -> Attempt {
   rig = Rig { load: lopsided_load(), hook_x, rise: 240 }
   Attempt { rig, left_estimate: left, right_estimate: right }
+}
+
+// What a trainee does who has just this habit, or none, and otherwise gets everything right.
+pub fn attempt_by(habit: Habit?, load: Load, rise: Rise) -> Attempt {
+  aim = match habit {
+    some(:visual_middle) => 0.0
+    some(:small_parts) => load.balance_of_bulky_parts()
+    else => load.balance_point().x
+  }
+
+  rig = Rig { load, hook_x: aim.round().to_int_clamped(-hook_reach, hook_reach), rise }
+  estimates = Side.all.map(side => {
+    pull = if habit == :shallow_slings { rig.share(side) } else { F64(rig.pull(side)) }
+    pull.to_int_clamped(1, 99_999)
+  })
+  Attempt { rig, left_estimate: estimates[0], right_estimate: estimates[1] }
 }
