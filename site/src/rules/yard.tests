@@ -1,0 +1,58 @@
+import ./habits { signs }
+import ./rigging { hook_reach }
+import ./samples { attempt_by }
+
+fn built(habit: Habit, lean: Percent, seed: Int) -> Drill {
+  var rng = random.new(seed)
+  build(habit, lean, edit rng)
+}
+
+test "parts and labels fit inside the frame, and don't overlap" (
+  habit: Habit,
+  lean: Percent,
+  seed: Int,
+) {
+  parts = built(habit, lean, seed).load.parts
+  expect parts[0].kind == :frame and parts.size >= 4
+  var edge = -half_span + 7
+  for part in parts[1..] {
+    reach = max(part.kind.width, label_width) / 2
+    expect part.x - reach >= edge
+    edge = part.x + reach
+  }
+
+  expect edge <= half_span - 7
+}
+
+test "a load catches the habit that it was built for" (habit: Habit, lean: Percent, seed: Int) {
+  drill = built(habit, lean, seed)
+  attempt = attempt_by(habit, drill.load, drill.rise)
+  expect attempt.verdict() != :well_judged
+  expect signs(attempt) == [habit]
+}
+
+test "every load can be hung level and judged well" (habit: Habit, lean: Percent, seed: Int) {
+  drill = built(habit, lean, seed)
+  expect drill.load.balance_point().x.abs() < F64(hook_reach)
+  expect attempt_by(none, drill.load, drill.rise).verdict() == :well_judged
+}
+
+test "a stronger habit gets loads on which it costs more" {
+  habit = each(Habit.visual_middle, Habit.small_parts, Habit.shallow_slings)
+  var mild = 0.0, strong = 0.0
+  for seed in 0..10 {
+    mild += cost(habit, built(habit, 0, seed))
+    strong += cost(habit, built(habit, 100, seed))
+  }
+
+  expect strong > mild * 1.2
+}
+
+fn cost(habit: Habit, drill: Drill) -> F64 {
+  attempt = attempt_by(habit, drill.load, drill.rise)
+  if habit == :shallow_slings {
+    attempt.rig.slant_factor(:left) - 1.0
+  } else {
+    attempt.hook_miss().abs()
+  }
+}
