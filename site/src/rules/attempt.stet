@@ -1,4 +1,5 @@
 // One lift by a trainee: where they put the hook, what they estimated, and how that turned out.
+import json { Json }
 import ./rigging { Rig, Side }
 import ./scoring { Estimate, Reading }
 
@@ -6,6 +7,7 @@ pub const level_degrees = 3.0
 const even_percent = 3
 
 pub data Attempt { rig: Rig, left_estimate: Estimate, right_estimate: Estimate }
+pub Attempt is Json
 
 // A verdict is about the trainee's prediction, and never about the lift. There's no case that
 // approves one, and the best that can be earned still says so.
@@ -69,6 +71,15 @@ pub proof fn underestimated_lift_outranks_overestimated(low: Attempt, high: Atte
   claim if low.priority() returns low_priority {
     if high.priority() returns high_priority {
       if are_equal_misses(low, high, side) { low_priority > high_priority }
+    }
+  }
+
+  // The underestimate can't escape the review list while the overestimate is on it.
+  claim if low.verdict() returns low_verdict {
+    if high.verdict() returns high_verdict {
+      if are_equal_misses(low, high, side) and low_verdict == :well_judged {
+        high_verdict == :well_judged
+      }
     }
   }
 }

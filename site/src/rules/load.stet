@@ -1,5 +1,6 @@
 // A load is a skid and the parts on it. Lengths are in centimeters, with x measured to the right
 // from the middle of the skid, and y upward from its underside.
+import json { Json }
 import ./geometry { Point }
 
 // The skid's frame has a pad eye on each top corner, above everything that it carries.
@@ -25,9 +26,11 @@ pub type PartWeight = Int where 1 <= it <= 5000
 pub type Position = Int where -200 <= it <= 200
 
 pub data Part { kind: Kind, x: Position, kg: PartWeight }
+pub Part is Json
 
 // The frame is one of the parts, so nothing has weight without having a label.
 pub data Load { parts: List<Part> } where 1 <= parts.size <= 12
+pub Load is Json
 
 // What a trainee gets by reading the labels one at a time, and keeping a running sum.
 spec fn labels_added_up(parts: [Part]) -> Int {

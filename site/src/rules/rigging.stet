@@ -1,5 +1,6 @@
 // How a load hangs from a hook by two slings. The slings are cut to reach the hook wherever it's
 // placed, and don't stretch, so the hook, slings and skid swing as one rigid piece.
+import json { Json }
 import ./geometry { Point, Turn }
 import ./load { Load, eye_height, half_span }
 
@@ -18,6 +19,7 @@ pub type HookPosition = Int where -hook_reach <= it <= hook_reach
 pub type Rise = Int where least_rise <= it <= most_rise
 
 pub data Rig { load: Load, hook_x: HookPosition, rise: Rise }
+pub Rig is Json
 
 pub fn Side.eye(self) -> Point { Point { x: F64(@eye_x), y: F64(eye_height) } }
 

@@ -49,5 +49,6 @@ pub fn attempt_by(habit: Habit?, load: Load, rise: Rise) -> Attempt {
     pull = if habit == :shallow_slings { rig.share(side) } else { F64(rig.pull(side)) }
     pull.to_int_clamped(1, 99_999)
   })
+
   Attempt { rig, left_estimate: estimates[0], right_estimate: estimates[1] }
 }

@@ -1,0 +1,39 @@
+import ./rigging { Rig, Rise }
+import ./samples { lopsided_attempt, lopsided_load }
+
+// A level lift whose left estimate is off by `miss`. Each rise makes it a different drill.
+fn missing_by(miss: Int, rise: Rise) -> Attempt {
+  rig = Rig { load: lopsided_load(), hook_x: -60, rise }
+  Attempt { rig, left_estimate: rig.pull(:left) + miss, right_estimate: rig.pull(:right) }
+}
+
+fn ranking(attempts: List<Attempt>) -> List<(Int, Int)> {
+  Logbook { attempts }.review_list().map(entry => (entry.number, entry.priority))
+}
+
+test "an underestimate is reviewed before an equal overestimate, whichever came first" {
+  expect ranking([missing_by(400, 200), missing_by(-400, 240)]) == [(2, 1200), (1, 400)]
+  expect ranking([missing_by(-400, 200), missing_by(400, 240)]) == [(1, 1200), (2, 400)]
+}
+
+test "a well judged lift isn't listed, but a tilted one with exact pulls is" {
+  expect ranking([]) == []
+  expect ranking([missing_by(20, 200), lopsided_attempt(0, 1627, 1162)]) == [(2, 0)]
+}
+
+test "only the latest try at a load counts for review" {
+  expect ranking([missing_by(-400, 200), missing_by(300, 200)]) == [(2, 300)]
+  expect ranking([missing_by(-400, 200), missing_by(0, 200)]) == []
+}
+
+test "a second try teaches the drill nothing about habits" {
+  first = lopsided_attempt(0, 1627, 1162)
+  expect Logbook { attempts: [first, lopsided_attempt(-60, 1563, 1201)] }.profile()
+    == Logbook { attempts: [first] }.profile()
+}
+
+test "any logbook can be saved, read back and summed up" (logbook: Logbook) {
+  expect json.try_decode<Logbook>(json.encode(logbook)) == logbook
+  expect logbook.review_list().size + logbook.count_well_judged() <= logbook.attempts.size
+  _ = logbook.profile()
+}
