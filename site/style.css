@@ -52,6 +52,9 @@ main {
 
 .panel { padding: 1.25rem; border: 1px solid var(--border); border-radius: 14px; background: var(--card) }
 
+.panel > header { display: flex; align-items: center; justify-content: space-between; gap: 0.5rem; margin-bottom: 1rem }
+.panel h2 { margin: 0; font-size: 1.35rem; outline: none }
+
 .hoisting { display: flex; align-items: center; justify-content: center; gap: 0.6rem; min-height: 26rem; font-size: 1.1rem }
 
 @media (max-width: 56rem) {

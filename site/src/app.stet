@@ -10,7 +10,7 @@ view Page() {
     <p class="notice">"Practice only. This page never approves a real lift."</p>
   </header>
   <main>
-    <DrillScreen/>
+    <DrillScreen key={session.round}/>
   </main>
 }
 
@@ -21,6 +21,10 @@ view DrillScreen() {
   <div class="drill">
     <Stage left_estimate={@left} right_estimate={@right}/>
     <div class="panel">
+      <header>
+        <h2 id="lift-title" tabindex="-1">"Lift {session.lift_number}"</h2>
+        <PurposeBadge/>
+      </header>
       match session.attempt {
         none => <PlanForm left={edit @left} right={edit @right}/>
         some(attempt) if session.is_settled => <Debrief attempt={attempt}/>
@@ -28,4 +32,16 @@ view DrillScreen() {
       }
     </div>
   </div>
+}
+
+// What a load was built to test is kept back until it's been lifted, or it would give the answer
+// away.
+view PurposeBadge() {
+  match session.lesson.purpose {
+    :second_look(number) => <span class="badge purpose">"Second look at lift {number}"</span>
+    :testing(habit) if session.is_settled => <span class="badge purpose">
+      "The catch: {habit.catch_label}"
+    </span>
+    :testing(_) => <span class="muted">"Which sling will carry more?"</span>
+  }
 }

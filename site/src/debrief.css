@@ -34,3 +34,6 @@ h3, h4, p, ul { margin: 0 }
   background: var(--foreground);
   clip-path: polygon(50% 0, 100% 100%, 0 100%);
 }
+
+.tip { display: grid; grid-template-columns: 1.2rem 1fr; gap: 0.5rem; padding: 0.6rem 0.75rem; border-radius: 10px; background: var(--secondary) }
+.tip :global(svg) { margin-top: 0.2em; color: var(--primary-text) }

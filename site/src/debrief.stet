@@ -1,5 +1,8 @@
 // How a lift turned out, beside what the trainee predicted.
 import icons { Icon }
+import ./coaching
+import ./rules/habits
+import ./session
 import ./rules/attempt { Attempt, Verdict, heavier_side, is_level }
 import ./rules/rigging { Side }
 import ./rules/scoring { Reading, percent_allowed_over, percent_allowed_under }
@@ -20,6 +23,10 @@ pub view Debrief(attempt: Attempt) {
     for side in Side.all {
       <SlingResult side={side} reading={attempt.reading(side)} scale={bar_scale(attempt)}/>
     }
+    for habit in habits.signs(attempt) {
+      <p class="tip"><Icon name={icons.lightbulb}/><span>{coaching.tip(attempt, habit)}</span></p>
+    }
+    <button class="primary large" on.click={session.next_load()}>"Next load"</button>
   </div>
 }
 

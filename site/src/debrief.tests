@@ -32,6 +32,11 @@ test "a poor lift gets each of its misses, in words and on the bars" {
   expect tab.texts(css(".result.left .miss.danger")) == ["665 kg under"]
   expect tab.texts(css(".result.right .miss.warning")) == ["292 kg over"]
 
+  expect tab.texts(css(".tip")) == [
+    "Your hook drifted toward the middle of the frame. The 1,100 kg motor draws the balance point to 0.72 m left of the middle.",
+    "Slanted slings also pull against each other. These pulled 2,773 kg between them to hold up 2,000 kg.",
+  ]
+
   // The bars run to 2,332 kg.
   expect (tab.attribute(css(".right .fill"), "style") else "").contains("47.5%")
   expect (tab.attribute(css(".right .marker"), "style") else "").contains("60%")

@@ -1,12 +1,20 @@
-// What the trainee is doing now.
+// What the trainee is doing now, and the logbook that this browser keeps for them.
+import storage
 import ./rules/attempt { Attempt }
-import ./rules/drill { opening_drill }
+import ./rules/logbook { Logbook }
 import ./rules/rigging { HookPosition, Rig, hook_reach }
 import ./rules/scoring { Estimate }
+import ./rules/syllabus { Lesson }
 
 const hoist_ms = 2600.0
 
-pub var drill = opening_drill()
+live saved = storage.slot("logbook", Logbook {})
+pub live logbook = @saved.value
+
+pub var lesson = draw_lesson()
+
+// This goes up for each load that's set, so that the views can start over.
+pub var round = 0
 
 // This is none until the trainee has moved the hook. Until then it waits at the end of its reach,
 // since starting it at the middle would teach the very habit that the drill looks for.
@@ -15,12 +23,36 @@ pub var hook_x: HookPosition? = none
 // This is none until the load is lifted.
 pub var attempt: Attempt? = none
 
+var logged_as = 0
+
 // How far the lift has got, from 0 on the deck to 1 at rest.
 pub var progress = 0.0
 
-pub live rig = Rig { load: @drill.load, hook_x: @hook_x else hook_reach, rise: @drill.rise }
+pub live rig = Rig {
+  load: @lesson.drill.load,
+  hook_x: @hook_x else hook_reach,
+  rise: @lesson.drill.rise,
+}
+
 pub live is_planning = @attempt is none
 pub live is_settled = @progress >= 1.0
+
+pub live lift_number = if @is_planning { @logbook.attempts.size + 1 } else { @logged_as }
+
+fn draw_lesson() -> Lesson { syllabus.next_lesson(@logbook, Random.below(1_000_000_000)) }
+
+fn begin(lesson: Lesson) {
+  hoist.stop()
+  @lesson = lesson
+  @round += 1
+  @hook_x = none
+  @attempt = none
+  @progress = 0.0
+  Window.focus("lift-title")
+  Window.scroll_into_view("stage")
+}
+
+pub fn next_load() { begin(draw_lesson()) }
 
 pub fn place_hook(x: HookPosition?) {
   if @is_planning { @hook_x = x }
@@ -28,7 +60,12 @@ pub fn place_hook(x: HookPosition?) {
 
 pub fn lift(left_estimate: Estimate, right_estimate: Estimate) {
   if not @is_planning or @hook_x is none { return }
-  @attempt = Attempt { rig: @rig, left_estimate, right_estimate }
+
+  // The lift is logged before it's seen, so a reload can't take back a bad one.
+  made = Attempt { rig: @rig, left_estimate, right_estimate }
+  @saved.change(it => it.attempts.push(made))
+  @attempt = made
+  @logged_as = @logbook.attempts.size
   Window.scroll_into_view("stage")
   if Window.matches_media("(prefers-reduced-motion: reduce)") { @progress = 1.0 } else { hoist() }
 }

@@ -1,5 +1,8 @@
 // Steps that the page tests share.
-import test_tabs { BrowserTab, open_blank_tab }
+import json
+import test_tabs { BrowserTab, open_blank_tab, wait }
+import ./rules/attempt { Attempt }
+import ./rules/logbook { Logbook }
 
 // A tab whose lifts settle at once.
 pub fn open_still_tab() -> BrowserTab {
@@ -19,4 +22,18 @@ pub fn plan(tab: BrowserTab, hook_x: Int, left: Int, right: Int) {
 pub fn lift(tab: BrowserTab, hook_x: Int, left: Int, right: Int) {
   plan(tab, hook_x, left, right)
   tab.click("Take the weight")
+}
+
+pub fn lift_and_go_on(tab: BrowserTab, hook_x: Int, left: Int, right: Int) {
+  lift(tab, hook_x, left, right)
+  wait(3s)
+  tab.click("Next load")
+}
+
+// A tab for a trainee who has already made these lifts.
+pub fn open_tab_after(attempts: List<Attempt>) -> BrowserTab {
+  tab = open_blank_tab()
+  tab.store(:local, "logbook", json.encode(Logbook { attempts }))
+  tab.visit("/")
+  tab
 }

@@ -4,10 +4,10 @@
 import math
 import ./attempt { Attempt, is_level }
 
-pub table Habit  | label: Str                      | lure_label: Str {
-  visual_middle  | "Favoring the visual middle"    | "Off-center weight"
-  small_parts    | "Overlooking heavy small parts" | "Heavy small part"
-  shallow_slings | "Underrating shallow slings"    | "Shallow slings"
+pub table Habit  | label: Str                      | catch_label: Str {
+  visual_middle  | "Favoring the visual middle"    | "off-center weight"
+  small_parts    | "Overlooking heavy small parts" | "a heavy small part"
+  shallow_slings | "Underrating shallow slings"    | "shallow slings"
 }
 
 const lifts_remembered = 30

@@ -1,0 +1,80 @@
+import test_tabs { BrowserTab, css, open_blank_tab, open_tab, wait }
+import ./steps { lift_and_go_on, plan }
+
+with test_tabs
+
+fn title(tab: BrowserTab) -> Text { tab.texts(css("#lift-title")).join("") }
+
+fn labels(tab: BrowserTab) -> List<Text> { tab.texts(css(".part .weight")) }
+
+fn kilograms_in(label: Str) -> Int {
+  label.replace(",", "").replace(" kg", "").to_int() else panic("that isn't a weight")
+}
+
+test "the next load is a new one, with a blank plan" {
+  tab = open_tab("/")
+  first = labels(tab)
+  lift_and_go_on(tab, 0, 1000, 900)
+  expect title(tab) == "Lift 2" and tab.is_focused(css("#lift-title")) and labels(tab) != first
+  expect tab.is_visible("Not placed yet") and tab.count(css(".balance")) == 0
+  expect (tab.value("Left sling"), tab.value("Right sling")) == ("", "")
+}
+
+test "on every load that's set, the labels add up to the total" {
+  tab = open_tab("/")
+  tab.set_frame_rate(2)
+  for _ in 0..12 {
+    expect labels(tab).sum(kilograms_in) == kilograms_in(tab.texts(css(".gross dd"))[0])
+    lift_and_go_on(tab, 0, 1000, 900)
+  }
+}
+
+test "a load's catch is only named once it has settled" {
+  tab = open_tab("/")
+  steps.lift(tab, 0, 1000, 900)
+  expect tab.texts(css(".purpose")) == []
+  wait(3s)
+  expect tab.texts(css(".purpose")) == ["The catch: off-center weight"] and title(tab) == "Lift 1"
+}
+
+test "a lift is logged once, even with Enter pressed twice and a reload in midair" {
+  tab = open_tab("/")
+  plan(tab, 0, 1000, 900)
+  tab.press("enter")
+  tab.press("enter")
+  wait(500ms)
+  tab.reload()
+  expect title(tab) == "Lift 2"
+}
+
+test "two tabs share a logbook, and neither loses its plan or its lift" {
+  (first, second) = (open_tab("/"), open_tab("/"))
+  plan(second, -72, 1600, 1200)
+  steps.lift(first, 0, 1000, 900)
+  second.click("Take the weight")
+  wait(3s)
+  expect (title(first), title(second)) == ("Lift 1", "Lift 2")
+  expect first.is_visible("Pull underestimated") and second.is_visible("Well judged")
+  first.click("Next load")
+  expect title(first) == "Lift 3"
+}
+
+test "a damaged logbook starts the drill afresh" {
+  tab = open_blank_tab()
+  tab.store(
+    :local,
+    "logbook",
+    `{"attempts":[{"rig":{"load":{"parts":[]},"hook_x":0,"rise":200},"left_estimate":1,"right_estimate":1}]}`,
+  )
+  tab.visit("/")
+  lift_and_go_on(tab, 0, 1000, 900)
+  expect title(tab) == "Lift 2"
+}
+
+test "the drill goes on when the browser can't save" {
+  tab = open_tab("/")
+  tab.set_storage_full(true)
+  lift_and_go_on(tab, 0, 1000, 900)
+  lift_and_go_on(tab, 0, 1000, 900)
+  expect title(tab) == "Lift 3"
+}
