@@ -57,6 +57,10 @@ main {
 
 .hoisting { display: flex; align-items: center; justify-content: center; gap: 0.6rem; min-height: 26rem; font-size: 1.1rem }
 
+.report { display: grid; grid-template-columns: minmax(0, 1fr); gap: 0.9rem }
+.report > header h2 { margin: 0; font-size: 1.25rem }
+.report > header p { margin: 0.15rem 0 0; color: var(--muted-foreground) }
+
 @media (max-width: 56rem) {
   .drill { grid-template-columns: minmax(0, 1fr) }
 }

@@ -1,4 +1,5 @@
 import ./debrief { Debrief }
+import ./habit_cards { HabitCards }
 import ./plan_form { PlanForm }
 import ./rules/scoring { Estimate }
 import ./session
@@ -11,6 +12,7 @@ view Page() {
   </header>
   <main>
     <DrillScreen key={session.round}/>
+    <HabitCards/>
   </main>
 }
 

@@ -1,0 +1,87 @@
+// What the drill has learned about the trainee, and what it's doing about it.
+import ./rules/habits { Habit, Percent }
+import ./rules/syllabus
+import ./session
+
+table Strength | label: Str       | tone: Literal {
+  untested     | "Not tested yet" | "untested"
+  no_sign      | "No sign of it"  | "success"
+  some_sign    | "Some sign"      | "warning"
+  strong       | "Strong"         | "danger"
+}
+
+table strength(lean: Percent?) -> Strength {
+  none          => :untested
+  some(0..=19)  => :no_sign
+  some(20..=54) => :some_sign
+  else          => :strong
+}
+
+table remedy(habit: Habit) -> Str {
+  :visual_middle  => "Size isn’t weight. Find the heaviest label first, and move the hook toward it."
+  :small_parts    => "Read every label. A small block at the end of a skid has a long lever."
+  :shallow_slings => "At 60° a sling pulls 1.15 times its share, at 45° it’s 1.4, and at 30° it’s double."
+}
+
+pub view HabitCards() {
+  live profile = session.logbook.profile()
+
+  <section class="report">
+    <header>
+      <h2>"Your habits"</h2>
+      <p>
+        "The drill learns these from your misses, and builds more loads, and harder ones, for the strongest."
+      </p>
+    </header>
+    <div class="cards">
+      for habit in Habit.all {
+        <HabitCard
+          habit={habit}
+          lean={@profile.lean(habit)}
+          chance={syllabus.chance(@profile, habit)}
+        />
+      }
+    </div>
+  </section>
+}
+
+view HabitCard(habit: Habit, lean: Percent?, chance: F64) {
+  live level = strength(lean)
+
+  <article class="habit">
+    <Sketch habit={habit}/>
+    <h3>{habit.label}</h3>
+    <p class="muted">{remedy(habit)}</p>
+    <div class="gauge {@level.tone}" aria-hidden="true">
+      <span style.width="{lean else 0}%"></span>
+    </div>
+    <footer>
+      <span class="badge {@level.tone}">{@level.label}</span>
+      <small>"{chance.to_fixed(0)}% chance in the next new load"</small>
+    </footer>
+  </article>
+}
+
+view Sketch(habit: Habit) {
+  <svg class="sketch" viewBox="0 0 96 64" aria-hidden="true">
+    match habit {
+      :visual_middle => <g transform="rotate(-10 48 8)">
+        <path class="slings" d="M 20 34 L 48 8 L 76 34"/>
+        <path class="frame" d="M 20 34 v 18 h 56 v -18"/>
+        <rect class="heavy" x="24" y="39" width="15" height="11" rx="2"/>
+        <rect class="light" x="47" y="35" width="25" height="15" rx="7"/>
+      </g>
+      :small_parts => <g transform="rotate(10 40 8)">
+        <path class="slings" d="M 22 32 L 40 8 L 80 32"/>
+        <path class="frame" d="M 22 32 v 18 h 58 v -18"/>
+        <rect class="light" x="27" y="33" width="29" height="15" rx="7"/>
+        <rect class="heavy" x="69" y="41" width="7" height="7" rx="1"/>
+      </g>
+      :shallow_slings => <g>
+        <path class="slings" d="M 14 33 L 48 20 L 82 33 M 48 20 V 4"/>
+        <path class="frame" d="M 14 33 v 19 h 68 v -19"/>
+        <rect class="heavy" x="38" y="38" width="20" height="12" rx="2"/>
+      </g>
+    }
+  </svg>
+}

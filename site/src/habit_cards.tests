@@ -1,0 +1,29 @@
+import test_tabs { css, open_tab, wait }
+import ./rules/samples { attempt_by, gearbox_load, lopsided_load }
+import ./steps { lift, open_tab_after }
+
+with test_tabs
+
+test "a new trainee has no habits, and one lift tests only the first" {
+  tab = open_tab("/")
+  expect tab.texts(css(".habit .badge")) == ["Not tested yet", "Not tested yet", "Not tested yet"]
+
+  // The miss and the lure are both 1.2, so the lean is 1.44 / (1.44 + 0.6).
+  lift(tab, 0, 1665, 1108)
+  wait(3s)
+  expect tab.texts(css(".habit .badge")) == ["Strong", "Not tested yet", "Not tested yet"]
+  expect (tab.attribute(css(".habit:first-child .gauge span"), "style") else "").contains("71%")
+}
+
+test "each card has its own habit's strength and chance" {
+  tab = open_tab_after([
+    attempt_by(none, lopsided_load(), 260),
+    attempt_by(none, lopsided_load(), 110),
+    attempt_by(:small_parts, gearbox_load(), 260),
+  ])
+  expect tab.texts(css(".habit h3"))[1] == "Overlooking heavy small parts"
+  expect tab.texts(css(".habit .badge")) == ["No sign of it", "Strong", "No sign of it"]
+
+  // Solving the least squares by hand gives leans of 6, 66 and 0, and so 31, 91 and 25 tickets.
+  expect tab.texts(css(".habit small")).map(text => text.first_bytes(3)) == ["21%", "62%", "17%"]
+}
