@@ -1,6 +1,7 @@
 import ./debrief { Debrief }
 import ./habit_cards { HabitCards }
 import ./plan_form { PlanForm }
+import ./review_list { ReviewList }
 import ./rules/scoring { Estimate }
 import ./session
 import ./stage { Stage }
@@ -13,6 +14,7 @@ view Page() {
   <main>
     <DrillScreen key={session.round}/>
     <HabitCards/>
+    <ReviewList/>
   </main>
 }
 

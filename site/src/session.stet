@@ -1,7 +1,7 @@
 // What the trainee is doing now, and the logbook that this browser keeps for them.
 import storage
 import ./rules/attempt { Attempt }
-import ./rules/logbook { Logbook }
+import ./rules/logbook { Entry, Logbook }
 import ./rules/rigging { HookPosition, Rig, hook_reach }
 import ./rules/scoring { Estimate }
 import ./rules/syllabus { Lesson }
@@ -53,6 +53,8 @@ fn begin(lesson: Lesson) {
 }
 
 pub fn next_load() { begin(draw_lesson()) }
+
+pub fn try_again(entry: Entry) { begin(syllabus.second_look(entry)) }
 
 pub fn place_hook(x: HookPosition?) {
   if @is_planning { @hook_x = x }

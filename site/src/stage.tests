@@ -69,8 +69,8 @@ test "on the screen, the balance mark ends up under the hook, and the slings on 
   expect mark.x.is_near(hook.x, 0.5) and mark.y > hook.y
 
   (left, right) = (center(tab, ".left .shackle"), center(tab, ".right .shackle"))
-  expect (left - center(tab, ".left .eye")).length() < 0.5
-  expect (right - center(tab, ".right .eye")).length() < 0.5
+  expect (left - center(tab, "#skid .left .eye")).length() < 0.5
+  expect (right - center(tab, "#skid .right .eye")).length() < 0.5
 
   // The load balances 72 cm left of the middle, so any hook to the right of that drops the left
   // end.

@@ -9,3 +9,5 @@ text { text-anchor: middle }
 .balance circle { fill: white; stroke: #111b24; stroke-width: 2 }
 .balance .halo { fill: #ff4f8b; stroke: none; opacity: 0.65 }
 .balance path { fill: #111b24 }
+
+.thumbnail { flex: none; width: 6.5rem; height: auto; border-radius: 6px; background: var(--night) }

@@ -16,6 +16,16 @@ pub view Skid(load: Load) {
   }
 }
 
+// A small picture of a load, with no labels.
+pub view Thumbnail(load: Load) {
+  <svg class="thumbnail" viewBox="-280 -222 560 242" aria-hidden="true">
+    <Frame/>
+    for i, part in load.parts key i {
+      <g transform="translate({part.x} {-floor_height})"><Equipment kind={part.kind}/></g>
+    }
+  </svg>
+}
+
 view Frame() {
   <rect class="shade" x={-half_span} y={-rail_height} width={2 * half_span} height={rail_height}/>
   for side in Side.all {

@@ -1,0 +1,75 @@
+// The loads that need another look. The order is the rule's, so the columns can't be sorted.
+import fields
+import extra/data_table
+import ./debrief { Miss }
+import ./picture/skid { Thumbnail }
+import ./rules/attempt
+import ./rules/logbook { Entry }
+import ./rules/scoring { percent_allowed_over, percent_allowed_under, underestimate_factor }
+import ./rules/syllabus { review_interval }
+import ./session
+import ./wording
+
+// The table reads a row's fields by name, so a row has just enough to find its entry.
+data Row { position: Int, number: Int }
+Row is fields.Fields
+
+pub view ReviewList() {
+  live entries = session.logbook.review_list()
+  live rows =
+    List.filled_by(@entries.size, position => Row { position, number: @entries[position].number })
+  live columns = [
+    data_table.column("lift", "Lift", has_data: false),
+    data_table.column("left", "Left sling", has_data: false),
+    data_table.column("right", "Right sling", has_data: false),
+    data_table.column("tilt", "Tilt", numeric: true, has_data: false),
+    data_table.column("priority", "Priority", numeric: true, has_data: false),
+    data_table.actions_column("Try again", width: 120),
+  ]
+  live table = data_table.table(@rows, row => "{row.number}", @columns)
+
+  <section class="report review">
+    <header>
+      <h2>"Review list"</h2>
+      <p>
+        "Each kilogram under adds {underestimate_factor} to a lift’s priority, and each one over adds 1. "
+        "Every {review_interval}th lift comes from the top of this list. A load leaves it once you hang it "
+        "within {attempt.level_degrees.to_fixed(0)}° of level, with both estimates from {percent_allowed_under}% under to {percent_allowed_over}% over."
+      </p>
+    </header>
+    if @entries.is_empty() {
+      <p class="nothing">"Nothing to review. Any load that you misjudge will wait for you here."</p>
+    } else {
+      <div class="sheet">
+        <data_table.Table table={@table} label="Review list">
+          view cell(row, field) {
+            if @entries.get(row.position) is some(entry) { <Cell entry={entry} field={field}/> }
+          }
+        </data_table.Table>
+        if @table.page_count > 1 { <data_table.Footer table={@table}/> }
+      </div>
+    }
+  </section>
+}
+
+view Cell(entry: Entry, field: Str) {
+  match field {
+    "lift" => <span class="lift">
+      <Thumbnail load={entry.attempt.rig.load}/>
+      <span>
+        <strong>"Lift {entry.number}"</strong><small>{entry.attempt.verdict().label}</small>
+      </span>
+    </span>
+    "left" => <Miss reading={entry.attempt.reading(:left)}/>
+    "right" => <Miss reading={entry.attempt.reading(:right)}/>
+    "tilt" => <span class="tilt">{wording.degrees(entry.attempt.rig.tilt())}</span>
+    "priority" => <strong class="priority">{entry.priority.with_commas()}</strong>
+    else => <button
+      class="small"
+      aria-label="Try again: lift {entry.number}"
+      on.click={session.try_again(entry)}
+    >
+      "Try again"
+    </button>
+  }
+}

@@ -1,0 +1,60 @@
+import test_tabs { css, open_tab, wait }
+import ./rules/attempt { Attempt }
+import ./rules/drill
+import ./rules/rigging { Rig }
+import ./rules/samples { lopsided_attempt, lopsided_load }
+import ./steps { lift, lift_and_go_on, open_tab_after }
+
+with test_tabs
+
+const nothing = "Nothing to review. Any load that you misjudge will wait for you here."
+
+test "an underestimate is listed above an equal overestimate that came before it" {
+  // The opening load's pulls are 1,587 and 1,148 kg, and the sample's are 1,627 and 1,162 kg.
+  rig = Rig { load: drill.opening_drill().load, hook_x: -72, rise: 240 }
+  tab = open_tab_after([
+    Attempt { rig, left_estimate: 1987, right_estimate: 1148 },
+    lopsided_attempt(0, 1627, 762),
+  ])
+  expect tab.texts(css(".review .lift strong")) == ["Lift 2", "Lift 1"]
+  expect tab.texts(css(".review .lift small")) == ["Pull underestimated", "Pull overestimated"]
+  expect tab.texts(css(".review .miss")) == ["Exact", "400 kg under", "400 kg over", "Exact"]
+  expect tab.texts(css(".review .tilt")) == ["9.5°", "0.0°"]
+  expect tab.texts(css(".review .priority")) == ["1,200", "400"]
+}
+
+test "a load that's tried again and judged well leaves the list" {
+  tab = open_tab("/")
+  expect tab.is_visible(nothing)
+  lift_and_go_on(tab, 0, 1000, 900)
+  expect not tab.is_visible(nothing)
+
+  tab.click("Try again: lift 1")
+  expect tab.is_visible("Second look at lift 1") and tab.is_visible("Not placed yet")
+  lift(tab, -72, 1600, 1200)
+  wait(3s)
+  expect tab.is_visible("Well judged") and tab.is_visible(nothing)
+}
+
+test "trying a load again while one is still swinging leaves it on the deck" {
+  tab = open_tab("/")
+  lift(tab, 0, 1000, 900)
+  wait(1s)
+  tab.click("Try again: lift 1")
+  wait(3s)
+  expect tab.attribute(css("#skid"), "transform") == "translate(0.0 0.0) rotate(0.000)"
+  expect tab.is_disabled("Take the weight")
+}
+
+test "a long list is in pages, with the highest priority on the first" {
+  attempts = List.filled_by(30, i => Attempt {
+    rig: Rig { load: lopsided_load(), hook_x: -60, rise: 250 - 5 * i },
+    left_estimate: 100,
+    right_estimate: 100,
+  })
+
+  tab = open_tab_after(attempts)
+  expect tab.texts(css(".review .lift strong")) == List.filled_by(25, i => "Lift {30 - i}")
+  tab.click("Next page")
+  expect tab.texts(css(".review .lift strong")) == List.filled_by(5, i => "Lift {5 - i}")
+}
