@@ -15,6 +15,18 @@
 .left { --sling: var(--left-sling) }
 .right { --sling: var(--right-sling) }
 
+/* A dash in a sling's color, which ties a line of text to that sling in the picture. */
+.sling-key::before {
+  content: "";
+  display: inline-block;
+  width: 1.1rem;
+  height: 0.35rem;
+  margin-right: 0.5rem;
+  border-radius: 1rem;
+  background: var(--sling);
+  vertical-align: middle;
+}
+
 .well_judged { --tone: var(--success); --tone-soft: var(--success-soft) }
 .tilted, .overestimated { --tone: var(--warning); --tone-soft: var(--warning-soft) }
 .underestimated { --tone: var(--destructive); --tone-soft: var(--destructive-soft) }

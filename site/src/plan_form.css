@@ -19,8 +19,7 @@ input[type="range"] { width: 100% }
 .prediction { padding: 0.5rem; border-radius: 8px; background: var(--secondary); text-align: center }
 
 .estimate { display: grid; grid-template-columns: 1fr 8rem; gap: 0.25rem 1rem; align-items: center }
-.estimate label { display: flex; align-items: center; gap: 0.5rem; font-weight: 600 }
-.estimate label::before { content: ""; width: 1.1rem; height: 0.35rem; border-radius: 1rem; background: var(--sling) }
+.estimate label { display: block; font-weight: 600 }
 .estimate .input input { min-width: 0; font-weight: 600; text-align: right }
 .estimate input[type="range"] { grid-column: 1 / -1; --ring: var(--sling) }
 .estimate .input:has(:invalid) { border-color: var(--destructive) }

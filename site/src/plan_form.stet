@@ -40,7 +40,7 @@ view EstimateField(side: Side, edit estimate: Estimate?) {
   live most = 2 * session.rig.load.total()
 
   <div class="estimate {side.name}">
-    <label for="pull-{side.name}">"{side.label} sling"</label>
+    <label class="sling-key" for="pull-{side.name}">"{side.label} sling"</label>
     <div class="input">
       <input id="pull-{side.name}" inputmode="numeric" autocomplete="off" value={edit @estimate}/>
       <span class="muted">"kg"</span>

@@ -1,7 +1,7 @@
 // The loads that need another look. The order is the rule's, so the columns can't be sorted.
 import fields
 import extra/data_table
-import ./debrief { Miss }
+import ./outcome { Miss }
 import ./picture/skid { Thumbnail }
 import ./rules/attempt
 import ./rules/logbook { Entry }
