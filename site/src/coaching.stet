@@ -20,7 +20,7 @@ pub fn tip(attempt: Attempt, habit: Habit) -> Text {
         + "moves the balance point by {meters(balance - load.balance_of_bulky_parts())}."
     }
     :shallow_slings => {
-      together = attempt.rig.pull(:left) + attempt.rig.pull(:right)
+      together = attempt.rig.total_pull()
       "Slanted slings also pull against each other. These pulled {kilograms(together)} between them "
         + "to hold up {kilograms(load.total())}."
     }

@@ -3,16 +3,23 @@ import widgets/tabs
 import ./outcome { Outcome }
 import ./rules/attempt { Attempt }
 import ./session
+import ./what_if { WhatIf }
 import ./working { Working }
 
 table Topic | label: Str {
   outcome   | "Result"
   working   | "Working"
+  what_if   | "What if"
 }
 
 pub view Debrief(attempt: Attempt) {
   var topic = Topic.outcome
   live verdict = attempt.verdict()
+
+  fn show(chosen: Topic) {
+    if chosen != :what_if { session.try_out(none) }
+    @topic = chosen
+  }
 
   <div class="debrief">
     <header class="verdict {@verdict.name}">
@@ -24,7 +31,7 @@ pub view Debrief(attempt: Attempt) {
       aria-label="Debrief"
       items={Topic.all}
       selected={@topic}
-      on.select={@topic = value}
+      on.select={show(value)}
     >
       view label(tab) { {tab.label} }
     </tabs.Tabs>
@@ -32,6 +39,7 @@ pub view Debrief(attempt: Attempt) {
       match @topic {
         :outcome => <Outcome attempt={attempt}/>
         :working => <Working rig={attempt.rig}/>
+        :what_if => <WhatIf/>
       }
     </tabs.Panel>
     <button class="primary large" on.click={session.next_load()}>"Next load"</button>

@@ -28,11 +28,16 @@ var logged_as = 0
 // How far the lift has got, from 0 on the deck to 1 at rest.
 pub var progress = 0.0
 
-pub live rig = Rig {
+// A rig that the trainee is trying out after the lift, which the picture shows in its place.
+var trial: Rig? = none
+
+live planned = Rig {
   load: @lesson.drill.load,
   hook_x: @hook_x else hook_reach,
   rise: @lesson.drill.rise,
 }
+
+pub live rig = @trial else @planned
 
 pub live is_planning = @attempt is none
 pub live is_settled = @progress >= 1.0
@@ -48,6 +53,7 @@ fn begin(lesson: Lesson) {
   @hook_x = none
   @attempt = none
   @progress = 0.0
+  @trial = none
   Window.focus("lift-title")
   Window.scroll_into_view("stage")
 }
@@ -58,6 +64,10 @@ pub fn try_again(entry: Entry) { begin(syllabus.second_look(entry)) }
 
 pub fn place_hook(x: HookPosition?) {
   if @is_planning { @hook_x = x }
+}
+
+pub fn try_out(rig: Rig?) {
+  if @is_settled { @trial = rig }
 }
 
 pub fn lift(left_estimate: Estimate, right_estimate: Estimate) {

@@ -44,22 +44,20 @@ pub fn Profile.lean(self, habit: Habit) -> Percent? {
 
 fn Habit.moves_hook(self) -> Bool { self != :shallow_slings }
 
-fn total_pull(attempt: Attempt) -> Int { attempt.rig.pull(:left) + attempt.rig.pull(:right) }
-
 // The miss that someone who had only this habit would make.
 fn lure(attempt: Attempt, habit: Habit) -> F64 {
   load = attempt.rig.load
   match habit {
     :visual_middle => -load.balance_point().x / hook_unit
     :small_parts => (load.balance_of_bulky_parts() - load.balance_point().x) / hook_unit
-    :shallow_slings => F64(total_pull(attempt) - load.total()) / F64(load.total())
+    :shallow_slings => F64(attempt.rig.total_pull() - load.total()) / F64(load.total())
   }
 }
 
 // The trainee's real miss, of the kind that this habit would cause.
 fn miss(attempt: Attempt, habit: Habit) -> F64 {
   if habit.moves_hook() { return attempt.hook_miss() / hook_unit }
-  shortfall = total_pull(attempt) - attempt.left_estimate - attempt.right_estimate
+  shortfall = attempt.rig.total_pull() - attempt.left_estimate - attempt.right_estimate
   F64(shortfall) / F64(attempt.rig.load.total())
 }
 

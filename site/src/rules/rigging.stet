@@ -71,3 +71,5 @@ fn Rig.exact_pull(self, side: Side) -> F64 { @share(side) * @slant_factor(side) 
 pub fn Rig.pull(self, side: Side) -> Int {
   @exact_pull(side).round().to_int() else panic("a sling's pull is always finite")
 }
+
+pub fn Rig.total_pull(self) -> Int { @pull(:left) + @pull(:right) }
