@@ -1,3 +1,4 @@
+import widgets/dialog
 import ./debrief { Debrief }
 import ./habit_cards { HabitCards }
 import ./plan_form { PlanForm }
@@ -5,6 +6,9 @@ import ./review_list { ReviewList }
 import ./rules/scoring { Estimate }
 import ./session
 import ./stage { Stage }
+import ./track_record { TrackRecord }
+
+claim before session.erase_logbook() { dialog.confirm returned true }
 
 view Page() {
   <header class="masthead">
@@ -14,8 +18,10 @@ view Page() {
   <main>
     <DrillScreen key={session.round}/>
     <HabitCards/>
+    <TrackRecord/>
     <ReviewList/>
   </main>
+  <dialog.ConfirmDialog/>
 }
 
 view DrillScreen() {

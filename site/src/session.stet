@@ -62,6 +62,11 @@ pub fn next_load() { begin(draw_lesson()) }
 
 pub fn try_again(entry: Entry) { begin(syllabus.second_look(entry)) }
 
+pub fn erase_logbook() {
+  @saved.set(Logbook {})
+  next_load()
+}
+
 pub fn place_hook(x: HookPosition?) {
   if @is_planning { @hook_x = x }
 }

@@ -1,0 +1,58 @@
+import test_tabs { BrowserTab, css, open_tab, wait }
+import ./rules/samples { lopsided_attempt }
+import ./steps { lift, open_tab_after }
+
+with test_tabs
+
+// The pulls in these lifts are 1,563 and 1,201 kg.
+fn open_record() -> BrowserTab {
+  open_tab_after([
+    lopsided_attempt(-60, 1600, 1200),
+    lopsided_attempt(-60, 1250, 1561),
+    lopsided_attempt(-60, 9000, 1201),
+  ])
+}
+
+test "the totals count right calls and well judged lifts" {
+  expect open_record().texts(css(".totals dd")) == ["2 of 3", "1 of 3"]
+}
+
+fn bar(tab: BrowserTab, lift_number: Int, side: Str) -> Text {
+  style = tab.attribute(css(`[aria-label^="Lift ` + "{lift_number}" + `:"] .` + side), "style")
+  (style else "").replace(" ", "").replace(";", " ").trim()
+}
+
+test "an underestimate is charted below the line, an overestimate above, and a wild one is capped" {
+  tab = open_record()
+  expect bar(tab, 2, "left") == "bottom:30% height:20%"
+  expect bar(tab, 2, "right") == "bottom:50% height:30%"
+  expect bar(tab, 3, "left") == "bottom:50% height:50%"
+}
+
+test "the chart has the last twenty lifts" {
+  tab = open_tab_after(List.filled(23, lopsided_attempt(-60, 1600, 1200)))
+  expect tab.texts(css(".column small")) == List.filled_by(20, i => "{i + 4}")
+}
+
+test "the logbook is only erased after a yes, and the drill then starts again" {
+  tab = open_record()
+  tab.click("Erase my logbook")
+  tab.click("Cancel")
+  expect tab.is_visible("Lift 4") and tab.is_visible("Your record")
+
+  tab.click("Erase my logbook")
+  tab.click("Erase")
+  expect tab.is_visible("Lift 1") and not tab.is_visible("Your record")
+  expect tab.texts(css(".gross dd")) == ["2,000 kg"] and tab.count(css(".review .lift")) == 0
+  tab.reload()
+  expect tab.is_visible("Lift 1")
+}
+
+test "erasing the logbook with a load in the air sets it down" {
+  tab = open_tab("/")
+  lift(tab, 0, 1000, 900)
+  tab.click("Erase my logbook")
+  tab.click("Erase")
+  wait(3s)
+  expect tab.is_visible("Not placed yet") and tab.count(css(".balance")) == 0
+}
