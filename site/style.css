@@ -73,6 +73,8 @@ main {
 .report > header h2 { margin: 0; font-size: 1.25rem }
 .report > header p { margin: 0.15rem 0 0; color: var(--muted-foreground) }
 
+.limits { max-width: 48rem; margin-inline: auto; padding: 0 var(--gutter) 2.5rem; color: var(--muted-foreground); text-align: center }
+
 @media (max-width: 56rem) {
   .drill { grid-template-columns: minmax(0, 1fr) }
 }

@@ -21,6 +21,12 @@ view Page() {
     <TrackRecord/>
     <ReviewList/>
   </main>
+  <footer class="limits">
+    <strong>"This is a drill, and it never approves a real lift. "</strong>
+    "Its loads are made up and flat, its slings weigh nothing and never stretch, and there’s no wind, "
+    "swell or snatch. It knows nothing of what any sling or crane can take. A real lift needs a lift "
+    "plan from a competent person."
+  </footer>
   <dialog.ConfirmDialog/>
 }
 

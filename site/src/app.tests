@@ -1,4 +1,5 @@
-import test_tabs { css, open_tab }
+import test_tabs { BrowserTab, css, open_tab, wait }
+import ./steps { lift, lift_and_go_on }
 
 with test_tabs
 
@@ -8,4 +9,47 @@ test "every part is labeled where it stands, and the labels add up to the total"
   expect tab.texts(css(".part .weight")) == ["500 kg", "1,100 kg", "150 kg", "250 kg"]
   expect tab.attribute(css(".part", showing: "Motor"), "transform") == "translate(-160 0)"
   expect tab.texts(css(".gross dd")) == ["2,000 kg"]
+}
+
+const disclaimers = ["never approves a real lift", "doesn’t approve a real lift"]
+
+const approving_words = [
+  "approv", "safe", "cleared", "certif", "authori", "permit", "go ahead", "good to",
+]
+
+// The page says that it's only practice, and has no word that could be taken for a go-ahead.
+fn approves_nothing(tab: BrowserTab) -> Bool {
+  var text = tab.screen().lower_ascii()
+  for disclaimer in disclaimers { text = text.replace(disclaimer, "") }
+  tab.is_visible("Practice only. This page never approves a real lift.")
+    and tab.has_text(css("#picture"), "NOT A LIFT PLAN")
+    and not approving_words.any(word => text.contains(word))
+}
+
+test "no verdict approves a lift, even for a perfect prediction" {
+  (hook_x, left, verdict) = each(
+    (-72, 1587, "Well judged"),
+    (-72, 3000, "Pull overestimated"),
+    (-72, 500, "Pull underestimated"),
+    (0, 1700, "Load tilted"),
+  )
+  tab = open_tab("/")
+  lift(tab, hook_x, left, 1148)
+  always(() => approves_nothing(tab), () => wait(3s))
+  expect tab.texts(css(".verdict h3")) == [verdict]
+  for topic in ["Working", "What if", "Result"] {
+    tab.click(topic)
+    expect approves_nothing(tab)
+  }
+}
+
+test "random use never breaks the page, or gets a lift approved" {
+  set_time_limit(120s)
+  tab = open_tab("/")
+  tab.set_frame_rate(2)
+  for _ in 0..each(0, 1, 4) { lift_and_go_on(tab, 0, 1000, 900) }
+  lift(tab, 20, 2000, 2000)
+  tab.run_random_steps(50)
+  tab.press("escape")
+  expect approves_nothing(tab)
 }

@@ -13,9 +13,9 @@ pub Attempt is Json
 // approves one, and the best that can be earned still says so.
 pub table Verdict | label: Str            | advice: Str {
   underestimated  | "Pull underestimated" | "Guessing low is how a sling gets overloaded."
-  tilted          | "Load tilted"         | "The hook wasn't over the balance point."
+  tilted          | "Load tilted"         | "The hook wasn’t over the balance point."
   overestimated   | "Pull overestimated"  | "High is the better way to miss, but get closer."
-  well_judged     | "Well judged"         | "Good practice, but it doesn't approve a real lift."
+  well_judged     | "Well judged"         | "Good practice, but it doesn’t approve a real lift."
 }
 
 // Whether the trainee picked the sling that carries more.
