@@ -60,14 +60,18 @@ main {
   padding: var(--gutter) var(--gutter) 3rem;
 }
 
-.drill { display: grid; grid-template-columns: minmax(0, 1fr) 25rem; gap: var(--gutter); align-items: start }
+.drill { display: grid; grid-template-columns: minmax(0, 1fr) 25rem; gap: var(--gutter) }
 
-.panel { padding: 1.25rem; border: 1px solid var(--border); border-radius: 14px; background: var(--card) }
+.panel { display: grid; grid-template: auto 1fr / minmax(0, 1fr); padding: 1.25rem; border: 1px solid var(--border); border-radius: 14px; background: var(--card) }
 
 .panel > header { display: flex; align-items: center; justify-content: space-between; gap: 0.5rem; margin-bottom: 1rem }
 .panel h2 { margin: 0; font-size: 1.35rem; outline: none }
 
 .hoisting { display: flex; align-items: center; justify-content: center; gap: 0.6rem; min-height: 26rem; font-size: 1.1rem }
+
+/* Both of the page’s tables stand on cards. */
+main tr, main thead th { --row-background: var(--card) }
+main thead th { background: var(--card) }
 
 .report { display: grid; grid-template-columns: minmax(0, 1fr); gap: 0.9rem }
 .report > header h2 { margin: 0; font-size: 1.25rem }

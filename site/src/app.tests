@@ -34,6 +34,7 @@ test "no verdict approves a lift, even for a perfect prediction" {
     (0, 1700, "Load tilted"),
   )
   tab = open_tab("/")
+  tab.set_frame_rate(4)
   lift(tab, hook_x, left, 1148)
   always(() => approves_nothing(tab), () => wait(3s))
   expect tab.texts(css(".verdict h3")) == [verdict]
@@ -52,4 +53,16 @@ test "random use never breaks the page, or gets a lift approved" {
   tab.run_random_steps(50)
   tab.press("escape")
   expect approves_nothing(tab)
+}
+
+test "every screen fits a phone" {
+  tab = open_tab("/")
+  tab.resize(340, 700)
+  expect not tab.overflows_horizontally(css("html"))
+  lift(tab, 0, 99_999, 1)
+  wait(3s)
+  for topic in ["Working", "What if", "Result"] {
+    tab.click(topic)
+    expect not tab.overflows_horizontally(css("html"))
+  }
 }

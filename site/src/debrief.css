@@ -1,4 +1,4 @@
-.debrief { display: grid; grid-template-columns: minmax(0, 1fr); gap: 0.85rem }
+.debrief { display: grid; grid-template: auto auto 1fr auto / minmax(0, 1fr); gap: 0.85rem }
 .debrief :global([role="tabpanel"]) { margin: 0; padding: 0 }
 h3, p { margin: 0 }
 

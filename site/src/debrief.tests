@@ -1,5 +1,5 @@
 import test_tabs { css, open_tab, wait }
-import ./steps { lift }
+import ./steps { lift, open_still_tab, plan }
 
 with test_tabs
 
@@ -49,4 +49,15 @@ test "a hook that's too far left drops the right end" {
   expect tab.texts(css(".verdict h3")) == ["Load tilted"]
   expect tab.texts(css(".findings li:not(.good)"))
     == ["Your hook was 0.68 m left of the balance point, so the right end hung 10.7° low."]
+}
+
+test "a double click on the lift button doesn't skip the debrief that appears under it" {
+  tab = open_still_tab()
+  tab.resize(1400, 1100)
+  plan(tab, 0, 1000, 900)
+  tab.double_click("Take the weight")
+  expect tab.is_visible("Pull underestimated")
+  tab.focus("Next load")
+  tab.press("enter")
+  expect tab.is_visible("Not placed yet")
 }

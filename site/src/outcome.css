@@ -1,4 +1,4 @@
-.outcome { display: grid; gap: 0.85rem }
+.outcome { display: grid; gap: 0.7rem }
 h4, p, ul { margin: 0 }
 
 .findings { display: grid; gap: 0.4rem; padding: 0; list-style: none }

@@ -16,6 +16,9 @@ pub view Outcome(attempt: Attempt) {
     for side in Side.all {
       <SlingResult side={side} reading={attempt.reading(side)} scale={bar_scale(attempt)}/>
     }
+    <small class="muted">
+      "Green marks the close range, from {percent_allowed_under}% under to {percent_allowed_over}% over."
+    </small>
     for habit in habits.signs(attempt) {
       <p class="tip"><Icon name={icons.lightbulb}/><span>{coaching.tip(attempt, habit)}</span></p>
     }
@@ -64,7 +67,6 @@ view SlingResult(side: Side, reading: Reading, scale: Int) {
     <div class="bar" aria-hidden="true">
       <span
         class="band"
-        title="A close estimate lands here"
         style.left="{percent(@close_from)}%"
         style.width="{percent(@close_width)}%"
       ></span>

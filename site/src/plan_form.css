@@ -1,5 +1,5 @@
-form { display: grid; gap: 1.25rem }
-section { display: grid; gap: 0.5rem }
+form { display: grid; grid-template-rows: auto 1fr auto; gap: 1.5rem }
+section { display: grid; align-content: start; gap: 0.5rem }
 h2, h3, p { margin: 0 }
 h3 { display: flex; align-items: center; gap: 0.6rem; font-size: 1rem }
 input[type="range"] { width: 100% }

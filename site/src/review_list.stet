@@ -33,7 +33,7 @@ pub view ReviewList() {
       <h2>"Review list"</h2>
       <p>
         "Each kilogram under adds {underestimate_factor} to a lift’s priority, and each one over adds 1. "
-        "Every {review_interval}th lift comes from the top of this list. A load leaves it once you hang it "
+        "Every {review_interval}th lift revisits the highest one here, apart from the one just made. A load leaves it once you hang it "
         "within {attempt.level_degrees.to_fixed(0)}° of level, with both estimates from {percent_allowed_under}% under to {percent_allowed_over}% over."
       </p>
     </header>

@@ -1,6 +1,7 @@
 .stage {
   position: relative;
   display: grid;
+  align-self: start;
   place-items: end center;
   overflow: hidden;
   border-radius: 14px;
@@ -19,6 +20,7 @@ svg {
 .planning svg { cursor: ew-resize; touch-action: pan-y pinch-zoom }
 
 .plumb { stroke: white; stroke-width: 1.5; stroke-dasharray: 3 6; opacity: 0.75 }
+.caption { fill: #ff9dbf; font-size: 16px; text-anchor: middle }
 .stencil { fill: #d9b44a; font-size: 12px; font-weight: 600; letter-spacing: 3px; text-anchor: middle }
 
 .gauge { position: absolute; top: 1rem; display: block; margin: 0; pointer-events: none }
@@ -26,3 +28,8 @@ svg {
 .gauge dd { margin: 0; font-size: clamp(1.15rem, 2.4vw, 1.75rem); font-weight: 700; line-height: 1.15 }
 .gross { left: 1.25rem }
 .tilt { right: 1.25rem; text-align: right }
+
+@media (max-width: 32rem) {
+  .stage { margin: calc(-1 * var(--gutter)) calc(-1 * var(--gutter)) 0; border-radius: 0 }
+  .stencil { font-size: 16px }
+}

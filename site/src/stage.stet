@@ -68,7 +68,9 @@ pub view Stage(left_estimate: Estimate?, right_estimate: Estimate?) {
         if session.is_planning { <Ruler/> }
         <g id="skid" transform={skid_transform(@pose)}>
           <Skid load={@load}/>
-          if not session.is_planning { <BalanceMark at={@load.balance_point()}/> }
+          if not session.is_planning {
+            <BalanceMark at={@load.balance_point()}/>
+          }
         </g>
         <Tackle pose={@pose} left_estimate={left_estimate} right_estimate={right_estimate}/>
       </g>
@@ -91,6 +93,9 @@ view Tackle(pose: Pose, left_estimate: Estimate?, right_estimate: Estimate?) {
   live is_placed = session.hook_x is not none
 
   if @is_placed { <path class="plumb" d="M {pose.hook.x} {-pose.hook.y} V 0"/> }
+  if session.is_settled {
+    <text class="caption" x={pose.hook.x} y="24">"The balance point hangs under the hook"</text>
+  }
   for side in Side.all {
     eye = pose.place(side.eye())
     <Sling side={side} hook={pose.hook} eye={eye} is_slack={not @is_placed}/>

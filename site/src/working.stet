@@ -21,16 +21,16 @@ pub view Working(rig: Rig) {
     <h4>"2. Share out the weight"</h4>
     <p class="muted">"Weight × the far pad eye’s distance to the plumb line ÷ span"</p>
     for side in Side.all {
-      <p class="sum sling-key {side.name}">
-        "{kilograms(@total)} × {meters(rig.lever(side))} ÷ {meters(F64(2 * half_span))} ≈ "
+      <p class="sum">
+        "{side.label}: {kilograms(@total)} × {meters(rig.lever(side))} ÷ {meters(F64(2 * half_span))} ≈ "
         <strong>{share_text(rig, side)}</strong>
       </p>
     }
     <h4>"3. Allow for the slant"</h4>
     <p class="muted">"Share × sling length ÷ the plumb line’s drop to the pad eyes"</p>
     for side in Side.all {
-      <p class="sum sling-key {side.name}">
-        "{share_text(rig, side)} × {meters(rig.sling_length(side))} ÷ {meters(rig.plumb_height())} ≈ "
+      <p class="sum">
+        "{side.label}: {share_text(rig, side)} × {meters(rig.sling_length(side))} ÷ {meters(rig.plumb_height())} ≈ "
         <strong>{kilograms(rig.pull(side))}</strong>
       </p>
     }

@@ -19,9 +19,9 @@ test "the working adds up to the balance point and the pulls that were shown" {
   // 72 × 240 / 358.8 = 48.2 cm left of the middle.
   expect tab.texts(css(".working .sum")) == [
     "−1,440 kg·m ÷ 2,000 kg ≈ 0.72 m left of the middle",
-    "2,000 kg × 2.88 m ÷ 4.80 m ≈ 1,201 kg",
-    "2,000 kg × 1.92 m ÷ 4.80 m ≈ 799 kg",
-    "1,201 kg × 3.39 m ÷ 2.45 m ≈ 1,665 kg",
-    "799 kg × 3.39 m ÷ 2.45 m ≈ 1,108 kg",
+    "Left: 2,000 kg × 2.88 m ÷ 4.80 m ≈ 1,201 kg",
+    "Right: 2,000 kg × 1.92 m ÷ 4.80 m ≈ 799 kg",
+    "Left: 1,201 kg × 3.39 m ÷ 2.45 m ≈ 1,665 kg",
+    "Right: 799 kg × 3.39 m ÷ 2.45 m ≈ 1,108 kg",
   ]
 }

@@ -24,7 +24,7 @@ pub view Equipment(kind: Kind) {
 pub table drawn_height(kind: Kind) -> Int {
   :frame                   => 0
   :empty_tank              => 108
-  :full_tank or :cabinet   => 124
+  :full_tank or :cabinet   => 116
   :pipes                   => 112
   :motor or :pump          => 84
   :gearbox or :valve_block => 44
@@ -42,10 +42,10 @@ view EmptyTank() {
 view FullTank() {
   <path
     class="steel"
-    d="M -36 0 v -24 h 8 v 24 z M 28 0 v -24 h 8 v 24 z M -8 -114 v -10 h 16 v 10 z"
+    d="M -36 0 v -24 h 8 v 24 z M 28 0 v -24 h 8 v 24 z M -8 -110 v -6 h 16 v 6 z"
   />
-  <rect class="body" x="-42" y="-116" width="84" height="106" rx="22"/>
-  <path class="seam" d="M -42 -94 h 84 M -42 -32 h 84"/>
+  <rect class="body" x="-42" y="-111" width="84" height="99" rx="22"/>
+  <path class="seam" d="M -42 -91 h 84 M -42 -32 h 84"/>
   <rect class="dark" x="-6" y="-88" width="12" height="50" rx="4"/>
   <rect class="liquid" x="-3" y="-82" width="6" height="41" rx="2"/>
 }
@@ -83,10 +83,10 @@ view Pipes() {
 
 view Cabinet() {
   <rect class="steel" x="-36" y="-8" width="72" height="8"/>
-  <rect class="body" x="-40" y="-124" width="80" height="116" rx="4"/>
-  <rect class="dark" x="-28" y="-112" width="56" height="24" rx="2"/>
-  <circle class="liquid" cx="-14" cy="-100" r="4"/>
-  <circle class="handwheel" cx="14" cy="-100" r="4"/>
+  <rect class="body" x="-40" y="-116" width="80" height="108" rx="4"/>
+  <rect class="dark" x="-28" y="-107" width="56" height="22" rx="2"/>
+  <circle class="liquid" cx="-14" cy="-96" r="4"/>
+  <circle class="handwheel" cx="14" cy="-96" r="4"/>
   <path class="seam" d="M 0 -80 v 72 M -30 -30 h 20 M -30 -22 h 20 M 10 -30 h 20 M 10 -22 h 20"/>
 }
 

@@ -3,7 +3,6 @@ import ./equipment { Equipment, drawn_height }
 import ../rules/geometry { Point }
 import ../rules/load { Load, Part, eye_height, floor_height, half_span }
 import ../rules/rigging { Side }
-import ../wording { kilograms }
 
 const rail_height = eye_height - 12
 
@@ -55,7 +54,9 @@ view FrameLabel(part: Part) {
   <g transform="translate(0 {-rail_height - 9})">
     <rect class="plate" x="-60" y="-12" width="120" height="24" rx="4"/>
     <text class="name" x="-33" y="5">{part.kind.label}</text>
-    <text class="weight" x="22" y="5.5">{kilograms(part.kg)}</text>
+    <text class="weight" x="22" y="5.5">
+      {part.kg.with_commas()}<tspan class="unit">" kg"</tspan>
+    </text>
   </g>
 }
 
@@ -65,7 +66,7 @@ view LabeledPart(part: Part) {
     <text class="name" y={-drawn_height(part.kind) - 6}>{part.kind.label}</text>
   </g>
   <rect class="plate" x="-39" y="-25.5" width="78" height="23" rx="4"/>
-  <text class="weight" y="-8.5">{kilograms(part.kg)}</text>
+  <text class="weight" y="-8.5">{part.kg.with_commas()}<tspan class="unit">" kg"</tspan></text>
 }
 
 // The quartered circle that marks a center of gravity.

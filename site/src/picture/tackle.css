@@ -16,3 +16,8 @@ text { text-anchor: middle }
 
 .hint path { fill: white }
 .hint text { fill: var(--night); font-size: 17px; font-weight: 600 }
+
+@media (max-width: 32rem) {
+  .angle { font-size: 17px }
+  .pull { font-size: 21px; translate: 0 2px }
+}
