@@ -11,14 +11,6 @@
   scroll-margin: var(--gutter);
 }
 
-/* The picture keeps its shape and fits the window, and its scenery spills out to fill the stage. */
-svg {
-  width: min(100%, max(26rem, (100dvh - 8.5rem) * 620 / 652));
-  overflow: visible;
-}
-
-.planning svg { cursor: ew-resize; touch-action: pan-y pinch-zoom }
-
 .plumb { stroke: white; stroke-width: 1.5; stroke-dasharray: 3 6; opacity: 0.75 }
 .caption { fill: #ff9dbf; font-size: 16px; text-anchor: middle }
 .stencil { fill: #d9b44a; font-size: 12px; font-weight: 600; letter-spacing: 3px; text-anchor: middle }

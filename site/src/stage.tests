@@ -85,3 +85,16 @@ test "the hook can't be dragged once the load is in the air" {
   tab.pointer_up()
   expect tab.texts(css(".tilt dd")) == ["11.3°"]
 }
+
+test "a drag that outlasts its load doesn't move the next load's hook" {
+  tab = open_still_tab()
+  steps.plan(tab, 0, 1000, 900)
+  tab.point_at(css(picture), -72.0, -400.0)
+  tab.pointer_down()
+  tab.press_in("Right sling", "enter")
+  tab.press_in("Next load", "enter")
+  tab.point_at(css(picture), 600.0, -400.0)
+  tab.pointer_up()
+  tab.point_at(css(picture), 50.0, -400.0)
+  expect hook_position(tab) == "Not placed yet"
+}
