@@ -1,4 +1,5 @@
 import widgets/dialog
+import widgets/tooltips
 import ./debrief { Debrief }
 import ./habit_cards { HabitCards }
 import ./plan_form { PlanForm }
@@ -28,6 +29,7 @@ view Page() {
     "plan from a competent person."
   </footer>
   <dialog.ConfirmDialog/>
+  <tooltips.Tooltips/>
 }
 
 view DrillScreen() {

@@ -1,4 +1,4 @@
-import test_tabs { BrowserTab, css, open_tab, wait }
+import test_tabs { BrowserTab, css, open_tab, role, wait }
 import ./rules/samples { lopsided_attempt }
 import ./steps { lift, open_tab_after }
 
@@ -27,6 +27,13 @@ test "an underestimate is charted below the line, an overestimate above, and a w
   expect bar(tab, 2, "left") == "bottom:30% height:20%"
   expect bar(tab, 2, "right") == "bottom:50% height:30%"
   expect bar(tab, 3, "left") == "bottom:50% height:50%"
+}
+
+test "pointing at a lift in the chart gives its misses" {
+  tab = open_record()
+  tab.hover(css(`[aria-label^="Lift 2:"]`))
+  wait(1s)
+  expect tab.texts(role(:tooltip)) == ["Lift 2: left 313 kg under, right 360 kg over"]
 }
 
 test "the chart has the last twenty lifts" {
