@@ -36,6 +36,18 @@ pub proof fn settles_with_balance_point_under_hook(rig: Rig) {
   claim rig.settled(rig.load.balance_point()).y < 0.0
 }
 
+// A load that tipped the wrong way would teach a trainee to move the hook the wrong way.
+pub proof fn heavy_end_hangs_low(rig: Rig) {
+  spec offset = rig.load.balance_point().x - F64(rig.hook_x)
+  claim if offset <= -0.01 {
+    rig.settled(Side.left.eye()).y < rig.settled(Side.right.eye()).y
+  }
+
+  claim if offset >= 0.01 {
+    rig.settled(Side.left.eye()).y > rig.settled(Side.right.eye()).y
+  }
+}
+
 // The tilt in degrees, which is positive when the left end hangs low.
 pub fn Rig.tilt(self) -> F64 { @settled_turn().degrees() }
 
