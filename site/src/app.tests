@@ -9,6 +9,15 @@ test "every part is labeled where it stands, and the labels add up to the total"
   expect tab.texts(css(".part .weight")) == ["500 kg", "1,100 kg", "150 kg", "250 kg"]
   expect tab.attribute(css(".part", showing: "Motor"), "transform") == "translate(-160 0)"
   expect tab.texts(css(".gross dd")) == ["2,000 kg"]
+  expect tab.count(css(".part .motor, .part .pipes, .part .empty_tank")) == 3
+  expect tab.count(css(".part:has(.pipes)", showing: "150")) == 1
+}
+
+test "the picture is described for a screen reader" {
+  expect open_tab("/").name_of(css("#picture"))
+    == "A skid with pad eyes 4.8 m apart. "
+      + "Frame, 500 kg, at the middle. Motor, 1,100 kg, 1.60 m left of the middle. "
+      + "Pipes, 150 kg, 0.20 m left of the middle. Empty tank, 250 kg, 1.40 m right of the middle."
 }
 
 const disclaimers = ["never approves a real lift", "doesn’t approve a real lift"]

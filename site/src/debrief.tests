@@ -1,5 +1,6 @@
 import test_tabs { css, open_tab, wait }
-import ./steps { lift, open_still_tab, plan }
+import ./rules/samples { attempt_by, even_attempt, gearbox_load }
+import ./steps { lift, open_still_tab, open_tab_after, plan }
 
 with test_tabs
 
@@ -40,6 +41,8 @@ test "a poor lift gets each of its misses, in words and on the bars" {
   // The bars run to 2,332 kg.
   expect (tab.attribute(css(".right .fill"), "style") else "").contains("47.5%")
   expect (tab.attribute(css(".right .marker"), "style") else "").contains("60%")
+  band = tab.attribute(css(".right .band"), "style") else ""
+  expect band.contains("45.1%") and band.contains("9.5%")
 }
 
 test "a hook that's too far left drops the right end" {
@@ -60,4 +63,21 @@ test "a double click on the lift button doesn't skip the debrief that appears un
   tab.focus("Next load")
   tab.press("enter")
   expect tab.is_visible("Not placed yet")
+}
+
+test "a load that's heavy on the right names the right sling" {
+  tab = open_tab_after([attempt_by(:small_parts, gearbox_load(), 240)])
+  tab.click("Try again: lift 1")
+  lift(tab, 21, 1700, 1900)
+  wait(3s)
+  expect tab.is_visible("The right sling carried more, as you called it.")
+  expect tab.texts(css(".result strong")) == ["1,685 kg", "1,700 kg", "1,840 kg", "1,900 kg"]
+}
+
+test "no call is wrong when the slings carry the same" {
+  tab = open_tab_after([even_attempt(1, 1)])
+  tab.click("Try again: lift 1")
+  lift(tab, 0, 1100, 1000)
+  wait(3s)
+  expect tab.texts(css(".findings .good")).last() == "The slings carried nearly the same."
 }

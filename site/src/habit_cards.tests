@@ -27,3 +27,8 @@ test "each card has its own habit's strength and chance" {
   // Solving the least squares by hand gives leans of 6, 66 and 0, and so 31, 91 and 25 tickets.
   expect tab.texts(css(".habit small")).map(text => text.first_bytes(3)) == ["21%", "62%", "17%"]
 }
+
+test "a lean is put into words by its size" {
+  leans: List<Percent?> = [none, 19, 20, 54, 55]
+  expect leans.map(strength) == [:untested, :no_sign, :some_sign, :some_sign, :strong]
+}

@@ -98,3 +98,10 @@ test "a drag that outlasts its load doesn't move the next load's hook" {
   tab.point_at(css(picture), 50.0, -400.0)
   expect hook_position(tab) == "Not placed yet"
 }
+
+test "a hook that's placed at 1 m hangs over the ruler's 1 m" {
+  tab = open_tab("/")
+  tab.type("Hook position", "100")
+  expect tab.texts(css(".ruler text")) == ["2 m", "1 m", "0", "1 m", "2 m"]
+  expect center(tab, ".ruler text:nth-of-type(4)").x.is_near(center(tab, ".hook .link").x, 1.0)
+}

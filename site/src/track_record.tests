@@ -1,5 +1,5 @@
 import test_tabs { BrowserTab, css, open_tab, role, wait }
-import ./rules/samples { lopsided_attempt }
+import ./rules/samples { even_attempt, lopsided_attempt }
 import ./steps { lift, open_tab_after }
 
 with test_tabs
@@ -15,6 +15,11 @@ fn open_record() -> BrowserTab {
 
 test "the totals count right calls and well judged lifts" {
   expect open_record().texts(css(".totals dd")) == ["2 of 3", "1 of 3"]
+}
+
+test "a lift that was too close to call isn't counted as a call" {
+  tab = open_tab_after([even_attempt(1100, 1000), lopsided_attempt(-60, 1600, 1200)])
+  expect tab.texts(css(".totals dd")) == ["1 of 1", "2 of 2"]
 }
 
 fn bar(tab: BrowserTab, lift_number: Int, side: Str) -> Text {

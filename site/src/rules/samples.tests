@@ -52,3 +52,9 @@ pub fn attempt_by(habit: Habit?, load: Load, rise: Rise) -> Attempt {
 
   Attempt { rig, left_estimate: estimates[0], right_estimate: estimates[1] }
 }
+
+// A lift of a bare frame, whose slings both pull 1,000 kg.
+pub fn even_attempt(left: Estimate, right: Estimate) -> Attempt {
+  load = Load { parts: [Part { kind: :frame, x: 0, kg: 1200 }] }
+  Attempt { rig: Rig { load, hook_x: 0, rise: 180 }, left_estimate: left, right_estimate: right }
+}
