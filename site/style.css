@@ -62,12 +62,33 @@ main {
 
 .drill { display: grid; grid-template-columns: minmax(0, 1fr) 25rem; gap: var(--gutter) }
 
-.panel { display: grid; grid-template: auto 1fr / minmax(0, 1fr); padding: 1.25rem; border: 1px solid var(--border); border-radius: 14px; background: var(--card) }
+.panel {
+  display: grid;
+  grid-template: auto 1fr / minmax(0, 1fr);
+  padding: 1.25rem;
+  border: 1px solid var(--border);
+  border-radius: 14px;
+  background: var(--card);
+}
 
-.panel > header { display: flex; align-items: center; justify-content: space-between; gap: 0.5rem; margin-bottom: 1rem }
+.panel > header {
+  display: flex;
+  align-items: center;
+  justify-content: space-between;
+  gap: 0.5rem;
+  margin-bottom: 1rem;
+}
+
 .panel h2 { margin: 0; font-size: 1.35rem; outline: none }
 
-.hoisting { display: flex; align-items: center; justify-content: center; gap: 0.6rem; min-height: 26rem; font-size: 1.1rem }
+.hoisting {
+  display: flex;
+  align-items: center;
+  justify-content: center;
+  gap: 0.6rem;
+  min-height: 26rem;
+  font-size: 1.1rem;
+}
 
 /* Both of the page’s tables stand on cards. */
 main tr, main thead th { --row-background: var(--card) }
@@ -77,7 +98,13 @@ main thead th { background: var(--card) }
 .report > header h2 { margin: 0; font-size: 1.25rem }
 .report > header p { margin: 0.15rem 0 0; color: var(--muted-foreground) }
 
-.limits { max-width: 48rem; margin-inline: auto; padding: 0 var(--gutter) 2.5rem; color: var(--muted-foreground); text-align: center }
+.limits {
+  max-width: 48rem;
+  margin-inline: auto;
+  padding: 0 var(--gutter) 2.5rem;
+  color: var(--muted-foreground);
+  text-align: center;
+}
 
 @media (max-width: 56rem) {
   .drill { grid-template-columns: minmax(0, 1fr) }

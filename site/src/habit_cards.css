@@ -1,4 +1,8 @@
-.cards { display: grid; grid-template-columns: repeat(auto-fit, minmax(min(19rem, 100%), 1fr)); gap: var(--gutter) }
+.cards {
+  display: grid;
+  grid-template-columns: repeat(auto-fit, minmax(min(19rem, 100%), 1fr));
+  gap: var(--gutter);
+}
 
 .habit {
   display: grid;
@@ -13,12 +17,39 @@
 
 .habit h3, .habit p { margin: 0 }
 .habit h3 { font-size: 1rem }
-.habit footer { display: flex; grid-column: 1 / -1; align-items: center; justify-content: space-between; gap: 0.5rem }
 
-.gauge { grid-column: 1 / -1; height: 0.5rem; margin-block: 0.6rem 0.4rem; border-radius: 1rem; background: var(--secondary) }
-.gauge span { display: block; height: 100%; border-radius: inherit; background: currentColor; transition: width 0.6s }
+.habit footer {
+  display: flex;
+  grid-column: 1 / -1;
+  align-items: center;
+  justify-content: space-between;
+  gap: 0.5rem;
+}
 
-.sketch { grid-row: span 2; border-radius: 8px; background: var(--night); fill: none; stroke-linejoin: round }
+.gauge {
+  grid-column: 1 / -1;
+  height: 0.5rem;
+  margin-block: 0.6rem 0.4rem;
+  border-radius: 1rem;
+  background: var(--secondary);
+}
+
+.gauge span {
+  display: block;
+  height: 100%;
+  border-radius: inherit;
+  background: currentColor;
+  transition: width 0.6s;
+}
+
+.sketch {
+  grid-row: span 2;
+  border-radius: 8px;
+  background: var(--night);
+  fill: none;
+  stroke-linejoin: round;
+}
+
 .slings { stroke: #d3dfe8; stroke-width: 1.5 }
 .frame { stroke: var(--safety-yellow); stroke-width: 3 }
 .heavy { fill: #ff4f8b }

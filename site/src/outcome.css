@@ -12,10 +12,23 @@ h4, p, ul { margin: 0 }
 .result strong { color: var(--foreground) }
 .result .miss { justify-self: end }
 
-.bar { position: relative; grid-column: 1 / -1; height: 0.8rem; margin-bottom: 0.45rem; border-radius: 4px; background: var(--secondary) }
+.bar {
+  position: relative;
+  grid-column: 1 / -1;
+  height: 0.8rem;
+  margin-bottom: 0.45rem;
+  border-radius: 4px;
+  background: var(--secondary);
+}
+
 .bar span { position: absolute }
 .fill { inset: 0 auto 0 0; border-radius: 4px 0 0 4px; background: var(--sling) }
-.band { inset-block: -3px; border-radius: 3px; background: color-mix(in srgb, var(--success-mark) 30%, transparent) }
+
+.band {
+  inset-block: -3px;
+  border-radius: 3px;
+  background: color-mix(in srgb, var(--success-mark) 30%, transparent);
+}
 
 .marker {
   top: 0.45rem;
@@ -26,5 +39,13 @@ h4, p, ul { margin: 0 }
   clip-path: polygon(50% 0, 100% 100%, 0 100%);
 }
 
-.tip { display: grid; grid-template-columns: 1.2rem 1fr; gap: 0.5rem; padding: 0.6rem 0.75rem; border-radius: 10px; background: var(--secondary) }
+.tip {
+  display: grid;
+  grid-template-columns: 1.2rem 1fr;
+  gap: 0.5rem;
+  padding: 0.6rem 0.75rem;
+  border-radius: 10px;
+  background: var(--secondary);
+}
+
 .tip :global(svg) { margin-top: 0.2em; color: var(--primary-text) }

@@ -16,7 +16,13 @@ input[type="range"] { width: 100% }
 }
 
 .position { font-weight: 600; text-align: center }
-.prediction { padding: 0.5rem; border-radius: 8px; background: var(--secondary); text-align: center }
+
+.prediction {
+  padding: 0.5rem;
+  border-radius: 8px;
+  background: var(--secondary);
+  text-align: center;
+}
 
 .estimate { display: grid; grid-template-columns: 1fr 8rem; gap: 0.25rem 1rem; align-items: center }
 .estimate label { display: block; font-weight: 600 }

@@ -10,5 +10,11 @@
   text-align: center;
 }
 
-.sheet { padding: 0.4rem 1rem; border: 1px solid var(--border); border-radius: 14px; background: var(--card) }
+.sheet {
+  padding: 0.4rem 1rem;
+  border: 1px solid var(--border);
+  border-radius: 14px;
+  background: var(--card);
+}
+
 .sheet :global(tbody tr:last-child td) { border-bottom: none }

@@ -13,11 +13,25 @@
 
 .plumb { stroke: white; stroke-width: 1.5; stroke-dasharray: 3 6; opacity: 0.75 }
 .caption { fill: #ff9dbf; font-size: 16px; text-anchor: middle }
-.stencil { fill: #d9b44a; font-size: 12px; font-weight: 600; letter-spacing: 3px; text-anchor: middle }
+
+.stencil {
+  fill: #d9b44a;
+  font-size: 12px;
+  font-weight: 600;
+  letter-spacing: 3px;
+  text-anchor: middle;
+}
 
 .gauge { position: absolute; top: 1rem; display: block; margin: 0; pointer-events: none }
 .gauge dt { color: #b5c8d8; font-size: 0.8rem }
-.gauge dd { margin: 0; font-size: clamp(1.15rem, 2.4vw, 1.75rem); font-weight: 700; line-height: 1.15 }
+
+.gauge dd {
+  margin: 0;
+  font-size: clamp(1.15rem, 2.4vw, 1.75rem);
+  font-weight: 700;
+  line-height: 1.15;
+}
+
 .gross { left: 1.25rem }
 .tilt { right: 1.25rem; text-align: right }
 

@@ -2,9 +2,9 @@
 import ./picture/scenery { Deck, Ruler, Seascape }
 import ./picture/skid { BalanceMark, Skid }
 import ./picture/tackle { DragHint, Hook, Sling, SlingTag, moved_to }
-import ./rules/rigging { Side }
 import ./rules/geometry { Point }
 import ./rules/motion { Pose }
+import ./rules/rigging { Side }
 import ./rules/scoring { Estimate }
 import ./session
 import ./viewport { Viewport, sky_height, width }

@@ -13,6 +13,14 @@
 .handwheel { fill: #e5564a }
 .seam { fill: none; opacity: 0.35; stroke-width: 2 }
 .shine { stroke: white; stroke-width: 6; stroke-linecap: round; opacity: 0.8 }
-.bolts { fill: none; stroke-width: 3.5; stroke-linecap: round; stroke-dasharray: 0 9.42; opacity: 0.6 }
+
+.bolts {
+  fill: none;
+  stroke-width: 3.5;
+  stroke-linecap: round;
+  stroke-dasharray: 0 9.42;
+  opacity: 0.6;
+}
+
 .pipe-edge { fill: none; stroke-width: 16 }
 .pipe { fill: none; stroke: #b4c3cd; stroke-width: 13 }
