@@ -30,15 +30,14 @@ pub fn pose(rig: Rig, progress: F64) -> Pose {
 
   // The light end rises first, and the heavy end stays on the deck until it's lifted clear.
   lowest = corners().map(corner => turn.apply(corner - rig.hook()).y).min() else 0.0
-  gap = clearance * ease((progress - 0.12) / 0.45)
+  gap = clearance * ease((progress - 0.25) / 0.45)
   Pose { turn, pivot: rig.hook(), hook: Point { x: rig.hook().x, y: gap - lowest } }
 }
 
-// How much of its final tilt the load has. It overshoots, and dies away to 1.
+// How much of its final tilt the load has. It starts slowly, overshoots, and dies away to 1.
 fn swing(progress: F64) -> F64 {
-  1.0
-    - (1.0 - progress * progress).powi(3) * (1.0 - 0.9 * progress).powi(3)
-      * (3.5 * pi * progress).cos()
+  time = progress * progress.sqrt()
+  1.0 - (1.0 - time).powi(4) * (3.0 * pi * time).cos()
 }
 
 // Goes from 0 to 1 with a gentle start and stop.
@@ -59,6 +58,6 @@ pub fn camera(rig: Rig, progress: F64, width: F64, height: F64) -> Camera {
   right = (points.map(point => point.x).max() else 0.0) + room_for_tags
   top = max(settled.hook.y, points.map(point => point.y).max() else 0.0) + room_for_hook_block
   zoom = min(1.0, min(width / (right - left), height / top))
-  amount = ease(progress / 0.4)
+  amount = ease(progress / 0.3)
   Camera { zoom: 1.0 + (zoom - 1.0) * amount, shift: -(left + right) / 2.0 * zoom * amount }
 }
