@@ -57,7 +57,7 @@ view HabitCard(habit: Habit, lean: Percent?, chance: F64) {
     </div>
     <footer>
       <span class="badge {@level.tone}">{@level.label}</span>
-      <small>"{chance.to_fixed(0)}% chance in the next new load"</small>
+      <small>"{chance.to_fixed(0)}% of new loads"</small>
     </footer>
   </article>
 }
