@@ -26,7 +26,11 @@ pub fn Attempt.reading(self, side: Side) -> Reading {
   Reading { estimate, pull: @rig.pull(side) }
 }
 
-pub fn Attempt.priority(self) -> Int { @reading(:left).priority() + @reading(:right).priority() }
+pub fn Attempt.priority(self) -> Int {
+  claim never panics
+
+  @reading(:left).priority() + @reading(:right).priority()
+}
 
 // How far right of the balance point the hook was, in centimeters.
 pub fn Attempt.hook_miss(self) -> F64 { F64(@rig.hook_x) - @rig.load.balance_point().x }
@@ -35,6 +39,8 @@ pub fn Attempt.hook_miss(self) -> F64 { F64(@rig.hook_x) - @rig.load.balance_poi
 pub fn is_level(tilt: F64) -> Bool { tilt.abs().round_to(1) <= level_degrees }
 
 pub fn Attempt.verdict(self) -> Verdict {
+  claim never panics
+
   left = @reading(:left).accuracy()
   right = @reading(:right).accuracy()
   if left == :under or right == :under { return :underestimated }
@@ -49,6 +55,8 @@ pub fn heavier_side(left: Int, right: Int) -> Side? {
 }
 
 pub fn Attempt.call(self) -> Call {
+  claim never panics
+
   (left, right) = (@rig.pull(:left), @rig.pull(:right))
   if (left - right).abs() * 100 <= max(left, right) * even_percent { return :too_close_to_call }
   predicted = heavier_side(@left_estimate, @right_estimate)

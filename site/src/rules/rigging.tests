@@ -50,3 +50,24 @@ test "on a level load, shallower slings pull harder" (rise: Rise) {
   steep = Rig { ..shallow, rise: most_rise }
   for side in Side.all { expect shallow.exact_pull(side) > steep.exact_pull(side) }
 }
+
+// The pulls in the last two tests are from solving the triangle of forces separately.
+test "the heaviest load has the right pulls, with its weight at one end and the hook anywhere" {
+  (hook_x, rise, left, right) = each(
+    (-160, 100, 17_103, 65_077),
+    (-160, 300, 12_501, 54_199),
+    (0, 100, 32_173, 78_135),
+    (160, 100, 30_323, 65_927),
+    (160, 300, 10_365, 55_352),
+  )
+  load = Load { parts: List.filled(12, Part { kind: :full_tank, x: 200, kg: 5000 }) }
+  rig = Rig { load, hook_x, rise }
+  expect (rig.pull(:left), rig.pull(:right)) == (left, right)
+}
+
+test "on the lightest load, a sling that's taut can show no pull" {
+  load = Load { parts: [Part { kind: :full_tank, x: 200, kg: 1 }] }
+  rig = Rig { load, hook_x: -160, rise: 300 }
+  expect rig.exact_pull(:left).is_near(0.208, 0.001)
+  expect (rig.pull(:left), rig.pull(:right)) == (0, 1)
+}
