@@ -3,7 +3,7 @@
 import math { pi }
 import ./geometry { Point, Turn }
 import ./load { eye_height, half_span }
-import ./rigging { Rig }
+import ./rigging { Rig, Side }
 
 const clearance = 42.0
 
@@ -21,6 +21,10 @@ fn corners() -> List<Point> {
 pub fn pose(rig: Rig, progress: F64) -> Pose {
   claim if progress >= 1.0 { identical(result.turn, rig.settled_turn()) }
   claim identical(result.pivot, rig.hook())
+  claim result.hook.x == F64(rig.hook_x)
+
+  // This bound only keeps the rounding in `place` small.
+  claim if progress >= 1.0 { result.hook.y.abs() <= 3000.0 }
 
   turn = if progress >= 1.0 {
     rig.settled_turn()
@@ -29,9 +33,51 @@ pub fn pose(rig: Rig, progress: F64) -> Pose {
   }
 
   // The light end rises first, and the heavy end stays on the deck until it's lifted clear.
-  lowest = corners().map(corner => turn.apply(corner - rig.hook()).y).min() else 0.0
+  lowest = lowest_corner(turn, rig.hook())
   gap = clearance * ease((progress - 0.25) / 0.45)
   Pose { turn, pivot: rig.hook(), hook: Point { x: rig.hook().x, y: gap - lowest } }
+}
+
+// The height of the lowest corner, measured from the hook.
+fn lowest_corner(turn: Turn, hook: Point) -> F64 {
+  spec is_turn_in_range = turn.cosine.abs() <= 1.1 and turn.sine.abs() <= 1.1
+  spec is_hook_in_range = hook.x.abs() <= 500.0 and hook.y.abs() <= 500.0
+  claim if is_turn_in_range and is_hook_in_range { result.abs() <= 2000.0 }
+
+  corners().map(corner => turn.apply(corner - hook).y).min() else 0.0
+}
+
+// The picture puts the load where `pose` and `place` say, so the next three rules are about those
+// two.
+pub proof fn rests_with_balance_point_under_hook(rig: Rig, progress: F64) {
+  require progress >= 1.0
+
+  spec rest = pose(rig, progress)
+  claim (rest.place(rig.load.balance_point()).x - rest.hook.x).abs() <= 1e-8
+  claim rest.place(rig.load.balance_point()).y < rest.hook.y
+}
+
+pub proof fn rests_with_heavy_end_low(rig: Rig, progress: F64) {
+  require progress >= 1.0
+
+  spec rest = pose(rig, progress)
+  spec offset = rig.load.balance_point().x - F64(rig.hook_x)
+  claim if offset <= -0.01 {
+    rest.place(Side.left.eye()).y < rest.place(Side.right.eye()).y
+  }
+
+  claim if offset >= 0.01 {
+    rest.place(Side.left.eye()).y > rest.place(Side.right.eye()).y
+  }
+}
+
+// Every point of the load is placed where the rigging rules settle it, so the slings are drawn at
+// the angles for which their pulls were proved.
+pub proof fn rests_as_rigged(rig: Rig, progress: F64, point: Point) {
+  require progress >= 1.0
+
+  spec rest = pose(rig, progress)
+  claim identical(rest.place(point), rest.hook + rig.settled(point))
 }
 
 // How much of its final tilt the load has. It starts slowly, overshoots, and dies away to 1.
@@ -42,6 +88,8 @@ fn swing(progress: F64) -> F64 {
 
 // Goes from 0 to 1 with a gentle start and stop.
 fn ease(progress: F64) -> F64 {
+  claim if progress >= 1.0 { result == 1.0 }
+
   t = progress.clamp(0.0, 1.0)
   t * t * (3.0 - 2.0 * t)
 }

@@ -30,7 +30,8 @@ pub fn Rig.hook(self) -> Point { Point { x: F64(@hook_x), y: F64(eye_height + @r
 // How the load has turned about the hook once it's at rest.
 pub fn Rig.settled_turn(self) -> Turn { Turn.to_plumb(@load.balance_point() - @hook()) }
 
-// Where a point of the load comes to rest, measured from the hook.
+// Where a point of the load comes to rest, measured from the hook. The page doesn't call this, but
+// motion.stet proves that what it does call agrees.
 pub fn Rig.settled(self, point: Point) -> Point { @settled_turn().apply(point - @hook()) }
 
 pub proof fn settles_with_balance_point_under_hook(rig: Rig) {
