@@ -26,7 +26,25 @@ pub fn Attempt.reading(self, side: Side) -> Reading {
   Reading { estimate, pull: @rig.pull(side) }
 }
 
+// The claims below take a miss from here and not from `reading`, and spell out their own limits, so
+// that they don't share a slip with the code.
+pub spec fn Attempt.miss(self, side: Side) -> Int {
+  match side {
+    :left => @left_estimate - @rig.pull(:left)
+    :right => @right_estimate - @rig.pull(:right)
+  }
+}
+
+pub spec fn Attempt.is_far_under(self, side: Side) -> Bool {
+  @miss(side) * 100 < @rig.pull(side) * -5
+}
+
+spec fn Attempt.is_far_over(self, side: Side) -> Bool { @miss(side) * 100 > @rig.pull(side) * 15 }
+
+spec fn cost(miss: Int) -> Int { max(-3 * miss, miss) }
+
 pub fn Attempt.priority(self) -> Int {
+  claim result == cost(@miss(:left)) + cost(@miss(:right))
   claim never panics
 
   @reading(:left).priority() + @reading(:right).priority()
@@ -39,6 +57,10 @@ pub fn Attempt.hook_miss(self) -> F64 { F64(@rig.hook_x) - @rig.load.balance_poi
 pub fn is_level(tilt: F64) -> Bool { tilt.abs().round_to(1) <= level_degrees }
 
 pub fn Attempt.verdict(self) -> Verdict {
+  spec is_under = @is_far_under(:left) or @is_far_under(:right)
+  spec is_over = @is_far_over(:left) or @is_far_over(:right)
+  claim (result == :underestimated) == is_under
+  claim (result == :well_judged) == (is_level(@rig.tilt()) and not is_under and not is_over)
   claim never panics
 
   left = @reading(:left).accuracy()

@@ -3,6 +3,7 @@ import json { Json }
 import ./attempt { Attempt }
 import ./drill { Drill }
 import ./habits { Profile }
+import ./rigging { Side }
 
 // The attempts are oldest first, so lift number 1 is at index 0.
 pub data Logbook { attempts: List<Attempt> = [] }
@@ -21,8 +22,39 @@ pub fn Logbook.profile(self) -> Profile {
   habits.learn(first_tries.values())
 }
 
+// This doesn't use `drill_of`, so that it also checks what that takes for the same load.
+pub spec fn is_same_load(a: Attempt, b: Attempt) -> Bool {
+  a.rig.load == b.rig.load and a.rig.rise == b.rig.rise
+}
+
+pub spec fn Logbook.is_latest_try(self, index: Int) -> Bool {
+  0 <= index < @attempts.size and every later in index + 1..@attempts.size {
+    not is_same_load(@attempts[index], @attempts[later])
+  }
+}
+
+pub spec fn Logbook.needs_review(self, index: Int) -> Bool {
+  @is_latest_try(index) and @attempts[index].verdict() != :well_judged
+}
+
 // The loads whose latest try wasn't well judged, with the highest priority first.
 pub fn Logbook.review_list(self) -> List<Entry> {
+  // Every lift that needs review is listed, however old it is, and no other is.
+  claim every index in 0..@attempts.size {
+    if @needs_review(index) {
+      any entry in result { entry.number == index + 1 }
+    }
+  }
+
+  claim every entry in result {
+    @needs_review(entry.number - 1) and entry.attempt == @attempts[entry.number - 1]
+  }
+
+  // None is listed twice.
+  claim every later in 0..result.size {
+    every earlier in 0..later { result[earlier].number != result[later].number }
+  }
+
   claim every entry in result { entry.priority == entry.attempt.priority() }
   claim every later in 0..result.size {
     every earlier in 0..later { result[earlier].priority >= result[later].priority }
@@ -38,10 +70,63 @@ pub fn Logbook.review_list(self) -> List<Entry> {
   entries.sorted_by(entry => -entry.priority)
 }
 
+// The harm would be a trainee who guessed dangerously low, and was never sent back to that load.
+pub proof fn low_guess_stays_listed(logbook: Logbook, index: Int, side: Side) {
+  require logbook.is_latest_try(index)
+
+  claim if logbook.review_list() returns list {
+    if logbook.attempts[index].is_far_under(side) {
+      any entry in list { entry.number == index + 1 }
+    }
+  }
+}
+
+// Of two listed lifts, on any loads, one is under on a sling by as much as the other is over on a
+// sling, and they missed their other slings alike.
+pub proof fn underestimate_is_listed_above_overestimate(
+  logbook: Logbook,
+  low_side: Side,
+  high_side: Side,
+) {
+  claim if logbook.review_list() returns list {
+    every low in 0..list.size {
+      every high in 0..list.size {
+        if are_mirrored(list[low].attempt, low_side, list[high].attempt, high_side) { low < high }
+      }
+    }
+  }
+}
+
+spec fn are_mirrored(low: Attempt, low_side: Side, high: Attempt, high_side: Side) -> Bool {
+  low.miss(low_side) < 0
+    and high.miss(high_side) == -low.miss(low_side)
+    and low.miss(low_side.other()) == high.miss(high_side.other())
+}
+
 // The index of the latest attempt at each load.
 fn Logbook.latest_tries(self) -> List<Int> {
+  claim every index in result { @is_latest_try(index) }
+  claim every index in 0..@attempts.size {
+    if @is_latest_try(index) { result.has(index) }
+  }
+
+  claim every later in 0..result.size {
+    every earlier in 0..later { result[earlier] != result[later] }
+  }
+
   var latest = Map<Drill, Int>()
-  for index, attempt in @attempts { latest[drill_of(attempt)] = index }
+  for index, attempt in @attempts {
+    invariant every drill, found in latest {
+      0 <= found < index and drill == drill_of(@attempts[found])
+    }
+
+    invariant every done in 0..index {
+      latest.get(drill_of(@attempts[done])) is some(found) and done <= found
+    }
+
+    latest[drill_of(attempt)] = index
+  }
+
   latest.values()
 }
 

@@ -37,3 +37,17 @@ test "any logbook can be saved, read back and summed up" (logbook: Logbook) {
   expect logbook.review_list().size + logbook.count_well_judged() <= logbook.attempts.size
   _ = logbook.profile()
 }
+
+test "a miss stays listed through any number of later lifts at other loads" {
+  well_judged = List.filled_by(1000, i => missing_by(0, 101 + i % 200))
+  expect ranking([missing_by(-400, 100)] + well_judged) == [(1, 1200)]
+}
+
+test "the list has no limit" {
+  attempts = List.filled_by(200, i => missing_by(-400 - i, 100 + i))
+  expect ranking(attempts).map(((number, _)) => number) == List.filled_by(200, i => 200 - i)
+}
+
+test "a try with the hook somewhere else is still a try at the same load" {
+  expect ranking([lopsided_attempt(0, 1627, 1162), lopsided_attempt(-60, 1563, 1201)]) == []
+}

@@ -23,6 +23,10 @@ pub type Rise = Int where least_rise <= it <= most_rise
 pub data Rig { load: Load, hook_x: HookPosition, rise: Rise }
 pub Rig is Json
 
+pub spec fn Side.other(self) -> Side {
+  if self == :left { Side.right } else { Side.left }
+}
+
 pub fn Side.eye(self) -> Point { Point { x: F64(@eye_x), y: F64(eye_height) } }
 
 pub fn Rig.hook(self) -> Point { Point { x: F64(@hook_x), y: F64(eye_height + @rise) } }

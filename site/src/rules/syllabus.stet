@@ -41,7 +41,28 @@ pub fn second_look(entry: Entry) -> Lesson {
   Lesson { drill: drill_of(entry.attempt), purpose: :second_look(entry.number) }
 }
 
+// A lift that needs review, and wasn't the one just made.
+spec fn is_waiting(logbook: Logbook, index: Int) -> Bool {
+  logbook.needs_review(index) and index != logbook.attempts.size - 1
+}
+
 pub fn next_lesson(logbook: Logbook, seed: Int) -> Lesson {
+  // Every fifth lift is a second look if any load is waiting for one, and no other lift is.
+  spec lifts = logbook.attempts.size
+  claim (result.purpose is :second_look(_))
+    == (lifts % 5 == 4 and any index in 0..lifts { is_waiting(logbook, index) })
+
+  // It's at the very load that it names, and none that's waiting has a higher priority.
+  claim if result.purpose is :second_look(number) {
+    is_waiting(logbook, number - 1)
+      and result.drill == drill_of(logbook.attempts[number - 1])
+      and every index in 0..lifts {
+        if is_waiting(logbook, index) {
+          logbook.attempts[index].priority() <= logbook.attempts[number - 1].priority()
+        }
+      }
+  }
+
   if logbook.attempts.is_empty() {
     return Lesson { drill: opening_drill(), purpose: :testing(:visual_middle) }
   }
