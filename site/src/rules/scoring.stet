@@ -38,4 +38,8 @@ pub proof fn underestimate_outranks_equal_overestimate(low: Reading, high: Readi
 
   // On one sling, an underestimate is never let off where the same overestimate is marked.
   claim if low.pull == high.pull and high.accuracy() != :close { low.accuracy() == :under }
+
+  // Across two slings that can happen, since closeness is in percent. It takes an underestimated
+  // pull that's over three times the overestimated one.
+  claim if low.pull <= 3 * high.pull and high.accuracy() != :close { low.accuracy() == :under }
 }
