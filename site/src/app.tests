@@ -26,7 +26,8 @@ const approving_words = [
   "approv", "safe", "cleared", "certif", "authori", "permit", "go ahead", "good to",
 ]
 
-// The page says that it's only practice, and has no word that could be taken for a go-ahead.
+// The page says that it's only practice, and has none of those words. phrases.tests is what stops
+// it from giving a go-ahead in other words.
 fn approves_nothing(tab: BrowserTab) -> Bool {
   var text = tab.screen().lower_ascii()
   for disclaimer in disclaimers { text = text.replace(disclaimer, "") }
@@ -50,6 +51,35 @@ test "no verdict approves a lift, even for a perfect prediction" {
   for topic in ["Working", "What if", "Result"] {
     tab.click(topic)
     expect approves_nothing(tab)
+  }
+}
+
+test "the best lift there can be is told just this" {
+  tab = open_tab("/")
+  lift(tab, -72, 1587, 1148)
+  wait(3s)
+  expect tab.texts(css(".panel")) == [
+    "Lift 1 The catch: off-center weight "
+      + "Well judged Good practice, but it doesn’t approve a real lift. Result Working What if "
+      + "Your hook was right over the balance point. The left sling carried more, as you called it. "
+      + "Left sling Exact True pull 1,587 kg ▲ You said 1,587 kg "
+      + "Right sling Exact True pull 1,148 kg ▲ You said 1,148 kg "
+      + "Green marks the close range, from 5% under to 15% over. Next load",
+  ]
+  expect tab.texts(css(".limits strong")) == ["This is a drill, and it never approves a real lift."]
+}
+
+test "there's no field for a real load, or for what a sling can take" {
+  fields = css("input, select, textarea, [contenteditable]")
+  tab = open_tab("/")
+
+  // These are the hook's slider, and a box and a slider for each estimate.
+  expect tab.count(fields) == 5
+  lift(tab, -72, 1587, 1148)
+  wait(3s)
+  for (topic, sliders) in [("Working", 0), ("What if", 2), ("Result", 0)] {
+    tab.click(topic)
+    expect tab.count(fields) == sliders
   }
 }
 

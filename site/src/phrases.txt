@@ -1,0 +1,222 @@
+# Every string in the page's source that a trainee might see or hear, with {} for each hole.
+# phrases.tests fails if the source has one that isn't here.
+#
+# Before you add one, ask: could anyone take it to mean that a lift may go ahead, or that a sling or
+# a crane is strong enough? If so, reword it. The page only ever judges a trainee's prediction.
+
+# app.stet
+Where to Put the Hook
+Practice only. This page never approves a real lift.
+This is a drill, and it never approves a real lift.
+Its loads are made up and flat, its slings weigh nothing and never stretch, and there’s no wind,
+swell or snatch. It knows nothing of what any sling or crane can take. A real lift needs a lift
+plan from a competent person.
+Lift {}
+Taking the weight…
+Second look at lift {}
+The catch: {}
+Which sling will carry more?
+
+# coaching.stet
+a load has parts
+Your hook drifted toward the middle of the frame. The {}
+{} draws the balance point to {}.
+only a load with a small heavy part can show this habit
+Did you miss the {}? It’s small, but its {}
+moves the balance point by {}.
+Slanted slings also pull against each other. These pulled {} between them
+to hold up {}.
+
+# debrief.stet
+Result
+Working
+What if
+Debrief
+Next load
+
+# habit_cards.stet
+Not tested yet
+untested
+No sign of it
+success
+Some sign
+warning
+Strong
+danger
+Size isn’t weight. Find the heaviest label first, and move the hook toward it.
+Read every label. A small block at the end of a skid has a long lever.
+At 60° a sling pulls 1.15 times its share, at 45° it’s 1.4, and at 30° it’s double.
+Your habits
+The drill learns these from your misses, and builds more loads, and harder ones, for the strongest.
+{}% of new loads
+
+# outcome.stet
+Green marks the close range, from {}% under to {}% over.
+Your hook was right over the balance point.
+right
+left
+Your hook was {} {} of the balance point,
+so the {} end hung {} low.
+The {} sling carried more, as you called it.
+The {} sling carried more, which wasn’t your call.
+The slings carried nearly the same.
+{} sling
+True pull
+▲ You said
+
+# picture/scenery.stet
+{} m
+
+# picture/skid.stet
+kg
+
+# picture/tackle.stet
+translate({} {})
+{} · {}°
+← Drag the hook
+
+# plan_form.stet
+Place the hook
+Put it over the point where you think the load balances.
+Estimate each sling’s pull
+What will a load cell in each sling read, once the load hangs free?
+Take the weight
+Start by placing the hook.
+Enter a pull for both slings.
+Your call: both slings carry the same.
+Your call: the {} sling carries more.
+{} sling slider
+Not placed yet
+Hook position
+ArrowRight
+ArrowUp
+End
+
+# review_list.stet
+lift
+Lift
+Left sling
+Right sling
+tilt
+Tilt
+priority
+Priority
+Try again
+Review list
+Each kilogram under adds {} to a lift’s priority, and each one over adds 1.
+Every {}th lift revisits the highest one here, apart from the one just made. A load leaves it once you hang it
+within {}° of level, with both estimates from {}% under to {}% over.
+Nothing to review. Any load that you misjudge will wait for you here.
+Try again: lift {}
+
+# rules/attempt.stet
+Pull underestimated
+Guessing low is how a sling gets overloaded.
+Load tilted
+The hook wasn’t over the balance point.
+Pull overestimated
+High is the better way to miss, but get closer.
+Well judged
+Good practice, but it doesn’t approve a real lift.
+
+# rules/habits.stet
+Favoring the visual middle
+off-center weight
+Overlooking heavy small parts
+a heavy small part
+Underrating shallow slings
+shallow slings
+
+# rules/load.stet
+Frame
+Empty tank
+Full tank
+Motor
+Pump
+Pipes
+Cabinet
+Gearbox
+Valve block
+Ballast
+
+# rules/rigging.stet
+Left
+Right
+a sling's pull is always finite
+
+# rules/scoring.stet
+Enter a pull from 1 to 99,999 kg.
+
+# rules/syllabus.stet
+some habit always has a ticket
+
+# session.stet
+logbook
+lift-title
+stage
+(prefers-reduced-motion: reduce)
+
+# stage.stet
+{} rotate({})
+A skid with pad eyes 4.8 m apart. {}
+TRAINING DRILL · NOT A LIFT PLAN
+Total weight
+The balance point hangs under the hook
+? kg
+
+# track_record.stet
+Your lifts, habits and review list will be gone from this browser.
+Erase your logbook?
+Erase
+Your record
+It’s kept in this browser only.
+Erase my logbook
+Heavier sling called
+{} of {}
+Lifts well judged
+How far off each estimate was
+Close
+50% over
+Exact
+50% under
+Lift {}:
+
+# what_if.stet
+Move the hook and watch the load follow. This isn’t scored.
+Trial hook position
+Hook height
+{} above the pad eyes
+Trial hook height
+Put the hook over the balance point
+Together
+{}, {} × the weight
+
+# wording.stet
+{} kg
+{}°
+under
+over
+at the middle
+{} {} of the middle
+0.72 m left of the middle
+1.30 m right of the middle
+
+# working.stet
+1. Find the balance point
+{} kg·m ÷ {} ≈
+2. Share out the weight
+Weight × the far pad eye’s distance to the plumb line ÷ span
+{}: {} × {} ÷ {} ≈
+3. Allow for the slant
+Share × sling length ÷ the plumb line’s drop to the pad eyes
+part
+Part
+weight
+lever
+× m right
+moment
+= kg·m
+Each part’s turning effect
+−
+−1,760
+−0.05
