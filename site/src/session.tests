@@ -1,15 +1,11 @@
 import test_tabs { BrowserTab, css, open_blank_tab, open_tab, wait }
-import ./steps { lift_and_go_on, plan }
+import ./steps { kilograms_in, lift_and_go_on, plan }
 
 with test_tabs
 
 fn title(tab: BrowserTab) -> Text { tab.texts(css("#lift-title")).join("") }
 
 fn labels(tab: BrowserTab) -> List<Text> { tab.texts(css(".part .weight")) }
-
-fn kilograms_in(label: Str) -> Int {
-  label.replace(",", "").replace(" kg", "").to_int() else panic("that isn't a weight")
-}
 
 test "the next load is a new one, with a blank plan" {
   tab = open_tab("/")

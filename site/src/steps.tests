@@ -37,3 +37,7 @@ pub fn open_tab_after(attempts: List<Attempt>) -> BrowserTab {
   tab.visit("/")
   tab
 }
+
+pub fn kilograms_in(label: Str) -> Int {
+  label.replace(",", "").replace(" kg", "").to_int() else panic("that isn't a weight")
+}

@@ -1,0 +1,116 @@
+// These tests measure the picture in a real browser, so they see a part that's misplaced by any
+// view or style sheet.
+import random
+import test_tabs { BoundingBox, BrowserTab, css, wait }
+import ../rules/attempt { Attempt }
+import ../rules/habits { Habit }
+import ../rules/load { Kind }
+import ../rules/rigging { Rig }
+import ../rules/yard
+import ../steps { kilograms_in, lift, open_tab_after }
+
+with test_tabs
+
+fn center(box: BoundingBox) -> Point {
+  Point { x: box.x + box.width / 2.0, y: box.y + box.height / 2.0 }
+}
+
+// Where a drawing's pad eyes are on the screen. They're 480 cm apart and 190 cm up, which gives its
+// scale and its turn.
+data PadEyes { left: Point, right: Point }
+
+fn pad_eyes(tab: BrowserTab, drawing: Str) -> PadEyes {
+  PadEyes {
+    left: center(tab.bounding_box(css("{drawing} .left .eye"))),
+    right: center(tab.bounding_box(css("{drawing} .right .eye"))),
+  }
+}
+
+// The point of the skid, in centimeters, that's drawn in the middle of a box.
+fn PadEyes.measure(self, box: BoundingBox) -> Point {
+  (span, offset) = (@right - @left, center(box) - (@left + @right) * 0.5)
+  scale = 480.0 / (span.x * span.x + span.y * span.y)
+  Point {
+    x: (offset.x * span.x + offset.y * span.y) * scale,
+    y: 190.0 + (offset.x * span.y - offset.y * span.x) * scale,
+  }
+}
+
+// How far right of the skid's middle each match is drawn, to the nearest centimeter.
+fn places(tab: BrowserTab, drawing: Str, selector: Str) -> List<Int> {
+  eyes = pad_eyes(tab, drawing)
+  boxes = tab.bounding_boxes(css("{drawing} {selector}"))
+  boxes.map(box => eyes.measure(box).x.round().to_int_clamped())
+}
+
+// The page sets any load that's been misjudged, as a second look.
+fn open_load(rig: Rig) -> BrowserTab {
+  tab = open_tab_after([Attempt { rig, left_estimate: 1, right_estimate: 99_999 }])
+  tab.set_frame_rate(2)
+  tab.click("Try again: lift 1")
+  tab
+}
+
+test "every kind of part is drawn where it stands, on the deck and in the review list" {
+  direction = each(1, -1)
+  parts = Kind.all.map(kind => Part { kind, x: direction * 20 * Int(kind), kg: 1000 + Int(kind) })
+  tab = open_load(Rig { load: Load { parts }, hook_x: 0, rise: 240 })
+  for part in parts[1..] {
+    drawing = ".equipment.{part.kind.name}"
+    expect places(tab, "#skid", drawing) == [part.x]
+    expect places(tab, ".thumbnail", drawing) == [part.x]
+
+    labels = ".part:has({drawing}) text"
+    expect tab.texts(css(labels)) == [part.kind.label, "1,00{Int(part.kind)} kg"]
+    expect places(tab, "#skid", labels) == [part.x, part.x]
+  }
+}
+
+// Lifts a load, and weighs it from its picture alone.
+fn expect_true_picture(rig: Rig) {
+  tab = open_load(rig)
+  lift(tab, rig.hook_x, 1, 1)
+  wait(3s)
+
+  weights = tab.texts(css("#skid .weight")).map(kilograms_in)
+  expect weights == rig.load.parts.map(part => part.kg)
+  expect tab.texts(css("#skid .name")) == rig.load.parts.map(part => Text(part.kind.label))
+  expect tab.texts(css(".gross dd")).map(kilograms_in) == [weights.sum()]
+
+  xs = places(tab, "#skid", ".plate")
+  expect xs == rig.load.parts.map(part => part.x)
+
+  // No label gives a part's height, so that has to come from its kind.
+  var balance = Point {}
+  for i, part in rig.load.parts {
+    share = F64(weights[i]) / F64(weights.sum())
+    balance = balance + Point { x: F64(xs[i]), y: F64(part.kind.center) } * share
+  }
+
+  eyes = pad_eyes(tab, "#skid")
+  (mark, hook) = (tab.bounding_box(css(".balance .halo")), tab.bounding_box(css(".hook .link")))
+  expect (eyes.measure(mark) - balance).length() < 0.5
+  expect (eyes.measure(hook) - Point { x: F64(rig.hook_x), y: F64(190 + rig.rise) }).length() < 0.5
+  expect center(mark).x.is_near(center(hook).x, 0.5) and center(mark).y > center(hook).y
+}
+
+// A generated Rig would open the browser 200 times, so the next two tests use a few seeds.
+test "the loads that the page builds are drawn with their totals, and hang under the hook" {
+  var rng = random.new(each(0..3))
+  drill =
+    yard.build(each(Habit.visual_middle, Habit.small_parts, Habit.shallow_slings), 50, edit rng)
+  expect_true_picture(Rig { load: drill.load, hook_x: rng.between(-160, 160), rise: drill.rise })
+}
+
+test "loads of 1 to 12 random parts are drawn with their totals, and hang under the hook" {
+  size = each(1, 2, 5, 9, 12)
+  var rng = random.new(size)
+  parts = List.filled_by(size, _ => Part {
+    kind: Kind.all[rng.below(Kind.all.size)],
+    x: rng.between(-200, 200),
+    kg: rng.between(1, 5000),
+  })
+
+  (hook_x, rise) = (rng.between(-160, 160), rng.between(100, 300))
+  expect_true_picture(Rig { load: Load { parts }, hook_x, rise })
+}
