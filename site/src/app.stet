@@ -11,6 +11,9 @@ import ./track_record { TrackRecord }
 
 claim before session.erase_logbook() { dialog.confirm returned true }
 
+// Nothing else can change the saved logbook, and so take a miss off the review list.
+claim never uses Storage.set except [session.lift, session.erase_logbook]
+
 view Page() {
   <header class="masthead">
     <h1><img src="/hook.svg" alt=""/>"Where to Put the Hook"</h1>

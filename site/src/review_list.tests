@@ -1,6 +1,8 @@
+import json
 import test_tabs { css, open_tab, wait }
 import ./rules/attempt { Attempt }
 import ./rules/drill
+import ./rules/logbook { Logbook }
 import ./rules/rigging { Rig }
 import ./rules/samples { lopsided_attempt, lopsided_load }
 import ./steps { lift, lift_and_go_on, open_tab_after }
@@ -57,4 +59,30 @@ test "a long list is in pages, with the highest priority on the first" {
   expect tab.texts(css(".review .lift strong")) == List.filled_by(25, i => "Lift {30 - i}")
   tab.click("Next page")
   expect tab.texts(css(".review .lift strong")) == List.filled_by(5, i => "Lift {5 - i}")
+}
+
+test "a new lift keeps all of a long logbook, and the page lists every miss in it" {
+  // Each lift has shallower slings than the one before, and so is further under.
+  attempts = List.filled_by(120, i => Attempt {
+    rig: Rig { load: lopsided_load(), hook_x: -60, rise: 219 - i },
+    left_estimate: 100,
+    right_estimate: 100,
+  })
+
+  tab = open_tab_after(attempts)
+  tab.set_frame_rate(2)
+  tab.click("Try again: lift 120")
+  lift(tab, -60, 1, 2)
+  wait(3s)
+  saved = json.decode<Logbook>(tab.stored(:local, "logbook") else "")
+  expect saved.attempts
+    == attempts + [Attempt { ..attempts[119], left_estimate: 1, right_estimate: 2 }]
+
+  var listed = tab.texts(css(".review .lift strong"))
+  for _ in 0..4 {
+    tab.click("Next page")
+    listed += tab.texts(css(".review .lift strong"))
+  }
+
+  expect listed == ["Lift 121"] + List.filled_by(119, i => "Lift {119 - i}")
 }
