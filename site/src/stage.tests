@@ -77,6 +77,28 @@ test "on the screen, the balance mark ends up under the hook, and the slings on 
   expect (left.y > right.y) == (hook_x > -72)
 }
 
+test "a trial moves the hook, the slings and the load together" {
+  tab = open_still_tab()
+  lift(tab, 0, 1000, 900)
+  tab.click("What if")
+  tab.type("Trial hook position", each("-160", "110"))
+  tab.type("Trial hook height", each("100", "300"))
+  (mark, hook) = (center(tab, ".balance .halo"), center(tab, ".hook .link"))
+  expect mark.x.is_near(hook.x, 0.5) and mark.y > hook.y
+  for side in ["left", "right"] {
+    expect (center(tab, ".{side} .shackle") - center(tab, "#skid .{side} .eye")).length() < 0.5
+  }
+}
+
+test "the picture's warning is inside its frame, on a phone too" {
+  tab = open_still_tab()
+  tab.resize(each(340, 1400), 800)
+  lift(tab, -160, 1000, 900)
+  (frame, warning) = (tab.bounding_box(css("#stage")), tab.bounding_box(css(".stencil")))
+  expect frame.x <= warning.x and warning.x + warning.width <= frame.x + frame.width
+  expect frame.y <= warning.y and warning.y + warning.height <= frame.y + frame.height
+}
+
 test "the hook can't be dragged once the load is in the air" {
   tab = open_still_tab()
   lift(tab, 0, 1000, 900)

@@ -60,6 +60,10 @@ test "every kind of part is drawn where it stands, on the deck and in the review
     expect places(tab, "#skid", drawing) == [part.x]
     expect places(tab, ".thumbnail", drawing) == [part.x]
 
+    // A part's weight is as high as it looks.
+    middle = pad_eyes(tab, "#skid").measure(tab.bounding_box(css("#skid {drawing}")))
+    expect middle.y.is_near(F64(part.kind.center), 5.0)
+
     labels = ".part:has({drawing}) text"
     expect tab.texts(css(labels)) == [part.kind.label, "1,00{Int(part.kind)} kg"]
     expect places(tab, "#skid", labels) == [part.x, part.x]
