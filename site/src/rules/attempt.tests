@@ -36,3 +36,7 @@ test "nobody is marked wrong when the pulls are nearly even" {
   expect rig.pull(:left) < rig.pull(:right)
   expect Attempt { rig, left_estimate: 720, right_estimate: 700 }.call() == :too_close_to_call
 }
+
+test "a tilt either way is level up to the last one that's shown as 3.0°" {
+  expect [-3.06, -3.04, 0.0, 3.04, 3.06].map(is_level) == [false, true, true, true, false]
+}

@@ -1,4 +1,4 @@
-import ./samples { attempt_by, gearbox_load, lopsided_attempt, lopsided_load }
+import ./samples { attempt_by, even_attempt, gearbox_load, lopsided_attempt, lopsided_load }
 
 fn one_of_each(habit: Habit?) -> List<Attempt> {
   [
@@ -49,4 +49,10 @@ test "a single lift shows the sign of its habit" {
   expect signs(attempt_by(:shallow_slings, lopsided_load(), 110)) == [:shallow_slings]
   expect signs(lopsided_attempt(150, 1600, 1200)) == []
   for attempt in one_of_each(none) { expect signs(attempt) == [] }
+}
+
+test "a habit is untested again once 30 loads in a row haven't tested it" {
+  (testing, balanced) = (lopsided_attempt(0, 1627, 1162), even_attempt(1000, 1000))
+  expect learn([testing] + List.filled(29, balanced)).visual_middle is not none
+  expect learn([testing] + List.filled(30, balanced)).visual_middle is none
 }

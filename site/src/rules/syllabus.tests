@@ -45,3 +45,11 @@ test "the fifth lift brings back the top of the review list, unless that was the
   expect next_lesson(logbook, 0)
     == Lesson { drill: drill_of(logbook.attempts[1]), purpose: :second_look(2) }
 }
+
+test "only a trainee who underrates shallow slings is set the shallowest" {
+  seed = each(0..3)
+  (habitual, _) = play(:shallow_slings, 20, seed)
+  (accurate, _) = play(none, 20, seed)
+  expect habitual.attempts.any(attempt => attempt.rig.rise < 120)
+  expect accurate.attempts.all(attempt => attempt.rig.rise >= 130)
+}

@@ -1,6 +1,7 @@
 import ./habits { signs }
-import ./rigging { hook_reach }
+import ./rigging { HookPosition, Rig, Side, hook_reach }
 import ./samples { attempt_by }
+import ./scoring { Estimate }
 
 fn built(habit: Habit, lean: Percent, seed: Int) -> Drill {
   var rng = random.new(seed)
@@ -55,4 +56,15 @@ fn cost(habit: Habit, drill: Drill) -> F64 {
   } else {
     attempt.hook_miss().abs()
   }
+}
+
+test "wherever the hook is put, a built load's true pulls can be entered" (
+  habit: Habit,
+  lean: Percent,
+  seed: Int,
+  hook_x: HookPosition,
+) {
+  drill = built(habit, lean, seed)
+  rig = Rig { load: drill.load, hook_x, rise: drill.rise }
+  for side in Side.all { expect Estimate.of(rig.pull(side)) is not none }
 }
