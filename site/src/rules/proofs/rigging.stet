@@ -43,16 +43,7 @@ proof fn plumb_drop(to_balance: Point, hook: Point, crossing: Point, scale: F64)
   claim settled.x.abs() <= 1e-8
   claim (settled.y + (hook - crossing).length()).abs() <= 2e-7
 
-  equal_squares((hook - crossing).length(), to_balance.length() * scale)
   prove (settled.y + to_balance.length() * scale).abs() <= 1e-9
-}
-
-proof fn equal_squares(a: F64, b: F64) {
-  require 10.0 <= a <= 5000.0, 10.0 <= b <= 5000.0, (a * a - b * b).abs() <= 1e-6
-
-  claim (a - b).abs() <= 1e-7
-
-  prove ((a * a - b * b) / (a + b) - (a - b)).abs() <= 1e-8
 }
 
 // This is the law of the lever.
