@@ -86,3 +86,13 @@ test "a new lift keeps all of a long logbook, and the page lists every miss in i
 
   expect listed == ["Lift 121"] + List.filled_by(119, i => "Lift {119 - i}")
 }
+
+test "the page sets the highest on the list as the fifth lift" {
+  tab = open_tab_after(List.filled_by(4, i => Attempt {
+    rig: Rig { load: lopsided_load(), hook_x: -60, rise: 240 + i },
+    left_estimate: if i == 1 { 1160 } else { 1960 },
+    right_estimate: 1200,
+  }))
+
+  expect tab.texts(css("#lift-title, .purpose")) == ["Lift 5", "Second look at lift 2"]
+}
