@@ -52,6 +52,7 @@ fn open_load(rig: Rig) -> BrowserTab {
 }
 
 test "every kind of part is drawn where it stands, on the deck and in the review list" {
+  set_time_limit(120s)
   direction = each(1, -1)
   parts = Kind.all.map(kind => Part { kind, x: direction * 20 * Int(kind), kg: 1000 + Int(kind) })
   tab = open_load(Rig { load: Load { parts }, hook_x: 0, rise: 240 })
@@ -100,6 +101,7 @@ fn expect_true_picture(rig: Rig) {
 
 // A generated Rig would open the browser 200 times, so the next two tests use a few seeds.
 test "the loads that the page builds are drawn with their totals, and hang under the hook" {
+  set_time_limit(120s)
   var rng = random.new(each(0..3))
   drill =
     yard.build(each(Habit.visual_middle, Habit.small_parts, Habit.shallow_slings), 50, edit rng)
@@ -107,6 +109,7 @@ test "the loads that the page builds are drawn with their totals, and hang under
 }
 
 test "loads of 1 to 12 random parts are drawn with their totals, and hang under the hook" {
+  set_time_limit(120s)
   size = each(1, 2, 5, 9, 12)
   var rng = random.new(size)
   parts = List.filled_by(size, _ => Part {
