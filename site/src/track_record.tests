@@ -41,6 +41,14 @@ test "pointing at a lift in the chart gives its misses" {
   expect tab.texts(role(:tooltip)) == ["Lift 2: left 313 kg under, right 360 kg over"]
 }
 
+test "tabbing to a lift in the chart gives its misses" {
+  tab = open_record()
+  tab.press_in("Erase my logbook", "tab")
+  tab.press("tab")
+  wait(1s)
+  expect tab.texts(role(:tooltip)) == ["Lift 2: left 313 kg under, right 360 kg over"]
+}
+
 test "the chart has the last twenty lifts" {
   tab = open_tab_after(List.filled(23, lopsided_attempt(-60, 1600, 1200)))
   expect tab.texts(css(".column small")) == List.filled_by(20, i => "{i + 4}")
