@@ -1,5 +1,6 @@
-import test_tabs { BrowserTab, css, open_tab, wait }
-import ./steps { lift, lift_and_go_on }
+import test_tabs { BrowserTab, css, open_tab, role, wait }
+import ./rules/samples { lopsided_attempt }
+import ./steps { lift, lift_and_go_on, open_tab_after }
 
 with test_tabs
 
@@ -104,4 +105,25 @@ test "every screen fits a phone" {
     tab.click(topic)
     expect not tab.overflows_horizontally(css("html"))
   }
+}
+
+test "the Tab key brings up every tooltip on every screen" {
+  tab = open_tab_after([lopsided_attempt(-60, 1600, 1200), lopsided_attempt(0, 1000, 900)])
+  tab.set_frame_rate(2)
+  topic = each("", "Result", "Working", "What if")
+  if not topic.is_empty() {
+    lift(tab, 0, 1000, 900)
+    wait(3s)
+    tab.click(topic)
+  }
+
+  var seen = Set<Text>()
+  for _ in 0..30 {
+    tab.press("tab")
+    wait(1s)
+    for tip in tab.texts(role(:tooltip)) { seen.add(tip) }
+  }
+
+  // The browser's own tooltips only ever show for a pointer, so they count too.
+  expect seen.size > 0 and seen.size == tab.count(css("[data-tip], [title]"))
 }
