@@ -80,7 +80,7 @@ view LiftColumn(number: Int, attempt: Attempt) {
   live summary = "Lift {number}: "
     + Side.all.map(side => "{side.name} {wording.miss(attempt.reading(side).miss())}").join(", ")
 
-  <div class="column" role="img" aria-label={@summary} data-tip={@summary}>
+  <div class="column" role="img" tabindex="0" aria-label={@summary} data-tip={@summary}>
     for side in Side.all {
       percent = charted_percent(attempt.reading(side))
       <span
