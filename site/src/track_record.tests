@@ -1,4 +1,4 @@
-import test_tabs { BrowserTab, css, open_tab, role, wait }
+import test_tabs { BrowserTab, css, open_blank_tab, open_tab, role, wait }
 import ./rules/samples { even_attempt, lopsided_attempt }
 import ./steps { lift, open_tab_after }
 
@@ -75,4 +75,16 @@ test "erasing the logbook with a load in the air sets it down" {
   tab.click("Erase")
   wait(3s)
   expect tab.is_visible("Not placed yet") and tab.count(css(".balance")) == 0
+}
+
+test "erasing also removes a logbook that couldn't be read" {
+  tab = open_blank_tab()
+  tab.store(:local, "logbook", `{"attempts":[{"left_estimate":1234}]}`)
+  tab.visit("/")
+  lift(tab, 0, 1000, 900)
+  expect tab.stored(:local, "logbook.unread") is not none
+
+  tab.click("Erase my logbook")
+  tab.click("Erase")
+  expect tab.stored(:local, "logbook.unread") is none
 }
