@@ -1,4 +1,6 @@
-import test_tabs { BrowserTab, css, open_blank_tab, open_tab, role, wait }
+import json
+import test_tabs { BrowserTab, TabStorageArea, css, open_blank_tab, open_tab, role, wait }
+import ./rules/logbook { Logbook }
 import ./rules/samples { even_attempt, lopsided_attempt }
 import ./steps { lift, open_tab_after }
 
@@ -87,4 +89,26 @@ test "erasing also removes a logbook that couldn't be read" {
   tab.click("Erase my logbook")
   tab.click("Erase")
   expect tab.stored(:local, "logbook.unread") is none
+}
+
+fn is_stored_anywhere(tab: BrowserTab, text: Str) -> Bool {
+  TabStorageArea.all.any(area => {
+    tab.stored_keys(area).any(key => (tab.stored(area, key) else "").contains(text))
+  })
+}
+
+test "whatever was saved, no estimate is left anywhere in the browser after erasing" {
+  sound = json.encode(Logbook { attempts: [lopsided_attempt(0, 4321, 900)] })
+  damaged = sound.replace("240", "999")
+  from_a_later_version = sound.replace(`"left_estimate"`, `"note":"windy","left_estimate"`)
+  tab = open_blank_tab()
+  tab.store(:local, "logbook", each(sound, damaged, from_a_later_version))
+  tab.visit("/")
+  lift(tab, 0, 4321, 900)
+  expect is_stored_anywhere(tab, "4321")
+
+  tab.set_storage_full(each(false, true))
+  tab.click("Erase my logbook")
+  tab.click("Erase")
+  expect not is_stored_anywhere(tab, "4321") and tab.is_visible("Lift 1")
 }
