@@ -7,8 +7,9 @@ import ./rules/scoring { Estimate }
 import ./rules/syllabus { Lesson }
 
 const hoist_ms = 2600.0
+const logbook_key = "logbook"
 
-live saved = storage.slot("logbook", Logbook {})
+live saved = storage.slot(logbook_key, Logbook {})
 pub live logbook = @saved.value
 
 pub var lesson = draw_lesson()
@@ -63,6 +64,13 @@ pub fn next_load() { begin(draw_lesson()) }
 pub fn try_again(entry: Entry) { begin(syllabus.second_look(entry)) }
 
 pub fn erase_logbook() {
+  // Storage keeps spare copies under keys such as "logbook.unread". And a browser that refuses to
+  // save still lets a key be removed.
+  for key in Storage.keys(:local) {
+    if key.cut('.').0 == logbook_key { _ = Storage.set(:local, key, none) }
+  }
+
+  // This comes second, since a slot whose save has failed stops saving if its key then goes.
   @saved.set(Logbook {})
   next_load()
 }

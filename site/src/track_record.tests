@@ -111,4 +111,9 @@ test "whatever was saved, no estimate is left anywhere in the browser after eras
   tab.click("Erase my logbook")
   tab.click("Erase")
   expect not is_stored_anywhere(tab, "4321") and tab.is_visible("Lift 1")
+
+  tab.set_storage_full(false)
+  lift(tab, 0, 1000, 900)
+  tab.reload()
+  expect not is_stored_anywhere(tab, "4321") and tab.is_visible("Lift 2")
 }
