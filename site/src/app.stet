@@ -5,14 +5,15 @@ import ./habit_cards { HabitCards }
 import ./plan_form { PlanForm }
 import ./review_list { ReviewList }
 import ./rules/scoring { Estimate }
+import ./saved_logbook
 import ./session
 import ./stage { Stage }
 import ./track_record { TrackRecord }
 
-claim before session.erase_logbook() { dialog.confirm returned true }
+claim before saved_logbook.erase() { dialog.confirm returned true }
 
 // Nothing else can change the saved logbook, and so take a miss off the review list.
-claim never uses Storage.set except [session.lift, session.erase_logbook]
+claim never uses Storage.set except [saved_logbook.add, saved_logbook.erase]
 
 view Page() {
   <header class="masthead">

@@ -150,8 +150,10 @@ Enter a pull from 1 to 99,999 kg.
 # rules/syllabus.stet
 some habit always has a ticket
 
-# session.stet
+# saved_logbook.stet
 logbook
+
+# session.stet
 lift-title
 stage
 (prefers-reduced-motion: reduce)

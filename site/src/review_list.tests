@@ -87,6 +87,15 @@ test "a new lift keeps all of a long logbook, and the page lists every miss in i
   expect listed == ["Lift 121"] + List.filled_by(119, i => "Lift {119 - i}")
 }
 
+test "a new lift is added to a logbook of thousands, and changes nothing else in it" {
+  attempts = List.filled(2000, lopsided_attempt(0, 1000, 900))
+  tab = open_tab_after(attempts)
+  tab.click("Try again: lift 2000")
+  lift(tab, -60, 1, 2)
+  saved = json.decode<Logbook>(tab.stored(:local, "logbook") else "")
+  expect saved.attempts == attempts + [lopsided_attempt(-60, 1, 2)]
+}
+
 test "the page sets the highest on the list as the fifth lift" {
   tab = open_tab_after(List.filled_by(4, i => Attempt {
     rig: Rig { load: lopsided_load(), hook_x: -60, rise: 240 + i },

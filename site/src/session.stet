@@ -1,16 +1,14 @@
-// What the trainee is doing now, and the logbook that this browser keeps for them.
-import storage
+// What the trainee is doing now.
 import ./rules/attempt { Attempt }
-import ./rules/logbook { Entry, Logbook }
+import ./rules/logbook { Entry }
 import ./rules/rigging { HookPosition, Rig, hook_reach }
 import ./rules/scoring { Estimate }
 import ./rules/syllabus { Lesson }
+import ./saved_logbook
 
 const hoist_ms = 2600.0
-const logbook_key = "logbook"
 
-live saved = storage.slot(logbook_key, Logbook {})
-pub live logbook = @saved.value
+pub live logbook = saved_logbook.value
 
 pub var lesson = draw_lesson()
 
@@ -64,14 +62,7 @@ pub fn next_load() { begin(draw_lesson()) }
 pub fn try_again(entry: Entry) { begin(syllabus.second_look(entry)) }
 
 pub fn erase_logbook() {
-  // Storage keeps spare copies under keys such as "logbook.unread". And a browser that refuses to
-  // save still lets a key be removed.
-  for key in Storage.keys(:local) {
-    if key.cut('.').0 == logbook_key { _ = Storage.set(:local, key, none) }
-  }
-
-  // This comes second, since a slot whose save has failed stops saving if its key then goes.
-  @saved.set(Logbook {})
+  saved_logbook.erase()
   next_load()
 }
 
@@ -88,7 +79,7 @@ pub fn lift(left_estimate: Estimate, right_estimate: Estimate) {
 
   // The lift is logged before it's seen, so a reload can't take back a bad one.
   made = Attempt { rig: @rig, left_estimate, right_estimate }
-  @saved.change(it => it.attempts.push(made))
+  saved_logbook.add(made)
   @attempt = made
   @logged_as = @logbook.attempts.size
   Window.scroll_into_view("stage")
