@@ -43,6 +43,17 @@ test "a lift is logged once, even with Enter pressed twice and a reload in midai
   expect title(tab) == "Lift 2"
 }
 
+test "a reload keeps the load and a plan that hasn't been lifted" {
+  tab = open_tab("/")
+  lift_and_go_on(tab, 0, 1000, 900)
+  before = labels(tab)
+  plan(tab, 20, 1234, 1111)
+  tab.reload()
+  expect labels(tab) == before
+  expect ["Hook position", "Left sling", "Right sling"].map(field => tab.value(field))
+    == ["20", "1234", "1111"]
+}
+
 test "two tabs share a logbook, and neither loses its plan or its lift" {
   (first, second) = (open_tab("/"), open_tab("/"))
   plan(second, -72, 1600, 1200)
