@@ -54,6 +54,30 @@ test "a reload keeps the load and a plan that hasn't been lifted" {
     == ["20", "1234", "1111"]
 }
 
+type Move = place_hook | type_left | clear_left | slide_right | try_again | lift_and_go_on
+
+fn make(tab: BrowserTab, move: Move) {
+  match move {
+    :place_hook => tab.type("Hook position", "-35")
+    :type_left => tab.type("Left sling", "1234")
+    :clear_left => tab.type("Left sling", "")
+    :slide_right => tab.type("Right sling slider", "1110")
+    :try_again => tab.click(css(".review tr:first-child button"))
+    :lift_and_go_on => lift_and_go_on(tab, 0, 1000, 900)
+  }
+}
+
+test "however a plan was begun, a reload changes nothing on the page" {
+  set_time_limit(120s)
+  tab = open_tab("/")
+  tab.set_frame_rate(2)
+  lift_and_go_on(tab, 0, 1000, 900)
+  for _ in 0..2 { make(tab, Move.all[each(0..Move.all.size)]) }
+  before = tab.screen()
+  tab.reload()
+  expect tab.screen() == before
+}
+
 test "two tabs share a logbook, and neither loses its plan or its lift" {
   (first, second) = (open_tab("/"), open_tab("/"))
   plan(second, -72, 1600, 1200)
