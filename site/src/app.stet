@@ -4,8 +4,8 @@ import ./debrief { Debrief }
 import ./habit_cards { HabitCards }
 import ./plan_form { PlanForm }
 import ./review_list { ReviewList }
-import ./rules/scoring { Estimate }
 import ./saved_logbook
+import ./saved_plan
 import ./session
 import ./stage { Stage }
 import ./track_record { TrackRecord }
@@ -13,7 +13,7 @@ import ./track_record { TrackRecord }
 claim before saved_logbook.erase() { dialog.confirm returned true }
 
 // Nothing else can change the saved logbook, and so take a miss off the review list.
-claim never uses Storage.set except [saved_logbook.add, saved_logbook.erase]
+claim never uses Storage.set except [saved_logbook.add, saved_logbook.erase, saved_plan.keep]
 
 view Page() {
   <header class="masthead">
@@ -37,18 +37,15 @@ view Page() {
 }
 
 view DrillScreen() {
-  var left: Estimate? = none
-  var right: Estimate? = none
-
   <div class="drill">
-    <Stage left_estimate={@left} right_estimate={@right}/>
+    <Stage/>
     <div class="panel">
       <header>
         <h2 id="lift-title" tabindex="-1">"Lift {session.lift_number}"</h2>
         <PurposeBadge/>
       </header>
       match session.attempt {
-        none => <PlanForm left={edit @left} right={edit @right}/>
+        none => <PlanForm/>
         some(attempt) if session.is_settled => <Debrief attempt={attempt}/>
         some(_) => <p class="hoisting"><span class="spinner"></span>"Taking the weight…"</p>
       }
@@ -59,7 +56,7 @@ view DrillScreen() {
 // What a load was built to test is kept back until it's been lifted, or it would give the answer
 // away.
 view PurposeBadge() {
-  match session.lesson.purpose {
+  match session.plan.lesson.purpose {
     :second_look(number) => <span class="badge purpose">"Second look at lift {number}"</span>
     :testing(habit) if session.is_settled => <span class="badge purpose">
       "The catch: {habit.catch_label}"

@@ -153,6 +153,9 @@ some habit always has a ticket
 # saved_logbook.stet
 logbook
 
+# saved_plan.stet
+plan
+
 # session.stet
 lift-title
 stage

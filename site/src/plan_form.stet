@@ -5,10 +5,12 @@ import ./rules/scoring { Estimate }
 import ./session
 import ./wording
 
-pub view PlanForm(edit left: Estimate?, edit right: Estimate?) {
-  live is_ready = session.hook_x is not none and @left is not none and @right is not none
+pub view PlanForm() {
+  live left = session.plan.left_estimate
+  live right = session.plan.right_estimate
+  live is_ready = session.plan.hook_x is not none and @left is not none and @right is not none
 
-  <form on.submit={if @left is some(left) and @right is some(right) { session.lift(left, right) }}>
+  <form on.submit={session.lift()}>
     <section>
       <h3><span class="step">"1"</span>"Place the hook"</h3>
       <p class="muted">"Put it over the point where you think the load balances."</p>
@@ -17,8 +19,8 @@ pub view PlanForm(edit left: Estimate?, edit right: Estimate?) {
     <section>
       <h3><span class="step">"2"</span>"Estimate each sling’s pull"</h3>
       <p class="muted">"What will a load cell in each sling read, once the load hangs free?"</p>
-      <EstimateField side={:left} estimate={edit @left}/>
-      <EstimateField side={:right} estimate={edit @right}/>
+      <EstimateField side={:left}/>
+      <EstimateField side={:right}/>
     </section>
     <section>
       <p class="prediction" role="status">{prediction(@left, @right)}</p>
@@ -29,17 +31,19 @@ pub view PlanForm(edit left: Estimate?, edit right: Estimate?) {
 
 // Says what's still missing from the plan, or else what it predicts.
 fn prediction(left: Estimate?, right: Estimate?) -> Text {
-  if session.hook_x is none { return "Start by placing the hook." }
+  if session.plan.hook_x is none { return "Start by placing the hook." }
   (some(left_kg), some(right_kg)) = (left, right) else return "Enter a pull for both slings."
   side = heavier_side(left_kg, right_kg) else return "Your call: both slings carry the same."
   "Your call: the {side.name} sling carries more."
 }
 
-view EstimateField(side: Side, edit estimate: Estimate?) {
+view EstimateField(side: Side) {
+  var estimate = session.plan.estimate(side)
+
   // The slider's range depends on the weight alone, so that it gives nothing away.
   live most = 2 * session.rig.load.total()
 
-  <div class="estimate {side.name}">
+  <div class="estimate {side.name}" on.input={session.set_estimate(side, @estimate)}>
     <label class="sling-key" for="pull-{side.name}">"{side.label} sling"</label>
     <div class="input">
       <input id="pull-{side.name}" inputmode="numeric" autocomplete="off" value={edit @estimate}/>
@@ -59,7 +63,11 @@ view EstimateField(side: Side, edit estimate: Estimate?) {
 }
 
 view HookSlider() {
-  live position = if session.hook_x is some(x) { wording.place(F64(x)) } else { "Not placed yet" }
+  live position = if session.plan.hook_x is some(x) {
+    wording.place(F64(x))
+  } else {
+    "Not placed yet"
+  }
 
   <input
     type="range"

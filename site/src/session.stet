@@ -1,23 +1,21 @@
 // What the trainee is doing now.
 import ./rules/attempt { Attempt }
 import ./rules/logbook { Entry }
-import ./rules/rigging { HookPosition, Rig, hook_reach }
+import ./rules/plan { Plan }
+import ./rules/rigging { HookPosition, Rig, Side, hook_reach }
 import ./rules/scoring { Estimate }
 import ./rules/syllabus { Lesson }
 import ./saved_logbook
+import ./saved_plan
 
 const hoist_ms = 2600.0
 
 pub live logbook = saved_logbook.value
 
-pub var lesson = draw_lesson()
+pub var plan = saved_plan.value else Plan { lesson: draw_lesson() }
 
 // This goes up for each load that's set, so that the views can start over.
 pub var round = 0
-
-// This is none until the trainee has moved the hook. Until then it waits at the end of its reach,
-// since starting it at the middle would teach the very habit that the drill looks for.
-pub var hook_x: HookPosition? = none
 
 // This is none until the load is lifted.
 pub var attempt: Attempt? = none
@@ -30,10 +28,12 @@ pub var progress = 0.0
 // A rig that the trainee is trying out after the lift, which the picture shows in its place.
 var trial: Rig? = none
 
+// Until the trainee has moved the hook, it waits at the end of its reach, since starting it at the
+// middle would teach the very habit that the drill looks for.
 live planned = Rig {
-  load: @lesson.drill.load,
-  hook_x: @hook_x else hook_reach,
-  rise: @lesson.drill.rise,
+  load: @plan.lesson.drill.load,
+  hook_x: @plan.hook_x else hook_reach,
+  rise: @plan.lesson.drill.rise,
 }
 
 pub live rig = @trial else @planned
@@ -43,13 +43,19 @@ pub live is_settled = @progress >= 1.0
 
 pub live lift_number = if @is_planning { @logbook.attempts.size + 1 } else { @logged_as }
 
+// A plan is dropped once it's been lifted, or a reload would let it be logged again.
+task keep_plan {
+  restart on @plan, @is_planning
+
+  saved_plan.keep(if @is_planning { @plan } else { none })
+}
+
 fn draw_lesson() -> Lesson { syllabus.next_lesson(@logbook, Random.below(1_000_000_000)) }
 
 fn begin(lesson: Lesson) {
   hoist.stop()
-  @lesson = lesson
+  @plan = Plan { lesson }
   @round += 1
-  @hook_x = none
   @attempt = none
   @progress = 0.0
   @trial = none
@@ -67,15 +73,21 @@ pub fn erase_logbook() {
 }
 
 pub fn place_hook(x: HookPosition?) {
-  if @is_planning { @hook_x = x }
+  if @is_planning { @plan.hook_x = x }
+}
+
+pub fn set_estimate(side: Side, estimate: Estimate?) {
+  if side == :left { @plan.left_estimate = estimate } else { @plan.right_estimate = estimate }
 }
 
 pub fn try_out(rig: Rig?) {
   if @is_settled { @trial = rig }
 }
 
-pub fn lift(left_estimate: Estimate, right_estimate: Estimate) {
-  if not @is_planning or @hook_x is none { return }
+pub fn lift() {
+  if not @is_planning or @plan.hook_x is none { return }
+  left_estimate = @plan.left_estimate else return
+  right_estimate = @plan.right_estimate else return
 
   // The lift is logged before it's seen, so a reload can't take back a bad one.
   made = Attempt { rig: @rig, left_estimate, right_estimate }

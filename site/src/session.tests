@@ -1,5 +1,6 @@
 import test_tabs { BrowserTab, css, open_blank_tab, open_tab, wait }
-import ./steps { kilograms_in, lift_and_go_on, plan }
+import ./rules/samples { lopsided_attempt }
+import ./steps { kilograms_in, lift_and_go_on, open_tab_after, plan }
 
 with test_tabs
 
@@ -40,7 +41,7 @@ test "a lift is logged once, even with Enter pressed twice and a reload in midai
   tab.press("enter")
   wait(500ms)
   tab.reload()
-  expect title(tab) == "Lift 2"
+  expect title(tab) == "Lift 2" and tab.is_visible("Not placed yet")
 }
 
 test "a reload keeps the load and a plan that hasn't been lifted" {
@@ -69,9 +70,8 @@ fn make(tab: BrowserTab, move: Move) {
 
 test "however a plan was begun, a reload changes nothing on the page" {
   set_time_limit(120s)
-  tab = open_tab("/")
+  tab = open_tab_after([lopsided_attempt(0, 1000, 900)])
   tab.set_frame_rate(2)
-  lift_and_go_on(tab, 0, 1000, 900)
   for _ in 0..2 { make(tab, Move.all[each(0..Move.all.size)]) }
   before = tab.screen()
   tab.reload()
@@ -82,6 +82,7 @@ test "two tabs share a logbook, and neither loses its plan or its lift" {
   (first, second) = (open_tab("/"), open_tab("/"))
   plan(second, -72, 1600, 1200)
   steps.lift(first, 0, 1000, 900)
+  second.reload()
   second.click("Take the weight")
   wait(3s)
   expect (title(first), title(second)) == ("Lift 1", "Lift 2")

@@ -5,7 +5,6 @@ import ./picture/tackle { DragHint, Hook, Sling, SlingTag, moved_to }
 import ./rules/geometry { Point }
 import ./rules/motion { Pose }
 import ./rules/rigging { Side }
-import ./rules/scoring { Estimate }
 import ./session
 import ./viewport { Viewport, sky_height, width }
 import ./wording
@@ -15,7 +14,7 @@ fn skid_transform(pose: Pose) -> Text {
   "{moved_to(pose.place(Point {}))} rotate({(-pose.turn.degrees()).to_fixed(3)})"
 }
 
-pub view Stage(left_estimate: Estimate?, right_estimate: Estimate?) {
+pub view Stage() {
   live load = session.rig.load
   live pose = motion.pose(session.rig, session.progress)
   live camera = motion.camera(session.rig, session.progress, F64(width), F64(sky_height))
@@ -32,7 +31,7 @@ pub view Stage(left_estimate: Estimate?, right_estimate: Estimate?) {
             <BalanceMark at={@load.balance_point()}/>
           }
         </g>
-        <Tackle pose={@pose} left_estimate={left_estimate} right_estimate={right_estimate}/>
+        <Tackle pose={@pose}/>
       </g>
       <text class="stencil" y="54">"TRAINING DRILL · NOT A LIFT PLAN"</text>
     </Viewport>
@@ -49,8 +48,8 @@ pub view Stage(left_estimate: Estimate?, right_estimate: Estimate?) {
   </div>
 }
 
-view Tackle(pose: Pose, left_estimate: Estimate?, right_estimate: Estimate?) {
-  live is_placed = session.hook_x is not none
+view Tackle(pose: Pose) {
+  live is_placed = session.plan.hook_x is not none
 
   if @is_placed { <path class="plumb" d="M {pose.hook.x} {-pose.hook.y} V 0"/> }
   if session.is_settled {
@@ -60,12 +59,7 @@ view Tackle(pose: Pose, left_estimate: Estimate?, right_estimate: Estimate?) {
     eye = pose.place(side.eye())
     <Sling side={side} hook={pose.hook} eye={eye} is_slack={not @is_placed}/>
     if @is_placed {
-      <SlingTag
-        side={side}
-        hook={pose.hook}
-        eye={eye}
-        pull={pull_label(side, if side == :left { left_estimate } else { right_estimate })}
-      />
+      <SlingTag side={side} hook={pose.hook} eye={eye} pull={pull_label(side)}/>
     }
   }
   <Hook at={pose.hook}/>
@@ -73,7 +67,7 @@ view Tackle(pose: Pose, left_estimate: Estimate?, right_estimate: Estimate?) {
 }
 
 // A tag has the trainee's estimate until the load has settled, and then the true pull.
-fn pull_label(side: Side, estimate: Estimate?) -> Text {
+fn pull_label(side: Side) -> Text {
   if session.is_settled { return wording.kilograms(session.rig.pull(side)) }
-  if estimate is some(kg) { "{kg.with_commas()}?" } else { "? kg" }
+  if session.plan.estimate(side) is some(kg) { "{kg.with_commas()}?" } else { "? kg" }
 }

@@ -14,7 +14,7 @@ pub view Viewport(label: Str, children: view()) {
 
   fn start_drag(event: PointerEvent) {
     if not session.is_planning or event.button != 0 or @drag is not none { return }
-    @drag = Drag { pointer: event.id, hook_before: session.hook_x }
+    @drag = Drag { pointer: event.id, hook_before: session.plan.hook_x }
     follow_drag(event)
   }
 

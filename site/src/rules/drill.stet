@@ -1,8 +1,10 @@
 // A drill is the question that a trainee is set: a load, and how high the hook is above it.
+import json { Json }
 import ./load { Load, Part }
 import ./rigging { Rise }
 
 pub data Drill { load: Load, rise: Rise }
+pub Drill is Json
 
 // Everyone starts with this one, whose numbers are round enough to work out in the head.
 pub fn opening_drill() -> Drill {

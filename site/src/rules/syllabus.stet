@@ -1,4 +1,5 @@
 // Decides what a trainee is set next.
+import json { Json }
 import random { Rng }
 import ./drill { Drill, opening_drill }
 import ./habits { Habit, Profile }
@@ -8,8 +9,10 @@ import ./yard
 pub const review_interval = 5
 
 pub type Purpose = testing(Habit) | second_look(lift_number: Int)
+pub Purpose is Json
 
 pub data Lesson { drill: Drill, purpose: Purpose }
+pub Lesson is Json
 
 // A habit's chance of being tested next is its tickets out of them all. An untested habit goes
 // first, and after that every habit keeps a few, so that one that comes back is noticed.
