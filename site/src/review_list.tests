@@ -5,7 +5,7 @@ import ./rules/drill
 import ./rules/logbook { Logbook }
 import ./rules/rigging { Rig }
 import ./rules/samples { lopsided_attempt, lopsided_load }
-import ./steps { lift, lift_and_go_on, open_tab_after }
+import ./steps { lift, lift_and_go_on, open_tab_after, plan }
 
 with test_tabs
 
@@ -46,6 +46,20 @@ test "trying a load again while one is still swinging leaves it on the deck" {
   wait(3s)
   expect tab.attribute(css("#skid"), "transform") == "translate(0.0 0.0) rotate(0.000)"
   expect tab.is_disabled("Take the weight")
+}
+
+test "trying a load again asks before it drops a plan" {
+  tab = open_tab_after([lopsided_attempt(0, 1000, 900)])
+  plan(tab, 20, 1234, 1111)
+  tab.click("Try again: lift 1")
+  expect tab.count(css("dialog[open]")) == 1
+  tab.click("Cancel")
+  expect tab.value("Left sling") == "1234" and not tab.is_visible("Second look at lift 1")
+
+  tab.click("Try again: lift 1")
+  tab.click("Drop it")
+  expect tab.value("Left sling") == "" and tab.is_visible("Second look at lift 1")
+  expect tab.is_focused(css("#lift-title"))
 }
 
 test "a long list is in pages, with the highest priority on the first" {
