@@ -78,6 +78,20 @@ test "however a plan was begun, a reload changes nothing on the page" {
   expect tab.screen() == before
 }
 
+test "no button drops any part of a plan without a yes" {
+  tab = open_tab_after([lopsided_attempt(0, 1000, 900)])
+  make(tab, each(Move.place_hook, Move.type_left, Move.slide_right))
+  before = tab.screen()
+  buttons = tab.texts(css("button:enabled"))
+  for button in buttons {
+    tab.click(css("button", text: button))
+    tab.press("escape")
+    expect tab.screen() == before
+  }
+
+  expect buttons.size >= 2
+}
+
 test "two tabs share a logbook, and neither loses its plan or its lift" {
   (first, second) = (open_tab("/"), open_tab("/"))
   plan(second, -72, 1600, 1200)
