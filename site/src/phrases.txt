@@ -93,6 +93,9 @@ ArrowUp
 End
 
 # review_list.stet
+You haven’t lifted this load yet, and you won’t be able to come back to it.
+Discard your answer?
+Discard
 lift
 Lift
 Left sling

@@ -1,6 +1,7 @@
 // The loads that need another look. The order is the rule's, so the columns can't be sorted.
 import fields
 import extra/data_table
+import widgets/dialog
 import ./outcome { Miss }
 import ./picture/skid { Thumbnail }
 import ./rules/attempt
@@ -13,6 +14,19 @@ import ./wording
 // The table reads a row's fields by name, so a row has just enough to find its entry.
 data Row { position: Int, number: Int }
 Row is fields.Fields
+
+action ask_to_try_again(entry: Entry) {
+  skip if running
+
+  if session.is_planning and not session.plan.is_blank() {
+    detail = "You haven’t lifted this load yet, and you won’t be able to come back to it."
+    if not await dialog.confirm("Discard your answer?", detail: detail, accept: "Discard") {
+      return
+    }
+  }
+
+  session.try_again(entry)
+}
 
 pub view ReviewList() {
   live entries = session.logbook.review_list()
@@ -67,7 +81,7 @@ view Cell(entry: Entry, field: Str) {
     else => <button
       class="small"
       aria-label="Try again: lift {entry.number}"
-      on.click={session.try_again(entry)}
+      on.click={ask_to_try_again(entry)}
     >
       "Try again"
     </button>

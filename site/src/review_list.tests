@@ -57,7 +57,7 @@ test "trying a load again asks before it drops a plan" {
   expect tab.value("Left sling") == "1234" and not tab.is_visible("Second look at lift 1")
 
   tab.click("Try again: lift 1")
-  tab.click("Drop it")
+  tab.click("Discard")
   expect tab.value("Left sling") == "" and tab.is_visible("Second look at lift 1")
   expect tab.is_focused(css("#lift-title"))
 }

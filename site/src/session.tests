@@ -63,7 +63,10 @@ fn make(tab: BrowserTab, move: Move) {
     :type_left => tab.type("Left sling", "1234")
     :clear_left => tab.type("Left sling", "")
     :slide_right => tab.type("Right sling slider", "1110")
-    :try_again => tab.click(css(".review tr:first-child button"))
+    :try_again => {
+      tab.click(css(".review tr:first-child button"))
+      if tab.is_visible("Discard") { tab.click("Discard") }
+    }
     :lift_and_go_on => lift_and_go_on(tab, 0, 1000, 900)
   }
 }

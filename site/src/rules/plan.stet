@@ -16,3 +16,5 @@ pub Plan is Json
 pub fn Plan.estimate(self, side: Side) -> Estimate? {
   if side == :left { @left_estimate } else { @right_estimate }
 }
+
+pub fn Plan.is_blank(self) -> Bool { self == Plan { lesson: @lesson } }
