@@ -1,4 +1,4 @@
-import test_tabs { css, open_tab }
+import test_tabs { css, open_blank_tab, open_tab }
 import ./steps { plan }
 
 with test_tabs
@@ -31,6 +31,19 @@ test "an estimate can be typed as the labels are written, or set by its slider" 
   tab.type("Right sling slider", "1250")
   expect tab.value("Right sling") == "1250"
   expect tab.texts(css(".tag .pull")) == ["1,500?", "1,250?"]
+}
+
+const hint = "Use digits only, from 1 to 99999."
+
+test "a Norwegian browser can't take 1,500 as a pull, and the form says what to type" {
+  tab = open_blank_tab()
+  tab.set_language("nb-NO")
+  tab.visit("/")
+  plan(tab, -50, 1500, 1200)
+  tab.type("Left sling", "1,500")
+  expect tab.is_disabled("Take the weight") and tab.is_visible(hint)
+  tab.type("Left sling", "1500")
+  expect tab.is_enabled("Take the weight") and not tab.is_visible(hint)
 }
 
 test "the estimates say which sling the trainee expects to carry more" {
