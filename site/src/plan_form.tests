@@ -46,6 +46,22 @@ test "a Norwegian browser can't take 1,500 as a pull, and the form says what to 
   expect tab.is_enabled("Take the weight") and not tab.is_visible(hint)
 }
 
+test "in any language, what's typed is either taken as written, or has the hint beside it" {
+  set_time_limit(120s)
+  tab = open_blank_tab()
+  tab.set_language(each("en-GB", "nb-NO", "da-DK", "nl-NL", "de-DE"))
+  tab.visit("/")
+  plan(tab, -50, 1500, 1500)
+  (field, side) = each(("Left sling", ".left"), ("Right sling", ".right"))
+  entries = ["1,500", "1.500", "1 500", "1500.5", "1500,5", "1500 kg", "0", "-5", "100000", "1500"]
+  for typed in entries {
+    tab.type(field, typed)
+    is_taken = tab.is_enabled("Take the weight")
+    expect tab.texts(css(".estimate{side} small")) == if is_taken { [] } else { [hint] }
+    expect tab.texts(css(".tag{side} .pull")) == [if is_taken { "1,500?" } else { "? kg" }]
+  }
+}
+
 test "the estimates say which sling the trainee expects to carry more" {
   tab = open_tab("/")
   plan(tab, -50, 1500, 1200)
