@@ -9,8 +9,8 @@ const phrase_book: Str = embed "phrases.txt"
 
 // Nobody sees or hears the values of these attributes.
 const silent_attributes = [
-  "aria-hidden", "autocomplete", "class", "d", "fill", "for", "id", "inputmode", "patternUnits",
-  "role", "src", "stop-color", "transform", "type", "viewBox",
+  "aria-describedby", "aria-hidden", "autocomplete", "class", "d", "fill", "for", "id", "inputmode",
+  "patternUnits", "role", "src", "stop-color", "transform", "type", "viewBox",
 ]
 
 // Each string that has more than ASCII digits and signs in it, with `{}` for its holes.

@@ -86,6 +86,7 @@ Enter a pull for both slings.
 Your call: both slings carry the same.
 Your call: the {} sling carries more.
 {} sling slider
+Use digits only, from 1 to {}.
 Not placed yet
 Hook position
 ArrowRight

@@ -29,3 +29,7 @@ input[type="range"] { width: 100% }
 .estimate .input input { min-width: 0; font-weight: 600; text-align: right }
 .estimate input[type="range"] { grid-column: 1 / -1; --ring: var(--sling) }
 .estimate .input:has(:invalid) { border-color: var(--destructive) }
+
+/* The browser would only say what’s wrong on submit, and the button is disabled by then. */
+.estimate small { grid-column: 1 / -1; color: var(--destructive) }
+.estimate:not(:has(:invalid)) small { display: none }

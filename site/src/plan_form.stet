@@ -1,7 +1,7 @@
 // The trainee's plan for a lift: a place for the hook, and an estimate for each sling.
 import ./rules/attempt { heavier_side }
 import ./rules/rigging { Side, hook_reach }
-import ./rules/scoring { Estimate }
+import ./rules/scoring { Estimate, largest_estimate }
 import ./session
 import ./wording
 
@@ -46,7 +46,13 @@ view EstimateField(side: Side) {
   <div class="estimate {side.name}" on.input={session.set_estimate(side, @estimate)}>
     <label class="sling-key" for="pull-{side.name}">"{side.label} sling"</label>
     <div class="input">
-      <input id="pull-{side.name}" inputmode="numeric" autocomplete="off" value={edit @estimate}/>
+      <input
+        id="pull-{side.name}"
+        inputmode="numeric"
+        autocomplete="off"
+        aria-describedby="hint-{side.name}"
+        value={edit @estimate}
+      />
       <span class="muted">"kg"</span>
     </div>
     <input
@@ -59,6 +65,7 @@ view EstimateField(side: Side) {
       value={Int(@estimate else 0)}
       on.input={@estimate = Estimate.of(value)}
     />
+    <small id="hint-{side.name}">"Use digits only, from 1 to {largest_estimate}."</small>
   </div>
 }
 
