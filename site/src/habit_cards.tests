@@ -1,4 +1,5 @@
 import test_tabs { css, open_tab, wait }
+import ./rules/load { Load, Part }
 import ./rules/samples { attempt_by, gearbox_load, lopsided_load }
 import ./steps { lift, open_tab_after }
 
@@ -31,4 +32,25 @@ test "each card has its own habit's strength and chance" {
 test "a lean is put into words by its size" {
   leans: List<Percent?> = [none, 19, 20, 54, 55]
   expect leans.map(strength) == [:untested, :no_sign, :some_sign, :some_sign, :strong]
+}
+
+// Where a trainee who follows the first card moves the hook, with right as positive. Whoever
+// changes the card's words has to change this to match.
+fn advised_direction(load: Load) -> Int {
+  expect remedy(:visual_middle)
+    == "Size isn’t weight. Find the heaviest label first, and move the hook toward it."
+  load.parts.max_by(part => part.kg)?.x else panic("a load has parts")
+}
+
+test "the advice leads toward the balance point when the heaviest part is on the other side" {
+  load = Load {
+    parts: [
+      Part { kind: :frame, x: 0, kg: 500 },
+      Part { kind: :pump, x: -180, kg: 800 },
+      Part { kind: :full_tank, x: -90, kg: 900 },
+      Part { kind: :motor, x: 40, kg: 1000 },
+    ],
+  }
+
+  expect load.balance_point().x < -50.0 and advised_direction(load) < 0
 }
