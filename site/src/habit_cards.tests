@@ -1,5 +1,6 @@
 import test_tabs { css, open_tab, wait }
 import ./rules/load { Load, Part }
+import ./rules/rigging { Rig }
 import ./rules/samples { attempt_by, gearbox_load, lopsided_load }
 import ./steps { lift, open_tab_after }
 
@@ -53,4 +54,19 @@ test "the advice leads toward the balance point when the heaviest part is on the
   }
 
   expect load.balance_point().x < -50.0 and advised_direction(load) < 0
+}
+
+test "on any load, the advice leads toward the balance point" (load: Load) {
+  (advised, balance) = (advised_direction(load), load.balance_point().x)
+  expect (advised < 0, advised > 0) == (balance < 0.0, balance > 0.0)
+}
+
+test "the advice on shallow slings gives the pulls that the page scores" {
+  expect remedy(:shallow_slings)
+    == "At 60° a sling pulls 1.15 times its share, at 45° it’s 1.4, and at 30° it’s double."
+
+  // Each hook is over the balance point, with the left sling at one of those three angles.
+  (x, rise, factor) = each((-140, 173, 1.15), (0, 240, 1.4), (20, 150, 2.0))
+  rig = Rig { load: Load { parts: [Part { kind: :motor, x, kg: 2000 }] }, hook_x: x, rise }
+  expect (F64(rig.pull(:left)) / rig.share(:left)).is_near(factor, 0.02)
 }
