@@ -18,7 +18,7 @@ table strength(lean: Percent?) -> Strength {
 }
 
 table remedy(habit: Habit) -> Str {
-  :visual_middle  => "Size isn’t weight. Find the heaviest label first, and move the hook toward it."
+  :visual_middle  => "Size isn’t weight. Add up weight × distance from the middle for each side, and move the hook toward the larger."
   :small_parts    => "Read every label. A small block at the end of a skid has a long lever."
   :shallow_slings => "At 60° a sling pulls 1.15 times its share, at 45° it’s 1.4, and at 30° it’s double."
 }

@@ -39,8 +39,10 @@ test "a lean is put into words by its size" {
 // changes the card's words has to change this to match.
 fn advised_direction(load: Load) -> Int {
   expect remedy(:visual_middle)
-    == "Size isn’t weight. Find the heaviest label first, and move the hook toward it."
-  load.parts.max_by(part => part.kg)?.x else panic("a load has parts")
+    == "Size isn’t weight. Add up weight × distance from the middle for each side, and move the hook toward the larger."
+  left = load.parts.filter(part => part.x < 0).sum(part => part.kg * part.x.abs())
+  right = load.parts.filter(part => part.x > 0).sum(part => part.kg * part.x.abs())
+  right - left
 }
 
 test "the advice leads toward the balance point when the heaviest part is on the other side" {

@@ -43,7 +43,7 @@ Some sign
 warning
 Strong
 danger
-Size isn’t weight. Find the heaviest label first, and move the hook toward it.
+Size isn’t weight. Add up weight × distance from the middle for each side, and move the hook toward the larger.
 Read every label. A small block at the end of a skid has a long lever.
 At 60° a sling pulls 1.15 times its share, at 45° it’s 1.4, and at 30° it’s double.
 Your habits
