@@ -75,14 +75,25 @@ test "a long list is in pages, with the highest priority on the first" {
   expect tab.texts(css(".review .lift strong")) == List.filled_by(5, i => "Lift {5 - i}")
 }
 
-test "a new lift keeps all of a long logbook, and the page lists every miss in it" {
-  // Each lift has shallower slings than the one before, and so is further under.
-  attempts = List.filled_by(120, i => Attempt {
+// Each lift has shallower slings than the one before, and so is further under.
+fn misses(count: Int) -> List<Attempt> {
+  List.filled_by(count, i => Attempt {
     rig: Rig { load: lopsided_load(), hook_x: -60, rise: 219 - i },
     left_estimate: 100,
     right_estimate: 100,
   })
+}
 
+test "choosing to see every row on one page can be undone" {
+  tab = open_tab_after(misses(30))
+  tab.type("Rows per page", "50")
+  expect tab.count(css(".review .lift")) == 30 and tab.is_visible("Rows per page")
+  tab.type("Rows per page", "25")
+  expect tab.count(css(".review .lift")) == 25
+}
+
+test "a new lift keeps all of a long logbook, and the page lists every miss in it" {
+  attempts = misses(120)
   tab = open_tab_after(attempts)
   tab.set_frame_rate(2)
   tab.click("Try again: lift 120")
