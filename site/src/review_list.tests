@@ -92,6 +92,19 @@ test "choosing to see every row on one page can be undone" {
   expect tab.count(css(".review .lift")) == 25
 }
 
+test "for any length of list, every choice of rows per page leaves the chooser in use" {
+  length = each(26, 50, 51, 100)
+  tab = open_tab_after(misses(length))
+  sizes = tab.texts(css(".review option"))
+  for size in sizes {
+    tab.type("Rows per page", size)
+    expect tab.is_focused("Rows per page")
+    expect tab.count(css(".review .lift")) == min(length, size.to_int() else panic("not a number"))
+  }
+
+  expect sizes.size > 1
+}
+
 test "a new lift keeps all of a long logbook, and the page lists every miss in it" {
   attempts = misses(120)
   tab = open_tab_after(attempts)
