@@ -60,7 +60,10 @@ pub view ReviewList() {
             if @entries.get(row.position) is some(entry) { <Cell entry={entry} field={field}/> }
           }
         </data_table.Table>
-        if @table.page_count > 1 { <data_table.Footer table={@table}/> }
+        // A larger page may hold the whole list, and the way to choose a smaller one has to stay.
+        if @table.page_count > 1 or @entries.size > data_table.Query {}.page_size {
+          <data_table.Footer table={@table}/>
+        }
       </div>
     }
   </section>
