@@ -108,6 +108,17 @@ test "two tabs share a logbook, and neither loses its plan or its lift" {
   expect title(first) == "Lift 3"
 }
 
+test "a second look stops naming its lift once another tab has erased it" {
+  tab = open_tab_after([lopsided_attempt(0, 1000, 900)])
+  tab.click("Try again: lift 1")
+  expect tab.is_visible("Second look at lift 1")
+
+  other = open_tab("/")
+  other.click("Erase my logbook")
+  other.click("Erase")
+  expect title(tab) == "Lift 1" and not tab.is_visible("Second look at lift 1")
+}
+
 test "a damaged logbook starts the drill afresh" {
   tab = open_blank_tab()
   tab.store(
