@@ -1,5 +1,7 @@
+import json
 import test_tabs { BrowserTab, css, open_blank_tab, open_tab, wait }
-import ./rules/samples { lopsided_attempt }
+import ./rules/logbook { Logbook }
+import ./rules/samples { even_attempt, lopsided_attempt }
 import ./steps { kilograms_in, lift_and_go_on, open_tab_after, plan }
 
 with test_tabs
@@ -117,6 +119,17 @@ test "a second look stops naming its lift once another tab has erased it" {
   other.click("Erase my logbook")
   other.click("Erase")
   expect title(tab) == "Lift 1" and not tab.is_visible("Second look at lift 1")
+}
+
+test "whatever another tab saves, a second look only names a lift of the load that's shown" {
+  (same, other) = (lopsided_attempt(0, 1000, 900), even_attempt(1, 1))
+  tab = open_tab_after([other, same])
+  tab.click("Try again: lift 2")
+  attempts = List.filled_by(each(0..4), _ => each(same, other))
+  tab.store(:local, "logbook", json.encode(Logbook { attempts }))
+  if each(false, true) { tab.reload() }
+  expect tab.is_visible("Second look at lift 2") == (attempts.get(1) == same)
+  expect labels(tab) == ["800 kg", "1,000 kg", "200 kg"]
 }
 
 test "a damaged logbook starts the drill afresh" {
