@@ -57,7 +57,9 @@ view DrillScreen() {
 // away.
 view PurposeBadge() {
   match session.plan.lesson.purpose {
-    :second_look(number) => <span class="badge purpose">"Second look at lift {number}"</span>
+    :second_look(number) => if session.is_repeat_of(number) {
+      <span class="badge purpose">"Second look at lift {number}"</span>
+    }
     :testing(habit) if session.is_settled => <span class="badge purpose">
       "The catch: {habit.catch_label}"
     </span>

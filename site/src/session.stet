@@ -1,6 +1,6 @@
 // What the trainee is doing now.
 import ./rules/attempt { Attempt }
-import ./rules/logbook { Entry }
+import ./rules/logbook { Entry, drill_of }
 import ./rules/plan { Plan }
 import ./rules/rigging { HookPosition, Rig, Side, hook_reach }
 import ./rules/scoring { Estimate }
@@ -61,6 +61,11 @@ fn begin(lesson: Lesson) {
   @trial = none
   Window.focus("lift-title")
   Window.scroll_into_view("stage")
+}
+
+// Whether an earlier lift was of this load. It may not be, if another tab has erased the logbook.
+pub fn is_repeat_of(number: Int) -> Bool {
+  number < @lift_number and @logbook.attempts.get(number - 1).map(drill_of) == @plan.lesson.drill
 }
 
 pub fn next_load() { begin(draw_lesson()) }

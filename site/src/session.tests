@@ -119,6 +119,10 @@ test "a second look stops naming its lift once another tab has erased it" {
   other.click("Erase my logbook")
   other.click("Erase")
   expect title(tab) == "Lift 1" and not tab.is_visible("Second look at lift 1")
+
+  // This load now becomes lift 1, and isn't a second look at itself.
+  steps.lift(tab, 0, 1000, 900)
+  expect title(tab) == "Lift 1" and not tab.is_visible("Second look at lift 1")
 }
 
 test "whatever another tab saves, a second look only names a lift of the load that's shown" {
