@@ -77,6 +77,12 @@ pub fn heavier_side(left: Int, right: Int) -> Side? {
 }
 
 pub fn Attempt.call(self) -> Call {
+  // A call is right just when the larger estimate is on the sling that pulls over 3% more.
+  spec is_left_heavier = @rig.pull(:right) * 100 < @rig.pull(:left) * 97
+  spec is_right_heavier = @rig.pull(:left) * 100 < @rig.pull(:right) * 97
+  claim (result == :too_close_to_call) == (not is_left_heavier and not is_right_heavier)
+  claim if is_left_heavier { (result == :correct) == (@left_estimate > @right_estimate) }
+  claim if is_right_heavier { (result == :correct) == (@right_estimate > @left_estimate) }
   claim never panics
 
   (left, right) = (@rig.pull(:left), @rig.pull(:right))
