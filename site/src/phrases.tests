@@ -5,6 +5,7 @@
 const sources: [(Str, Str)] = embed "../src/"
 const style_sheet: Str = embed "../style.css"
 const outer_page: Str = embed "../index.html"
+const public_files: [(Str, Str)] = embed "../public/"
 const phrase_book: Str = embed "phrases.txt"
 
 // Nobody sees or hears the values of these attributes.
@@ -81,12 +82,18 @@ test "the page can only say what's in phrases.txt, and that has nothing left ove
   expect listed.filter(phrase => not said.has(phrase)) == []
 }
 
-test "the style sheets and the outer page add no words" {
+test "the style sheets, the outer page and its files add no words" {
   sheets = sources.filter(((path, _)) => path.ends_with(".css")).map(((_, sheet)) => sheet)
   for sheet in sheets + [style_sheet] {
     expect not sheet.replace("-content:", "").replace(`content: "";`, "").contains("content:")
   }
 
   expect outer_page.contains("<title>Where to Put the Hook</title>")
+  expect outer_page.contains(
+    `content="A balance drill: place the hook over an uneven load, `
+      + `estimate the pull in two slings, and see how it hangs."`
+  )
   expect outer_page.contains("<body></body>")
+  expect public_files.map(((path, _)) => path) == ["hook.svg"]
+  expect not public_files[0].1.contains("<text")
 }

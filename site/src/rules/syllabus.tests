@@ -35,6 +35,19 @@ test "the chances follow the leans" {
   expect Habit.all.map(habit => chance(Profile { visual_middle: 100 }, habit)) == [0.0, 50.0, 50.0]
 }
 
+test "each habit is drawn as often as its card says" {
+  profile = each(
+    Profile { visual_middle: 100, small_parts: 25, shallow_slings: 0 },
+    Profile { visual_middle: 0, small_parts: 40, shallow_slings: 70 },
+    Profile { small_parts: 100 },
+  )
+  var rng = random.new(1)
+  drawn = List.filled_by(10_000, _ => draw_habit(profile, edit rng))
+  for habit in Habit.all {
+    expect (F64(drawn.count(it => it == habit)) / 100.0).is_near(chance(profile, habit), 2.0)
+  }
+}
+
 test "the fifth lift brings back the top of the review list, unless that was the fourth" {
   var (logbook, _) = play(none, 4, 0)
   expect next_lesson(logbook, 0).purpose is :testing(_)
