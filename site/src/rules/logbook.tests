@@ -54,7 +54,12 @@ test "a try with the hook somewhere else is still a try at the same load" {
   expect ranking([lopsided_attempt(0, 1627, 1162), lopsided_attempt(-60, 1563, 1201)]) == []
 }
 
-// The next two tests mark where the priority rule stops. README.md puts this to the owner.
+// The next three tests mark where the priority rule stops. README.md puts this to the owner.
+test "within 5% of one pull, an underestimate is no more reviewed than an equal overestimate" {
+  expect ranking([missing_by(-78, 240)]) == [] and ranking([missing_by(78, 240)]) == []
+  expect ranking([missing_by(-79, 240)]) == [(1, 237)] and ranking([missing_by(79, 240)]) == []
+}
+
 test "an underestimate within 5% of a large pull isn't listed, though an equal overestimate is" {
   light = Rig { load: opening_drill().load, hook_x: -72, rise: 240 }
   heavy = Rig {
