@@ -62,6 +62,15 @@ test "trying a load again asks before it drops a plan" {
   expect tab.is_focused(css("#lift-title"))
 }
 
+test "on a phone, no word of a verdict is broken across lines" {
+  tab = open_tab_after([lopsided_attempt(0, 1000, 900)])
+  tab.resize(each(340, 360, 390), 740)
+
+  // "Pull underestimated" has two words, so it needs at most two lines.
+  line = tab.bounding_box(css(".review .lift strong")).height
+  expect tab.bounding_box(css(".review .lift small")).height < 2.5 * line
+}
+
 test "a long list is in pages, with the highest priority on the first" {
   attempts = List.filled_by(30, i => Attempt {
     rig: Rig { load: lopsided_load(), hook_x: -60, rise: 250 - 5 * i },
