@@ -1,4 +1,4 @@
-.lift { display: flex; align-items: center; gap: 0.9rem }
+.lift { display: flex; flex-wrap: wrap; align-items: center; gap: 0.3rem 0.9rem }
 .lift small { display: block; color: var(--muted-foreground) }
 
 .nothing {
