@@ -94,7 +94,7 @@ ArrowUp
 End
 
 # review_list.stet
-You haven’t lifted this load yet, and you won’t be able to come back to it.
+You haven’t lifted this load yet. Your hook position and estimates will be lost.
 Discard your answer?
 Discard
 lift

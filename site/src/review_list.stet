@@ -19,7 +19,7 @@ action ask_to_try_again(entry: Entry) {
   skip if running
 
   if session.is_planning and not session.plan.is_blank() {
-    detail = "You haven’t lifted this load yet, and you won’t be able to come back to it."
+    detail = "You haven’t lifted this load yet. Your hook position and estimates will be lost."
     if not await dialog.confirm("Discard your answer?", detail: detail, accept: "Discard") {
       return
     }
