@@ -4,7 +4,7 @@ import ./rules/attempt { Attempt }
 import ./rules/drill
 import ./rules/logbook { Logbook }
 import ./rules/rigging { Rig }
-import ./rules/samples { lopsided_attempt, lopsided_load }
+import ./rules/samples { heavy_attempt, lopsided_attempt, lopsided_load, opening_attempt }
 import ./steps { lift, lift_and_go_on, open_tab_after, plan }
 
 with test_tabs
@@ -23,6 +23,32 @@ test "an underestimate is listed above an equal overestimate that came before it
   expect tab.texts(css(".review .miss")) == ["Exact", "400 kg under", "400 kg over", "Exact"]
   expect tab.texts(css(".review .tilt")) == ["9.5°", "0.0°"]
   expect tab.texts(css(".review .priority")) == ["1,200", "400"]
+}
+
+test "a lift is listed if it's even a kilogram low, and then isn't counted as well judged" {
+  (left, right, verdict, priorities) = each(
+    (1587, 1148, "Well judged", ""),
+    (1588, 1148, "Well judged", ""),
+    (1586, 1148, "Close, but low", "3"),
+    (1587, 1147, "Close, but low", "3"),
+    (1508, 1148, "Close, but low", "237"),
+    (1507, 1148, "Pull underestimated", "240"),
+    (1586, 1328, "Pull overestimated", "183"),
+  )
+  tab = open_tab("/")
+  tab.set_frame_rate(2)
+  lift(tab, -72, left, right)
+  wait(3s)
+  expect tab.texts(css(".verdict h3")) == [verdict]
+  expect tab.texts(css(".review .priority")).join(" ") == priorities
+  expect tab.texts(css(".totals dd"))[1] == if priorities.is_empty() { "1 of 1" } else { "0 of 1" }
+}
+
+test "in a saved logbook, 180 kg under a large pull is listed above 180 kg over a small one" {
+  tab = open_tab_after([opening_attempt(1587, 1328), heavy_attempt(3616, 3480)])
+  expect tab.texts(css(".review .lift strong")) == ["Lift 2", "Lift 1"]
+  expect tab.texts(css(".review .lift small")) == ["Close, but low", "Pull overestimated"]
+  expect tab.texts(css(".review .priority")) == ["540", "180"]
 }
 
 test "a load that's tried again and judged well leaves the list" {

@@ -1,5 +1,6 @@
 // Loads with round numbers, for tests whose answers are worked out by hand.
 import ./attempt { Attempt }
+import ./drill { opening_drill }
 import ./habits { Habit }
 import ./load { Load, Part }
 import ./rigging { HookPosition, Rig, Rise, Side, hook_reach }
@@ -57,4 +58,23 @@ pub fn attempt_by(habit: Habit?, load: Load, rise: Rise) -> Attempt {
 pub fn even_attempt(left: Estimate, right: Estimate) -> Attempt {
   load = Load { parts: [Part { kind: :frame, x: 0, kg: 1200 }] }
   Attempt { rig: Rig { load, hook_x: 0, rise: 180 }, left_estimate: left, right_estimate: right }
+}
+
+// A level lift of the opening load, whose pulls are 1,587 and 1,148 kg.
+pub fn opening_attempt(left: Estimate, right: Estimate) -> Attempt {
+  rig = Rig { load: opening_drill().load, hook_x: -72, rise: 240 }
+  Attempt { rig, left_estimate: left, right_estimate: right }
+}
+
+// A level lift on shallow slings, whose pulls are 3,796 and 3,480 kg.
+pub fn heavy_attempt(left: Estimate, right: Estimate) -> Attempt {
+  parts: List<Part> = [
+    Part { kind: :frame, x: 0, kg: 550 },
+    Part { kind: :full_tank, x: -165, kg: 1200 },
+    Part { kind: :motor, x: -50, kg: 800 },
+    Part { kind: :pump, x: 55, kg: 750 },
+    Part { kind: :pipes, x: 155, kg: 250 },
+  ]
+  rig = Rig { load: Load { parts }, hook_x: -45, rise: 130 }
+  Attempt { rig, left_estimate: left, right_estimate: right }
 }
