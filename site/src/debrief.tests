@@ -45,6 +45,35 @@ test "a poor lift gets each of its misses, in words and on the bars" {
   expect band.contains("45.1%") and band.contains("9.5%")
 }
 
+test "an estimate is only shown in green from its pull to 15% over, whatever the verdict" {
+  (hook_x, left, right) = each((-72, 1587, 1148), (0, 1665, 1108))
+  (side, pull) = each(("left", left), ("right", right))
+  most_over = pull * 15 / 100
+  miss = each(-pull / 20, -1, 0, most_over, most_over + 1)
+  tab = open_tab("/")
+  tab.set_frame_rate(2)
+  if side == "left" {
+    lift(tab, hook_x, left + miss, right)
+  } else {
+    lift(tab, hook_x, left, right + miss)
+  }
+
+  wait(3s)
+  expect tab.count(css(".result.{side} .miss.success"))
+    == if 0 <= miss <= most_over { 1 } else { 0 }
+  expect tab.texts(css(".review .miss.success")).all(badge => not badge.contains("under"))
+}
+
+test "on the screen, each bar's green band starts at the true pull" {
+  tab = open_still_tab()
+  lift(tab, -72, 1550, 1100)
+  for side in ["left", "right"] {
+    (fill, band) = (tab.bounding_box(css(".{side} .fill")), tab.bounding_box(css(".{side} .band")))
+    expect band.x.is_near(fill.x + fill.width, 0.1)
+      and (band.width / fill.width).is_near(0.15, 0.005)
+  }
+}
+
 test "a hook that's too far left drops the right end" {
   tab = open_tab("/")
   lift(tab, -140, 1500, 1150)

@@ -36,6 +36,18 @@ test "an underestimate is charted below the line, an overestimate above, and a w
   expect bar(tab, 3, "left") == "bottom:50% height:50%"
 }
 
+test "on the screen, a low estimate is charted below the green band, however small the miss" {
+  misses = [-1, -7, -8, -60, -400, 0, 1, 150]
+  tab = open_tab_after(misses.map(miss => lopsided_attempt(-60, 1563 + miss, 1201 + miss)))
+  (plot, band) = (tab.bounding_box(css(".plot")), tab.bounding_box(css(".plot .band")))
+  exact = band.y + band.height
+  expect exact.is_near(plot.y + plot.height / 2.0, 0.1)
+  expect (band.height / plot.height).is_near(0.15, 0.005)
+  for i, column in tab.bounding_boxes(css(".column ." + each("left", "right"))) {
+    expect (column.y >= exact - 0.1) == (misses[i] < 0)
+  }
+}
+
 test "pointing at a lift in the chart gives its misses" {
   tab = open_record()
   tab.hover(css(`[aria-label^="Lift 2:"]`))

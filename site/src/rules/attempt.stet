@@ -35,7 +35,7 @@ pub spec fn Attempt.miss(self, side: Side) -> Int {
   }
 }
 
-pub spec fn Attempt.is_far_under(self, side: Side) -> Bool {
+spec fn Attempt.is_far_under(self, side: Side) -> Bool {
   @miss(side) * 100 < @rig.pull(side) * -5
 }
 

@@ -70,12 +70,13 @@ pub fn Logbook.review_list(self) -> List<Entry> {
   entries.sorted_by(entry => -entry.priority)
 }
 
-// The harm would be a trainee who guessed dangerously low, and was never sent back to that load.
+// The harm would be a trainee who guessed low, by however little, and was never sent back to that
+// load.
 pub proof fn low_guess_stays_listed(logbook: Logbook, index: Int, side: Side) {
   require logbook.is_latest_try(index)
 
   claim if logbook.review_list() returns list {
-    if logbook.attempts[index].is_far_under(side) {
+    if logbook.attempts[index].miss(side) < 0 {
       any entry in list { entry.number == index + 1 }
     }
   }
