@@ -40,6 +40,7 @@ fn approves_nothing(tab: BrowserTab) -> Bool {
 test "no verdict approves a lift, even for a perfect prediction" {
   (hook_x, left, verdict) = each(
     (-72, 1587, "Well judged"),
+    (-72, 1586, "Close, but low"),
     (-72, 3000, "Pull overestimated"),
     (-72, 500, "Pull underestimated"),
     (0, 1700, "Load tilted"),
@@ -65,7 +66,7 @@ test "the best lift there can be is told just this" {
       + "Your hook was right over the balance point. The left sling carried more, as you called it. "
       + "Left sling Exact True pull 1,587 kg ▲ You said 1,587 kg "
       + "Right sling Exact True pull 1,148 kg ▲ You said 1,148 kg "
-      + "Green marks the close range, from 5% under to 15% over. Next load",
+      + "Green marks the range to aim for, from the true pull to 15% over. Next load",
   ]
   expect tab.texts(css(".limits strong")) == ["This is a drill, and it never approves a real lift."]
 }

@@ -42,7 +42,7 @@ test "a poor lift gets each of its misses, in words and on the bars" {
   expect (tab.attribute(css(".right .fill"), "style") else "").contains("47.5%")
   expect (tab.attribute(css(".right .marker"), "style") else "").contains("60%")
   band = tab.attribute(css(".right .band"), "style") else ""
-  expect band.contains("45.1%") and band.contains("9.5%")
+  expect band.contains("47.5%") and band.contains("7.1%")
 }
 
 test "an estimate is only shown in green from its pull to 15% over, whatever the verdict" {

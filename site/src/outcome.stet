@@ -4,7 +4,7 @@ import ./coaching
 import ./rules/attempt { Attempt, heavier_side, is_level }
 import ./rules/habits
 import ./rules/rigging { Side }
-import ./rules/scoring { Reading, percent_allowed_over, percent_allowed_under }
+import ./rules/scoring { Reading, percent_allowed_over }
 import ./wording { kilograms }
 
 pub view Outcome(attempt: Attempt) {
@@ -17,7 +17,7 @@ pub view Outcome(attempt: Attempt) {
       <SlingResult side={side} reading={attempt.reading(side)} scale={bar_scale(attempt)}/>
     }
     <small class="muted">
-      "Green marks the close range, from {percent_allowed_under}% under to {percent_allowed_over}% over."
+      "Green marks the range to aim for, from the true pull to {percent_allowed_over}% over."
     </small>
     for habit in habits.signs(attempt) {
       <p class="tip"><Icon name={icons.lightbulb}/><span>{coaching.tip(attempt, habit)}</span></p>
@@ -58,8 +58,7 @@ fn bar_scale(attempt: Attempt) -> Int {
 view SlingResult(side: Side, reading: Reading, scale: Int) {
   fn percent(kg: Int) -> F64 { min(100.0 * F64(kg) / F64(scale), 100.0).round_to(1) }
 
-  live close_from = reading.pull * (100 - percent_allowed_under) / 100
-  live close_width = reading.pull * (percent_allowed_under + percent_allowed_over) / 100
+  live close_width = reading.pull * percent_allowed_over / 100
 
   <section class="result {side.name}">
     <h4 class="sling-key">"{side.label} sling"</h4>
@@ -67,7 +66,7 @@ view SlingResult(side: Side, reading: Reading, scale: Int) {
     <div class="bar" aria-hidden="true">
       <span
         class="band"
-        style.left="{percent(@close_from)}%"
+        style.left="{percent(reading.pull)}%"
         style.width="{percent(@close_width)}%"
       ></span>
       <span class="fill" style.width="{percent(reading.pull)}%"></span>
@@ -84,7 +83,7 @@ pub view Miss(reading: Reading) {
   <span
     class="badge miss"
     class.danger={@accuracy == :under}
-    class.warning={@accuracy == :over}
+    class.warning={@accuracy is :slightly_under | :over}
     class.success={@accuracy == :close}
   >
     {wording.miss(reading.miss())}

@@ -51,7 +51,7 @@ The drill learns these from your misses, and builds more loads, and harder ones,
 {}% of new loads
 
 # outcome.stet
-Green marks the close range, from {}% under to {}% over.
+Green marks the range to aim for, from the true pull to {}% over.
 Your hook was right over the balance point.
 right
 left
@@ -80,6 +80,7 @@ Place the hook
 Put it over the point where you think the load balances.
 Estimate each sling’s pull
 What will a load cell in each sling read, once the load hangs free?
+Round up: any estimate that’s low goes on your review list.
 Take the weight
 Start by placing the hook.
 Enter a pull for both slings.
@@ -109,7 +110,7 @@ Try again
 Review list
 Each kilogram under adds {} to a lift’s priority, and each one over adds 1.
 Every {}th lift revisits the highest one here, apart from the one just made. A load leaves it once you hang it
-within {}° of level, with both estimates from {}% under to {}% over.
+within {}° of level, with both estimates from the true pull to {}% over.
 Nothing to review. Any load that you misjudge will wait for you here.
 Try again: lift {}
 
@@ -120,6 +121,8 @@ Load tilted
 The hook wasn’t over the balance point.
 Pull overestimated
 High is the better way to miss, but get closer.
+Close, but low
+Even a little under is too low, so round up.
 Well judged
 Good practice, but it doesn’t approve a real lift.
 
@@ -184,7 +187,7 @@ Heavier sling called
 {} of {}
 Lifts well judged
 How far off each estimate was
-Close
+Exact to {}% over
 50% over
 Exact
 50% under

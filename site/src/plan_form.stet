@@ -18,7 +18,10 @@ pub view PlanForm() {
     </section>
     <section>
       <h3><span class="step">"2"</span>"Estimate each sling’s pull"</h3>
-      <p class="muted">"What will a load cell in each sling read, once the load hangs free?"</p>
+      <p class="muted">
+        "What will a load cell in each sling read, once the load hangs free? "
+        <strong>"Round up: any estimate that’s low goes on your review list."</strong>
+      </p>
       <EstimateField side={:left}/>
       <EstimateField side={:right}/>
     </section>

@@ -77,3 +77,8 @@ test "the hook can be placed just where it was parked" {
   tab.press_in("Hook position", "end")
   expect tab.texts(css(".position")) == ["1.60 m right of the middle"]
 }
+
+test "the form says to round up before anything is typed" {
+  expect open_tab("/").texts(css("form strong"))
+    == ["Round up: any estimate that’s low goes on your review list."]
+}

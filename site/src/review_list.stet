@@ -6,7 +6,7 @@ import ./outcome { Miss }
 import ./picture/skid { Thumbnail }
 import ./rules/attempt
 import ./rules/logbook { Entry }
-import ./rules/scoring { percent_allowed_over, percent_allowed_under, underestimate_factor }
+import ./rules/scoring { percent_allowed_over, underestimate_factor }
 import ./rules/syllabus { review_interval }
 import ./session
 import ./wording
@@ -48,7 +48,7 @@ pub view ReviewList() {
       <p>
         "Each kilogram under adds {underestimate_factor} to a lift’s priority, and each one over adds 1. "
         "Every {review_interval}th lift revisits the highest one here, apart from the one just made. A load leaves it once you hang it "
-        "within {attempt.level_degrees.to_fixed(0)}° of level, with both estimates from {percent_allowed_under}% under to {percent_allowed_over}% over."
+        "within {attempt.level_degrees.to_fixed(0)}° of level, with both estimates from the true pull to {percent_allowed_over}% over."
       </p>
     </header>
     if @entries.is_empty() {

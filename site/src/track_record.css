@@ -66,6 +66,9 @@ figcaption { display: flex; flex-wrap: wrap; grid-column: 1 / -1; gap: 0.25rem 1
 .column .left { left: 18% }
 .column .right { right: 18% }
 
+/* A miss that’s too small to see still has some height, which mustn’t reach up into the green. */
+.column .low { top: 50% }
+
 .column small {
   position: absolute;
   inset: 100% -1rem auto;

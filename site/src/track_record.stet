@@ -2,7 +2,7 @@
 import widgets/dialog
 import ./rules/attempt { Attempt }
 import ./rules/rigging { Side }
-import ./rules/scoring { Reading, percent_allowed_over, percent_allowed_under }
+import ./rules/scoring { Reading, percent_allowed_over }
 import ./session
 import ./wording
 
@@ -58,17 +58,13 @@ view MissChart(attempts: List<Attempt>) {
     <figcaption>
       "How far off each estimate was"
       for side in Side.all { <span class="sling-key {side.name}">{side.label}</span> }
-      <span class="sling-key close">"Close"</span>
+      <span class="sling-key close">"Exact to {percent_allowed_over}% over"</span>
     </figcaption>
     <div class="axis" aria-hidden="true">
       <span>"50% over"</span><span>"Exact"</span><span>"50% under"</span>
     </div>
     <div class="plot">
-      <div
-        class="band"
-        style.bottom="{chart_range - F64(percent_allowed_under)}%"
-        style.height="{percent_allowed_under + percent_allowed_over}%"
-      ></div>
+      <div class="band" style.bottom="{chart_range}%" style.height="{percent_allowed_over}%"></div>
       for index in max(attempts.size - lifts_charted, 0)..attempts.size {
         <LiftColumn number={index + 1} attempt={attempts[index]}/>
       }
@@ -85,6 +81,7 @@ view LiftColumn(number: Int, attempt: Attempt) {
       percent = charted_percent(attempt.reading(side))
       <span
         class={side.name}
+        class.low={attempt.reading(side).miss() < 0}
         style.bottom="{chart_range + min(percent, 0.0)}%"
         style.height="{percent.abs()}%"
       ></span>

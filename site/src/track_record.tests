@@ -9,7 +9,7 @@ with test_tabs
 // The pulls in these lifts are 1,563 and 1,201 kg.
 fn open_record() -> BrowserTab {
   open_tab_after([
-    lopsided_attempt(-60, 1600, 1200),
+    lopsided_attempt(-60, 1600, 1201),
     lopsided_attempt(-60, 1250, 1561),
     lopsided_attempt(-60, 9000, 1201),
   ])
@@ -20,7 +20,7 @@ test "the totals count right calls and well judged lifts" {
 }
 
 test "a lift that was too close to call isn't counted as a call" {
-  tab = open_tab_after([even_attempt(1100, 1000), lopsided_attempt(-60, 1600, 1200)])
+  tab = open_tab_after([even_attempt(1100, 1000), lopsided_attempt(-60, 1600, 1201)])
   expect tab.texts(css(".totals dd")) == ["1 of 1", "2 of 2"]
 }
 

@@ -15,6 +15,7 @@ pub table Verdict | label: Str            | advice: Str {
   underestimated  | "Pull underestimated" | "Guessing low is how a sling gets overloaded."
   tilted          | "Load tilted"         | "The hook wasn’t over the balance point."
   overestimated   | "Pull overestimated"  | "High is the better way to miss, but get closer."
+  close_but_low   | "Close, but low"      | "Even a little under is too low, so round up."
   well_judged     | "Well judged"         | "Good practice, but it doesn’t approve a real lift."
 }
 
@@ -35,9 +36,7 @@ pub spec fn Attempt.miss(self, side: Side) -> Int {
   }
 }
 
-spec fn Attempt.is_far_under(self, side: Side) -> Bool {
-  @miss(side) * 100 < @rig.pull(side) * -5
-}
+spec fn Attempt.is_far_under(self, side: Side) -> Bool { @miss(side) * 100 < @rig.pull(side) * -5 }
 
 spec fn Attempt.is_far_over(self, side: Side) -> Bool { @miss(side) * 100 > @rig.pull(side) * 15 }
 
@@ -59,8 +58,11 @@ pub fn is_level(tilt: F64) -> Bool { tilt.abs().round_to(1) <= level_degrees }
 pub fn Attempt.verdict(self) -> Verdict {
   spec is_under = @is_far_under(:left) or @is_far_under(:right)
   spec is_over = @is_far_over(:left) or @is_far_over(:right)
+  spec is_near = is_level(@rig.tilt()) and not is_under and not is_over
+  spec is_low = @miss(:left) < 0 or @miss(:right) < 0
   claim (result == :underestimated) == is_under
-  claim (result == :well_judged) == (is_level(@rig.tilt()) and not is_under and not is_over)
+  claim (result == :close_but_low) == (is_near and is_low)
+  claim (result == :well_judged) == (is_near and not is_low)
   claim never panics
 
   left = @reading(:left).accuracy()
@@ -68,6 +70,7 @@ pub fn Attempt.verdict(self) -> Verdict {
   if left == :under or right == :under { return :underestimated }
   if not is_level(@rig.tilt()) { return :tilted }
   if left == :over or right == :over { return :overestimated }
+  if left == :slightly_under or right == :slightly_under { return :close_but_low }
   :well_judged
 }
 
@@ -110,12 +113,8 @@ pub proof fn underestimated_lift_outranks_overestimated(low: Attempt, high: Atte
     }
   }
 
-  // The underestimate can't escape the review list while the overestimate is on it.
+  // The underestimate can't escape the review list, whether or not the overestimate is on it.
   claim if low.verdict() returns low_verdict {
-    if high.verdict() returns high_verdict {
-      if are_equal_misses(low, high, side) and low_verdict == :well_judged {
-        high_verdict == :well_judged
-      }
-    }
+    if are_equal_misses(low, high, side) { low_verdict != :well_judged }
   }
 }

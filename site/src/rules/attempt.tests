@@ -2,7 +2,12 @@ import ./load { Load, Part }
 import ./samples { lopsided_attempt }
 
 test "a level lift with close estimates is well judged" {
-  expect lopsided_attempt(-60, 1600, 1200).verdict() == :well_judged
+  expect lopsided_attempt(-60, 1600, 1201).verdict() == :well_judged
+}
+
+test "a kilogram under on either sling is close, but low" {
+  expect lopsided_attempt(-60, 1600, 1200).verdict() == :close_but_low
+  expect lopsided_attempt(-60, 1562, 1201).verdict() == :close_but_low
 }
 
 test "an underestimate of either sling is the verdict, whatever else went wrong" {
@@ -16,7 +21,7 @@ test "a tilt is named before an overestimate" {
 }
 
 test "a tilt that's shown as 3.0° is level, and 3.2° isn't" {
-  expect lopsided_attempt(-41, 1600, 1200).verdict() == :well_judged
+  expect lopsided_attempt(-41, 1600, 1250).verdict() == :well_judged
   expect lopsided_attempt(-80, 1600, 1250).verdict() == :tilted
 }
 

@@ -1,7 +1,5 @@
-import ./drill { opening_drill }
-import ./load { Load, Part }
 import ./rigging { Rig, Rise }
-import ./samples { lopsided_attempt, lopsided_load }
+import ./samples { heavy_attempt, lopsided_attempt, lopsided_load, opening_attempt }
 
 // A level lift whose left estimate is off by `miss`. Each rise makes it a different drill.
 fn missing_by(miss: Int, rise: Rise) -> Attempt {
@@ -54,31 +52,18 @@ test "a try with the hook somewhere else is still a try at the same load" {
   expect ranking([lopsided_attempt(0, 1627, 1162), lopsided_attempt(-60, 1563, 1201)]) == []
 }
 
-// The next three tests mark where the priority rule stops. README.md puts this to the owner.
-test "within 5% of one pull, an underestimate is no more reviewed than an equal overestimate" {
-  expect ranking([missing_by(-78, 240)]) == [] and ranking([missing_by(78, 240)]) == []
+test "within 5% of a pull, an underestimate is reviewed, though an equal overestimate isn't" {
+  expect ranking([missing_by(-78, 240)]) == [(1, 234)] and ranking([missing_by(78, 240)]) == []
   expect ranking([missing_by(-79, 240)]) == [(1, 237)] and ranking([missing_by(79, 240)]) == []
 }
 
-test "an underestimate within 5% of a large pull isn't listed, though an equal overestimate is" {
-  light = Rig { load: opening_drill().load, hook_x: -72, rise: 240 }
-  heavy = Rig {
-    load: Load { parts: [Part { kind: :frame, x: 0, kg: 4555 }] },
-    hook_x: 0,
-    rise: 180,
-  }
-
-  expect (light.pull(:right), heavy.pull(:right)) == (1148, 3796)
-
-  over = Attempt { rig: light, left_estimate: 1587, right_estimate: 1148 + 180 }
-  under = Attempt { rig: heavy, left_estimate: 3796, right_estimate: 3796 - 180 }
-  expect (over.priority(), under.priority()) == (180, 540)
-  expect ranking([over, under]) == [(1, 180)]
-
-  // Ten kilograms more takes it past 5%, and it goes to the top.
-  expect ranking([over, Attempt { ..under, right_estimate: 3796 - 190 }]) == [(2, 570), (1, 180)]
+test "an underestimate within 5% of a large pull is listed above an equal overestimate" {
+  over = opening_attempt(1587, 1148 + 180)
+  expect ranking([over, heavy_attempt(3796 - 180, 3480)]) == [(2, 540), (1, 180)]
+  expect ranking([over, heavy_attempt(3796 - 190, 3480)]) == [(2, 570), (1, 180)]
 }
 
-test "a close overestimate is listed if its load tilted, though an equal level underestimate isn't" {
-  expect ranking([lopsided_attempt(0, 1627 + 50, 1162), missing_by(-50, 200)]) == [(1, 50)]
+test "a level underestimate is listed above an equal overestimate whose load tilted" {
+  expect ranking([lopsided_attempt(0, 1627 + 50, 1162), missing_by(-50, 200)])
+    == [(2, 150), (1, 50)]
 }

@@ -3,12 +3,13 @@
 
 pub const largest_estimate = 99_999
 pub const underestimate_factor = 3
-pub const percent_allowed_under = 5
 pub const percent_allowed_over = 15
+const percent_slightly_under = 5
 
 pub type Estimate = Int where 1 <= it <= largest_estimate, "Enter a pull from 1 to 99,999 kg."
 
-pub type Accuracy = under | close | over
+// Only `close` is good enough, and it starts at the true pull.
+pub type Accuracy = under | slightly_under | close | over
 
 // An estimate beside the true pull, both in kilograms.
 pub data Reading { estimate: Estimate, pull: Int }
@@ -25,7 +26,10 @@ pub fn Reading.priority(self) -> Int {
 }
 
 pub fn Reading.accuracy(self) -> Accuracy {
-  if @estimate * 100 < @pull * (100 - percent_allowed_under) { return :under }
+  claim if result == :close { @estimate >= @pull }
+
+  if @estimate * 100 < @pull * (100 - percent_slightly_under) { return :under }
+  if @estimate < @pull { return :slightly_under }
   if @estimate * 100 > @pull * (100 + percent_allowed_over) { return :over }
   :close
 }
@@ -36,7 +40,7 @@ pub proof fn underestimate_outranks_equal_overestimate(low: Reading, high: Readi
 
   claim low.priority() > high.priority()
 
-  // On one sling, an underestimate is never let off where the same overestimate is marked.
+  // On one sling, an underestimate is never called slight where the same overestimate is marked.
   claim if low.pull == high.pull and high.accuracy() != :close { low.accuracy() == :under }
 
   // Across two slings that can happen, since closeness is in percent. It takes an underestimated

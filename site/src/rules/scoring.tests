@@ -9,7 +9,8 @@ test "a single kilogram under outranks a single kilogram over" {
     > Reading { estimate: 9001, pull: 9000 }.priority()
 }
 
-test "an estimate is close from 5% under to 15% over" {
-  accuracies = [949, 950, 1150, 1151].map(estimate => Reading { estimate, pull: 1000 }.accuracy())
-  expect accuracies == [:under, :close, :close, :over]
+test "an estimate is close from exact to 15% over, and slightly under down to 5%" {
+  estimates = [949, 950, 999, 1000, 1150, 1151]
+  expect estimates.map(estimate => Reading { estimate, pull: 1000 }.accuracy())
+    == [:under, :slightly_under, :slightly_under, :close, :close, :over]
 }
