@@ -51,6 +51,20 @@ test "in a saved logbook, 180 kg under a large pull is listed above 180 kg over 
   expect tab.texts(css(".review .priority")) == ["540", "180"]
 }
 
+test "close estimates that call the wrong sling, or neither, keep a load on the list" {
+  (left, right, verdict, priority) = each(
+    (3650, 3900, "Wrong sling called", "858"),
+    (3800, 3900, "Wrong sling called", "424"),
+    (3900, 3900, "Wrong sling called", "524"),
+    (3900, 3600, "", ""),
+  )
+  tab = open_tab_after([heavy_attempt(left, right)])
+  expect tab.texts(css(".review .lift small")).join(" ") == verdict
+  expect tab.texts(css(".review .priority")).join(" ") == priority
+  expect tab.texts(css(".totals dd"))
+    == List.filled(2, if verdict.is_empty() { "1 of 1" } else { "0 of 1" })
+}
+
 test "a load that's tried again and judged well leaves the list" {
   tab = open_tab("/")
   expect tab.is_visible(nothing)
