@@ -94,6 +94,11 @@ pub fn Attempt.call(self) -> Call {
   if predicted == heavier_side(left, right) { :correct } else { :wrong }
 }
 
+// The harm would be praising a trainee who expected the more heavily loaded sling to carry less.
+pub proof fn wrong_call_is_never_well_judged(attempt: Attempt) {
+  claim if attempt.call() == :wrong { attempt.verdict() != :well_judged }
+}
+
 // Two lifts differ only in that one sling was underestimated in the first, and overestimated by as
 // much in the second.
 pub spec fn are_equal_misses(low: Attempt, high: Attempt, side: Side) -> Bool {
