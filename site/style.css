@@ -28,7 +28,11 @@
 }
 
 .well_judged { --tone: var(--success); --tone-soft: var(--success-soft) }
-.tilted, .overestimated, .close_but_low { --tone: var(--warning); --tone-soft: var(--warning-soft) }
+.tilted, .overestimated, .wrong_call, .close_but_low {
+  --tone: var(--warning);
+  --tone-soft: var(--warning-soft);
+}
+
 .underestimated { --tone: var(--destructive); --tone-soft: var(--destructive-soft) }
 
 button.large { width: 100%; min-height: 2.9rem; font-size: 1.05rem; font-weight: 650 }

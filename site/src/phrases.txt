@@ -110,7 +110,7 @@ Try again
 Review list
 Each kilogram under adds {} to a lift’s priority, and each one over adds 1.
 Every {}th lift revisits the highest one here, apart from the one just made. A load leaves it once you hang it
-within {}° of level, with both estimates from the true pull to {}% over.
+within {}° of level, with both estimates from the true pull to {}% over, and no wrong call of the heavier sling.
 Nothing to review. Any load that you misjudge will wait for you here.
 Try again: lift {}
 
@@ -121,6 +121,8 @@ Load tilted
 The hook wasn’t over the balance point.
 Pull overestimated
 High is the better way to miss, but get closer.
+Wrong sling called
+Give the larger estimate to the sling that carries more.
 Close, but low
 Even a little under is too low, so round up.
 Well judged

@@ -48,7 +48,7 @@ pub view ReviewList() {
       <p>
         "Each kilogram under adds {underestimate_factor} to a lift’s priority, and each one over adds 1. "
         "Every {review_interval}th lift revisits the highest one here, apart from the one just made. A load leaves it once you hang it "
-        "within {attempt.level_degrees.to_fixed(0)}° of level, with both estimates from the true pull to {percent_allowed_over}% over."
+        "within {attempt.level_degrees.to_fixed(0)}° of level, with both estimates from the true pull to {percent_allowed_over}% over, and no wrong call of the heavier sling."
       </p>
     </header>
     if @entries.is_empty() {

@@ -15,6 +15,7 @@ pub table Verdict | label: Str            | advice: Str {
   underestimated  | "Pull underestimated" | "Guessing low is how a sling gets overloaded."
   tilted          | "Load tilted"         | "The hook wasn’t over the balance point."
   overestimated   | "Pull overestimated"  | "High is the better way to miss, but get closer."
+  wrong_call      | "Wrong sling called"  | "Give the larger estimate to the sling that carries more."
   close_but_low   | "Close, but low"      | "Even a little under is too low, so round up."
   well_judged     | "Well judged"         | "Good practice, but it doesn’t approve a real lift."
 }
@@ -61,8 +62,9 @@ pub fn Attempt.verdict(self) -> Verdict {
   spec is_near = is_level(@rig.tilt()) and not is_under and not is_over
   spec is_low = @miss(:left) < 0 or @miss(:right) < 0
   claim (result == :underestimated) == is_under
-  claim (result == :close_but_low) == (is_near and is_low)
-  claim (result == :well_judged) == (is_near and not is_low)
+  claim (result == :wrong_call) == (is_near and @call() == :wrong)
+  claim (result == :close_but_low) == (is_near and @call() != :wrong and is_low)
+  claim (result == :well_judged) == (is_near and @call() != :wrong and not is_low)
   claim never panics
 
   left = @reading(:left).accuracy()
@@ -70,6 +72,7 @@ pub fn Attempt.verdict(self) -> Verdict {
   if left == :under or right == :under { return :underestimated }
   if not is_level(@rig.tilt()) { return :tilted }
   if left == :over or right == :over { return :overestimated }
+  if @call() == :wrong { return :wrong_call }
   if left == :slightly_under or right == :slightly_under { return :close_but_low }
   :well_judged
 }

@@ -1,5 +1,5 @@
 import ./load { Load, Part }
-import ./samples { lopsided_attempt }
+import ./samples { heavy_attempt, lopsided_attempt }
 
 test "a level lift with close estimates is well judged" {
   expect lopsided_attempt(-60, 1600, 1201).verdict() == :well_judged
@@ -18,6 +18,13 @@ test "an underestimate of either sling is the verdict, whatever else went wrong"
 test "a tilt is named before an overestimate" {
   expect lopsided_attempt(0, 3000, 1200).verdict() == :tilted
   expect lopsided_attempt(-60, 1600, 1400).verdict() == :overestimated
+}
+
+test "a wrong call is named after any larger miss, and before an estimate that's slightly low" {
+  expect heavy_attempt(3500, 3900).verdict() == :underestimated
+  expect lopsided_attempt(0, 1700, 1800).verdict() == :tilted
+  expect heavy_attempt(3800, 4100).verdict() == :overestimated
+  expect heavy_attempt(3650, 3900).verdict() == :wrong_call
 }
 
 test "a tilt that's shown as 3.0° is level, and 3.2° isn't" {
