@@ -4,7 +4,9 @@ import ./rules/attempt { Attempt }
 import ./rules/drill
 import ./rules/logbook { Logbook }
 import ./rules/rigging { Rig }
-import ./rules/samples { heavy_attempt, lopsided_attempt, lopsided_load, opening_attempt }
+import ./rules/samples {
+  heavy_attempt, lopsided_attempt, lopsided_load, missing_by, opening_attempt,
+}
 import ./steps { lift, lift_and_go_on, open_tab_after, plan }
 
 with test_tabs
@@ -191,4 +193,18 @@ test "the page sets the highest on the list as the fifth lift" {
   }))
 
   expect tab.texts(css("#lift-title, .purpose")) == ["Lift 5", "Second look at lift 2"]
+}
+
+test "a second look waits for the lift just made, if that alone has the highest priority" {
+  // These are the misses from lift 4 on, and the lift that's then looked at again.
+  (later, badge) = each(
+    ([-300][..], ""),
+    ([-300, 0][..], "Second look at lift 4"),
+    ([-300, -400][..], ""),
+    ([-300, -400, 0][..], "Second look at lift 5"),
+    ([-100][..], "Second look at lift 2"),
+  )
+  history = [0, 300, 0][..] + later
+  tab = open_tab_after(List.filled_by(history.size, i => missing_by(history[i], 200 + i)))
+  expect tab.texts(css(".purpose")).join("") == badge
 }

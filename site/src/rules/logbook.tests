@@ -1,11 +1,4 @@
-import ./rigging { Rig, Rise }
-import ./samples { heavy_attempt, lopsided_attempt, lopsided_load, opening_attempt }
-
-// A level lift whose left estimate is off by `miss`. Each rise makes it a different drill.
-fn missing_by(miss: Int, rise: Rise) -> Attempt {
-  rig = Rig { load: lopsided_load(), hook_x: -60, rise }
-  Attempt { rig, left_estimate: rig.pull(:left) + miss, right_estimate: rig.pull(:right) }
-}
+import ./samples { heavy_attempt, lopsided_attempt, missing_by, opening_attempt }
 
 fn ranking(attempts: List<Attempt>) -> List<(Int, Int)> {
   Logbook { attempts }.review_list().map(entry => (entry.number, entry.priority))

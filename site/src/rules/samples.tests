@@ -37,6 +37,12 @@ pub fn lopsided_attempt(hook_x: HookPosition, left: Estimate, right: Estimate) -
   Attempt { rig, left_estimate: left, right_estimate: right }
 }
 
+// A level lift whose left estimate is off by `miss`. Each rise makes it a different drill.
+pub fn missing_by(miss: Int, rise: Rise) -> Attempt {
+  rig = Rig { load: lopsided_load(), hook_x: -60, rise }
+  Attempt { rig, left_estimate: rig.pull(:left) + miss, right_estimate: rig.pull(:right) }
+}
+
 // What a trainee does who has just this habit, or none, and otherwise gets everything right.
 pub fn attempt_by(habit: Habit?, load: Load, rise: Rise) -> Attempt {
   aim = match habit {

@@ -1,4 +1,4 @@
-import ./samples { attempt_by }
+import ./samples { attempt_by, missing_by }
 
 // Plays as a trainee with one habit, or none, and returns the logbook with what each load was for.
 fn play(habit: Habit?, lifts: Int, seed: Int) -> (Logbook, List<Purpose>) {
@@ -57,6 +57,37 @@ test "the fifth lift brings back the top of the review list, unless that was the
   logbook.attempts[3].left_estimate = 1
   expect next_lesson(logbook, 0)
     == Lesson { drill: drill_of(logbook.attempts[1]), purpose: :second_look(2) }
+}
+
+// Makes each lift that's set with the next of these misses, and returns each second look's own
+// number and the one that it names.
+fn second_looks(misses: [Int]) -> List<(Int, Int)> {
+  var logbook = Logbook {}, looks = List<(Int, Int)>()
+  for index, miss in misses {
+    var rise = 200 + index
+    if next_lesson(logbook, 0).purpose is :second_look(number) {
+      looks.push((index + 1, number))
+      rise = logbook.attempts[number - 1].rig.rise
+    }
+
+    logbook.attempts.push(missing_by(miss, rise))
+  }
+
+  looks
+}
+
+test "an underestimate gets its second look before an equal overestimate, even if it was just made" {
+  expect second_looks([0, 300, 0, -300, 0, 0, 0, 0, 0, 0]) == [(6, 4), (10, 2)]
+  expect second_looks([0, 300, 0, -300, -400, 0, 0, 0, 0, 0]) == [(7, 5), (10, 4)]
+  expect second_looks([0, 300, 0, -100, 0, 0, 0]) == [(5, 2)]
+}
+
+test "a second look that's still waiting when the next falls due is only set once" {
+  expect second_looks([0, 0, 0, -1, -2, -3, -4, -5, -6, 0, 0, 0, 0, 0, 0]) == [(11, 9), (15, 8)]
+}
+
+test "a second look that falls due while the list is empty is skipped" {
+  expect second_looks([0, 0, 0, 0, -300, 0, 0, 0, 0, 0]) == [(10, 5)]
 }
 
 test "only a trainee who underrates shallow slings is set the shallowest" {
