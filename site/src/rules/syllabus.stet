@@ -55,13 +55,13 @@ pub fn next_lesson(logbook: Logbook, seed: Int) -> Lesson {
   claim (result.purpose is :second_look(_))
     == (lifts % 5 == 4 and any index in 0..lifts { is_waiting(logbook, index) })
 
-  // It's at the very load that it names, and none that's waiting has a higher priority.
+  // It's at the very load that it names, and none that needs review has a higher priority.
   claim if result.purpose is :second_look(number) {
     is_waiting(logbook, number - 1)
       and result.drill.load == logbook.attempts[number - 1].rig.load
       and result.drill.rise == logbook.attempts[number - 1].rig.rise
       and every index in 0..lifts {
-        if is_waiting(logbook, index) {
+        if logbook.needs_review(index) {
           logbook.attempts[index].priority() <= logbook.attempts[number - 1].priority()
         }
       }

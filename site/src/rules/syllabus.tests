@@ -90,6 +90,29 @@ test "a second look that falls due while the list is empty is skipped" {
   expect second_looks([0, 0, 0, 0, -300, 0, 0, 0, 0, 0]) == [(10, 5)]
 }
 
+// With few loads and few misses, there are many ties, second tries and empty lists.
+data Lift { load: Int, miss: Int } where 0 <= load < 4 and 0 <= miss < 5
+type Lifts = List<Lift> where it.size <= 32
+
+test "whatever a trainee lifts, second looks come when a plain model says" (lifts: Lifts) {
+  var logbook = Logbook {}, is_due = false
+  for index, lift in lifts {
+    list = logbook.review_list()
+    highest = list.filter(entry => list.all(other => other.priority <= entry.priority))
+    choices = highest.map(entry => entry.number).filter(number => number != index)
+    is_due = (is_due or (index + 1) % 5 == 0) and not list.is_empty()
+    purpose = next_lesson(logbook, 0).purpose
+    if is_due and not choices.is_empty() {
+      expect choices.any(number => purpose == :second_look(number))
+      is_due = false
+    } else {
+      expect purpose is :testing(_)
+    }
+
+    logbook.attempts.push(missing_by([0, 300, -100, -300, -400][lift.miss], 200 + lift.load))
+  }
+}
+
 test "only a trainee who underrates shallow slings is set the shallowest" {
   seed = each(0..3)
   (habitual, _) = play(:shallow_slings, 20, seed)
