@@ -109,7 +109,8 @@ Priority
 Try again
 Review list
 Each kilogram under adds {} to a lift’s priority, and each one over adds 1.
-Every {}th lift revisits the highest one here, apart from the one just made. A load leaves it once you hang it
+Every {}th lift revisits the highest one here. If that’s the one just made, it waits a lift.
+A load leaves the list once you hang it
 within {}° of level, with both estimates from the true pull to {}% over, and no wrong call of the heavier sling.
 Nothing to review. Any load that you misjudge will wait for you here.
 Try again: lift {}

@@ -47,7 +47,8 @@ pub view ReviewList() {
       <h2>"Review list"</h2>
       <p>
         "Each kilogram under adds {underestimate_factor} to a lift’s priority, and each one over adds 1. "
-        "Every {review_interval}th lift revisits the highest one here, apart from the one just made. A load leaves it once you hang it "
+        "Every {review_interval}th lift revisits the highest one here. If that’s the one just made, it waits a lift. "
+        "A load leaves the list once you hang it "
         "within {attempt.level_degrees.to_fixed(0)}° of level, with both estimates from the true pull to {percent_allowed_over}% over, and no wrong call of the heavier sling."
       </p>
     </header>

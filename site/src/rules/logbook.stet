@@ -15,6 +15,9 @@ pub fn drill_of(attempt: Attempt) -> Drill {
   Drill { load: attempt.rig.load, rise: attempt.rig.rise }
 }
 
+// The logbook as it was when this many lifts had been made.
+pub fn Logbook.as_of(self, lifts: Int) -> Logbook { Logbook { attempts: @attempts[..lifts] } }
+
 // Habits are learned from the first try at each load. After that, the trainee has seen the answer.
 pub fn Logbook.profile(self) -> Profile {
   var first_tries = Map<Drill, Attempt>()

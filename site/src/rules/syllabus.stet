@@ -44,34 +44,46 @@ pub fn second_look(entry: Entry) -> Lesson {
   Lesson { drill: drill_of(entry.attempt), purpose: :second_look(entry.number) }
 }
 
-// A lift that needs review, and wasn't the one just made.
-spec fn is_waiting(logbook: Logbook, index: Int) -> Bool {
-  logbook.needs_review(index) and index != logbook.attempts.size - 1
+// A lift that needs review, and that no other such lift outranks.
+spec fn is_highest(logbook: Logbook, index: Int) -> Bool {
+  logbook.needs_review(index) and every other in 0..logbook.attempts.size {
+    if logbook.needs_review(other) {
+      logbook.attempts[other].priority() <= logbook.attempts[index].priority()
+    }
+  }
+}
+
+spec fn is_earlier_lift_highest(logbook: Logbook) -> Bool {
+  any index in 0..logbook.attempts.size - 1 { is_highest(logbook, index) }
+}
+
+spec fn is_only_newest_highest(logbook: Logbook) -> Bool {
+  is_highest(logbook, logbook.attempts.size - 1) and not is_earlier_lift_highest(logbook)
 }
 
 pub fn next_lesson(logbook: Logbook, seed: Int) -> Lesson {
-  // Every fifth lift is a second look if any load is waiting for one, and no other lift is.
+  // A second look falls due at every fifth lift, and stays due only while it has to wait.
   spec lifts = logbook.attempts.size
-  claim (result.purpose is :second_look(_))
-    == (lifts % 5 == 4 and any index in 0..lifts { is_waiting(logbook, index) })
+  spec last_fifth = (lifts + 1) / 5 * 5
+  spec is_due = last_fifth > 0
+    and every made in last_fifth - 1..lifts { is_only_newest_highest(logbook.as_of(made)) }
+  claim (result.purpose is :second_look(_)) == (is_due and is_earlier_lift_highest(logbook))
 
-  // It's at the very load that it names, and none that needs review has a higher priority.
+  // It's at the very load that it names, which has the highest priority and wasn't just lifted.
   claim if result.purpose is :second_look(number) {
-    is_waiting(logbook, number - 1)
+    is_highest(logbook, number - 1)
+      and number != lifts
       and result.drill.load == logbook.attempts[number - 1].rig.load
       and result.drill.rise == logbook.attempts[number - 1].rig.rise
-      and every index in 0..lifts {
-        if logbook.needs_review(index) {
-          logbook.attempts[index].priority() <= logbook.attempts[number - 1].priority()
-        }
-      }
   }
 
   if logbook.attempts.is_empty() {
     return Lesson { drill: opening_drill(), purpose: :testing(:visual_middle) }
   }
 
-  if due_for_review(logbook) is some(entry) { return second_look(entry) }
+  if is_second_look_due(logbook) and choose_review(logbook) is :look_at(entry) {
+    return second_look(entry)
+  }
 
   var rng = random.new(seed)
   profile = logbook.profile()
@@ -82,11 +94,30 @@ pub fn next_lesson(logbook: Logbook, seed: Int) -> Lesson {
   }
 }
 
-// The lift that was just made is passed over, since its answer is still on the screen.
-fn due_for_review(logbook: Logbook) -> Entry? {
+// What becomes of a second look that's due.
+type Review = skip | wait | look_at(Entry)
+
+// The lift that was just made can't be set, since its answer is still on the screen.
+fn choose_review(logbook: Logbook) -> Review {
+  claim (result is :wait) == is_only_newest_highest(logbook)
+  claim (result is :look_at(_)) == is_earlier_lift_highest(logbook)
+
+  list = logbook.review_list()
+  top = list.first() else return :skip
+  entry = list.first_where(it => it.priority == top.priority and it.number != logbook.attempts.size)
+    else return :wait
+  :look_at(entry)
+}
+
+// Nothing is saved about a second look that's waiting, so this replays the lifts since it fell due.
+fn is_second_look_due(logbook: Logbook) -> Bool {
   lifts = logbook.attempts.size
-  if (lifts + 1) % review_interval != 0 { return none }
-  logbook.review_list().first_where(entry => entry.number != lifts)
+  if lifts + 1 < review_interval { return false }
+  for made in lifts - (lifts + 1) % review_interval..lifts {
+    if choose_review(logbook.as_of(made)) is not :wait { return false }
+  }
+
+  true
 }
 
 fn draw_habit(profile: Profile, edit rng: Rng) -> Habit {

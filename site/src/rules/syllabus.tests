@@ -48,15 +48,17 @@ test "each habit is drawn as often as its card says" {
   }
 }
 
-test "the fifth lift brings back the top of the review list, unless that was the fourth" {
+test "the fifth lift brings back the top of the review list, or waits if that was the fourth" {
   var (logbook, _) = play(none, 4, 0)
   expect next_lesson(logbook, 0).purpose is :testing(_)
 
   logbook.attempts[0].left_estimate += 500
   logbook.attempts[1].left_estimate -= 500
-  logbook.attempts[3].left_estimate = 1
   expect next_lesson(logbook, 0)
     == Lesson { drill: drill_of(logbook.attempts[1]), purpose: :second_look(2) }
+
+  logbook.attempts[3].left_estimate = 1
+  expect next_lesson(logbook, 0).purpose is :testing(_)
 }
 
 // Makes each lift that's set with the next of these misses, and returns each second look's own
