@@ -1,5 +1,5 @@
 import json
-import test_tabs { css, open_tab, wait }
+import test_tabs { BrowserTab, css, open_tab, wait }
 import ./rules/attempt { Attempt }
 import ./rules/drill
 import ./rules/logbook { Logbook }
@@ -78,6 +78,31 @@ test "a load that's tried again and judged well leaves the list" {
   lift(tab, -72, 1600, 1200)
   wait(3s)
   expect tab.is_visible("Well judged") and tab.is_visible(nothing)
+}
+
+const not_yet = "Make another lift before you try this again."
+
+fn is_only_row_held_back(tab: BrowserTab) -> Bool {
+  tab.count(css(".review tbody button")) == 0 and tab.has_text(css(".review tbody tr"), not_yet)
+}
+
+test "the newest lift can't be tried again until another has been made, and its row says so" {
+  tab = open_tab("/")
+  tab.set_frame_rate(2)
+  lift(tab, -72, 1000, 1000)
+  expect is_only_row_held_back(tab)
+  wait(3s)
+  expect is_only_row_held_back(tab)
+  tab.click("Next load")
+  expect is_only_row_held_back(tab)
+  tab.reload()
+  expect is_only_row_held_back(tab)
+
+  lift(tab, 0, 1, 1)
+  expect tab.has_text(css(".review tr", showing: "Lift 2"), not_yet)
+  expect not tab.has_text(css(".review tr", showing: "Lift 1"), not_yet)
+  tab.click("Try again: lift 1")
+  expect tab.is_visible("Second look at lift 1")
 }
 
 test "trying a load again while one is still swinging leaves it on the deck" {
