@@ -1,7 +1,7 @@
 import json
 import test_tabs { BrowserTab, css, open_blank_tab, open_tab, wait }
 import ./rules/logbook { Logbook }
-import ./rules/samples { even_attempt, lopsided_attempt }
+import ./rules/samples { even_attempt, heavy_attempt, lopsided_attempt, opening_attempt }
 import ./steps { kilograms_in, lift_and_go_on, open_tab_after, plan }
 
 with test_tabs
@@ -134,6 +134,41 @@ test "whatever another tab saves, a second look only names a lift of the load th
   if each(false, true) { tab.reload() }
   expect tab.is_visible("Second look at lift 2") == (attempts.get(1) == same)
   expect labels(tab) == ["800 kg", "1,000 kg", "200 kg"]
+}
+
+// Presses a button, if the page has it and lets it be pressed.
+fn press_if_offered(tab: BrowserTab, label: Str) {
+  button = css("button:enabled", text: label)
+  if tab.count(button) > 0 { tab.click(button) }
+}
+
+test "by no way of trying a load again can its answer be copied from the lift just made" {
+  set_time_limit(120s)
+  tab = open_tab_after([heavy_attempt(1, 1), opening_attempt(1587, 1148)])
+  other = open_tab("/")
+  for it in [tab, other] { it.set_frame_rate(2) }
+
+  // This tab has done nothing, or begun a try at the load, or is being asked whether to.
+  (has_plan, has_pressed) = each((false, false), (false, true), (true, true))
+  if has_plan { tab.type("Left sling", "1234") }
+  if has_pressed { tab.click("Try again: lift 1") }
+
+  other.click("Try again: lift 1")
+  steps.lift(other, -45, 1, 1)
+  wait(3s)
+  press_if_offered(tab, "Discard")
+
+  copier = if each(false, true) { tab } else { other }
+  if each(false, true) { press_if_offered(copier, "Next load") }
+  press_if_offered(copier, "Discard")
+  if each(false, true) { copier.reload() }
+  if each(false, true) { press_if_offered(copier, "Try again") }
+  if copier.is_visible("Hook position") {
+    plan(copier, -45, 3796, 3480)
+    copier.press_in("Right sling", "enter")
+  }
+
+  expect tab.texts(css(".review .lift strong")).has("Lift 3")
 }
 
 test "a damaged logbook starts the drill afresh" {
