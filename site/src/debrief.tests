@@ -1,6 +1,6 @@
 import test_tabs { css, open_tab, wait }
 import ./rules/samples { attempt_by, even_attempt, gearbox_load }
-import ./steps { lift, open_still_tab, open_tab_after, plan }
+import ./steps { lift, open_still_tab, open_tab_well_after, plan }
 
 with test_tabs
 
@@ -95,7 +95,7 @@ test "a double click on the lift button doesn't skip the debrief that appears un
 }
 
 test "a load that's heavy on the right names the right sling" {
-  tab = open_tab_after([attempt_by(:small_parts, gearbox_load(), 240)])
+  tab = open_tab_well_after([attempt_by(:small_parts, gearbox_load(), 240)])
   tab.click("Try again: lift 1")
   lift(tab, 21, 1700, 1900)
   wait(3s)
@@ -104,7 +104,7 @@ test "a load that's heavy on the right names the right sling" {
 }
 
 test "no call is wrong when the slings carry the same" {
-  tab = open_tab_after([even_attempt(1, 1)])
+  tab = open_tab_well_after([even_attempt(1, 1)])
   tab.click("Try again: lift 1")
   lift(tab, 0, 1100, 1000)
   wait(3s)

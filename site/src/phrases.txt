@@ -76,12 +76,16 @@ translate({} {})
 ← Drag the hook
 
 # plan_form.stet
+You haven’t lifted this load yet. Your hook position and estimates will be lost.
+Discard your answer?
+Discard
 Place the hook
 Put it over the point where you think the load balances.
 Estimate each sling’s pull
 What will a load cell in each sling read, once the load hangs free?
 Round up: any estimate that’s low goes on your review list.
 Take the weight
+This load was just lifted. Make another lift before you try it again.
 Start by placing the hook.
 Enter a pull for both slings.
 Your call: both slings carry the same.
@@ -95,9 +99,6 @@ ArrowUp
 End
 
 # review_list.stet
-You haven’t lifted this load yet. Your hook position and estimates will be lost.
-Discard your answer?
-Discard
 lift
 Lift
 Left sling
@@ -113,6 +114,7 @@ Every {}th lift revisits the highest one here. If that’s the one just made, it
 A load leaves the list once you hang it
 within {}° of level, with both estimates from the true pull to {}% over, and no wrong call of the heavier sling.
 Nothing to review. Any load that you misjudge will wait for you here.
+Make another lift before you try this again.
 Try again: lift {}
 
 # rules/attempt.stet

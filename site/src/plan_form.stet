@@ -1,9 +1,23 @@
 // The trainee's plan for a lift: a place for the hook, and an estimate for each sling.
+import widgets/dialog
 import ./rules/attempt { heavier_side }
 import ./rules/rigging { Side, hook_reach }
 import ./rules/scoring { Estimate, largest_estimate }
 import ./session
 import ./wording
+
+// Asks first, if the trainee has begun an answer.
+pub fn may_discard_plan() -> Bool {
+  if not session.is_planning or session.plan.is_blank() { return true }
+  detail = "You haven’t lifted this load yet. Your hook position and estimates will be lost."
+  await dialog.confirm("Discard your answer?", detail: detail, accept: "Discard")
+}
+
+action ask_for_next_load() {
+  skip if running
+
+  if await may_discard_plan() { session.next_load() }
+}
 
 pub view PlanForm() {
   live left = session.plan.left_estimate
@@ -27,13 +41,23 @@ pub view PlanForm() {
     </section>
     <section>
       <p class="prediction" role="status">{prediction(@left, @right)}</p>
-      <button class="primary large" disabled={not @is_ready}>"Take the weight"</button>
+      if session.is_too_soon {
+        <button type="button" class="primary large" on.click={ask_for_next_load()}>
+          "Next load"
+        </button>
+      } else {
+        <button class="primary large" disabled={not @is_ready}>"Take the weight"</button>
+      }
     </section>
   </form>
 }
 
 // Says what's still missing from the plan, or else what it predicts.
 fn prediction(left: Estimate?, right: Estimate?) -> Text {
+  if session.is_too_soon {
+    return "This load was just lifted. Make another lift before you try it again."
+  }
+
   if session.plan.hook_x is none { return "Start by placing the hook." }
   (some(left_kg), some(right_kg)) = (left, right) else return "Enter a pull for both slings."
   side = heavier_side(left_kg, right_kg) else return "Your call: both slings carry the same."

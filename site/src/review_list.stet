@@ -1,9 +1,9 @@
 // The loads that need another look. The order is the rule's, so the columns can't be sorted.
 import fields
 import extra/data_table
-import widgets/dialog
 import ./outcome { Miss }
 import ./picture/skid { Thumbnail }
+import ./plan_form
 import ./rules/attempt
 import ./rules/logbook { Entry }
 import ./rules/scoring { percent_allowed_over, underestimate_factor }
@@ -18,14 +18,7 @@ Row is fields.Fields
 action ask_to_try_again(entry: Entry) {
   skip if running
 
-  if session.is_planning and not session.plan.is_blank() {
-    detail = "You haven’t lifted this load yet. Your hook position and estimates will be lost."
-    if not await dialog.confirm("Discard your answer?", detail: detail, accept: "Discard") {
-      return
-    }
-  }
-
-  session.try_again(entry)
+  if await plan_form.may_discard_plan() { session.try_again(entry) }
 }
 
 pub view ReviewList() {
@@ -82,6 +75,9 @@ view Cell(entry: Entry, field: Str) {
     "right" => <Miss reading={entry.attempt.reading(:right)}/>
     "tilt" => <span class="tilt">{wording.degrees(entry.attempt.rig.tilt())}</span>
     "priority" => <strong class="priority">{entry.priority.with_commas()}</strong>
+    _ if not session.can_try_again(entry) => <small class="not-yet">
+      "Make another lift before you try this again."
+    </small>
     else => <button
       class="small"
       aria-label="Try again: lift {entry.number}"

@@ -7,7 +7,7 @@ import ./rules/rigging { Rig }
 import ./rules/samples {
   heavy_attempt, lopsided_attempt, lopsided_load, missing_by, opening_attempt,
 }
-import ./steps { lift, lift_and_go_on, open_tab_after, plan }
+import ./steps { lift, lift_and_go_on, open_tab_after, open_tab_well_after, plan }
 
 with test_tabs
 
@@ -73,6 +73,10 @@ test "a load that's tried again and judged well leaves the list" {
   lift_and_go_on(tab, 0, 1000, 900)
   expect not tab.is_visible(nothing)
 
+  // Another tab makes a well judged lift in between.
+  var logbook = json.decode<Logbook>(tab.stored(:local, "logbook") else "")
+  logbook.attempts.push(heavy_attempt(3900, 3600))
+  tab.store(:local, "logbook", json.encode(logbook))
   tab.click("Try again: lift 1")
   expect tab.is_visible("Second look at lift 1") and tab.is_visible("Not placed yet")
   lift(tab, -72, 1600, 1200)
@@ -106,7 +110,7 @@ test "the newest lift can't be tried again until another has been made, and its 
 }
 
 test "trying a load again while one is still swinging leaves it on the deck" {
-  tab = open_tab("/")
+  tab = open_tab_after([lopsided_attempt(0, 1000, 900)])
   lift(tab, 0, 1000, 900)
   wait(1s)
   tab.click("Try again: lift 1")
@@ -116,7 +120,7 @@ test "trying a load again while one is still swinging leaves it on the deck" {
 }
 
 test "trying a load again asks before it drops a plan" {
-  tab = open_tab_after([lopsided_attempt(0, 1000, 900)])
+  tab = open_tab_well_after([lopsided_attempt(0, 1000, 900)])
   plan(tab, 20, 1234, 1111)
   tab.click("Try again: lift 1")
   expect tab.count(css("dialog[open]")) == 1
@@ -182,7 +186,7 @@ test "for any length of list, every choice of rows per page leaves the chooser i
 }
 
 test "a new lift keeps all of a long logbook, and the page lists every miss in it" {
-  attempts = misses(120)
+  attempts = misses(120) + [opening_attempt(1587, 1148)]
   tab = open_tab_after(attempts)
   tab.set_frame_rate(2)
   tab.click("Try again: lift 120")
@@ -198,11 +202,11 @@ test "a new lift keeps all of a long logbook, and the page lists every miss in i
     listed += tab.texts(css(".review .lift strong"))
   }
 
-  expect listed == ["Lift 121"] + List.filled_by(119, i => "Lift {119 - i}")
+  expect listed == ["Lift 122"] + List.filled_by(119, i => "Lift {119 - i}")
 }
 
 test "a new lift is added to a logbook of thousands, and changes nothing else in it" {
-  attempts = List.filled(2000, lopsided_attempt(0, 1000, 900))
+  attempts = List.filled(2000, lopsided_attempt(0, 1000, 900)) + [opening_attempt(1587, 1148)]
   tab = open_tab_after(attempts)
   tab.click("Try again: lift 2000")
   lift(tab, -60, 1, 2)

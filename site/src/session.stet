@@ -41,6 +41,10 @@ pub live rig = @trial else @planned
 pub live is_planning = @attempt is none
 pub live is_settled = @progress >= 1.0
 
+// Another tab may have lifted this load since it was set for a second look.
+pub live is_too_soon =
+  @plan.lesson.purpose is :second_look(_) and @logbook.was_just_lifted(@plan.lesson.drill)
+
 pub live lift_number = if @is_planning { @logbook.attempts.size + 1 } else { @logged_as }
 
 // A plan is dropped once it's been lifted, or a reload would let it be logged again.
@@ -70,7 +74,11 @@ pub fn is_repeat_of(number: Int) -> Bool {
 
 pub fn next_load() { begin(draw_lesson()) }
 
-pub fn try_again(entry: Entry) { begin(syllabus.second_look(entry)) }
+pub fn can_try_again(entry: Entry) -> Bool { not @logbook.was_just_lifted(drill_of(entry.attempt)) }
+
+pub fn try_again(entry: Entry) {
+  if can_try_again(entry) { begin(syllabus.second_look(entry)) }
+}
 
 pub fn erase_logbook() {
   saved_logbook.erase()
@@ -90,7 +98,7 @@ pub fn try_out(rig: Rig?) {
 }
 
 pub fn lift() {
-  if not @is_planning or @plan.hook_x is none { return }
+  if not @is_planning or @is_too_soon or @plan.hook_x is none { return }
   left_estimate = @plan.left_estimate else return
   right_estimate = @plan.right_estimate else return
 

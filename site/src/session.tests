@@ -1,8 +1,8 @@
 import json
 import test_tabs { BrowserTab, css, open_blank_tab, open_tab, wait }
 import ./rules/logbook { Logbook }
-import ./rules/samples { even_attempt, heavy_attempt, lopsided_attempt, opening_attempt }
-import ./steps { kilograms_in, lift_and_go_on, open_tab_after, plan }
+import ./rules/samples { even_attempt, heavy_attempt, lopsided_attempt }
+import ./steps { kilograms_in, lift_and_go_on, open_tab_well_after, plan }
 
 with test_tabs
 
@@ -66,7 +66,7 @@ fn make(tab: BrowserTab, move: Move) {
     :clear_left => tab.type("Left sling", "")
     :slide_right => tab.type("Right sling slider", "1110")
     :try_again => {
-      tab.click(css(".review tr:first-child button"))
+      tab.click("Try again: lift 1")
       if tab.is_visible("Discard") { tab.click("Discard") }
     }
     :lift_and_go_on => lift_and_go_on(tab, 0, 1000, 900)
@@ -75,7 +75,7 @@ fn make(tab: BrowserTab, move: Move) {
 
 test "however a plan was begun, a reload changes nothing on the page" {
   set_time_limit(120s)
-  tab = open_tab_after([lopsided_attempt(0, 1000, 900)])
+  tab = open_tab_well_after([lopsided_attempt(0, 1000, 900)])
   tab.set_frame_rate(2)
   for _ in 0..2 { make(tab, Move.all[each(0..Move.all.size)]) }
   before = tab.screen()
@@ -84,7 +84,7 @@ test "however a plan was begun, a reload changes nothing on the page" {
 }
 
 test "no button drops any part of a plan without a yes" {
-  tab = open_tab_after([lopsided_attempt(0, 1000, 900)])
+  tab = open_tab_well_after([lopsided_attempt(0, 1000, 900)])
   make(tab, each(Move.place_hook, Move.type_left, Move.slide_right))
   before = tab.screen()
   buttons = tab.texts(css("button:enabled"))
@@ -111,7 +111,7 @@ test "two tabs share a logbook, and neither loses its plan or its lift" {
 }
 
 test "a second look stops naming its lift once another tab has erased it" {
-  tab = open_tab_after([lopsided_attempt(0, 1000, 900)])
+  tab = open_tab_well_after([lopsided_attempt(0, 1000, 900)])
   tab.click("Try again: lift 1")
   expect tab.is_visible("Second look at lift 1")
 
@@ -127,7 +127,7 @@ test "a second look stops naming its lift once another tab has erased it" {
 
 test "whatever another tab saves, a second look only names a lift of the load that's shown" {
   (same, other) = (lopsided_attempt(0, 1000, 900), even_attempt(1, 1))
-  tab = open_tab_after([other, same])
+  tab = open_tab_well_after([other, same])
   tab.click("Try again: lift 2")
   attempts = List.filled_by(each(0..4), _ => each(same, other))
   tab.store(:local, "logbook", json.encode(Logbook { attempts }))
@@ -144,7 +144,7 @@ fn press_if_offered(tab: BrowserTab, label: Str) {
 
 test "by no way of trying a load again can its answer be copied from the lift just made" {
   set_time_limit(120s)
-  tab = open_tab_after([heavy_attempt(1, 1), opening_attempt(1587, 1148)])
+  tab = open_tab_well_after([heavy_attempt(1, 1)])
   other = open_tab("/")
   for it in [tab, other] { it.set_frame_rate(2) }
 
@@ -162,13 +162,29 @@ test "by no way of trying a load again can its answer be copied from the lift ju
   if each(false, true) { press_if_offered(copier, "Next load") }
   press_if_offered(copier, "Discard")
   if each(false, true) { copier.reload() }
-  if each(false, true) { press_if_offered(copier, "Try again") }
+  press_if_offered(copier, "Try again")
+  press_if_offered(copier, "Discard")
   if copier.is_visible("Hook position") {
     plan(copier, -45, 3796, 3480)
     copier.press_in("Right sling", "enter")
   }
 
   expect tab.texts(css(".review .lift strong")).has("Lift 3")
+}
+
+test "a second try that another tab has just made says so, and offers the next load" {
+  (tab, other) = (open_tab_well_after([heavy_attempt(1, 1)]), open_tab("/"))
+  for it in [tab, other] { it.click("Try again: lift 1") }
+  plan(tab, -45, 3800, 3500)
+  steps.lift(other, -45, 1, 1)
+  expect tab.is_visible("This load was just lifted. Make another lift before you try it again.")
+  tab.click("Next load")
+  tab.click("Cancel")
+  expect tab.value("Left sling") == "3800"
+
+  tab.click("Next load")
+  tab.click("Discard")
+  expect title(tab) == "Lift 4" and tab.is_visible("Start by placing the hook.")
 }
 
 test "a damaged logbook starts the drill afresh" {

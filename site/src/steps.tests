@@ -3,6 +3,7 @@ import json
 import test_tabs { BrowserTab, open_blank_tab, wait }
 import ./rules/attempt { Attempt }
 import ./rules/logbook { Logbook }
+import ./rules/samples { opening_attempt }
 
 // A tab whose lifts settle at once.
 pub fn open_still_tab() -> BrowserTab {
@@ -36,6 +37,11 @@ pub fn open_tab_after(attempts: List<Attempt>) -> BrowserTab {
   tab.store(:local, "logbook", json.encode(Logbook { attempts }))
   tab.visit("/")
   tab
+}
+
+// The same with a well judged lift after them, so that any of their loads can be tried again.
+pub fn open_tab_well_after(attempts: List<Attempt>) -> BrowserTab {
+  open_tab_after(attempts + [opening_attempt(1587, 1148)])
 }
 
 pub fn kilograms_in(label: Str) -> Int {

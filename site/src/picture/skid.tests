@@ -7,7 +7,7 @@ import ../rules/habits { Habit }
 import ../rules/load { Kind }
 import ../rules/rigging { Rig }
 import ../rules/yard
-import ../steps { kilograms_in, lift, open_tab_after }
+import ../steps { kilograms_in, lift, open_tab_well_after }
 
 with test_tabs
 
@@ -45,7 +45,7 @@ fn places(tab: BrowserTab, drawing: Str, selector: Str) -> List<Int> {
 
 // The page sets any load that's been misjudged, as a second look.
 fn open_load(rig: Rig) -> BrowserTab {
-  tab = open_tab_after([Attempt { rig, left_estimate: 1, right_estimate: 99_999 }])
+  tab = open_tab_well_after([Attempt { rig, left_estimate: 1, right_estimate: 99_999 }])
   tab.set_frame_rate(2)
   tab.click("Try again: lift 1")
   tab

@@ -18,6 +18,11 @@ pub fn drill_of(attempt: Attempt) -> Drill {
 // The logbook as it was when this many lifts had been made.
 pub fn Logbook.as_of(self, lifts: Int) -> Logbook { Logbook { attempts: @attempts[..lifts] } }
 
+// Such a load can't be tried again yet, since its answer could be copied from the screen.
+pub fn Logbook.was_just_lifted(self, drill: Drill) -> Bool {
+  @attempts.last().map(drill_of) == drill
+}
+
 // Habits are learned from the first try at each load. After that, the trainee has seen the answer.
 pub fn Logbook.profile(self) -> Profile {
   var first_tries = Map<Drill, Attempt>()
