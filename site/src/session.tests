@@ -199,6 +199,40 @@ test "a damaged logbook starts the drill afresh" {
   expect title(tab) == "Lift 2"
 }
 
+const unreadable = "Your saved logbook couldn’t be read, so the drill has started afresh."
+
+test "the page says that a logbook couldn't be read, until the next lift is made" {
+  sound = json.encode(Logbook { attempts: [lopsided_attempt(0, 4321, 900)] })
+  tab = open_blank_tab()
+  tab.store(:local, "logbook", sound.replace("4321", "0"))
+  tab.visit("/")
+  expect title(tab) == "Lift 1" and tab.is_visible(unreadable)
+  plan(tab, 0, 1000, 900)
+  tab.reload()
+  expect tab.is_visible(unreadable)
+
+  tab.click("Take the weight")
+  expect not tab.is_visible(unreadable)
+  tab.reload()
+  expect title(tab) == "Lift 2" and not tab.is_visible(unreadable)
+}
+
+test "a first visit doesn't say that, and nor does one after Erase" {
+  expect not open_tab("/", browser: "new").is_visible(unreadable)
+
+  tab = open_blank_tab()
+  tab.store(:local, "logbook", "damaged")
+  tab.visit("/")
+  tab.set_storage_full(each(false, true))
+  steps.lift(tab, 0, 1000, 900)
+  expect not tab.is_visible(unreadable)
+  tab.click("Erase my logbook")
+  tab.click("Erase")
+  expect not tab.is_visible(unreadable)
+  tab.reload()
+  expect not tab.is_visible(unreadable)
+}
+
 test "the drill goes on when the browser can't save" {
   tab = open_tab("/")
   tab.set_storage_full(true)
