@@ -217,6 +217,21 @@ test "the page says that a logbook couldn't be read, until the next lift is made
   expect title(tab) == "Lift 2" and not tab.is_visible(unreadable)
 }
 
+test "however a logbook is damaged, the page either has its lift or says that it couldn't be read" {
+  set_time_limit(120s)
+  sound = json.encode(Logbook { attempts: [even_attempt(1000, 900)] })
+  tab = open_tab("/")
+  var damaged: List<Text> = ["null", "[]", `{"attempts":null}`]
+  for at in 0..sound.size by 3 {
+    damaged += [sound[..at] + "7" + sound[at + 1..], sound.first_bytes(at)]
+  }
+
+  for text in damaged + [sound] {
+    tab.store(:local, "logbook", text)
+    expect (text, tab.is_visible(unreadable)) == (text, title(tab) == "Lift 1")
+  }
+}
+
 test "a first visit doesn't say that, and nor does one after Erase" {
   expect not open_tab("/", browser: "new").is_visible(unreadable)
 
