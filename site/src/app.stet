@@ -21,6 +21,11 @@ view Page() {
     <p class="notice">"Practice only. This page never approves a real lift."</p>
   </header>
   <main>
+    if saved_logbook.is_unreadable {
+      <p class="alert warning" role="alert">
+        "Your saved logbook couldn’t be read, so the drill has started afresh."
+      </p>
+    }
     <DrillScreen key={session.round}/>
     <HabitCards/>
     <TrackRecord/>

@@ -7,6 +7,7 @@
 # app.stet
 Where to Put the Hook
 Practice only. This page never approves a real lift.
+Your saved logbook couldn’t be read, so the drill has started afresh.
 This is a drill, and it never approves a real lift.
 Its loads are made up and flat, its slings weigh nothing and never stretch, and there’s no wind,
 swell or snatch. It knows nothing of what any sling or crane can take. A real lift needs a lift
