@@ -99,6 +99,20 @@ test "the picture's warning is inside its frame, on a phone too" {
   expect frame.y <= warning.y and warning.y + warning.height <= frame.y + frame.height
 }
 
+// The hook's box takes in its ropes, all the way up.
+fn is_hook_clear_of_gauges(tab: BrowserTab) -> Bool {
+  hook = tab.bounding_box(css(".hook"))
+  not tab.bounding_boxes(css("#stage dt, #stage dd")).any(box => box.overlaps(hook))
+}
+
+test "on a phone, a hook at the far left doesn't touch the total weight" {
+  tab = open_tab("/")
+  tab.resize(390, 800)
+  tab.type("Hook position", "-160")
+  expect tab.texts(css("#stage dt, #stage dd")) == ["Total weight", "2,000 kg"]
+  expect is_hook_clear_of_gauges(tab)
+}
+
 test "the hook can't be dragged once the load is in the air" {
   tab = open_still_tab()
   lift(tab, 0, 1000, 900)
