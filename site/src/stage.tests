@@ -113,6 +113,27 @@ test "on a phone, a hook at the far left doesn't touch the total weight" {
   expect is_hook_clear_of_gauges(tab)
 }
 
+fn expect_clear_at_every_width(tab: BrowserTab) {
+  for pixels in [340, 390, 520, 640, 740, 890, 900, 1024, 1180, 1280, 1900] {
+    tab.resize(pixels, 1100)
+    expect (pixels, is_hook_clear_of_gauges(tab)) == (pixels, true)
+  }
+}
+
+test "at any width, the hook at either end is clear of both gauges, on the deck and in the air" {
+  set_time_limit(120s)
+  tab = open_tab("/")
+  tab.set_frame_rate(4)
+  steps.plan(tab, each(-160, 160), 1000, 900)
+  expect_clear_at_every_width(tab)
+  tab.click("Take the weight")
+  for time in [250ms, 500ms, 3s] {
+    wait(time)
+    expect tab.count(css("#stage dd")) == 2
+    expect_clear_at_every_width(tab)
+  }
+}
+
 test "the hook can't be dragged once the load is in the air" {
   tab = open_still_tab()
   lift(tab, 0, 1000, 900)
