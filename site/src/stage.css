@@ -1,4 +1,5 @@
 .stage {
+  container-type: inline-size;
   position: relative;
   display: grid;
   align-self: start;
@@ -34,6 +35,13 @@
 
 .gross { left: 1.25rem }
 .tilt { right: 1.25rem; text-align: right }
+
+/* The ropes can reach a narrow stage’s top corners, so there the gauges stand below the picture. */
+@container (max-width: 46rem) {
+  .gauge { position: relative; inset: auto; grid-area: 2 / 1; margin: 0 1.25rem 0.6rem }
+  .gross { justify-self: start }
+  .tilt { justify-self: end }
+}
 
 @media (max-width: 32rem) {
   .stage { margin: calc(-1 * var(--gutter)) calc(-1 * var(--gutter)) 0; border-radius: 0 }
