@@ -30,6 +30,14 @@ test "each card has its own habit's strength and chance" {
   expect tab.texts(css(".habit small")).map(text => text.first_bytes(3)) == ["21%", "62%", "17%"]
 }
 
+test "a strong habit's card says that untested habits come first" {
+  tab = open_tab("/")
+  lift(tab, 0, 1665, 1108)
+  expect tab.texts(css(".habit .badge"))[0] == "Strong"
+  expect tab.texts(css(".habit small"))
+    == ["Untested habits come first", "50% of new loads", "50% of new loads"]
+}
+
 test "a lean is put into words by its size" {
   leans: List<Percent?> = [none, 19, 20, 54, 55]
   expect leans.map(strength) == [:untested, :no_sign, :some_sign, :some_sign, :strong]
