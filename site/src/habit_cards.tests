@@ -1,7 +1,7 @@
 import test_tabs { css, open_tab, wait }
 import ./rules/load { Load, Part }
 import ./rules/rigging { Rig }
-import ./rules/samples { attempt_by, gearbox_load, lopsided_load }
+import ./rules/samples { attempt_by, even_attempt, gearbox_load, lopsided_load }
 import ./steps { lift, open_tab_after }
 
 with test_tabs
@@ -36,6 +36,23 @@ test "a strong habit's card says that untested habits come first" {
   expect tab.texts(css(".habit .badge"))[0] == "Strong"
   expect tab.texts(css(".habit small"))
     == ["Untested habits come first", "50% of new loads", "50% of new loads"]
+}
+
+test "whichever habits have been tested, a card gives a real chance or says what it's waiting for" {
+  lifts = [
+    attempt_by(:visual_middle, lopsided_load(), 260),
+    attempt_by(:small_parts, gearbox_load(), 260),
+    attempt_by(:shallow_slings, even_attempt(1, 1).rig.load, 110),
+  ]
+  tab = open_tab_after(lifts.filter(_ => each(false, true)))
+  is_untested = tab.texts(css(".habit .badge")).map(badge => badge == "Not tested yet")
+  for i, text in tab.texts(css(".habit small")) {
+    if is_untested.has(true) and not is_untested[i] {
+      expect text == "Untested habits come first"
+    } else {
+      expect text.ends_with("% of new loads") and not text.starts_with("0")
+    }
+  }
 }
 
 test "a lean is put into words by its size" {
