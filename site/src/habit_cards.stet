@@ -57,7 +57,13 @@ view HabitCard(habit: Habit, lean: Percent?, chance: F64) {
     </div>
     <footer>
       <span class="badge {@level.tone}">{@level.label}</span>
-      <small>"{chance.to_fixed(0)}% of new loads"</small>
+      <small>
+        if chance == 0.0 {
+          "Untested habits come first"
+        } else {
+          "{chance.to_fixed(0)}% of new loads"
+        }
+      </small>
     </footer>
   </article>
 }

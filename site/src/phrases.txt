@@ -49,6 +49,7 @@ Read every label. A small block at the end of a skid has a long lever.
 At 60° a sling pulls 1.15 times its share, at 45° it’s 1.4, and at 30° it’s double.
 Your habits
 The drill learns these from your misses, and builds more loads, and harder ones, for the strongest.
+Untested habits come first
 {}% of new loads
 
 # outcome.stet
