@@ -30,6 +30,15 @@ test "the slider moves the hook, and each sling's tag gives its angle" {
   expect tab.texts(css(".tag .angle")) == ["Left · 53°", "Right · 39°"]
 }
 
+const angle_note = "Sling angles are from the horizontal"
+
+test "after a lift on a phone, the page says what the sling angles are measured from" {
+  tab = open_still_tab()
+  tab.resize(390, 800)
+  lift(tab, -160, 1000, 900)
+  expect tab.is_visible(angle_note)
+}
+
 test "a touch that's interrupted puts the hook back, and a second finger is ignored" {
   tab = open_blank_tab()
   tab.add_touch_screen()
