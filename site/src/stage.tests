@@ -39,6 +39,18 @@ test "after a lift on a phone, the page says what the sling angles are measured 
   expect tab.is_visible(angle_note)
 }
 
+test "wherever a sling's angle is given, so is what it's measured from" {
+  tab = open_tab("/")
+  steps.plan(tab, 0, 1000, 900)
+  if each(false, true) {
+    tab.click("Take the weight")
+    wait(3s)
+  }
+
+  places = tab.texts(css("#stage, .habit")).filter(text => text.contains("°"))
+  expect places.map(text => text.contains("from the horizontal")) == [true, true]
+}
+
 test "a touch that's interrupted puts the hook back, and a second finger is ignored" {
   tab = open_blank_tab()
   tab.add_touch_screen()
