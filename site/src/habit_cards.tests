@@ -90,7 +90,7 @@ test "on any load, the advice leads toward the balance point" (load: Load) {
 
 test "the advice on shallow slings gives the pulls that the page scores" {
   expect remedy(:shallow_slings)
-    == "At 60° a sling pulls 1.15 times its share, at 45° it’s 1.4, and at 30° it’s double."
+    == "At 60° from the horizontal a sling pulls 1.15 times its share, at 45° it’s 1.4, and at 30° it’s double."
 
   // Each hook is over the balance point, with the left sling at one of those three angles.
   (x, rise, factor) = each((-140, 173, 1.15), (0, 240, 1.4), (20, 150, 2.0))

@@ -46,7 +46,7 @@ Strong
 danger
 Size isn’t weight. Add up weight × distance from the middle for each side, and move the hook toward the larger.
 Read every label. A small block at the end of a skid has a long lever.
-At 60° a sling pulls 1.15 times its share, at 45° it’s 1.4, and at 30° it’s double.
+At 60° from the horizontal a sling pulls 1.15 times its share, at 45° it’s 1.4, and at 30° it’s double.
 Your habits
 The drill learns these from your misses, and builds more loads, and harder ones, for the strongest.
 Untested habits come first
@@ -180,6 +180,7 @@ stage
 A skid with pad eyes 4.8 m apart. {}
 TRAINING DRILL · NOT A LIFT PLAN
 Total weight
+Sling angles are from the horizontal
 The balance point hangs under the hook
 ? kg
 

@@ -36,11 +36,21 @@
 .gross { left: 1.25rem }
 .tilt { right: 1.25rem; text-align: right }
 
+.angle-note {
+  position: relative;
+  grid-area: 2 / 1;
+  margin-bottom: 0.6rem;
+  color: #b5c8d8;
+  text-align: center;
+  pointer-events: none;
+}
+
 /* The ropes can reach a narrow stage’s top corners, so there the gauges stand below the picture. */
 @container (max-width: 46rem) {
   .gauge { position: relative; inset: auto; grid-area: 2 / 1; margin: 0 1.25rem 0.6rem }
   .gross { justify-self: start }
   .tilt { justify-self: end }
+  .angle-note { max-width: calc(100% - 13rem) }
 }
 
 @media (max-width: 32rem) {

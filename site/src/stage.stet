@@ -45,6 +45,7 @@ pub view Stage() {
         <dd>{wording.degrees(@pose.turn.degrees())}</dd>
       </dl>
     }
+    <small class="angle-note">"Sling angles are from the horizontal"</small>
   </div>
 }
 
