@@ -20,7 +20,7 @@ pub fn Logbook.as_of(self, lifts: Int) -> Logbook { Logbook { attempts: @attempt
 
 // Such a load can't be tried again yet, since its answer could be copied from the screen.
 pub fn Logbook.was_just_lifted(self, drill: Drill) -> Bool {
-  @attempts.last().map(drill_of) == drill
+  @attempts.last() is some(newest) and drill_of(newest) == drill
 }
 
 // Habits are learned from the first try at each load. After that, the trainee has seen the answer.
