@@ -12,8 +12,13 @@ import ./track_record { TrackRecord }
 
 claim before saved_logbook.erase() { dialog.confirm returned true }
 
-// Nothing else can change the saved logbook, and so take a miss off the review list.
+// Only a lift or an erase can change the saved logbook, and so take a miss off the review list.
+// saved_plan.keep has its own claim, that it writes nothing but the plan.
 claim never uses Storage.set except [saved_logbook.add, saved_logbook.erase, saved_plan.keep]
+claim never uses saved_logbook.add except [session.lift]
+
+// The browser's own `local_storage` would be a way around those claims.
+claim never uses Storage except [Storage.get, Storage.keys, Storage.set, Storage.set_if_unchanged]
 
 view Page() {
   <header class="masthead">

@@ -51,6 +51,8 @@ pub live lift_number = if @is_planning { @logbook.attempts.size + 1 } else { @lo
 task keep_plan {
   restart on @plan, @is_planning
 
+  claim never uses Storage.set except [saved_plan.keep]
+
   saved_plan.keep(if @is_planning { @plan } else { none })
 }
 

@@ -57,6 +57,15 @@ test "a reload keeps the load and a plan that hasn't been lifted" {
     == ["20", "1234", "1111"]
 }
 
+test "typing the largest estimate and reloading leaves the logbook as it was" {
+  tab = open_tab("/")
+  lift_and_go_on(tab, 0, 1000, 900)
+  saved = tab.stored(:local, "logbook")
+  tab.type(each("Left sling", "Right sling"), "99,999")
+  tab.reload()
+  expect title(tab) == "Lift 2" and tab.stored(:local, "logbook") == saved
+}
+
 type Move = place_hook | type_left | clear_left | slide_right | try_again | lift_and_go_on
 
 fn make(tab: BrowserTab, move: Move) {
