@@ -116,7 +116,7 @@ Every {}th lift revisits the highest one here. If that’s the one just made, it
 A load leaves the list once you hang it
 within {}° of level, with both estimates from the true pull to {}% over, and no wrong call of the heavier sling.
 Nothing to review. Any load that you misjudge will wait for you here.
-Make another lift before you try this again.
+Try again after another lift.
 Try again: lift {}
 
 # rules/attempt.stet

@@ -76,7 +76,7 @@ view Cell(entry: Entry, field: Str) {
     "tilt" => <span class="tilt">{wording.degrees(entry.attempt.rig.tilt())}</span>
     "priority" => <strong class="priority">{entry.priority.with_commas()}</strong>
     _ if not session.can_try_again(entry) => <small class="not-yet">
-      "Make another lift before you try this again."
+      "Try again after another lift."
     </small>
     else => <button
       class="small"

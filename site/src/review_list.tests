@@ -84,7 +84,7 @@ test "a load that's tried again and judged well leaves the list" {
   expect tab.is_visible("Well judged") and tab.is_visible(nothing)
 }
 
-const not_yet = "Make another lift before you try this again."
+const not_yet = "Try again after another lift."
 
 fn is_only_row_held_back(tab: BrowserTab) -> Bool {
   tab.count(css(".review tbody button")) == 0 and tab.has_text(css(".review tbody tr"), not_yet)
