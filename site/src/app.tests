@@ -1,6 +1,6 @@
 import test_tabs { BrowserTab, css, open_tab, role, wait }
-import ./rules/samples { lopsided_attempt }
-import ./steps { lift, lift_and_go_on, open_tab_after }
+import ./rules/samples { heavy_attempt, lopsided_attempt }
+import ./steps { lift, lift_and_go_on, open_tab_after, open_tab_well_after }
 
 with test_tabs
 
@@ -54,6 +54,15 @@ test "no verdict approves a lift, even for a perfect prediction" {
     tab.click(topic)
     expect approves_nothing(tab)
   }
+}
+
+// The opening load's pulls are too far apart for close estimates to call the wrong sling.
+test "nor does the verdict on a wrong call" {
+  tab = open_tab_well_after([heavy_attempt(1, 1)])
+  tab.click("Try again: lift 1")
+  lift(tab, -45, 3800, 3900)
+  wait(3s)
+  expect tab.texts(css(".verdict h3")) == ["Wrong sling called"] and approves_nothing(tab)
 }
 
 test "the best lift there can be is told just this" {
