@@ -1,5 +1,6 @@
 import test_tabs { css, open_tab, wait }
-import ./rules/samples { attempt_by, even_attempt, gearbox_load }
+import ./rules/rigging { Rig }
+import ./rules/samples { attempt_by, even_attempt, gearbox_load, heavy_attempt }
 import ./steps { lift, open_still_tab, open_tab_well_after, plan }
 
 with test_tabs
@@ -109,4 +110,25 @@ test "no call is wrong when the slings carry the same" {
   lift(tab, 0, 1100, 1000)
   wait(3s)
   expect tab.texts(css(".findings .good")).last() == "The slings carried nearly the same."
+}
+
+test "an ordinary load keeps its verdict on a shallow sling, but Result says to re-rig that" {
+  tab = open_tab_well_after([heavy_attempt(1, 1)])
+  tab.click("Try again: lift 1")
+  lift(tab, -45, 3900, 3600)
+  wait(3s)
+  expect tab.texts(css(".verdict h3")) == ["Well judged"]
+  expect tab.texts(css(".tag .angle")) == ["Left · 34°", "Right · 25°"]
+  expect tab.texts(css(".re-rig"))
+    == ["A crew would re-rig the right sling. At 25° from the horizontal, it’s under 30°."]
+}
+
+test "Result names each sling that's under 30°, and no other" {
+  (rise, remarks) = each((135, 2), (136, 0))
+  even = even_attempt(1, 1)
+  tab = open_tab_well_after([Attempt { ..even, rig: Rig { ..even.rig, rise } }])
+  tab.click("Try again: lift 1")
+  lift(tab, 0, 1300, 1300)
+  wait(3s)
+  expect tab.count(css(".re-rig")) == remarks
 }

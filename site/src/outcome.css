@@ -6,6 +6,8 @@ h4, p, ul { margin: 0 }
 .findings li :global(svg) { margin-top: 0.2em; color: var(--destructive); stroke-width: 3 }
 .findings li.good :global(svg) { color: var(--success) }
 
+.re-rig { padding: 0.6rem 0.75rem; border-radius: 10px; background: var(--warning-soft) }
+
 .result { display: grid; grid-template-columns: 1fr auto; gap: 0.3rem; align-items: center }
 .result h4 { font-size: 1em }
 .result p { color: var(--muted-foreground) }

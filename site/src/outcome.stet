@@ -3,7 +3,7 @@ import icons { Icon }
 import ./coaching
 import ./rules/attempt { Attempt, heavier_side, is_level }
 import ./rules/habits
-import ./rules/rigging { Side }
+import ./rules/rigging { Side, least_angle }
 import ./rules/scoring { Reading, percent_allowed_over }
 import ./wording { kilograms }
 
@@ -13,6 +13,13 @@ pub view Outcome(attempt: Attempt) {
       <Finding is_good={is_level(attempt.rig.tilt())} text={hook_finding(attempt)}/>
       <Finding is_good={attempt.call() != :wrong} text={call_finding(attempt)}/>
     </ul>
+    for side in Side.all {
+      if attempt.rig.is_shallow(side) {
+        <p class="re-rig">
+          "A crew would re-rig the {side.name} sling. At {attempt.rig.sling_angle(side)}° from the horizontal, it’s under {least_angle}°."
+        </p>
+      }
+    }
     for side in Side.all {
       <SlingResult side={side} reading={attempt.reading(side)} scale={bar_scale(attempt)}/>
     }

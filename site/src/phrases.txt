@@ -65,6 +65,7 @@ The slings carried nearly the same.
 {} sling
 True pull
 ▲ You said
+A crew would re-rig the {} sling. At {}° from the horizontal, it’s under {}°.
 
 # picture/scenery.stet
 {} m

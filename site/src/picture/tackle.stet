@@ -29,17 +29,12 @@ pub view Sling(side: Side, hook: Point, eye: Point, is_slack: Bool) {
 }
 
 // A label that stands upright beside the middle of a sling, on its outer side.
-pub view SlingTag(side: Side, hook: Point, eye: Point, pull: Str) {
+pub view SlingTag(side: Side, hook: Point, eye: Point, angle: Int, pull: Str) {
   <g class="tag {side.name}" transform={moved_to(tag_position(side, hook, eye))}>
     <rect x="-49" y="-23" width="98" height="46" rx="7"/>
-    <text class="angle" y="-5">"{side.label} · {slope(hook, eye)}°"</text>
+    <text class="angle" y="-5">"{side.label} · {angle}°"</text>
     <text class="pull" y="15">{pull}</text>
   </g>
-}
-
-// A sling's angle to the horizontal, in whole degrees.
-fn slope(hook: Point, eye: Point) -> Int {
-  (hook.y - eye.y).atan2((hook.x - eye.x).abs()).to_degrees().round().to_int_clamped(-90, 90)
 }
 
 fn tag_position(side: Side, hook: Point, eye: Point) -> Point {

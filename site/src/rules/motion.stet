@@ -12,6 +12,8 @@ pub data Pose { turn: Turn, pivot: Point, hook: Point }
 
 pub fn Pose.place(self, point: Point) -> Point { @hook + @turn.apply(point - @pivot) }
 
+pub fn Pose.sling_angle(self, side: Side) -> Int { (-@turn.apply(side.eye() - @pivot)).slope() }
+
 fn corners() -> List<Point> {
   (x, y) = (F64(half_span + 10), F64(eye_height))
   [Point { x: -x }, Point { x }, Point { x: -x, y }, Point { x, y }]
@@ -78,6 +80,13 @@ pub proof fn rests_as_rigged(rig: Rig, progress: F64, point: Point) {
 
   spec rest = pose(rig, progress)
   claim identical(rest.place(point), rest.hook + rig.settled(point))
+}
+
+// The angle on a sling's tag is the very one that's judged.
+pub proof fn rests_at_judged_angle(rig: Rig, progress: F64, side: Side) {
+  require progress >= 1.0
+
+  claim pose(rig, progress).sling_angle(side) == rig.sling_angle(side)
 }
 
 // How much of its final tilt the load has. It starts slowly, overshoots, and dies away to 1.

@@ -15,6 +15,9 @@ pub const hook_reach = 160
 pub const least_rise = 100
 pub const most_rise = 300
 
+// A crew would re-rig a sling that's fewer degrees than this from the horizontal.
+pub const least_angle = 30
+
 pub type HookPosition = Int where -hook_reach <= it <= hook_reach
 
 // How far the hook is above the pad eyes. The less it is, the shallower the slings are.
@@ -34,8 +37,8 @@ pub fn Rig.hook(self) -> Point { Point { x: F64(@hook_x), y: F64(eye_height + @r
 // How the load has turned about the hook once it's at rest.
 pub fn Rig.settled_turn(self) -> Turn { Turn.to_plumb(@load.balance_point() - @hook()) }
 
-// Where a point of the load comes to rest, measured from the hook. The page doesn't call this, but
-// motion.stet proves that what it does call agrees.
+// Where a point of the load comes to rest, measured from the hook. The picture doesn't call this,
+// but motion.stet proves that what it does call agrees.
 pub fn Rig.settled(self, point: Point) -> Point { @settled_turn().apply(point - @hook()) }
 
 pub proof fn settles_with_balance_point_under_hook(rig: Rig) {
@@ -57,6 +60,11 @@ pub proof fn heavy_end_hangs_low(rig: Rig) {
 
 // The tilt in degrees, which is positive when the left end hangs low.
 pub fn Rig.tilt(self) -> F64 { @settled_turn().degrees() }
+
+// A settled sling's angle from the horizontal, in whole degrees as the picture shows it.
+pub fn Rig.sling_angle(self, side: Side) -> Int { (-@settled(side.eye())).slope() }
+
+pub fn Rig.is_shallow(self, side: Side) -> Bool { @sling_angle(side) < least_angle }
 
 // Where the plumb line from the hook crosses the line between the pad eyes. The balance point is
 // below the eyes, so this is always between them, and neither sling ever goes slack.

@@ -71,3 +71,19 @@ test "on the lightest load, a sling that's taut can show no pull" {
   expect rig.exact_pull(:left).is_near(0.208, 0.001)
   expect (rig.pull(:left), rig.pull(:right)) == (0, 1)
 }
+
+test "a sling is shallow if it settles at under 30°, in whole degrees" {
+  // These slings are at 29.4° and 29.5°.
+  (low, high) = (
+    Rig { load: bare_frame(), hook_x: 0, rise: 135 },
+    Rig { load: bare_frame(), hook_x: 0, rise: 136 },
+  )
+  for side in Side.all {
+    expect low.sling_angle(side) == 29 and low.is_shallow(side)
+    expect high.sling_angle(side) == 30 and not high.is_shallow(side)
+  }
+
+  // Both of these are at 36.9° on the deck, and the load then tilts 11.3°.
+  tilted = Rig { load: lopsided_load(), hook_x: 0, rise: 180 }
+  expect Side.all.map(side => tilted.sling_angle(side)) == [48, 26]
+}
