@@ -241,3 +241,9 @@ Each part’s turning effect
 −
 −1,760
 −0.05
+The hook is {}, {} above the pad eyes.
+The balance point is {} {} of the hook, and {} below it.
+The load tilts until the line between them is plumb, and that line passes the pad eyes at:
+{} × {} ÷ {} ≈ {} {} of the hook, which is
+Half the span ± that distance from the middle
+To the {} pad eye: {} {} {} ≈

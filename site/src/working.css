@@ -1,4 +1,4 @@
-.working { display: grid; grid-template-columns: minmax(0, 1fr); gap: 0.2rem }
+.working, .plumb-line { display: grid; grid-template-columns: minmax(0, 1fr); gap: 0.2rem }
 h4, p { margin: 0 }
 h4 { font-size: 1em }
 h4:not(:first-child) { margin-top: 0.6rem }

@@ -19,6 +19,7 @@ pub view Working(rig: Rig) {
       <strong>{wording.place(rig.load.balance_point().x)}</strong>
     </p>
     <h4>"2. Share out the weight"</h4>
+    <PlumbLine rig={rig}/>
     <p class="muted">"Weight × the far pad eye’s distance to the plumb line ÷ span"</p>
     for side in Side.all {
       <p class="sum">
@@ -32,6 +33,38 @@ pub view Working(rig: Rig) {
       <p class="sum">
         "{side.label}: {share_text(rig, side)} × {meters(rig.sling_length(side))} ÷ {meters(rig.plumb_height())} ≈ "
         <strong>{kilograms(rig.pull(side))}</strong>
+      </p>
+    }
+  </div>
+}
+
+// Unless the hook is over the balance point, the plumb line runs aslant through the skid. So it
+// passes the pad eyes somewhere between the two, and step 2 measures from there.
+view PlumbLine(rig: Rig) {
+  to_balance = rig.load.balance_point() - rig.hook()
+
+  if to_balance.x.round() == 0.0 { return }
+
+  crossing = rig.plumb_crossing().x
+  (across, down, rise) = (meters(to_balance.x), meters(to_balance.y), meters(F64(rig.rise)))
+  way = if to_balance.x < 0.0 { "left" } else { "right" }
+
+  <div class="plumb-line">
+    <p class="muted">
+      "The hook is {wording.place(F64(rig.hook_x))}, {rise} above the pad eyes. "
+      "The balance point is {across} {way} of the hook, and {down} below it. "
+      "The load tilts until the line between them is plumb, and that line passes the pad eyes at:"
+    </p>
+    <p>
+      "{across} × {rise} ÷ {down} ≈ {meters(crossing - F64(rig.hook_x))} {way} of the hook, which is "
+      <strong>{wording.place(crossing)}</strong>
+    </p>
+    <p class="muted">"Half the span ± that distance from the middle"</p>
+    for side in Side.all {
+      sign = if rig.lever(side) < F64(half_span) { "−" } else { "+" }
+      <p>
+        "To the {side.other().name} pad eye: {meters(F64(half_span))} {sign} {meters(crossing)} ≈ "
+        <strong>{meters(rig.lever(side))}</strong>
       </p>
     }
   </div>

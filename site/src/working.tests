@@ -1,4 +1,4 @@
-import test_tabs { css, open_tab, wait }
+import test_tabs { BrowserTab, css, open_tab, wait }
 import ./rules/samples { attempt_by, gearbox_load }
 import ./steps { lift, open_tab_well_after }
 
@@ -41,4 +41,46 @@ test "a small heavy part is in the working and in the picture's description, on 
     "Gearbox | 1,000 | 1.20 | 1,200",
   ]
   expect tab.texts(css(".working .sum"))[0] == "525 kg·m ÷ 2,500 kg ≈ 0.21 m right of the middle"
+}
+
+fn open_working(hook_x: Int) -> BrowserTab {
+  tab = open_tab("/")
+  lift(tab, hook_x, 1000, 900)
+  wait(3s)
+  tab.click("Working")
+  tab
+}
+
+test "on a tilted lift, the working leads from the balance point to step 2's distances" {
+  expect open_working(0).texts(css(".plumb-line p")) == [
+    "The hook is at the middle, 2.40 m above the pad eyes. "
+      + "The balance point is 0.72 m left of the hook, and 3.59 m below it. "
+      + "The load tilts until the line between them is plumb, and that line passes the pad eyes at:",
+    "0.72 m × 2.40 m ÷ 3.59 m ≈ 0.48 m left of the hook, which is 0.48 m left of the middle",
+    "Half the span ± that distance from the middle",
+    "To the right pad eye: 2.40 m + 0.48 m ≈ 2.88 m",
+    "To the left pad eye: 2.40 m − 0.48 m ≈ 1.92 m",
+  ]
+}
+
+test "it does so with the hook beyond the balance point too" {
+  expect open_working(-140).texts(css(".plumb-line p:not(.muted)")) == [
+    "0.68 m × 2.40 m ÷ 3.59 m ≈ 0.45 m right of the hook, which is 0.95 m left of the middle",
+    "To the right pad eye: 2.40 m + 0.95 m ≈ 3.35 m",
+    "To the left pad eye: 2.40 m − 0.95 m ≈ 1.45 m",
+  ]
+}
+
+test "the plumb line can pass the pad eyes on the other side of the middle from the balance point" {
+  expect open_working(160).texts(css(".plumb-line p:not(.muted)")) == [
+    "2.32 m × 2.40 m ÷ 3.59 m ≈ 1.55 m left of the hook, which is 0.05 m right of the middle",
+    "To the right pad eye: 2.40 m − 0.05 m ≈ 2.35 m",
+    "To the left pad eye: 2.40 m + 0.05 m ≈ 2.45 m",
+  ]
+}
+
+test "with the hook over the balance point, step 2 measures from that, with no more sums" {
+  tab = open_working(-72)
+  expect tab.count(css(".plumb-line")) == 0
+  expect tab.texts(css(".working .sum"))[1] == "Left: 2,000 kg × 3.12 m ÷ 4.80 m ≈ 1,300 kg"
 }

@@ -26,7 +26,7 @@ pub type Rise = Int where least_rise <= it <= most_rise
 pub data Rig { load: Load, hook_x: HookPosition, rise: Rise }
 pub Rig is Json
 
-pub spec fn Side.other(self) -> Side {
+pub fn Side.other(self) -> Side {
   if self == :left { Side.right } else { Side.left }
 }
 
