@@ -100,6 +100,8 @@ Hook position
 ArrowRight
 ArrowUp
 End
+from the horizontal
+estimates
 
 # review_list.stet
 lift

@@ -1,6 +1,7 @@
 // The trainee's plan for a lift: a place for the hook, and an estimate for each sling.
 import widgets/dialog
 import ./rules/attempt { heavier_side }
+import ./rules/motion
 import ./rules/rigging { Side, hook_reach }
 import ./rules/scoring { Estimate, largest_estimate }
 import ./session
@@ -36,8 +37,11 @@ pub view PlanForm() {
         "What will a load cell in each sling read, once the load hangs free? "
         <strong>"Round up: any estimate that’s low goes on your review list."</strong>
       </p>
-      <EstimateField side={:left}/>
-      <EstimateField side={:right}/>
+      <div id="estimates">
+        <Figures/>
+        <EstimateField side={:left}/>
+        <EstimateField side={:right}/>
+      </div>
     </section>
     <section>
       <p class="prediction" role="status">{prediction(@left, @right)}</p>
@@ -64,6 +68,31 @@ fn prediction(left: Estimate?, right: Estimate?) -> Text {
   "Your call: the {side.name} sling carries more."
 }
 
+// Where the picture is above the form, it scrolls away, so its figures are repeated by the fields.
+// Pinning the picture itself would leave no room for them above a phone's keyboard.
+view Figures() {
+  live pose = motion.pose(session.rig, 0.0)
+
+  <div class="figures">
+    <ul>
+      for i, part in session.rig.load.parts key i {
+        <li>"{part.kind.label} " <b>{wording.kilograms(part.kg)}</b></li>
+      }
+      <li>"Total weight " <b>{wording.kilograms(session.rig.load.total())}</b></li>
+    </ul>
+    if session.plan.hook_x is not none {
+      <ul>
+        for side in Side.all {
+          <li class="sling-key {side.name}">"{side.label} " <b>"{@pose.sling_angle(side)}°"</b></li>
+        }
+        <li>"from the horizontal"</li>
+      </ul>
+    }
+  </div>
+}
+
+fn show_figures() { Window.scroll_into_view("estimates") }
+
 view EstimateField(side: Side) {
   var estimate = session.plan.estimate(side)
 
@@ -79,6 +108,8 @@ view EstimateField(side: Side) {
         autocomplete="off"
         aria-describedby="hint-{side.name}"
         value={edit @estimate}
+        on.focus={show_figures()}
+        on.input={show_figures()}
       />
       <span class="muted">"kg"</span>
     </div>

@@ -82,3 +82,21 @@ test "the form says to round up before anything is typed" {
   expect open_tab("/").texts(css("form strong"))
     == ["Round up: any estimate that’s low goes on your review list."]
 }
+
+test "on a phone, the weights and angles stay in sight while either estimate is typed" {
+  tab = open_tab("/")
+  tab.type("Hook position", "-60")
+  steps.expect_figures_in_sight(tab, [
+    "Frame 500 kg", "Motor 1,100 kg", "Pipes 150 kg", "Empty tank 250 kg", "Total weight 2,000 kg",
+    "Left 53°", "Right 39°", "from the horizontal",
+  ])
+}
+
+test "those figures aren't repeated where the picture is beside the form" {
+  tab = open_tab("/")
+  for width in [390, 896, 897, 1400] {
+    tab.resize(width, 800)
+    is_below = tab.bounding_box(css(".panel")).y > tab.bounding_box(css("#stage")).y
+    expect tab.is_visible(css(".figures")) == is_below
+  }
+}

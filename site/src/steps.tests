@@ -1,6 +1,6 @@
 // Steps that the page tests share.
 import json
-import test_tabs { BrowserTab, open_blank_tab, wait }
+import test_tabs { BoundingBox, BrowserTab, css, open_blank_tab, wait }
 import ./rules/attempt { Attempt }
 import ./rules/logbook { Logbook }
 import ./rules/samples { opening_attempt }
@@ -46,4 +46,30 @@ pub fn open_tab_well_after(attempts: List<Attempt>) -> BrowserTab {
 
 pub fn kilograms_in(label: Str) -> Int {
   label.replace(",", "").replace(" kg", "").to_int() else panic("that isn't a weight")
+}
+
+// From wherever the page has been scrolled to, each field comes into the window as it's typed in,
+// with these figures, and nothing lies over any of them.
+pub fn expect_figures_in_sight(tab: BrowserTab, figures: List<Text>) {
+  // The second height is what a keyboard leaves.
+  for height in [800, 400] {
+    tab.resize(390, height)
+    for field in ["Left sling", "Right sling"] {
+      for scroll in [-3000.0, 3000.0] {
+        tab.focus(field)
+        tab.scroll_by(field, 0.0, scroll)
+        tab.press("1")
+        wait(100ms)
+        expect tab.texts(css(".figures li")) == figures
+        boxes = tab.bounding_boxes(css(".figures li")) + [tab.bounding_box(field)]
+        expect boxes.all(box => is_in_window(box, 390.0, F64(height)))
+        expect boxes.all(box => boxes.count(other => other.overlaps(box)) == 1)
+        expect not boxes.any(box => box.overlaps(tab.bounding_box(css("#stage"))))
+      }
+    }
+  }
+}
+
+fn is_in_window(box: BoundingBox, width: F64, height: F64) -> Bool {
+  0.0 <= box.x and box.x + box.width <= width and 0.0 <= box.y and box.y + box.height <= height
 }
