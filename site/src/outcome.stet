@@ -1,9 +1,9 @@
 // How a lift turned out, beside what the trainee predicted.
 import icons { Icon }
 import ./coaching
-import ./rules/attempt { Attempt, heavier_side, is_level }
+import ./rules/attempt { Attempt, heavier_side }
 import ./rules/habits
-import ./rules/rigging { Side, least_angle }
+import ./rules/rigging { Side, is_level, least_angle }
 import ./rules/scoring { Reading, percent_allowed_over }
 import ./wording { kilograms }
 

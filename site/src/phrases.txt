@@ -144,6 +144,9 @@ a heavy small part
 Underrating shallow slings
 shallow slings
 
+# rules/job.stet
+any two slings reach each other
+
 # rules/load.stet
 Frame
 Empty tank

@@ -4,8 +4,8 @@ import extra/data_table
 import ./outcome { Miss }
 import ./picture/skid { Thumbnail }
 import ./plan_form
-import ./rules/attempt
 import ./rules/logbook { Entry }
+import ./rules/rigging { level_degrees }
 import ./rules/scoring { percent_allowed_over, underestimate_factor }
 import ./rules/syllabus { review_interval }
 import ./session
@@ -42,7 +42,7 @@ pub view ReviewList() {
         "Each kilogram under adds {underestimate_factor} to a lift’s priority, and each one over adds 1. "
         "Every {review_interval}th lift revisits the highest one here. If that’s the one just made, it waits a lift. "
         "A load leaves the list once you hang it "
-        "within {attempt.level_degrees.to_fixed(0)}° of level, with both estimates from the true pull to {percent_allowed_over}% over, and no wrong call of the heavier sling."
+        "within {level_degrees.to_fixed(0)}° of level, with both estimates from the true pull to {percent_allowed_over}% over, and no wrong call of the heavier sling."
       </p>
     </header>
     if @entries.is_empty() {

@@ -60,7 +60,13 @@ view Tackle(pose: Pose) {
     eye = pose.place(side.eye())
     <Sling side={side} hook={pose.hook} eye={eye} is_slack={not @is_placed}/>
     if @is_placed {
-      <SlingTag side={side} hook={pose.hook} eye={eye} angle={pose.sling_angle(side)} pull={pull_label(side)}/>
+      <SlingTag
+        side={side}
+        hook={pose.hook}
+        eye={eye}
+        angle={pose.sling_angle(side)}
+        pull={pull_label(side)}
+      />
     }
   }
   <Hook at={pose.hook}/>

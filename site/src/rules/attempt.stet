@@ -1,9 +1,8 @@
 // One lift by a trainee: where they put the hook, what they estimated, and how that turned out.
 import json { Json }
-import ./rigging { Rig, Side }
+import ./rigging { Rig, Side, is_level }
 import ./scoring { Estimate, Reading }
 
-pub const level_degrees = 3.0
 const even_percent = 3
 
 pub data Attempt { rig: Rig, left_estimate: Estimate, right_estimate: Estimate }
@@ -52,9 +51,6 @@ pub fn Attempt.priority(self) -> Int {
 
 // How far right of the balance point the hook was, in centimeters.
 pub fn Attempt.hook_miss(self) -> F64 { F64(@rig.hook_x) - @rig.load.balance_point().x }
-
-// The tilt is rounded as it's shown, so that the verdict agrees with the figure.
-pub fn is_level(tilt: F64) -> Bool { tilt.abs().round_to(1) <= level_degrees }
 
 pub fn Attempt.verdict(self) -> Verdict {
   spec is_under = @is_far_under(:left) or @is_far_under(:right)

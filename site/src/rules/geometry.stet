@@ -4,8 +4,11 @@ pub Point is vector
 
 pub fn Point.length(self) -> F64 { (@x * @x + @y * @y).sqrt() }
 
-// The angle between an offset and the horizontal, in whole degrees. It's negative for one that falls.
-pub fn Point.slope(self) -> Int { @y.atan2(@x.abs()).to_degrees().round().to_int_clamped(-90, 90) }
+// The angle between an offset and the horizontal, in whole degrees. It's negative for one that
+// falls.
+pub fn Point.slope(self) -> Int {
+  @y.atan2(@x.abs()).to_degrees().round().to_int_clamped(-90, 90)
+}
 
 // A rotation about the origin. It's counterclockwise when `sine` is positive.
 pub data Turn { cosine: F64 = 1.0, sine: F64 = 0.0 }

@@ -2,7 +2,8 @@
 // which is called its lure. A trainee's lean is how much of that lure shows up in their real
 // misses.
 import math
-import ./attempt { Attempt, is_level }
+import ./attempt { Attempt }
+import ./rigging { is_level }
 
 pub table Habit  | label: Str                      | catch_label: Str {
   visual_middle  | "Favoring the visual middle"    | "off-center weight"

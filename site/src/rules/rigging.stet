@@ -15,6 +15,8 @@ pub const hook_reach = 160
 pub const least_rise = 100
 pub const most_rise = 300
 
+pub const level_degrees = 3.0
+
 // A crew would re-rig a sling that's fewer degrees than this from the horizontal.
 pub const least_angle = 30
 
@@ -61,10 +63,15 @@ pub proof fn heavy_end_hangs_low(rig: Rig) {
 // The tilt in degrees, which is positive when the left end hangs low.
 pub fn Rig.tilt(self) -> F64 { @settled_turn().degrees() }
 
+// The tilt is rounded as it's shown, so that the verdict agrees with the figure.
+pub fn is_level(tilt: F64) -> Bool { tilt.abs().round_to(1) <= level_degrees }
+
 // A settled sling's angle from the horizontal, in whole degrees as the picture shows it.
 pub fn Rig.sling_angle(self, side: Side) -> Int { (-@settled(side.eye())).slope() }
 
 pub fn Rig.is_shallow(self, side: Side) -> Bool { @sling_angle(side) < least_angle }
+
+pub fn Rig.has_shallow_sling(self) -> Bool { @is_shallow(:left) or @is_shallow(:right) }
 
 // Where the plumb line from the hook crosses the line between the pad eyes. The balance point is
 // below the eyes, so this is always between them, and neither sling ever goes slack.

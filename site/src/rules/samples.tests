@@ -2,6 +2,7 @@
 import ./attempt { Attempt }
 import ./drill { opening_drill }
 import ./habits { Habit }
+import ./job { Headroom, Job }
 import ./load { Load, Part }
 import ./rigging { HookPosition, Rig, Rise, Side, hook_reach }
 import ./scoring { Estimate }
@@ -84,3 +85,9 @@ pub fn heavy_attempt(left: Estimate, right: Estimate) -> Attempt {
   rig = Rig { load: Load { parts }, hook_x: -45, rise: 130 }
   Attempt { rig, left_estimate: left, right_estimate: right }
 }
+
+// With 2.10 m of headroom, only slings of 2.60 and 3.80 m work on this, and with 2.00 m none do.
+pub fn opening_job(headroom: Headroom) -> Job { Job { load: opening_drill().load, headroom } }
+
+// With 2.10 m of headroom, two pairs work on this, and with 1.80 m none do.
+pub fn heavy_job(headroom: Headroom) -> Job { Job { load: heavy_attempt(1, 1).rig.load, headroom } }
