@@ -28,7 +28,7 @@
 }
 
 .well_judged { --tone: var(--success); --tone-soft: var(--success-soft) }
-.tilted, .overestimated, .wrong_call, .close_but_low {
+.tilted, .too_shallow, .overestimated, .wrong_call, .close_but_low {
   --tone: var(--warning);
   --tone-soft: var(--warning-soft);
 }

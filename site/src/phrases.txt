@@ -135,6 +135,8 @@ Close, but low
 Even a little under is too low, so round up.
 Well judged
 Good practice, but it doesn’t approve a real lift.
+Slings too shallow
+The shallower a sling is, the harder it pulls.
 
 # rules/habits.stet
 Favoring the visual middle

@@ -60,19 +60,21 @@ test "a perfect lift's verdict is only words" with test_tabs {
   expect tab.texts(css(".verdict h3")) == ["Well judged"] and tab.count(css(".verdict *")) == 2
 }
 
-table earning(verdict: Verdict) -> (Int, Int, Int) {
+// No ordinary load can earn a job's verdicts.
+table earning(verdict: Verdict) -> (Int, Int, Int)? {
   :underestimated => (-45, 3000, 3480)
   :tilted         => (-20, 4000, 3600)
   :overestimated  => (-45, 5000, 3480)
   :wrong_call     => (-45, 3800, 3900)
   :close_but_low  => (-45, 3795, 3480)
   :well_judged    => (-45, 3796, 3480)
+  :too_shallow    => none
 }
 
 // A listed symbol could still be shown somewhere else, such as a finding's tick beside a verdict.
 test "under every verdict, the listed symbols stay in their own places" with test_tabs {
   verdict = Verdict.all[each(0..Verdict.all.size)]
-  (hook_x, left, right) = earning(verdict)
+  (hook_x, left, right) = earning(verdict) else return
   tab = open_tab_well_after([heavy_attempt(1, 1)])
   tab.set_frame_rate(2)
   tab.click("Try again: lift 1")

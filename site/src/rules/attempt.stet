@@ -1,11 +1,27 @@
 // One lift by a trainee: where they put the hook, what they estimated, and how that turned out.
 import json { Json }
+import ./job { Headroom, Job, Pair }
 import ./rigging { Rig, Side, is_level }
 import ./scoring { Estimate, Reading }
 
 const even_percent = 3
 
-pub data Attempt { rig: Rig, left_estimate: Estimate, right_estimate: Estimate }
+// What a job's lift has that an ordinary one doesn't.
+pub data OnJob { headroom: Headroom, pair: Pair }
+pub OnJob is Json
+
+// No job is ever lifted with the hook above its headroom, or anywhere but where its slings meet.
+fn OnJob.allows(self, rig: Rig) -> Bool {
+  rig.rise <= @headroom and (rig.hook_x, rig.rise) == @pair.hook()
+}
+
+pub data Attempt {
+  rig: Rig,
+  left_estimate: Estimate,
+  right_estimate: Estimate,
+  on_job: OnJob? = none,
+} where on_job?.allows(rig) else true
+
 pub Attempt is Json
 
 // A verdict is about the trainee's prediction, and never about the lift. There's no case that
@@ -13,6 +29,7 @@ pub Attempt is Json
 pub table Verdict | label: Str            | advice: Str {
   underestimated  | "Pull underestimated" | "Guessing low is how a sling gets overloaded."
   tilted          | "Load tilted"         | "The hook wasn’t over the balance point."
+  too_shallow     | "Slings too shallow"  | "The shallower a sling is, the harder it pulls."
   overestimated   | "Pull overestimated"  | "High is the better way to miss, but get closer."
   wrong_call      | "Wrong sling called"  | "Give the larger estimate to the sling that carries more."
   close_but_low   | "Close, but low"      | "Even a little under is too low, so round up."
@@ -21,6 +38,8 @@ pub table Verdict | label: Str            | advice: Str {
 
 // Whether the trainee picked the sling that carries more.
 pub type Call = correct | wrong | too_close_to_call
+
+pub fn Attempt.job(self) -> Job? { Job { load: @rig.load, headroom: (try @on_job).headroom } }
 
 pub fn Attempt.reading(self, side: Side) -> Reading {
   estimate = if side == :left { @left_estimate } else { @right_estimate }
@@ -55,9 +74,12 @@ pub fn Attempt.hook_miss(self) -> F64 { F64(@rig.hook_x) - @rig.load.balance_poi
 pub fn Attempt.verdict(self) -> Verdict {
   spec is_under = @is_far_under(:left) or @is_far_under(:right)
   spec is_over = @is_far_over(:left) or @is_far_over(:right)
-  spec is_near = is_level(@rig.tilt()) and not is_under and not is_over
+  spec is_shallow = @on_job is not none and any side: Side { @rig.sling_angle(side) < 30 }
+  spec is_near = is_level(@rig.tilt()) and not is_shallow and not is_under and not is_over
   spec is_low = @miss(:left) < 0 or @miss(:right) < 0
   claim (result == :underestimated) == is_under
+  claim (result == :tilted) == (not is_under and not is_level(@rig.tilt()))
+  claim (result == :too_shallow) == (not is_under and is_level(@rig.tilt()) and is_shallow)
   claim (result == :wrong_call) == (is_near and @call() == :wrong)
   claim (result == :close_but_low) == (is_near and @call() != :wrong and is_low)
   claim (result == :well_judged) == (is_near and @call() != :wrong and not is_low)
@@ -67,6 +89,7 @@ pub fn Attempt.verdict(self) -> Verdict {
   right = @reading(:right).accuracy()
   if left == :under or right == :under { return :underestimated }
   if not is_level(@rig.tilt()) { return :tilted }
+  if @on_job is not none and @rig.has_shallow_sling() { return :too_shallow }
   if left == :over or right == :over { return :overestimated }
   if @call() == :wrong { return :wrong_call }
   if left == :slightly_under or right == :slightly_under { return :close_but_low }

@@ -1,5 +1,6 @@
+import json
 import ./load { Load, Part }
-import ./samples { heavy_attempt, lopsided_attempt }
+import ./samples { heavy_attempt, job_attempt, lopsided_attempt, opening_job }
 
 test "a level lift with close estimates is well judged" {
   expect lopsided_attempt(-60, 1600, 1201).verdict() == :well_judged
@@ -51,4 +52,36 @@ test "nobody is marked wrong when the pulls are nearly even" {
 
 test "a tilt either way is level up to the last one that's shown as 3.0°" {
   expect [-3.06, -3.04, 0.0, 3.04, 3.06].map(is_level) == [false, true, true, true, false]
+}
+
+test "a job's lift is judged as any other, with shallow slings between a tilt and an overestimate" {
+  (slings, left, right, verdict, priority) = each(
+    ((260, 380), 1700, 1300, "Well judged", 61),
+    ((260, 380), 1663, 1275, "Close, but low", 3),
+    ((260, 380), 2200, 1275, "Pull overestimated", 536),
+    ((290, 350), 1721, 1241, "Load tilted", 0),
+    ((260, 350), 1800, 1400, "Slings too shallow", 39),
+    ((260, 350), 2200, 1400, "Slings too shallow", 439),
+    ((260, 350), 1791, 1369, "Slings too shallow", 3),
+    ((260, 350), 1700, 1400, "Pull underestimated", 307),
+  )
+  attempt = job_attempt(opening_job(210), (slings.0, slings.1), left, right)
+  expect (attempt.verdict().label, attempt.priority()) == (verdict, priority)
+}
+
+test "a job's lift that's both tilted and shallow is called tilted" {
+  attempt = job_attempt(opening_job(210), (260, 260), 9000, 9000)
+  expect attempt.rig.has_shallow_sling() and attempt.verdict() == :tilted
+}
+
+test "a shallow sling doesn't change an ordinary load's verdict" {
+  on_job = job_attempt(opening_job(210), (260, 350), 1800, 1400)
+  expect Attempt { ..on_job, on_job: none }.verdict() == :well_judged
+}
+
+test "a saved lift can't be read if its hook is above the headroom, or off its slings" {
+  saved = json.encode(job_attempt(opening_job(210), (290, 350), 1721, 1241))
+  expect json.try_decode<Attempt>(saved) is not none
+  (sound, damaged) = each((`"headroom":210`, `"headroom":200`), (`"hook_x":-40`, `"hook_x":-72`))
+  expect json.try_decode<Attempt>(saved.replace(sound, damaged)) is none
 }

@@ -1,10 +1,22 @@
 // A drill is the question that a trainee is set: a load, and how high the hook is above it.
 import json { Json }
+import ./job { Headroom, Job }
 import ./load { Load, Part }
 import ./rigging { Rise }
 
-pub data Drill { load: Load, rise: Rise }
+// On a job, `rise` is the headroom, and the slings decide how much of it the hook takes.
+pub data Drill { load: Load, rise: Rise, is_job: Bool = false }
+  where not is_job or Headroom.of(rise) is not none
+
 pub Drill is Json
+
+pub fn Drill.of_job(job: Job) -> Drill {
+  Drill { load: job.load, rise: job.headroom, is_job: true }
+}
+
+pub fn Drill.job(self) -> Job? {
+  if @is_job { Job { load: @load, headroom: @rise } } else { none }
+}
 
 // Everyone starts with this one, whose numbers are round enough to work out in the head.
 pub fn opening_drill() -> Drill {

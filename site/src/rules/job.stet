@@ -12,28 +12,35 @@ pub type Headroom = Int where 170 <= it <= 260 and it % 10 == 0
 pub const headrooms: List<Headroom> = [170, 180, 190, 200, 210, 220, 230, 240, 250, 260]
 
 pub data Pair { left: SlingLength, right: SlingLength }
+pub Pair is Json
 
 pub data Job { load: Load, headroom: Headroom }
 pub Job is Json
 
 // The hook goes where the slings meet. Its place and its height are each rounded to the nearest
 // centimeter, so the height is worked out from the exact place.
-pub fn Pair.rig(self, load: Load) -> Rig {
+pub fn Pair.hook(self) -> (HookPosition, Rise) {
   x = F64(@left * @left - @right * @right) / F64(4 * half_span)
   run = F64(half_span) + x
   rise = (F64(@left * @left) - run * run).sqrt()
-  Rig { load, hook_x: nearest_centimeter(x), rise: nearest_centimeter(rise) }
+  (nearest_centimeter(x), nearest_centimeter(rise))
 }
 
 fn nearest_centimeter(length: F64) -> Int {
   length.round().to_int() else panic("any two slings reach each other")
 }
 
-pub fn Job.has_room_for(self, pair: Pair) -> Bool { pair.rig(@load).rise <= @headroom }
+pub fn Pair.rig(self, load: Load) -> Rig {
+  (hook_x, rise) = @hook()
+  Rig { load, hook_x, rise }
+}
+
+pub fn Job.has_room_for(self, pair: Pair) -> Bool { pair.hook().1 <= @headroom }
 
 pub fn Job.works_with(self, pair: Pair) -> Bool {
+  if not @has_room_for(pair) { return false }
   rig = pair.rig(@load)
-  rig.rise <= @headroom and is_level(rig.tilt()) and not rig.has_shallow_sling()
+  is_level(rig.tilt()) and not rig.has_shallow_sling()
 }
 
 // These are in order of the left sling's length, and then the right's.

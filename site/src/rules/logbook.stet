@@ -12,6 +12,7 @@ pub Logbook is Json
 pub data Entry { number: Int, attempt: Attempt, priority: Int }
 
 pub fn drill_of(attempt: Attempt) -> Drill {
+  if attempt.job() is some(job) { return Drill.of_job(job) }
   Drill { load: attempt.rig.load, rise: attempt.rig.rise }
 }
 
@@ -24,15 +25,21 @@ pub fn Logbook.was_just_lifted(self, drill: Drill) -> Bool {
 }
 
 // Habits are learned from the first try at each load. After that, the trainee has seen the answer.
+// Jobs are left out, since the locker limits where the hook can go.
 pub fn Logbook.profile(self) -> Profile {
   var first_tries = Map<Drill, Attempt>()
-  for attempt in @attempts { _ = first_tries.get_or_insert(drill_of(attempt), attempt) }
+  for attempt in @attempts {
+    if attempt.on_job is none { _ = first_tries.get_or_insert(drill_of(attempt), attempt) }
+  }
+
   habits.learn(first_tries.values())
 }
 
 // This doesn't use `drill_of`, so that it also checks what that takes for the same load.
 pub spec fn is_same_load(a: Attempt, b: Attempt) -> Bool {
-  a.rig.load == b.rig.load and a.rig.rise == b.rig.rise
+  a.rig.load == b.rig.load
+    and a.on_job?.headroom == b.on_job?.headroom
+    and (a.on_job is not none or a.rig.rise == b.rig.rise)
 }
 
 pub spec fn Logbook.is_latest_try(self, index: Int) -> Bool {

@@ -1,4 +1,7 @@
-import ./samples { heavy_attempt, lopsided_attempt, missing_by, opening_attempt }
+import ./samples {
+  heavy_attempt, job_attempt, lopsided_attempt, low_job_attempt, missing_by, opening_attempt,
+  opening_job,
+}
 
 fn ranking(attempts: List<Attempt>) -> List<(Int, Int)> {
   Logbook { attempts }.review_list().map(entry => (entry.number, entry.priority))
@@ -59,4 +62,17 @@ test "an underestimate within 5% of a large pull is listed above an equal overes
 test "a level underestimate is listed above an equal overestimate whose load tilted" {
   expect ranking([lopsided_attempt(0, 1627 + 50, 1162), missing_by(-50, 200)])
     == [(2, 150), (1, 50)]
+}
+
+test "a job is its load and headroom, whichever slings were chosen" {
+  expect ranking([low_job_attempt(), job_attempt(opening_job(210), (260, 380), 1700, 1300)]) == []
+  expect ranking([low_job_attempt(), job_attempt(opening_job(220), (260, 380), 1700, 1300)])
+    == [(1, 307)]
+}
+
+test "a job isn't the ordinary load whose hook is at its headroom, or where its slings met" {
+  job_lift = job_attempt(opening_job(240), (260, 380), 1663, 1275)
+  ordinary =
+    each(opening_attempt(1587, 1148), Attempt { ..job_lift, left_estimate: 1664, on_job: none })
+  expect ranking([job_lift, ordinary]) == [(1, 3)]
 }

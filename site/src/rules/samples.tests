@@ -1,8 +1,8 @@
 // Loads with round numbers, for tests whose answers are worked out by hand.
-import ./attempt { Attempt }
+import ./attempt { Attempt, OnJob }
 import ./drill { opening_drill }
 import ./habits { Habit }
-import ./job { Headroom, Job }
+import ./job { Headroom, Job, Pair, SlingLength }
 import ./load { Load, Part }
 import ./rigging { HookPosition, Rig, Rise, Side, hook_reach }
 import ./scoring { Estimate }
@@ -91,3 +91,18 @@ pub fn opening_job(headroom: Headroom) -> Job { Job { load: opening_drill().load
 
 // With 2.10 m of headroom, two pairs work on this, and with 1.80 m none do.
 pub fn heavy_job(headroom: Headroom) -> Job { Job { load: heavy_attempt(1, 1).rig.load, headroom } }
+
+pub fn job_attempt(
+  job: Job,
+  slings: (SlingLength, SlingLength),
+  left: Estimate,
+  right: Estimate,
+) -> Attempt {
+  pair = Pair { left: slings.0, right: slings.1 }
+  if not job.has_room_for(pair) { panic("that pair can't be lifted") }
+  on_job = OnJob { headroom: job.headroom, pair }
+  Attempt { rig: pair.rig(job.load), left_estimate: left, right_estimate: right, on_job }
+}
+
+// This is 92 kg under on the left and 31 kg over on the right, so its priority is 307.
+pub fn low_job_attempt() -> Attempt { job_attempt(opening_job(210), (260, 350), 1700, 1400) }
