@@ -28,7 +28,7 @@
 }
 
 .well_judged { --tone: var(--success); --tone-soft: var(--success-soft) }
-.tilted, .too_shallow, .overestimated, .wrong_call, .close_but_low {
+.tilted, .too_shallow, .overestimated, .wrong_call, .close_but_low, .could_be_rigged {
   --tone: var(--warning);
   --tone-soft: var(--warning-soft);
 }

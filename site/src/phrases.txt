@@ -121,6 +121,9 @@ within {}° of level, with both estimates from the true pull to {}% over, and no
 Nothing to review. Any load that you misjudge will wait for you here.
 Try again after another lift.
 Try again: lift {}
+Job, {} headroom
+Not lifted
+A job also needs both slings at {}° or more from the horizontal, or a stop if no pair works.
 
 # rules/attempt.stet
 Pull underestimated
@@ -137,6 +140,8 @@ Well judged
 Good practice, but it doesn’t approve a real lift.
 Slings too shallow
 The shallower a sling is, the harder it pulls.
+Could be rigged
+A pair met the drill’s limits, but that doesn’t approve a real lift.
 
 # rules/habits.stet
 Favoring the visual middle

@@ -1,5 +1,6 @@
 .lift { display: flex; flex-wrap: wrap; align-items: center; gap: 0.3rem 0.9rem }
 .lift small { display: block; color: var(--muted-foreground) }
+.job { display: block; font-size: 0.8rem; font-weight: 600 }
 .not-yet { display: block; color: var(--muted-foreground); white-space: normal }
 
 .nothing {

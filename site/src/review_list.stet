@@ -5,7 +5,7 @@ import ./outcome { Miss }
 import ./picture/skid { Thumbnail }
 import ./plan_form
 import ./rules/logbook { Entry }
-import ./rules/rigging { level_degrees }
+import ./rules/rigging { least_angle, level_degrees }
 import ./rules/scoring { percent_allowed_over, underestimate_factor }
 import ./rules/syllabus { review_interval }
 import ./session
@@ -42,7 +42,8 @@ pub view ReviewList() {
         "Each kilogram under adds {underestimate_factor} to a lift’s priority, and each one over adds 1. "
         "Every {review_interval}th lift revisits the highest one here. If that’s the one just made, it waits a lift. "
         "A load leaves the list once you hang it "
-        "within {level_degrees.to_fixed(0)}° of level, with both estimates from the true pull to {percent_allowed_over}% over, and no wrong call of the heavier sling."
+        "within {level_degrees.to_fixed(0)}° of level, with both estimates from the true pull to {percent_allowed_over}% over, and no wrong call of the heavier sling. "
+        "A job also needs both slings at {least_angle}° or more from the horizontal, or a stop if no pair works."
       </p>
     </header>
     if @entries.is_empty() {
@@ -64,16 +65,27 @@ pub view ReviewList() {
 }
 
 view Cell(entry: Entry, field: Str) {
+  live drill = entry.decision.drill()
+
   match field {
     "lift" => <span class="lift">
-      <Thumbnail load={entry.attempt.rig.load}/>
+      <Thumbnail load={@drill.load}/>
       <span>
-        <strong>"Lift {entry.number}"</strong><small>{entry.attempt.verdict().label}</small>
+        <strong>"Lift {entry.number}"</strong><small>{entry.decision.verdict().label}</small>
+        if @drill.job() is some(job) {
+          <span class="job">"Job, {wording.meters(F64(job.headroom))} headroom"</span>
+        }
       </span>
     </span>
-    "left" => <Miss reading={entry.attempt.reading(:left)}/>
-    "right" => <Miss reading={entry.attempt.reading(:right)}/>
-    "tilt" => <span class="tilt">{wording.degrees(entry.attempt.rig.tilt())}</span>
+    "left" | "right" | "tilt" => match entry.decision {
+      :lift(attempt) if field == "tilt" => <span class="tilt">
+        {wording.degrees(attempt.rig.tilt())}
+      </span>
+      :lift(attempt) => <Miss
+        reading={attempt.reading(if field == "left" { :left } else { :right })}
+      />
+      :stop(_) => <span class="muted">"Not lifted"</span>
+    }
     "priority" => <strong class="priority">{entry.priority.with_commas()}</strong>
     _ if not session.can_try_again(entry) => <small class="not-yet">
       "Try again after another lift."

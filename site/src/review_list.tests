@@ -5,9 +5,10 @@ import ./rules/drill
 import ./rules/logbook { Logbook }
 import ./rules/rigging { Rig }
 import ./rules/samples {
-  heavy_attempt, lopsided_attempt, lopsided_load, missing_by, opening_attempt,
+  heavy_attempt, heavy_job, job_attempt, low_job_attempt, opening_job, logbook_of, lopsided_attempt,
+  lopsided_load, missing_by, opening_attempt,
 }
-import ./steps { lift, lift_and_go_on, open_tab_after, open_tab_well_after, plan }
+import ./steps { lift, lift_and_go_on, open_tab_after, open_tab_well_after, open_tab_with, plan }
 
 with test_tabs
 
@@ -75,7 +76,7 @@ test "a load that's tried again and judged well leaves the list" {
 
   // Another tab makes a well judged lift in between.
   var logbook = json.decode<Logbook>(tab.stored(:local, "logbook") else "")
-  logbook.attempts.push(heavy_attempt(3900, 3600))
+  logbook.decisions.push(:lift(heavy_attempt(3900, 3600)))
   tab.store(:local, "logbook", json.encode(logbook))
   tab.click("Try again: lift 1")
   expect tab.is_visible("Second look at lift 1") and tab.is_visible("Not placed yet")
@@ -193,8 +194,8 @@ test "a new lift keeps all of a long logbook, and the page lists every miss in i
   lift(tab, -60, 1, 2)
   wait(3s)
   saved = json.decode<Logbook>(tab.stored(:local, "logbook") else "")
-  expect saved.attempts
-    == attempts + [Attempt { ..attempts[119], left_estimate: 1, right_estimate: 2 }]
+  expect saved
+    == logbook_of(attempts + [Attempt { ..attempts[119], left_estimate: 1, right_estimate: 2 }])
 
   var listed = tab.texts(css(".review .lift strong"))
   for _ in 0..4 {
@@ -211,7 +212,7 @@ test "a new lift is added to a logbook of thousands, and changes nothing else in
   tab.click("Try again: lift 2000")
   lift(tab, -60, 1, 2)
   saved = json.decode<Logbook>(tab.stored(:local, "logbook") else "")
-  expect saved.attempts == attempts + [lopsided_attempt(-60, 1, 2)]
+  expect saved == logbook_of(attempts + [lopsided_attempt(-60, 1, 2)])
 }
 
 test "the page sets the highest on the list as the fifth lift" {
@@ -236,4 +237,15 @@ test "a second look waits for the lift just made, if that alone has the highest 
   history = [0, 300, 0][..] + later
   tab = open_tab_after(List.filled_by(history.size, i => missing_by(history[i], 200 + i)))
   expect tab.texts(css(".purpose")).join("") == badge
+}
+
+test "a job's row says so, and a stop's has no misses or tilt" {
+  tab = open_tab_with([
+    :lift(low_job_attempt()), :lift(opening_attempt(1487, 1148)), :stop(heavy_job(190)),
+  ])
+  expect tab.texts(css(".review tbody tr")) == [
+    "Lift 1 Pull underestimated Job, 2.10 m headroom 92 kg under 31 kg over 2.8° 307 Try again",
+    "Lift 2 Pull underestimated 100 kg under Exact 0.0° 300 Try again",
+    "Lift 3 Could be rigged Job, 1.90 m headroom Not lifted Not lifted Not lifted 0 {not_yet}",
+  ]
 }

@@ -1,7 +1,8 @@
-// The logbook that this browser keeps. Other files can only add a lift to it, or erase it.
+// The logbook that this browser keeps. Other files can only add a lift or a stop to it, or erase
+// it.
 import json
 import storage
-import ./rules/attempt { Attempt }
+import ./rules/decision { Decision }
 import ./rules/logbook { Logbook }
 
 const logbook_key = "logbook"
@@ -11,16 +12,16 @@ pub live value = @slot.value
 
 // The damaged text stays until a lift is saved over it, so this outlasts a reload. If the browser
 // refuses that save, the lift is still in `value`.
-pub live is_unreadable = @slot.is_unreadable and @value.attempts.is_empty()
+pub live is_unreadable = @slot.is_unreadable and @value.decisions.is_empty()
 
 // If the list of lifts is null or its name is damaged, a lenient read takes it for an empty one.
 fn read_logbook(text: Str) -> Logbook? {
   logbook = try json.try_decode<Logbook>(text)
-  if not logbook.attempts.is_empty() { return logbook }
+  if not logbook.decisions.is_empty() { return logbook }
   json.decode_strict<Logbook>(text) catch _ { return none }
 }
 
-pub fn add(attempt: Attempt) { @slot.change(it => it.attempts.push(attempt)) }
+pub fn add(decision: Decision) { @slot.change(it => it.decisions.push(decision)) }
 
 pub fn erase() {
   // Storage keeps spare copies under keys such as "logbook.unread". And a browser that refuses to

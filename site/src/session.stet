@@ -1,6 +1,6 @@
 // What the trainee is doing now.
 import ./rules/attempt { Attempt }
-import ./rules/logbook { Entry, drill_of }
+import ./rules/logbook { Entry }
 import ./rules/plan { Plan }
 import ./rules/rigging { HookPosition, Rig, Side, hook_reach }
 import ./rules/scoring { Estimate }
@@ -45,7 +45,7 @@ pub live is_settled = @progress >= 1.0
 pub live is_too_soon =
   @plan.lesson.purpose is :second_look(_) and @logbook.was_just_lifted(@plan.lesson.drill)
 
-pub live lift_number = if @is_planning { @logbook.attempts.size + 1 } else { @logged_as }
+pub live lift_number = if @is_planning { @logbook.decisions.size + 1 } else { @logged_as }
 
 // A plan is dropped once it's been lifted, or a reload would let it be logged again.
 task keep_plan {
@@ -71,12 +71,12 @@ fn begin(lesson: Lesson) {
 
 // Whether an earlier lift was of this load. It may not be, if another tab has erased the logbook.
 pub fn is_repeat_of(number: Int) -> Bool {
-  number < @lift_number and @logbook.attempts.get(number - 1).map(drill_of) == @plan.lesson.drill
+  number < @lift_number and @logbook.decisions.get(number - 1)?.drill() == @plan.lesson.drill
 }
 
 pub fn next_load() { begin(draw_lesson()) }
 
-pub fn can_try_again(entry: Entry) -> Bool { not @logbook.was_just_lifted(drill_of(entry.attempt)) }
+pub fn can_try_again(entry: Entry) -> Bool { not @logbook.was_just_lifted(entry.decision.drill()) }
 
 pub fn try_again(entry: Entry) {
   if can_try_again(entry) { begin(syllabus.second_look(entry)) }
@@ -106,9 +106,9 @@ pub fn lift() {
 
   // The lift is logged before it's seen, so a reload can't take back a bad one.
   made = Attempt { rig: @rig, left_estimate, right_estimate }
-  saved_logbook.add(made)
+  saved_logbook.add(:lift(made))
   @attempt = made
-  @logged_as = @logbook.attempts.size
+  @logged_as = @logbook.decisions.size
   Window.scroll_into_view("stage")
   if Window.matches_media("(prefers-reduced-motion: reduce)") { @progress = 1.0 } else { hoist() }
 }

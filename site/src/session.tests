@@ -1,7 +1,6 @@
 import json
 import test_tabs { BrowserTab, css, open_blank_tab, open_tab, wait }
-import ./rules/logbook { Logbook }
-import ./rules/samples { even_attempt, heavy_attempt, lopsided_attempt }
+import ./rules/samples { logbook_of, even_attempt, heavy_attempt, lopsided_attempt }
 import ./steps { kilograms_in, lift_and_go_on, open_tab_well_after, plan }
 
 with test_tabs
@@ -139,7 +138,7 @@ test "whatever another tab saves, a second look only names a lift of the load th
   tab = open_tab_well_after([other, same])
   tab.click("Try again: lift 2")
   attempts = List.filled_by(each(0..4), _ => each(same, other))
-  tab.store(:local, "logbook", json.encode(Logbook { attempts }))
+  tab.store(:local, "logbook", json.encode(logbook_of(attempts)))
   if each(false, true) { tab.reload() }
   expect tab.is_visible("Second look at lift 2") == (attempts.get(1) == same)
   expect labels(tab) == ["800 kg", "1,000 kg", "200 kg"]
@@ -211,7 +210,7 @@ test "a damaged logbook starts the drill afresh" {
 const unreadable = "Your saved logbook couldn’t be read, so the drill has started afresh."
 
 test "the page says that a logbook couldn't be read, until the next lift is made" {
-  sound = json.encode(Logbook { attempts: [lopsided_attempt(0, 4321, 900)] })
+  sound = json.encode(logbook_of([lopsided_attempt(0, 4321, 900)]))
   tab = open_blank_tab()
   tab.store(:local, "logbook", sound.replace("4321", "0"))
   tab.visit("/")
@@ -228,9 +227,15 @@ test "the page says that a logbook couldn't be read, until the next lift is made
 
 test "however a logbook is damaged, the page either has its lift or says that it couldn't be read" {
   set_time_limit(120s)
-  sound = json.encode(Logbook { attempts: [even_attempt(1000, 900)] })
+  attempts = [even_attempt(1000, 900)]
+  sound = each(json.encode(logbook_of(attempts)), steps.old_logbook(attempts))
   tab = open_tab("/")
-  var damaged: List<Text> = ["null", "[]", `{"attempts":null}`]
+  var damaged: List<Text> = [
+    "null",
+    "[]",
+    `{"attempts":null}`,
+    `{"stet_version":2,"decisions":null}`,
+  ]
   for at in 0..sound.size by 3 {
     damaged += [sound[..at] + "7" + sound[at + 1..], sound.first_bytes(at)]
   }
@@ -263,4 +268,30 @@ test "the drill goes on when the browser can't save" {
   lift_and_go_on(tab, 0, 1000, 900)
   lift_and_go_on(tab, 0, 1000, 900)
   expect title(tab) == "Lift 3"
+}
+
+test "a logbook and a plan from before there were jobs open as they did, and take a new lift" {
+  load = `{"parts":[{"kind":"frame","x":0,"kg":550},{"kind":"full_tank","x":-165,"kg":1200},`
+    + `{"kind":"motor","x":-50,"kg":800},{"kind":"pump","x":55,"kg":750},{"kind":"pipes","x":155,"kg":250}]}`
+  shallow = `{"rig":{"load":`
+    + load
+    + `,"hook_x":-45,"rise":130},"left_estimate":3900,"right_estimate":3600}`
+  low = `{"rig":{"load":`
+    + load
+    + `,"hook_x":0,"rise":240},"left_estimate":1000,"right_estimate":900}`
+  tab = open_blank_tab()
+  tab.store(:local, "logbook", `{"attempts":[` + "{low},{shallow}]" + "}")
+  lesson = `{"drill":{"load":` + load + `,"rise":240},"purpose":{"second_look":1}}`
+  tab.store(:session, "plan", `{"lesson":` + lesson + `,"hook_x":-45,"left_estimate":2800}`)
+  tab.visit("/")
+  expect tab.is_visible("Second look at lift 1") and tab.value("Left sling") == "2800"
+  expect tab.texts(css(".totals dd")) == ["2 of 2", "1 of 2"]
+  expect tab.texts(css(".review .lift, .review .priority"))
+    == ["Lift 1 Pull underestimated", "9,243"]
+  expect tab.texts(css(".habit .badge")) == ["Some sign", "Not tested yet", "No sign of it"]
+
+  tab.type("Right sling", "2300")
+  tab.click("Take the weight")
+  tab.reload()
+  expect tab.texts(css(".totals dd")) == ["3 of 3", "2 of 3"]
 }

@@ -2,8 +2,9 @@
 import json
 import test_tabs { BoundingBox, BrowserTab, css, open_blank_tab, wait }
 import ./rules/attempt { Attempt }
+import ./rules/decision { Decision }
 import ./rules/logbook { Logbook }
-import ./rules/samples { opening_attempt }
+import ./rules/samples { logbook_of, opening_attempt }
 
 // A tab whose lifts settle at once.
 pub fn open_still_tab() -> BrowserTab {
@@ -33,8 +34,12 @@ pub fn lift_and_go_on(tab: BrowserTab, hook_x: Int, left: Int, right: Int) {
 
 // A tab for a trainee who has already made these lifts.
 pub fn open_tab_after(attempts: List<Attempt>) -> BrowserTab {
+  open_tab_with(logbook_of(attempts).decisions)
+}
+
+pub fn open_tab_with(decisions: List<Decision>) -> BrowserTab {
   tab = open_blank_tab()
-  tab.store(:local, "logbook", json.encode(Logbook { attempts }))
+  tab.store(:local, "logbook", json.encode(Logbook { decisions }))
   tab.visit("/")
   tab
 }
@@ -73,3 +78,6 @@ pub fn expect_figures_in_sight(tab: BrowserTab, figures: List<Text>) {
 fn is_in_window(box: BoundingBox, width: F64, height: F64) -> Bool {
   0.0 <= box.x and box.x + box.width <= width and 0.0 <= box.y and box.y + box.height <= height
 }
+
+// A logbook as it was saved before there were jobs.
+pub fn old_logbook(attempts: [Attempt]) -> Text { `{"attempts":` + json.encode(attempts) + "}" }

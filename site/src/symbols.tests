@@ -62,13 +62,13 @@ test "a perfect lift's verdict is only words" with test_tabs {
 
 // No ordinary load can earn a job's verdicts.
 table earning(verdict: Verdict) -> (Int, Int, Int)? {
-  :underestimated => (-45, 3000, 3480)
-  :tilted         => (-20, 4000, 3600)
-  :overestimated  => (-45, 5000, 3480)
-  :wrong_call     => (-45, 3800, 3900)
-  :close_but_low  => (-45, 3795, 3480)
-  :well_judged    => (-45, 3796, 3480)
-  :too_shallow    => none
+  :underestimated                  => (-45, 3000, 3480)
+  :tilted                          => (-20, 4000, 3600)
+  :overestimated                   => (-45, 5000, 3480)
+  :wrong_call                      => (-45, 3800, 3900)
+  :close_but_low                   => (-45, 3795, 3480)
+  :well_judged                     => (-45, 3796, 3480)
+  :too_shallow or :could_be_rigged => none
 }
 
 // A listed symbol could still be shown somewhere else, such as a finding's tick beside a verdict.

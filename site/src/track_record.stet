@@ -1,6 +1,7 @@
 // The trainee's totals, and how their estimates have gone lately.
 import widgets/dialog
 import ./rules/attempt { Attempt }
+import ./rules/decision { Decision }
 import ./rules/rigging { Side }
 import ./rules/scoring { Reading, percent_allowed_over }
 import ./session
@@ -27,10 +28,10 @@ action ask_to_erase() {
 }
 
 pub view TrackRecord() {
-  live attempts = session.logbook.attempts
+  live decisions = session.logbook.decisions
   live calls = session.logbook.calls()
 
-  if not @attempts.is_empty() {
+  if not @decisions.is_empty() {
     <section class="report">
       <header>
         <h2>"Your record"</h2>
@@ -44,16 +45,20 @@ pub view TrackRecord() {
           <div><dt>"Heavier sling called"</dt><dd>"{@calls.0} of {@calls.1}"</dd></div>
           <div>
             <dt>"Lifts well judged"</dt>
-            <dd>"{session.logbook.count_well_judged()} of {@attempts.size}"</dd>
+            <dd>"{session.logbook.count_well_judged()} of {@decisions.size}"</dd>
           </div>
         </dl>
-        <MissChart attempts={@attempts}/>
+        <MissChart decisions={@decisions}/>
       </div>
     </section>
   }
 }
 
-view MissChart(attempts: List<Attempt>) {
+view MissChart(decisions: List<Decision>) {
+  // A stop has no estimates to chart.
+  live lifts =
+    List.filled_by(decisions.size, index => index).filter(index => decisions[index] is :lift(_))
+
   <figure>
     <figcaption>
       "How far off each estimate was"
@@ -65,8 +70,8 @@ view MissChart(attempts: List<Attempt>) {
     </div>
     <div class="plot">
       <div class="band" style.bottom="{chart_range}%" style.height="{percent_allowed_over}%"></div>
-      for index in max(attempts.size - lifts_charted, 0)..attempts.size {
-        <LiftColumn number={index + 1} attempt={attempts[index]}/>
+      for index in @lifts[max(@lifts.size - lifts_charted, 0)..] {
+        if decisions[index] is :lift(attempt) { <LiftColumn number={index + 1} attempt={attempt}/> }
       }
     </div>
   </figure>

@@ -1,8 +1,7 @@
 import json
 import test_tabs { BrowserTab, TabStorageArea, css, open_blank_tab, open_tab, role, wait }
-import ./rules/logbook { Logbook }
-import ./rules/samples { even_attempt, lopsided_attempt }
-import ./steps { lift, open_tab_after }
+import ./rules/samples { logbook_of, even_attempt, lopsided_attempt, opening_job }
+import ./steps { lift, open_tab_after, open_tab_with }
 
 with test_tabs
 
@@ -110,7 +109,7 @@ fn is_stored_anywhere(tab: BrowserTab, text: Str) -> Bool {
 }
 
 test "whatever was saved, no estimate is left anywhere in the browser after erasing" {
-  sound = json.encode(Logbook { attempts: [lopsided_attempt(0, 4321, 900)] })
+  sound = json.encode(logbook_of([lopsided_attempt(0, 4321, 900)]))
   damaged = sound.replace("240", "999")
   from_a_later_version = sound.replace(`"left_estimate"`, `"note":"windy","left_estimate"`)
   tab = open_blank_tab()
@@ -128,4 +127,16 @@ test "whatever was saved, no estimate is left anywhere in the browser after eras
   lift(tab, 0, 1000, 900)
   tab.reload()
   expect not is_stored_anywhere(tab, "4321") and tab.is_visible("Lift 2")
+}
+
+test "a stop is numbered and counted, but makes no call and isn't charted" {
+  attempt = lopsided_attempt(-60, 1600, 1201)
+  tab = open_tab_with([
+    :lift(attempt),
+    :stop(opening_job(200)),
+    :stop(opening_job(210)),
+    :lift(attempt),
+  ])
+  expect tab.texts(css(".totals dd")) == ["2 of 2", "3 of 4"]
+  expect tab.texts(css(".column small")) == ["1", "4"]
 }

@@ -33,6 +33,7 @@ pub table Verdict | label: Str            | advice: Str {
   overestimated   | "Pull overestimated"  | "High is the better way to miss, but get closer."
   wrong_call      | "Wrong sling called"  | "Give the larger estimate to the sling that carries more."
   close_but_low   | "Close, but low"      | "Even a little under is too low, so round up."
+  could_be_rigged | "Could be rigged"     | "A pair met the drill’s limits, but that doesn’t approve a real lift."
   well_judged     | "Well judged"         | "Good practice, but it doesn’t approve a real lift."
 }
 

@@ -1,68 +1,99 @@
-// Every lift that a trainee has made, and which of them need another look.
+// Every lift and stop that a trainee has made, and which of them need another look.
 import json { Json }
 import ./attempt { Attempt }
+import ./decision { Decision }
 import ./drill { Drill }
 import ./habits { Profile }
+import ./job { Job }
 import ./rigging { Side }
 
-// The attempts are oldest first, so lift number 1 is at index 0.
-pub data Logbook { attempts: List<Attempt> = [] }
-pub Logbook is Json
+// The decisions are oldest first, so lift number 1 is at index 0.
+pub data Logbook { decisions: List<Decision> = [] }
 
-pub data Entry { number: Int, attempt: Attempt, priority: Int }
+pub Logbook is Json {
+  is_saved = true
+  version = 2
 
-pub fn drill_of(attempt: Attempt) -> Drill {
-  if attempt.job() is some(job) { return Drill.of_job(job) }
-  Drill { load: attempt.rig.load, rise: attempt.rig.rise }
+  fn upgrade(take old: LogbookV1) -> Logbook {
+    Logbook { decisions: old.attempts.map(attempt => Decision.lift(attempt)) }
+  }
 }
 
+// This is what was saved before there were stops.
+data LogbookV1 { attempts: List<Attempt> = [] }
+pub LogbookV1 is Json
+
+pub data Entry { number: Int, decision: Decision, priority: Int }
+
 // The logbook as it was when this many lifts had been made.
-pub fn Logbook.as_of(self, lifts: Int) -> Logbook { Logbook { attempts: @attempts[..lifts] } }
+pub fn Logbook.as_of(self, lifts: Int) -> Logbook { Logbook { decisions: @decisions[..lifts] } }
 
 // Such a load can't be tried again yet, since its answer could be copied from the screen.
 pub fn Logbook.was_just_lifted(self, drill: Drill) -> Bool {
-  @attempts.last() is some(newest) and drill_of(newest) == drill
+  @decisions.last() is some(newest) and newest.drill() == drill
 }
 
 // Habits are learned from the first try at each load. After that, the trainee has seen the answer.
 // Jobs are left out, since the locker limits where the hook can go.
 pub fn Logbook.profile(self) -> Profile {
   var first_tries = Map<Drill, Attempt>()
-  for attempt in @attempts {
-    if attempt.on_job is none { _ = first_tries.get_or_insert(drill_of(attempt), attempt) }
+  for decision in @decisions {
+    if decision is :lift(attempt) and attempt.on_job is none {
+      _ = first_tries.get_or_insert(decision.drill(), attempt)
+    }
   }
 
   habits.learn(first_tries.values())
 }
 
-// This doesn't use `drill_of`, so that it also checks what that takes for the same load.
-pub spec fn is_same_load(a: Attempt, b: Attempt) -> Bool {
-  a.rig.load == b.rig.load
-    and a.on_job?.headroom == b.on_job?.headroom
-    and (a.on_job is not none or a.rig.rise == b.rig.rise)
+// This doesn't use `Decision.drill`, so that it also checks what that takes for the same load.
+pub spec fn is_try_at(decision: Decision, drill: Drill) -> Bool {
+  match decision {
+    :lift(attempt) => attempt.rig.load == drill.load
+      and drill.is_job == (attempt.on_job is not none)
+      and drill.rise == (attempt.on_job?.headroom else attempt.rig.rise)
+    :stop(job) => job.load == drill.load and drill.is_job and drill.rise == job.headroom
+  }
 }
 
 pub spec fn Logbook.is_latest_try(self, index: Int) -> Bool {
-  0 <= index < @attempts.size and every later in index + 1..@attempts.size {
-    not is_same_load(@attempts[index], @attempts[later])
+  0 <= index < @decisions.size and every later in index + 1..@decisions.size {
+    not is_try_at(@decisions[later], @decisions[index].drill())
   }
 }
 
 pub spec fn Logbook.needs_review(self, index: Int) -> Bool {
-  @is_latest_try(index) and @attempts[index].verdict() != :well_judged
+  @is_latest_try(index) and @decisions[index].verdict() != :well_judged
+}
+
+// A stop keeps the priority that its job was already listed with.
+pub spec fn Logbook.priority(self, index: Int) -> Int {
+  match @decisions[index] {
+    :lift(attempt) => attempt.priority()
+    :stop(job) => @listed_priority(Drill.of_job(job), index)
+  }
+}
+
+// A drill's priority on the list once this many lifts had been made, or 0 if it wasn't listed.
+spec fn Logbook.listed_priority(self, drill: Drill, lifts: Int) -> Int {
+  if lifts <= 0 { return 0 }
+  newest = @decisions[lifts - 1]
+  if not is_try_at(newest, drill) { return @listed_priority(drill, lifts - 1) }
+  if newest.verdict() == :well_judged { return 0 }
+  if newest is :lift(attempt) { attempt.priority() } else { @listed_priority(drill, lifts - 1) }
 }
 
 // The loads whose latest try wasn't well judged, with the highest priority first.
 pub fn Logbook.review_list(self) -> List<Entry> {
   // Every lift that needs review is listed, however old it is, and no other is.
-  claim every index in 0..@attempts.size {
+  claim every index in 0..@decisions.size {
     if @needs_review(index) {
       any entry in result { entry.number == index + 1 }
     }
   }
 
   claim every entry in result {
-    @needs_review(entry.number - 1) and entry.attempt == @attempts[entry.number - 1]
+    @needs_review(entry.number - 1) and entry.decision == @decisions[entry.number - 1]
   }
 
   // None is listed twice.
@@ -70,19 +101,37 @@ pub fn Logbook.review_list(self) -> List<Entry> {
     every earlier in 0..later { result[earlier].number != result[later].number }
   }
 
-  claim every entry in result { entry.priority == entry.attempt.priority() }
+  claim every entry in result { entry.priority == @priority(entry.number - 1) }
   claim every later in 0..result.size {
     every earlier in 0..later { result[earlier].priority >= result[later].priority }
   }
 
+  kept = @priorities_kept_by_stops()
   var entries = List<Entry>()
   for index in @latest_tries() {
-    attempt = @attempts[index]
-    if attempt.verdict() == :well_judged { continue }
-    entries.push(Entry { number: index + 1, attempt, priority: attempt.priority() })
+    decision = @decisions[index]
+    if decision.verdict() == :well_judged { continue }
+    priority = match decision {
+      :lift(attempt) => attempt.priority()
+      :stop(job) => kept.get(job) else 0
+    }
+
+    entries.push(Entry { number: index + 1, decision, priority })
   }
 
   entries.sorted_by(entry => -entry.priority)
+}
+
+// A stop only passes a priority on, so this is what each job's latest lift left it with.
+fn Logbook.priorities_kept_by_stops(self) -> Map<Job, Int> {
+  var kept = Map<Job, Int>()
+  for decision in @decisions {
+    if decision is :lift(attempt) and attempt.job() is some(job) {
+      kept[job] = if attempt.verdict() == :well_judged { 0 } else { attempt.priority() }
+    }
+  }
+
+  kept
 }
 
 // The harm would be a trainee who guessed low, by however little, and was never sent back to that
@@ -91,7 +140,7 @@ pub proof fn low_guess_stays_listed(logbook: Logbook, index: Int, side: Side) {
   require logbook.is_latest_try(index)
 
   claim if logbook.review_list() returns list {
-    if logbook.attempts[index].miss(side) < 0 {
+    if logbook.decisions[index] is :lift(attempt) and attempt.miss(side) < 0 {
       any entry in list { entry.number == index + 1 }
     }
   }
@@ -107,7 +156,9 @@ pub proof fn underestimate_is_listed_above_overestimate(
   claim if logbook.review_list() returns list {
     every low in 0..list.size {
       every high in 0..list.size {
-        if are_mirrored(list[low].attempt, low_side, list[high].attempt, high_side) { low < high }
+        if (list[low].decision, list[high].decision) is (:lift(under), :lift(over)) {
+          if are_mirrored(under, low_side, over, high_side) { low < high }
+        }
       }
     }
   }
@@ -119,10 +170,10 @@ spec fn are_mirrored(low: Attempt, low_side: Side, high: Attempt, high_side: Sid
     and low.miss(low_side.other()) == high.miss(high_side.other())
 }
 
-// The index of the latest attempt at each load.
+// The index of the latest try at each load.
 fn Logbook.latest_tries(self) -> List<Int> {
   claim every index in result { @is_latest_try(index) }
-  claim every index in 0..@attempts.size {
+  claim every index in 0..@decisions.size {
     if @is_latest_try(index) { result.has(index) }
   }
 
@@ -131,27 +182,27 @@ fn Logbook.latest_tries(self) -> List<Int> {
   }
 
   var latest = Map<Drill, Int>()
-  for index, attempt in @attempts {
+  for index, decision in @decisions {
     invariant every drill, found in latest {
-      0 <= found < index and drill == drill_of(@attempts[found])
+      0 <= found < index and drill == @decisions[found].drill()
     }
 
     invariant every done in 0..index {
-      latest.get(drill_of(@attempts[done])) is some(found) and done <= found
+      latest.get(@decisions[done].drill()) is some(found) and done <= found
     }
 
-    latest[drill_of(attempt)] = index
+    latest[decision.drill()] = index
   }
 
   latest.values()
 }
 
 pub fn Logbook.count_well_judged(self) -> Int {
-  @attempts.count(it => it.verdict() == :well_judged)
+  @decisions.count(it => it.verdict() == :well_judged)
 }
 
 // How often the trainee picked the sling that carried more, out of the lifts where one clearly did.
 pub fn Logbook.calls(self) -> (Int, Int) {
-  calls = @attempts.map(attempt => attempt.call())
+  calls = @decisions.filter_map(it => if it is :lift(attempt) { attempt.call() } else { none })
   (calls.count(call => call == :correct), calls.count(call => call != :too_close_to_call))
 }

@@ -1,9 +1,11 @@
 // Loads with round numbers, for tests whose answers are worked out by hand.
 import ./attempt { Attempt, OnJob }
+import ./decision { Decision }
 import ./drill { opening_drill }
 import ./habits { Habit }
 import ./job { Headroom, Job, Pair, SlingLength }
 import ./load { Load, Part }
+import ./logbook { Logbook }
 import ./rigging { HookPosition, Rig, Rise, Side, hook_reach }
 import ./scoring { Estimate }
 
@@ -106,3 +108,7 @@ pub fn job_attempt(
 
 // This is 92 kg under on the left and 31 kg over on the right, so its priority is 307.
 pub fn low_job_attempt() -> Attempt { job_attempt(opening_job(210), (260, 350), 1700, 1400) }
+
+pub fn logbook_of(attempts: [Attempt]) -> Logbook {
+  Logbook { decisions: attempts.map(attempt => Decision.lift(attempt)) }
+}

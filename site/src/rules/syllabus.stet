@@ -3,7 +3,7 @@ import json { Json }
 import random { Rng }
 import ./drill { Drill, opening_drill }
 import ./habits { Habit, Profile }
-import ./logbook { Entry, Logbook, drill_of }
+import ./logbook { Entry, Logbook, is_try_at }
 import ./yard
 
 pub const review_interval = 5
@@ -41,29 +41,28 @@ pub fn chance(profile: Profile, habit: Habit) -> F64 {
 }
 
 pub fn second_look(entry: Entry) -> Lesson {
-  Lesson { drill: drill_of(entry.attempt), purpose: :second_look(entry.number) }
+  Lesson { drill: entry.decision.drill(), purpose: :second_look(entry.number) }
 }
 
 // A lift that needs review, and that no other such lift outranks.
 spec fn is_highest(logbook: Logbook, index: Int) -> Bool {
-  logbook.needs_review(index) and every other in 0..logbook.attempts.size {
-    if logbook.needs_review(other) {
-      logbook.attempts[other].priority() <= logbook.attempts[index].priority()
-    }
+  logbook.needs_review(index) and every other in 0..logbook.decisions.size {
+    if logbook.needs_review(other) { logbook.priority(other) <= logbook.priority(index) }
   }
 }
 
 spec fn is_earlier_lift_highest(logbook: Logbook) -> Bool {
-  any index in 0..logbook.attempts.size - 1 { is_highest(logbook, index) }
+  any index in 0..logbook.decisions.size - 1 { is_highest(logbook, index) }
 }
 
 spec fn is_only_newest_highest(logbook: Logbook) -> Bool {
-  is_highest(logbook, logbook.attempts.size - 1) and not is_earlier_lift_highest(logbook)
+  is_highest(logbook, logbook.decisions.size - 1) and not is_earlier_lift_highest(logbook)
 }
 
-pub fn next_lesson(logbook: Logbook, seed: Int) -> Lesson {
+// A second look that's due comes first, whichever kind of drill it's at or was asked for.
+pub fn next_lesson(logbook: Logbook, seed: Int, wants_job: Bool = false) -> Lesson {
   // A second look falls due at every fifth lift, and stays due only while it has to wait.
-  spec lifts = logbook.attempts.size
+  spec lifts = logbook.decisions.size
   spec last_fifth = (lifts + 1) / 5 * 5
   spec is_due = last_fifth > 0
     and every made in last_fifth - 1..lifts { is_only_newest_highest(logbook.as_of(made)) }
@@ -73,11 +72,13 @@ pub fn next_lesson(logbook: Logbook, seed: Int) -> Lesson {
   claim if result.purpose is :second_look(number) {
     is_highest(logbook, number - 1)
       and number != lifts
-      and result.drill.load == logbook.attempts[number - 1].rig.load
-      and result.drill.rise == logbook.attempts[number - 1].rig.rise
+      and is_try_at(logbook.decisions[number - 1], result.drill)
   }
 
-  if logbook.attempts.is_empty() {
+  // Anything else is of the kind that was asked for.
+  claim if result.purpose is :testing(_) { result.drill.is_job == wants_job }
+
+  if logbook.decisions.is_empty() and not wants_job {
     return Lesson { drill: opening_drill(), purpose: :testing(:visual_middle) }
   }
 
@@ -88,10 +89,14 @@ pub fn next_lesson(logbook: Logbook, seed: Int) -> Lesson {
   var rng = random.new(seed)
   profile = logbook.profile()
   habit = draw_habit(profile, edit rng)
-  Lesson {
-    drill: yard.build(habit, profile.lean(habit) else 0, edit rng),
-    purpose: :testing(habit),
+  lean = profile.lean(habit) else 0
+  drill = if wants_job {
+    Drill.of_job(yard.build_job(habit, lean, edit rng))
+  } else {
+    yard.build(habit, lean, edit rng)
   }
+
+  Lesson { drill, purpose: :testing(habit) }
 }
 
 // What becomes of a second look that's due.
@@ -104,14 +109,15 @@ fn choose_review(logbook: Logbook) -> Review {
 
   list = logbook.review_list()
   top = list.first() else return :skip
-  entry = list.first_where(it => it.priority == top.priority and it.number != logbook.attempts.size)
-    else return :wait
+  entry = list.first_where(
+    it => it.priority == top.priority and it.number != logbook.decisions.size
+  ) else return :wait
   :look_at(entry)
 }
 
 // Nothing is saved about a second look that's waiting, so this replays the lifts since it fell due.
 fn is_second_look_due(logbook: Logbook) -> Bool {
-  lifts = logbook.attempts.size
+  lifts = logbook.decisions.size
   if lifts + 1 < review_interval { return false }
   for made in lifts - (lifts + 1) % review_interval..lifts {
     if choose_review(logbook.as_of(made)) is not :wait { return false }

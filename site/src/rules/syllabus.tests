@@ -1,4 +1,6 @@
-import ./samples { attempt_by, missing_by }
+import ./samples {
+  attempt_by, heavy_job, job_attempt, low_job_attempt, missing_by, opening_attempt, opening_job,
+}
 
 // Plays as a trainee with one habit, or none, and returns the logbook with what each load was for.
 fn play(habit: Habit?, lifts: Int, seed: Int) -> (Logbook, List<Purpose>) {
@@ -6,7 +8,7 @@ fn play(habit: Habit?, lifts: Int, seed: Int) -> (Logbook, List<Purpose>) {
   for lift in 0..lifts {
     lesson = next_lesson(logbook, seed * 1000 + lift)
     purposes.push(lesson.purpose)
-    logbook.attempts.push(attempt_by(habit, lesson.drill.load, lesson.drill.rise))
+    logbook.decisions.push(:lift(attempt_by(habit, lesson.drill.load, lesson.drill.rise)))
   }
 
   (logbook, purposes)
@@ -52,12 +54,12 @@ test "the fifth lift brings back the top of the review list, or waits if that wa
   var (logbook, _) = play(none, 4, 0)
   expect next_lesson(logbook, 0).purpose is :testing(_)
 
-  logbook.attempts[0].left_estimate += 500
-  logbook.attempts[1].left_estimate -= 500
+  if edit logbook.decisions[0] is :lift(first) { first.left_estimate += 500 }
+  if edit logbook.decisions[1] is :lift(second) { second.left_estimate -= 500 }
   expect next_lesson(logbook, 0)
-    == Lesson { drill: drill_of(logbook.attempts[1]), purpose: :second_look(2) }
+    == Lesson { drill: logbook.decisions[1].drill(), purpose: :second_look(2) }
 
-  logbook.attempts[3].left_estimate = 1
+  if edit logbook.decisions[3] is :lift(fourth) { fourth.left_estimate = 1 }
   expect next_lesson(logbook, 0).purpose is :testing(_)
 }
 
@@ -69,10 +71,10 @@ fn second_looks(misses: [Int]) -> List<(Int, Int)> {
     var rise = 200 + index
     if next_lesson(logbook, 0).purpose is :second_look(number) {
       looks.push((index + 1, number))
-      rise = logbook.attempts[number - 1].rig.rise
+      rise = logbook.decisions[number - 1].drill().rise
     }
 
-    logbook.attempts.push(missing_by(miss, rise))
+    logbook.decisions.push(:lift(missing_by(miss, rise)))
   }
 
   looks
@@ -111,7 +113,8 @@ test "whatever a trainee lifts, second looks come when a plain model says" (lift
       expect purpose is :testing(_)
     }
 
-    logbook.attempts.push(missing_by([0, 300, -100, -300, -400][lift.miss], 200 + lift.load))
+    miss = [0, 300, -100, -300, -400][lift.miss]
+    logbook.decisions.push(:lift(missing_by(miss, 200 + lift.load)))
   }
 }
 
@@ -119,6 +122,34 @@ test "only a trainee who underrates shallow slings is set the shallowest" {
   seed = each(0..3)
   (habitual, _) = play(:shallow_slings, 20, seed)
   (accurate, _) = play(none, 20, seed)
-  expect habitual.attempts.any(attempt => attempt.rig.rise < 120)
-  expect accurate.attempts.all(attempt => attempt.rig.rise >= 130)
+  expect habitual.decisions.any(it => it.drill().rise < 120)
+  expect accurate.decisions.all(it => it.drill().rise >= 130)
+}
+
+test "a new lesson is of the kind that was asked for, and for the same habit either way" {
+  (logbook, _) = play(:small_parts, each(1, 3, 7), 0)
+  seed = each(0..5)
+  (load, job) = (next_lesson(logbook, seed), next_lesson(logbook, seed, wants_job: true))
+  expect not load.drill.is_job and job.drill.is_job and load.purpose == job.purpose
+}
+
+test "a job can be asked for after another tab has erased the logbook" {
+  expect next_lesson(Logbook {}, 0, wants_job: true).drill.is_job
+}
+
+test "a second look that's due comes first, at a job or not, and stops count toward it" {
+  wants_job = each(false, true)
+  (left, number) = each((1487, 2), (1387, 1))
+  logbook = Logbook {
+    decisions: [
+      :lift(opening_attempt(left, 1148)),
+      :lift(low_job_attempt()),
+      :lift(job_attempt(opening_job(200), (260, 350), 1792, 1369)),
+      :stop(heavy_job(180)),
+    ],
+  }
+
+  drill = if number == 2 { Drill.of_job(opening_job(210)) } else { opening_drill() }
+  expect next_lesson(logbook, 0, wants_job: wants_job)
+    == Lesson { drill, purpose: :second_look(number) }
 }

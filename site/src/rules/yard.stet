@@ -3,9 +3,11 @@
 import random { Rng }
 import ./drill { Drill }
 import ./habits { Habit, Percent }
+import ./job { Job, headrooms }
 import ./load { Kind, Load, Part, half_span }
 
 const candidates = 120
+const share_of_jobs_to_stop = 0.25
 const floor_width = 2 * (half_span - 10)
 
 // A part takes up at least the width of its label, and has a gap beside it.
@@ -44,6 +46,19 @@ pub fn build(habit: Habit, lean: Percent, edit rng: Rng) -> Drill {
       load = best_load(edit rng, has_small_part, it => (it.balance_point().x.abs() - offset).abs())
       Drill { load, rise: 10 * rng.between(13, 16) - lean * 30 / 100 }
     }
+  }
+}
+
+// Whether the job can be rigged is drawn first, and then a headroom that makes it so. Some loads
+// can be rigged in every headroom, or in none, so it may take another load.
+pub fn build_job(habit: Habit, lean: Percent, edit rng: Rng) -> Job {
+  can_be_rigged = not rng.chance(share_of_jobs_to_stop)
+  loop {
+    load = build(habit, lean, edit rng).load
+    jobs = headrooms
+      .map(headroom => Job { load, headroom })
+      .filter(job => job.can_be_rigged() == can_be_rigged)
+    if not jobs.is_empty() { return jobs[rng.below(jobs.size)] }
   }
 }
 

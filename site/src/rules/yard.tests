@@ -68,3 +68,23 @@ test "wherever the hook is put, a built load's true pulls can be entered" (
   rig = Rig { load: drill.load, hook_x, rise: drill.rise }
   for side in Side.all { expect Estimate.of(rig.pull(side)) is not none }
 }
+
+fn built_job(habit: Habit, lean: Percent, seed: Int) -> Job {
+  var rng = random.new(seed)
+  build_job(habit, lean, edit rng)
+}
+
+test "about a quarter of new jobs can't be rigged, for any habit however strong" {
+  set_time_limit(120s)
+  habit = each(Habit.visual_middle, Habit.small_parts, Habit.shallow_slings)
+  lean = each(0, 100)
+  jobs = List.filled_by(200, seed => built_job(habit, lean, seed))
+  expect 35 <= jobs.count(job => not job.can_be_rigged()) <= 65
+  expect jobs.any(job => job.headroom == 170) and jobs.any(job => job.headroom == 260)
+}
+
+test "a job's load is built for its habit" (habit: Habit, lean: Percent, seed: Int) {
+  load = built_job(habit, lean, seed).load
+  rise = if habit == :shallow_slings { 150 } else { 240 }
+  expect signs(attempt_by(habit, load, rise)) == [habit]
+}
