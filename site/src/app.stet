@@ -73,6 +73,7 @@ view PurposeBadge() {
     :testing(habit) if session.is_settled => <span class="badge purpose">
       "The catch: {habit.catch_label}"
     </span>
+    :testing(_) if session.job is not none => <span class="muted">"Rig it, or stop the job?"</span>
     :testing(_) => <span class="muted">"Which sling will carry more?"</span>
   }
 }

@@ -75,7 +75,7 @@ test "the best lift there can be is told just this" {
       + "Your hook was right over the balance point. The left sling carried more, as you called it. "
       + "Left sling Exact True pull 1,587 kg ▲ You said 1,587 kg "
       + "Right sling Exact True pull 1,148 kg ▲ You said 1,148 kg "
-      + "Green marks the range to aim for, from the true pull to 15% over. Next load",
+      + "Green marks the range to aim for, from the true pull to 15% over. Next load Rig a job",
   ]
   expect tab.texts(css(".limits strong")) == ["This is a drill, and it never approves a real lift."]
 }

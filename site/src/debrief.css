@@ -1,4 +1,4 @@
-.debrief { display: grid; grid-template: auto auto 1fr auto / minmax(0, 1fr); gap: 0.85rem }
+.debrief { display: flex; flex-direction: column; gap: 0.85rem }
 .debrief :global([role="tabpanel"]) { margin: 0; padding: 0 }
 h3, p { margin: 0 }
 
@@ -10,3 +10,8 @@ h3, p { margin: 0 }
 }
 
 .verdict h3 { color: var(--tone); font-size: 1.25rem; outline: none }
+
+.pairs ul { margin: 0.15rem 0; font-weight: 600 }
+.pairs li { margin: 0 }
+
+footer { display: grid; grid-template-columns: 1fr 1fr; gap: 0.5rem; margin-top: auto }

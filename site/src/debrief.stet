@@ -2,8 +2,10 @@
 import widgets/tabs
 import ./outcome { Outcome }
 import ./rules/attempt { Attempt }
+import ./rules/job { Job }
 import ./session
 import ./what_if { WhatIf }
+import ./wording { meters }
 import ./working { Working }
 
 table Topic | label: Str {
@@ -26,6 +28,7 @@ pub view Debrief(attempt: Attempt) {
       <h3 tabindex="-1" autofocus>{@verdict.label}</h3>
       <p>{@verdict.advice}</p>
     </header>
+    if attempt.job() is some(job) { <WorkingPairs job={job}/> }
     <tabs.Tabs
       id="debrief"
       aria-label="Debrief"
@@ -42,6 +45,35 @@ pub view Debrief(attempt: Attempt) {
         :what_if => <WhatIf/>
       }
     </tabs.Panel>
-    <button class="primary large" on.click={session.next_load()}>"Next load"</button>
+    <footer>
+      <button class="primary large" on.click={session.next_load()}>"Next load"</button>
+      <button class="large" on.click={session.next_job()}>"Rig a job"</button>
+    </footer>
+  </div>
+}
+
+view WorkingPairs(job: Job) {
+  live pairs = job.working_pairs()
+  live headroom = meters(F64(job.headroom))
+
+  <div class="pairs">
+    <p>
+      "In this drill, with {@headroom} of headroom, "
+      match @pairs.size {
+        0 => "no pair works, so the job had to be stopped."
+        1 => "only one pair works:"
+        else => "{@pairs.size} pairs work:"
+      }
+    </p>
+    if not @pairs.is_empty() {
+      <ul>
+        for i, pair in @pairs key i {
+          <li>"Left {meters(F64(pair.left))} and right {meters(F64(pair.right))}"</li>
+        }
+      </ul>
+      <small class="muted">
+        "The slings have no ratings, and naming a pair doesn’t approve a real lift."
+      </small>
+    }
   </div>
 }

@@ -17,6 +17,7 @@ Taking the weight…
 Second look at lift {}
 The catch: {}
 Which sling will carry more?
+Rig it, or stop the job?
 
 # coaching.stet
 a load has parts
@@ -34,6 +35,13 @@ Working
 What if
 Debrief
 Next load
+Rig a job
+In this drill, with {} of headroom,
+no pair works, so the job had to be stopped.
+only one pair works:
+{} pairs work:
+Left {} and right {}
+The slings have no ratings, and naming a pair doesn’t approve a real lift.
 
 # habit_cards.stet
 Not tested yet
@@ -69,6 +77,7 @@ A crew would re-rig the {} sling. At {}° from the horizontal, it’s under {}°
 
 # picture/scenery.stet
 {} m
+Headroom
 
 # picture/skid.stet
 kg
@@ -102,6 +111,18 @@ ArrowUp
 End
 from the horizontal
 estimates
+You haven’t finished this job yet. Your slings and estimates will be lost.
+Choose the slings
+Start by choosing both slings.
+This pair can’t be lifted: the hook is above the headroom.
+The drill’s limits: the hook at most {} above the pad eyes,
+the load within {}° of level,
+and both slings at {}° or more from the horizontal once it hangs.
+{} sling’s length
+{} sling of {}
+Hook {}, {} up
+, which is above the {} of headroom
+The hook goes where the slings meet
 
 # review_list.stet
 lift
@@ -190,12 +211,13 @@ stage
 
 # stage.stet
 {} rotate({})
-A skid with pad eyes 4.8 m apart. {}
 TRAINING DRILL · NOT A LIFT PLAN
 Total weight
 Sling angles are from the horizontal
 The balance point hangs under the hook
 ? kg
+A skid with pad eyes 4.8 m apart. {}{}
+The headroom is {}.
 
 # track_record.stet
 Your lifts, habits and review list will be gone from this browser.

@@ -1,8 +1,9 @@
 // The trainee's plan for a lift: a place for the hook, and an estimate for each sling.
 import widgets/dialog
 import ./rules/attempt { heavier_side }
+import ./rules/job { Job, locker }
 import ./rules/motion
-import ./rules/rigging { Side, hook_reach }
+import ./rules/rigging { Side, hook_reach, least_angle, level_degrees }
 import ./rules/scoring { Estimate, largest_estimate }
 import ./session
 import ./wording
@@ -10,7 +11,12 @@ import ./wording
 // Asks first, if the trainee has begun an answer.
 pub fn may_discard_plan() -> Bool {
   if not session.is_planning or session.plan.is_blank() { return true }
-  detail = "You haven’t lifted this load yet. Your hook position and estimates will be lost."
+  detail = if session.job is none {
+    "You haven’t lifted this load yet. Your hook position and estimates will be lost."
+  } else {
+    "You haven’t finished this job yet. Your slings and estimates will be lost."
+  }
+
   await dialog.confirm("Discard your answer?", detail: detail, accept: "Discard")
 }
 
@@ -23,13 +29,18 @@ action ask_for_next_load() {
 pub view PlanForm() {
   live left = session.plan.left_estimate
   live right = session.plan.right_estimate
-  live is_ready = session.plan.hook_x is not none and @left is not none and @right is not none
+  live is_ready = session.plan.attempt() is not none
 
   <form on.submit={session.lift()}>
     <section>
-      <h3><span class="step">"1"</span>"Place the hook"</h3>
-      <p class="muted">"Put it over the point where you think the load balances."</p>
-      <HookSlider/>
+      if session.job is some(job) {
+        <h3><span class="step">"1"</span>"Choose the slings"</h3>
+        <Locker job={job}/>
+      } else {
+        <h3><span class="step">"1"</span>"Place the hook"</h3>
+        <p class="muted">"Put it over the point where you think the load balances."</p>
+        <HookSlider/>
+      }
     </section>
     <section>
       <h3><span class="step">"2"</span>"Estimate each sling’s pull"</h3>
@@ -62,7 +73,18 @@ fn prediction(left: Estimate?, right: Estimate?) -> Text {
     return "This load was just lifted. Make another lift before you try it again."
   }
 
-  if session.plan.hook_x is none { return "Start by placing the hook." }
+  if not session.is_hook_placed {
+    return if session.job is none {
+      "Start by placing the hook."
+    } else {
+      "Start by choosing both slings."
+    }
+  }
+
+  if session.plan.is_too_high() {
+    return "This pair can’t be lifted: the hook is above the headroom."
+  }
+
   (some(left_kg), some(right_kg)) = (left, right) else return "Enter a pull for both slings."
   side = heavier_side(left_kg, right_kg) else return "Your call: both slings carry the same."
   "Your call: the {side.name} sling carries more."
@@ -80,7 +102,7 @@ view Figures() {
       }
       <li>"Total weight " <b>{wording.kilograms(session.rig.load.total())}</b></li>
     </ul>
-    if session.plan.hook_x is not none {
+    if session.is_hook_placed {
       <ul>
         for side in Side.all {
           <li class="sling-key {side.name}">"{side.label} " <b>"{@pose.sling_angle(side)}°"</b></li>
@@ -125,6 +147,42 @@ view EstimateField(side: Side) {
     />
     <small id="hint-{side.name}">"Use digits only, from 1 to {largest_estimate}."</small>
   </div>
+}
+
+// Only the debrief tells which pairs work, so nothing here depends on how the load would hang.
+view Locker(job: Job) {
+  live headroom = wording.meters(F64(job.headroom))
+
+  <p class="muted drill-limits">
+    "The drill’s limits: the hook at most {@headroom} above the pad eyes, "
+    "the load within {level_degrees.to_fixed(0)}° of level, "
+    "and both slings at {least_angle}° or more from the horizontal once it hangs."
+  </p>
+  for side in Side.all {
+    <div class="locker {side.name}" role="group" aria-label="{side.label} sling’s length">
+      <span class="sling-key">{side.label}</span>
+      <div class="segmented">
+        for length in locker {
+          <button
+            type="button"
+            aria-label="{side.label} sling of {wording.meters(F64(length))}"
+            aria-pressed={session.plan.sling(side) == length}
+            on.click={session.choose_sling(side, length)}
+          >
+            {wording.meters(F64(length))}
+          </button>
+        }
+      </div>
+    </div>
+  }
+  <p class="position" class.danger={session.plan.is_too_high()}>
+    if session.plan.rig() is some(rig) {
+      "Hook {wording.place(F64(rig.hook_x))}, {wording.meters(F64(rig.rise))} up"
+      if session.plan.is_too_high() { ", which is above the {@headroom} of headroom" }
+    } else {
+      "The hook goes where the slings meet"
+    }
+  </p>
 }
 
 view HookSlider() {

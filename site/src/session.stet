@@ -1,5 +1,6 @@
 // What the trainee is doing now.
 import ./rules/attempt { Attempt }
+import ./rules/job { SlingLength }
 import ./rules/logbook { Entry }
 import ./rules/plan { Plan }
 import ./rules/rigging { HookPosition, Rig, Side, hook_reach }
@@ -12,7 +13,7 @@ const hoist_ms = 2600.0
 
 pub live logbook = saved_logbook.value
 
-pub var plan = saved_plan.value else Plan { lesson: draw_lesson() }
+pub var plan = saved_plan.value else Plan { lesson: draw_lesson(wants_job: false) }
 
 // This goes up for each load that's set, so that the views can start over.
 pub var round = 0
@@ -30,14 +31,16 @@ var trial: Rig? = none
 
 // Until the trainee has moved the hook, it waits at the end of its reach, since starting it at the
 // middle would teach the very habit that the drill looks for.
-live planned = Rig {
-  load: @plan.lesson.drill.load,
-  hook_x: @plan.hook_x else hook_reach,
-  rise: @plan.lesson.drill.rise,
-}
+live planned = @plan.rig()
+  else Rig { load: @plan.lesson.drill.load, hook_x: hook_reach, rise: @plan.lesson.drill.rise }
 
 pub live rig = @trial else @planned
 
+// This is none on an ordinary load.
+pub live job = @plan.lesson.drill.job()
+
+pub live is_hook_placed = @plan.rig() is not none
+pub live can_move_hook = @is_planning and @job is none
 pub live is_planning = @attempt is none
 pub live is_settled = @progress >= 1.0
 
@@ -56,7 +59,9 @@ task keep_plan {
   saved_plan.keep(if @is_planning { @plan } else { none })
 }
 
-fn draw_lesson() -> Lesson { syllabus.next_lesson(@logbook, Random.below(1_000_000_000)) }
+fn draw_lesson(wants_job: Bool) -> Lesson {
+  syllabus.next_lesson(@logbook, Random.below(1_000_000_000), wants_job: wants_job)
+}
 
 fn begin(lesson: Lesson) {
   hoist.stop()
@@ -74,7 +79,9 @@ pub fn is_repeat_of(number: Int) -> Bool {
   number < @lift_number and @logbook.decisions.get(number - 1)?.drill() == @plan.lesson.drill
 }
 
-pub fn next_load() { begin(draw_lesson()) }
+pub fn next_load() { begin(draw_lesson(wants_job: false)) }
+
+pub fn next_job() { begin(draw_lesson(wants_job: true)) }
 
 pub fn can_try_again(entry: Entry) -> Bool { not @logbook.was_just_lifted(entry.decision.drill()) }
 
@@ -88,7 +95,12 @@ pub fn erase_logbook() {
 }
 
 pub fn place_hook(x: HookPosition?) {
-  if @is_planning { @plan.hook_x = x }
+  if @can_move_hook { @plan.hook_x = x }
+}
+
+pub fn choose_sling(side: Side, length: SlingLength) {
+  if not @is_planning { return }
+  if side == :left { @plan.left_sling = length } else { @plan.right_sling = length }
 }
 
 pub fn set_estimate(side: Side, estimate: Estimate?) {
@@ -96,16 +108,16 @@ pub fn set_estimate(side: Side, estimate: Estimate?) {
 }
 
 pub fn try_out(rig: Rig?) {
+  // The load is in the air, so a job's headroom holds here too.
+  if rig is some(it) and it.rise > @plan.lesson.drill.highest_rise() { return }
   if @is_settled { @trial = rig }
 }
 
 pub fn lift() {
-  if not @is_planning or @is_too_soon or @plan.hook_x is none { return }
-  left_estimate = @plan.left_estimate else return
-  right_estimate = @plan.right_estimate else return
+  if not @is_planning or @is_too_soon { return }
+  made = @plan.attempt() else return
 
   // The lift is logged before it's seen, so a reload can't take back a bad one.
-  made = Attempt { rig: @rig, left_estimate, right_estimate }
   saved_logbook.add(:lift(made))
   @attempt = made
   @logged_as = @logbook.decisions.size

@@ -1,5 +1,5 @@
 // The picture of the lift.
-import ./picture/scenery { Deck, Ruler, Seascape }
+import ./picture/scenery { Deck, HeadroomMark, Ruler, Seascape }
 import ./picture/skid { BalanceMark, Skid }
 import ./picture/tackle { DragHint, Hook, Sling, SlingTag, moved_to }
 import ./rules/geometry { Point }
@@ -19,12 +19,21 @@ pub view Stage() {
   live pose = motion.pose(session.rig, session.progress)
   live camera = motion.camera(session.rig, session.progress, F64(width), F64(sky_height))
 
+  live headroom = if session.job is some(job) {
+    " The headroom is {wording.meters(F64(job.headroom))}."
+  } else {
+    ""
+  }
+
   <div id="stage" class="stage">
-    <Viewport label="A skid with pad eyes 4.8 m apart. {wording.describe(@load)}">
+    <Viewport label="A skid with pad eyes 4.8 m apart. {wording.describe(@load)}{@headroom}">
       <Seascape/>
       <g transform="translate({@camera.shift.to_fixed(1)} 0) scale({@camera.zoom.to_fixed(4)})">
         <Deck/>
-        if session.is_planning { <Ruler/> }
+        if session.is_planning {
+          <Ruler/>
+          if session.job is some(job) { <HeadroomMark headroom={job.headroom}/> }
+        }
         <g id="skid" transform={skid_transform(@pose)}>
           <Skid load={@load}/>
           if not session.is_planning {
@@ -50,7 +59,7 @@ pub view Stage() {
 }
 
 view Tackle(pose: Pose) {
-  live is_placed = session.plan.hook_x is not none
+  live is_placed = session.is_hook_placed
 
   if @is_placed { <path class="plumb" d="M {pose.hook.x} {-pose.hook.y} V 0"/> }
   if session.is_settled {
@@ -70,7 +79,7 @@ view Tackle(pose: Pose) {
     }
   }
   <Hook at={pose.hook}/>
-  if not @is_placed { <DragHint at={pose.hook}/> }
+  if not @is_placed and session.can_move_hook { <DragHint at={pose.hook}/> }
 }
 
 // A tag has the trainee's estimate until the load has settled, and then the true pull.

@@ -3,7 +3,11 @@ import json
 import test_tabs { BoundingBox, BrowserTab, css, open_blank_tab, wait }
 import ./rules/attempt { Attempt }
 import ./rules/decision { Decision }
+import ./rules/drill { Drill }
+import ./rules/job { Job }
 import ./rules/logbook { Logbook }
+import ./rules/plan { Plan }
+import ./rules/syllabus { Lesson }
 import ./rules/samples { logbook_of, opening_attempt }
 
 // A tab whose lifts settle at once.
@@ -47,6 +51,31 @@ pub fn open_tab_with(decisions: List<Decision>) -> BrowserTab {
 // The same with a well judged lift after them, so that any of their loads can be tried again.
 pub fn open_tab_well_after(attempts: List<Attempt>) -> BrowserTab {
   open_tab_after(attempts + [opening_attempt(1587, 1148)])
+}
+
+// A tab that has just been set this job, after these lifts and stops.
+pub fn open_job(job: Job, after: List<Decision> = []) -> BrowserTab {
+  lesson = Lesson { drill: Drill.of_job(job), purpose: :testing(:visual_middle) }
+  tab = open_blank_tab()
+  tab.store(:local, "logbook", json.encode(Logbook { decisions: after }))
+  tab.store(:session, "plan", json.encode(Plan { lesson }))
+  tab.visit("/")
+  tab.set_frame_rate(2)
+  tab
+}
+
+// The lengths are in meters, such as "2.60".
+pub fn choose_slings(tab: BrowserTab, left: Str, right: Str) {
+  tab.click("Left sling of {left} m")
+  tab.click("Right sling of {right} m")
+}
+
+pub fn lift_job(tab: BrowserTab, slings: (Str, Str), left: Int, right: Int) {
+  choose_slings(tab, slings.0, slings.1)
+  tab.type("Left sling", "{left}")
+  tab.type("Right sling", "{right}")
+  tab.click("Take the weight")
+  wait(3s)
 }
 
 pub fn kilograms_in(label: Str) -> Int {

@@ -15,11 +15,11 @@ outcome.stet: import icons { Icon }
 outcome.stet: if is_good { <Icon name={icons.check}/> } else { <Icon name={icons.x}/> }
 outcome.stet: <p class="tip"><Icon name={icons.lightbulb}/><span>{coaching.tip(attempt, habit)}</span></p>
 
-# These draw loads, their tackle and the scenery.
+# These draw loads, their tackle, a job's headroom and the scenery.
 viewport.stet: <svg
 stage.stet: 1 shape
 picture/equipment.stet: 38 shapes
-picture/scenery.stet: 18 shapes
+picture/scenery.stet: 19 shapes
 picture/skid.stet: 10 shapes
 picture/tackle.stet: 10 shapes
 habit_cards.stet: <svg class="sketch" viewBox="0 0 96 64" aria-hidden="true">

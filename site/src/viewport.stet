@@ -13,7 +13,7 @@ pub view Viewport(label: Str, children: view()) {
   var drag: Drag? = none
 
   fn start_drag(event: PointerEvent) {
-    if not session.is_planning or event.button != 0 or @drag is not none { return }
+    if not session.can_move_hook or event.button != 0 or @drag is not none { return }
     @drag = Drag { pointer: event.id, hook_before: session.plan.hook_x }
     follow_drag(event)
   }
@@ -38,7 +38,7 @@ pub view Viewport(label: Str, children: view()) {
 
   <svg
     id="picture"
-    class.planning={session.is_planning}
+    class.planning={session.can_move_hook}
     viewBox="{-width / 2} {-sky_height} {width} {sky_height + deck_depth}"
     role="img"
     aria-label={label}

@@ -1,5 +1,5 @@
 // Lets the trainee move the hook with the load in the air, to get a feel for what changes.
-import ./rules/rigging { Rig, Side, hook_reach, least_rise, most_rise }
+import ./rules/rigging { Rig, Side, hook_reach, least_rise }
 import ./session
 import ./wording { kilograms, meters }
 
@@ -33,7 +33,7 @@ pub view WhatIf() {
         aria-label="Trial hook height"
         aria-valuetext={meters(F64(@rig.rise))}
         min={least_rise}
-        max={most_rise}
+        max={session.plan.lesson.drill.highest_rise()}
         value={@rig.rise}
         on.input={session.try_out(Rig { ..@rig, rise: value })}
       />

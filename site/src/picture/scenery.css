@@ -12,3 +12,10 @@
 
 .ruler path { stroke: #91a3ae; stroke-width: 2 }
 .ruler text { fill: #a9b9c3; font-size: 14px; text-anchor: middle }
+
+.headroom path { stroke: #ffd9e6; stroke-width: 2; stroke-dasharray: 14 8 }
+.headroom text { fill: #ffd9e6; font-size: 16px; font-weight: 600 }
+
+@media (max-width: 32rem) {
+  .headroom text { font-size: 18px; font-weight: 400 }
+}

@@ -1,4 +1,7 @@
 // The backdrop. It's drawn far wider than the picture's own box, so that it fills any window.
+import ../rules/job { Headroom }
+import ../rules/load { eye_height }
+import ../wording
 
 pub view Seascape() {
   <g class="seascape">
@@ -74,5 +77,14 @@ pub view Ruler() {
         </text>
       }
     }
+  </g>
+}
+
+// The highest that the bowl of the hook may be while the load is on the deck.
+pub view HeadroomMark(headroom: Headroom) {
+  <g class="headroom" transform="translate(0 {-eye_height - headroom})">
+    <path d="M -3000 0 h 6000"/>
+    <text x="-304" y="-27">"Headroom"</text>
+    <text x="-304" y="-8">{wording.meters(F64(headroom))}</text>
   </g>
 }

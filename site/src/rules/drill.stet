@@ -2,7 +2,7 @@
 import json { Json }
 import ./job { Headroom, Job }
 import ./load { Load, Part }
-import ./rigging { Rise }
+import ./rigging { Rise, most_rise }
 
 // On a job, `rise` is the headroom, and the slings decide how much of it the hook takes.
 pub data Drill { load: Load, rise: Rise, is_job: Bool = false }
@@ -16,6 +16,10 @@ pub fn Drill.of_job(job: Job) -> Drill {
 
 pub fn Drill.job(self) -> Job? {
   if @is_job { Job { load: @load, headroom: @rise } } else { none }
+}
+
+pub fn Drill.highest_rise(self) -> Rise {
+  if @is_job { @rise } else { most_rise }
 }
 
 // Everyone starts with this one, whose numbers are round enough to work out in the head.

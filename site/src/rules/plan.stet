@@ -1,12 +1,17 @@
 // The lesson that a trainee has been set, and as much of their answer as they've given.
 import json { Json }
-import ./rigging { HookPosition, Side }
+import ./attempt { Attempt, OnJob }
+import ./job { Pair, SlingLength }
+import ./rigging { HookPosition, Rig, Side }
 import ./scoring { Estimate }
 import ./syllabus { Lesson }
 
+// The trainee places the hook on an ordinary load, and chooses the slings on a job.
 pub data Plan {
   lesson: Lesson,
   hook_x: HookPosition? = none,
+  left_sling: SlingLength? = none,
+  right_sling: SlingLength? = none,
   left_estimate: Estimate? = none,
   right_estimate: Estimate? = none,
 }
@@ -15,6 +20,40 @@ pub Plan is Json
 
 pub fn Plan.estimate(self, side: Side) -> Estimate? {
   if side == :left { @left_estimate } else { @right_estimate }
+}
+
+pub fn Plan.sling(self, side: Side) -> SlingLength? {
+  if side == :left { @left_sling } else { @right_sling }
+}
+
+pub fn Plan.pair(self) -> Pair? { Pair { left: try @left_sling, right: try @right_sling } }
+
+// This is none until the hook has a place, which may be above a job's headroom.
+pub fn Plan.rig(self) -> Rig? {
+  drill = @lesson.drill
+  if drill.is_job { return (try @pair()).rig(drill.load) }
+  Rig { load: drill.load, hook_x: try @hook_x, rise: drill.rise }
+}
+
+pub fn Plan.is_too_high(self) -> Bool {
+  @rig() is some(rig) and rig.rise > @lesson.drill.highest_rise()
+}
+
+// The lift that this plan would make, if it's whole and can be lifted.
+pub fn Plan.attempt(self) -> Attempt? {
+  if @is_too_high() { return none }
+  on_job = if @lesson.drill.job() is some(job) {
+    OnJob { headroom: job.headroom, pair: try @pair() }
+  } else {
+    none
+  }
+
+  Attempt {
+    rig: try @rig(),
+    left_estimate: try @left_estimate,
+    right_estimate: try @right_estimate,
+    on_job,
+  }
 }
 
 pub fn Plan.is_blank(self) -> Bool { self == Plan { lesson: @lesson } }
