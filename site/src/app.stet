@@ -12,10 +12,10 @@ import ./track_record { TrackRecord }
 
 claim before saved_logbook.erase() { dialog.confirm returned true }
 
-// Only a lift or an erase can change the saved logbook, and so take a miss off the review list.
-// saved_plan.keep has its own claim, that it writes nothing but the plan.
+// Only a lift, a stop or an erase can change the saved logbook, and so take a miss off the review
+// list. saved_plan.keep has its own claim, that it writes nothing but the plan.
 claim never uses Storage.set except [saved_logbook.add, saved_logbook.erase, saved_plan.keep]
-claim never uses saved_logbook.add except [session.lift]
+claim never uses saved_logbook.add except [session.lift, session.stop_job]
 
 // The browser's own `local_storage` would be a way around those claims.
 claim never uses Storage except [Storage.get, Storage.keys, Storage.set, Storage.set_if_unchanged]
@@ -54,23 +54,23 @@ view DrillScreen() {
         <h2 id="lift-title" tabindex="-1">"Lift {session.lift_number}"</h2>
         <PurposeBadge/>
       </header>
-      match session.attempt {
+      match session.decision {
         none => <PlanForm/>
-        some(attempt) if session.is_settled => <Debrief attempt={attempt}/>
+        some(decision) if session.is_debriefing => <Debrief decision={decision}/>
         some(_) => <p class="hoisting"><span class="spinner"></span>"Taking the weight…"</p>
       }
     </div>
   </div>
 }
 
-// What a load was built to test is kept back until it's been lifted, or it would give the answer
+// What a load was built to test is kept back until its debrief, or it would give the answer
 // away.
 view PurposeBadge() {
   match session.plan.lesson.purpose {
     :second_look(number) => if session.is_repeat_of(number) {
       <span class="badge purpose">"Second look at lift {number}"</span>
     }
-    :testing(habit) if session.is_settled => <span class="badge purpose">
+    :testing(habit) if session.is_debriefing => <span class="badge purpose">
       "The catch: {habit.catch_label}"
     </span>
     :testing(_) if session.job is not none => <span class="muted">"Rig it, or stop the job?"</span>

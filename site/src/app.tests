@@ -1,6 +1,6 @@
 import test_tabs { BrowserTab, css, open_tab, role, wait }
-import ./rules/samples { heavy_attempt, lopsided_attempt }
-import ./steps { lift, lift_and_go_on, open_tab_after, open_tab_well_after }
+import ./rules/samples { heavy_attempt, lopsided_attempt, opening_job }
+import ./steps { lift, lift_and_go_on, lift_job, open_job, open_tab_after, open_tab_well_after }
 
 with test_tabs
 
@@ -65,6 +65,25 @@ test "nor does the verdict on a wrong call" {
   expect tab.texts(css(".verdict h3")) == ["Wrong sling called"] and approves_nothing(tab)
 }
 
+test "nothing about a job, its pairs or a stop approves a lift" {
+  tab = open_job(opening_job(each(200, 210)))
+  always(
+    () => approves_nothing(tab),
+    () => {
+      steps.choose_slings(tab, "3.80", "3.80")
+      if each(false, true) {
+        tab.click("Stop the job")
+      } else {
+        lift_job(tab, ("2.60", "3.50"), 1800, 1400)
+      }
+    },
+  )
+
+  expect tab.count(css(".pairs")) == 1
+  expect tab.has_text(css(".pairs"), "doesn’t approve a real lift")
+    == (tab.count(css(".pairs li")) > 0)
+}
+
 test "the best lift there can be is told just this" {
   tab = open_tab("/")
   lift(tab, -72, 1587, 1148)
@@ -101,6 +120,15 @@ test "random use never breaks the page, or gets a lift approved" {
   for _ in 0..each(0, 1, 4) { lift_and_go_on(tab, 0, 1000, 900) }
   lift(tab, 20, 2000, 2000)
   tab.run_random_steps(50)
+  tab.press("escape")
+  expect approves_nothing(tab)
+}
+
+test "nor does random use of a job" {
+  set_time_limit(120s)
+  tab = open_job(opening_job(210))
+  steps.choose_slings(tab, "2.60", "3.80")
+  tab.run_random_steps(40)
   tab.press("escape")
   expect approves_nothing(tab)
 }

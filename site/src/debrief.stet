@@ -1,7 +1,8 @@
-// What the trainee is shown once the load has settled.
+// What the trainee is shown once the load has settled, or the job has been stopped.
 import widgets/tabs
 import ./outcome { Outcome }
 import ./rules/attempt { Attempt }
+import ./rules/decision { Decision }
 import ./rules/job { Job }
 import ./session
 import ./what_if { WhatIf }
@@ -14,42 +15,52 @@ table Topic | label: Str {
   what_if   | "What if"
 }
 
-pub view Debrief(attempt: Attempt) {
-  var topic = Topic.outcome
-  live verdict = attempt.verdict()
-
-  fn show(chosen: Topic) {
-    if chosen != :what_if { session.try_out(none) }
-    @topic = chosen
-  }
+pub view Debrief(decision: Decision) {
+  live verdict = decision.verdict()
 
   <div class="debrief">
     <header class="verdict {@verdict.name}">
       <h3 tabindex="-1" autofocus>{@verdict.label}</h3>
       <p>{@verdict.advice}</p>
     </header>
-    if attempt.job() is some(job) { <WorkingPairs job={job}/> }
-    <tabs.Tabs
-      id="debrief"
-      aria-label="Debrief"
-      items={Topic.all}
-      selected={@topic}
-      on.select={show(value)}
-    >
-      view label(tab) { {tab.label} }
-    </tabs.Tabs>
-    <tabs.Panel id="debrief">
-      match @topic {
-        :outcome => <Outcome attempt={attempt}/>
-        :working => <Working rig={attempt.rig}/>
-        :what_if => <WhatIf/>
-      }
-    </tabs.Panel>
+    if decision.drill().job() is some(job) { <WorkingPairs job={job}/> }
+    match decision {
+      :lift(attempt) => <Topics attempt={attempt}/>
+      :stop(job) => <p class="stopped">
+        "You stopped the job, so the load stays on deck. Its balance point is {wording.place(job.load.balance_point().x)}."
+      </p>
+    }
     <footer>
       <button class="primary large" on.click={session.next_load()}>"Next load"</button>
       <button class="large" on.click={session.next_job()}>"Rig a job"</button>
     </footer>
   </div>
+}
+
+view Topics(attempt: Attempt) {
+  var topic = Topic.outcome
+
+  fn show(chosen: Topic) {
+    if chosen != :what_if { session.try_out(none) }
+    @topic = chosen
+  }
+
+  <tabs.Tabs
+    id="debrief"
+    aria-label="Debrief"
+    items={Topic.all}
+    selected={@topic}
+    on.select={show(value)}
+  >
+    view label(tab) { {tab.label} }
+  </tabs.Tabs>
+  <tabs.Panel id="debrief">
+    match @topic {
+      :outcome => <Outcome attempt={attempt}/>
+      :working => <Working rig={attempt.rig}/>
+      :what_if => <WhatIf/>
+    }
+  </tabs.Panel>
 }
 
 view WorkingPairs(job: Job) {

@@ -1,7 +1,9 @@
 // Rigging jobs, from the button that sets one to its row on the review list.
+import json
 import test_tabs { BrowserTab, css, open_tab, wait }
-import ./rules/samples { heavy_job, opening_job }
-import ./steps { choose_slings, lift, lift_job, open_job }
+import ./rules/logbook { Logbook }
+import ./rules/samples { heavy_job, job_attempt, low_job_attempt, opening_attempt, opening_job }
+import ./steps { choose_slings, lift, lift_job, open_job, open_tab_with }
 
 with test_tabs
 
@@ -123,4 +125,119 @@ test "on a phone, a job's weights and angles stay in sight while either estimate
   ])
   tab.resize(340, 700)
   expect not tab.overflows_horizontally(css("html"))
+}
+
+test "stopping a job that can't be rigged is well judged, counts as a lift, and makes no call" {
+  tab = open_job(opening_job(200), after: [:lift(opening_attempt(1587, 1148))])
+  expect text_of(tab, ".totals dd") == "1 of 1 | 1 of 1" and tab.count(css(".balance")) == 0
+  tab.click("Stop the job")
+  expect tab.is_focused(css(".verdict h3")) and text_of(tab, ".totals dd") == "1 of 1 | 2 of 2"
+  expect text_of(tab, ".panel")
+    == "Lift 2 The catch: off-center weight "
+      + "Well judged Good practice, but it doesn’t approve a real lift. "
+      + "In this drill, with 2.00 m of headroom, no pair works, so the job had to be stopped. "
+      + "You stopped the job, so the load stays on deck. Its balance point is 0.72 m left of the middle. "
+      + "Next load Rig a job"
+
+  tab.reload()
+  expect text_of(tab, "#lift-title") == "Lift 3" and tab.is_visible("Not placed yet")
+}
+
+test "a job can be stopped at any point before the weight is taken, and its load stays on deck" {
+  tab = open_job(opening_job(210))
+  steps_taken = each(0..4)
+  if steps_taken >= 1 { tab.click("Left sling of 2.60 m") }
+  if steps_taken >= 2 { choose_slings(tab, each("2.60", "3.80"), "3.80") }
+  if steps_taken >= 3 {
+    tab.type("Left sling", "1700")
+    tab.type("Right sling", each("1300", "lots"))
+  }
+
+  tab.click("Stop the job")
+  wait(3s)
+  expect text_of(tab, ".verdict h3, .pairs li, .review .priority")
+    == "Could be rigged | Left 2.60 m and right 3.80 m | 0"
+  expect tab.attribute(css("#skid"), "transform") == "translate(0.0 0.0) rotate(0.000)"
+  expect (tab.attribute(css(".balance"), "transform") else "").starts_with("translate(-72")
+  expect tab.count(css(".gauge.tilt")) == 0 and tab.is_visible("Try again after another lift.")
+}
+
+test "neither an ordinary load nor a job that's in the air can be stopped" {
+  expect not open_tab("/", browser: "new").is_visible("Stop the job")
+  tab = open_job(opening_job(210))
+  choose_slings(tab, "2.60", "3.80")
+  tab.type("Left sling", "1700")
+  tab.type("Right sling", "1300")
+  expect tab.is_visible("Stop the job")
+  tab.press("enter")
+  expect tab.is_visible("Taking the weight…") and not tab.is_visible("Stop the job")
+}
+
+// Another tab makes a well judged lift, so that the newest row can be tried again.
+fn try_again_later(tab: BrowserTab, number: Int) {
+  var logbook = json.decode<Logbook>(tab.stored(:local, "logbook") else "")
+  logbook.decisions.push(:lift(opening_attempt(1587, 1148)))
+  tab.store(:local, "logbook", json.encode(logbook))
+  tab.click("Try again: lift {number}")
+}
+
+test "stops can't bury a low guess, a well judged lift clears it, and no try changes the habits" {
+  tab = open_job(opening_job(210), after: [:lift(opening_attempt(1587, 1148))])
+  habits = text_of(tab, ".habit")
+  lift_job(tab, ("2.60", "3.50"), 1700, 1400)
+  for number in [2, 4] {
+    try_again_later(tab, number)
+    expect chosen(tab) == "" and text_of(tab, ".habit") == habits
+    tab.click("Stop the job")
+    expect text_of(tab, ".review .lift strong, .review .lift small, .review .priority")
+      == "Lift {number + 2} | Could be rigged | 307"
+  }
+
+  try_again_later(tab, 6)
+  lift_job(tab, ("2.60", "3.80"), 1700, 1300)
+  expect tab.count(css(".review .lift")) == 0 and text_of(tab, ".habit") == habits
+}
+
+test "either button sets a second look at a job, and a reload keeps its chosen sling" {
+  tab = open_job(heavy_job(180), after: [
+    :lift(opening_attempt(1487, 1148)),
+    :lift(low_job_attempt()),
+    :lift(job_attempt(opening_job(200), (260, 350), 1792, 1369)),
+  ])
+  tab.click("Stop the job")
+  expect text_of(tab, ".verdict h3") == "Well judged"
+  expect text_of(tab, ".review .lift strong, .review .priority")
+    == "Lift 2 | 307 | Lift 1 | 300 | Lift 3 | 0"
+
+  tab.click(each("Next load", "Rig a job"))
+  expect text_of(tab, ".headroom text, .purpose") == "Headroom | 2.10 m | Second look at lift 2"
+  expect chosen(tab) == ""
+  tab.click("Left sling of 2.90 m")
+  before = tab.screen()
+  tab.reload()
+  expect tab.screen() == before and tab.texts(css(`.left [aria-pressed="true"]`)) == ["2.90 m"]
+}
+
+test "Try again asks before it drops a chosen sling" {
+  tab = open_job(heavy_job(210), after: [:lift(low_job_attempt()), :stop(opening_job(200))])
+  tab.click("Right sling of 3.20 m")
+  tab.click("Try again: lift 1")
+  expect tab.is_visible(
+    "You haven’t finished this job yet. Your slings and estimates will be lost."
+  )
+  tab.click("Cancel")
+  expect chosen(tab) == "3.20 m"
+}
+
+test "a second try at a job that another tab has just stopped can't be lifted or stopped" {
+  tab = open_tab_with([:lift(low_job_attempt()), :stop(opening_job(200))])
+  other = open_tab("/")
+  for it in [tab, other] { it.click("Try again: lift 1") }
+  choose_slings(tab, "2.60", "3.80")
+  tab.type("Left sling", "1700")
+  tab.type("Right sling", "1300")
+  other.click("Stop the job")
+  tab.press_in("Right sling", "enter")
+  expect tab.is_visible("This job was just tried. Make another lift before you try it again.")
+  expect not tab.is_visible("Stop the job") and text_of(tab, ".review .lift strong") == "Lift 3"
 }

@@ -42,6 +42,7 @@ only one pair works:
 {} pairs work:
 Left {} and right {}
 The slings have no ratings, and naming a pair doesn’t approve a real lift.
+You stopped the job, so the load stays on deck. Its balance point is {}.
 
 # habit_cards.stet
 Not tested yet
@@ -123,6 +124,8 @@ and both slings at {}° or more from the horizontal once it hangs.
 Hook {}, {} up
 , which is above the {} of headroom
 The hook goes where the slings meet
+Stop the job
+This job was just tried. Make another lift before you try it again.
 
 # review_list.stet
 lift

@@ -62,6 +62,9 @@ pub view PlanForm() {
         </button>
       } else {
         <button class="primary large" disabled={not @is_ready}>"Take the weight"</button>
+        if session.job is not none {
+          <button type="button" class="large" on.click={session.stop_job()}>"Stop the job"</button>
+        }
       }
     </section>
   </form>
@@ -70,6 +73,10 @@ pub view PlanForm() {
 // Says what's still missing from the plan, or else what it predicts.
 fn prediction(left: Estimate?, right: Estimate?) -> Text {
   if session.is_too_soon {
+    if session.job is not none {
+      return "This job was just tried. Make another lift before you try it again."
+    }
+
     return "This load was just lifted. Make another lift before you try it again."
   }
 

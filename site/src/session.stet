@@ -1,5 +1,5 @@
 // What the trainee is doing now.
-import ./rules/attempt { Attempt }
+import ./rules/decision { Decision }
 import ./rules/job { SlingLength }
 import ./rules/logbook { Entry }
 import ./rules/plan { Plan }
@@ -18,8 +18,8 @@ pub var plan = saved_plan.value else Plan { lesson: draw_lesson(wants_job: false
 // This goes up for each load that's set, so that the views can start over.
 pub var round = 0
 
-// This is none until the load is lifted.
-pub var attempt: Attempt? = none
+// This is none until the load is lifted, or the job is stopped.
+pub var decision: Decision? = none
 
 var logged_as = 0
 
@@ -41,8 +41,10 @@ pub live job = @plan.lesson.drill.job()
 
 pub live is_hook_placed = @plan.rig() is not none
 pub live can_move_hook = @is_planning and @job is none
-pub live is_planning = @attempt is none
+pub live is_planning = @decision is none
+pub live is_lifted = @decision is some(:lift(_))
 pub live is_settled = @progress >= 1.0
+pub live is_debriefing = @is_settled or @decision is some(:stop(_))
 
 // Another tab may have lifted this load since it was set for a second look.
 pub live is_too_soon =
@@ -50,7 +52,7 @@ pub live is_too_soon =
 
 pub live lift_number = if @is_planning { @logbook.decisions.size + 1 } else { @logged_as }
 
-// A plan is dropped once it's been lifted, or a reload would let it be logged again.
+// A plan is dropped once it's been lifted or stopped, or a reload would let it be logged again.
 task keep_plan {
   restart on @plan, @is_planning
 
@@ -67,7 +69,7 @@ fn begin(lesson: Lesson) {
   hoist.stop()
   @plan = Plan { lesson }
   @round += 1
-  @attempt = none
+  @decision = none
   @progress = 0.0
   @trial = none
   Window.focus("lift-title")
@@ -113,15 +115,22 @@ pub fn try_out(rig: Rig?) {
   if @is_settled { @trial = rig }
 }
 
-pub fn lift() {
-  if not @is_planning or @is_too_soon { return }
-  made = @plan.attempt() else return
-
-  // The lift is logged before it's seen, so a reload can't take back a bad one.
-  saved_logbook.add(:lift(made))
-  @attempt = made
+// A decision is logged before it's judged, so a reload can't take back a bad one.
+fn log(made: Decision) {
+  saved_logbook.add(made)
+  @decision = made
   @logged_as = @logbook.decisions.size
   Window.scroll_into_view("stage")
+}
+
+pub fn stop_job() {
+  if not @is_planning or @is_too_soon { return }
+  log(:stop(@job else return))
+}
+
+pub fn lift() {
+  if not @is_planning or @is_too_soon { return }
+  log(:lift(@plan.attempt() else return))
   if Window.matches_media("(prefers-reduced-motion: reduce)") { @progress = 1.0 } else { hoist() }
 }
 

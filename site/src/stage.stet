@@ -30,7 +30,7 @@ pub view Stage() {
       <Seascape/>
       <g transform="translate({@camera.shift.to_fixed(1)} 0) scale({@camera.zoom.to_fixed(4)})">
         <Deck/>
-        if session.is_planning {
+        if not session.is_lifted {
           <Ruler/>
           if session.job is some(job) { <HeadroomMark headroom={job.headroom}/> }
         }
@@ -48,7 +48,7 @@ pub view Stage() {
       <dt>"Total weight"</dt>
       <dd>{wording.kilograms(@load.total())}</dd>
     </dl>
-    if not session.is_planning {
+    if session.is_lifted {
       <dl class="gauge tilt">
         <dt>"Tilt"</dt>
         <dd>{wording.degrees(@pose.turn.degrees())}</dd>

@@ -1,9 +1,9 @@
 // No real lift is ever approved by a symbol. As with phrases, symbols.txt lists all that the page
 // may draw, and someone has to look at a symbol before they add it there.
-import test_tabs { css, open_tab, wait }
+import test_tabs { BrowserTab, css, open_tab, wait }
 import ./rules/attempt { Verdict }
-import ./rules/samples { heavy_attempt }
-import ./steps { lift, open_tab_well_after }
+import ./rules/samples { heavy_attempt, opening_job }
+import ./steps { lift, lift_job, open_job, open_tab_well_after }
 
 const sources: [(Str, Str)] = embed "../src/"
 const style_sheet: Str = embed "../style.css"
@@ -60,28 +60,49 @@ test "a perfect lift's verdict is only words" with test_tabs {
   expect tab.texts(css(".verdict h3")) == ["Well judged"] and tab.count(css(".verdict *")) == 2
 }
 
-// No ordinary load can earn a job's verdicts.
-table earning(verdict: Verdict) -> (Int, Int, Int)? {
-  :underestimated                  => (-45, 3000, 3480)
-  :tilted                          => (-20, 4000, 3600)
-  :overestimated                   => (-45, 5000, 3480)
-  :wrong_call                      => (-45, 3800, 3900)
-  :close_but_low                   => (-45, 3795, 3480)
-  :well_judged                     => (-45, 3796, 3480)
-  :too_shallow or :could_be_rigged => none
-}
+// Only a job can earn two of the verdicts.
+fn open_tab_earning(verdict: Verdict) -> BrowserTab {
+  (hook_x, left, right) = match verdict {
+    :underestimated => (-45, 3000, 3480)
+    :tilted => (-20, 4000, 3600)
+    :overestimated => (-45, 5000, 3480)
+    :wrong_call => (-45, 3800, 3900)
+    :close_but_low => (-45, 3795, 3480)
+    :well_judged => (-45, 3796, 3480)
+    :too_shallow | :could_be_rigged => {
+      tab = open_job(opening_job(210))
+      if verdict == :too_shallow {
+        lift_job(tab, ("2.60", "3.50"), 1800, 1400)
+      } else {
+        tab.click("Stop the job")
+      }
 
-// A listed symbol could still be shown somewhere else, such as a finding's tick beside a verdict.
-test "under every verdict, the listed symbols stay in their own places" with test_tabs {
-  verdict = Verdict.all[each(0..Verdict.all.size)]
-  (hook_x, left, right) = earning(verdict) else return
+      return tab
+    }
+  }
+
   tab = open_tab_well_after([heavy_attempt(1, 1)])
   tab.set_frame_rate(2)
   tab.click("Try again: lift 1")
   lift(tab, hook_x, left, right)
   wait(3s)
-  for topic in ["Working", "What if", "Result"] {
-    tab.click(topic)
+  tab
+}
+
+// A listed symbol could still be shown somewhere else, such as a finding's tick beside a verdict.
+test "under every verdict, the listed symbols stay in their own places" with test_tabs {
+  verdict = Verdict.all[each(0..Verdict.all.size)]
+  tab = open_tab_earning(verdict)
+
+  // A stop's debrief has no topics.
+  topics: List<Text> = if verdict == :could_be_rigged {
+    [""]
+  } else {
+    ["Working", "What if", "Result"]
+  }
+
+  for topic in topics {
+    if not topic.is_empty() { tab.click(topic) }
     expect tab.attribute(css(".verdict"), "class") == "verdict {verdict.name}"
     expect tab.count(css(".verdict *")) == 2
     expect tab.count(css(".findings svg")) == if topic == "Result" { 2 } else { 0 }
