@@ -2,7 +2,7 @@
 import json { Json }
 import ./attempt { Attempt, Verdict }
 import ./drill { Drill }
-import ./job { Job }
+import ./job { Job, Pair }
 
 pub type Decision = lift(Attempt) | stop(Job)
 pub Decision is Json
@@ -16,8 +16,27 @@ pub fn Decision.drill(self) -> Drill {
 }
 
 pub fn Decision.verdict(self) -> Verdict {
+  // A stop is well judged just when no pair in the locker works.
+  claim if self is :stop(job) {
+    result
+      == if any pair: Pair { job.is_met_by(pair) } {
+        Verdict.could_be_rigged
+      } else {
+        Verdict.well_judged
+      }
+  }
+
+  claim if self is :lift(attempt) { result == attempt.verdict() }
+
   match self {
     :lift(attempt) => attempt.verdict()
     :stop(job) => if job.can_be_rigged() { :could_be_rigged } else { :well_judged }
   }
+}
+
+// The harm would be praising a trainee for lifting a job that they should have stopped.
+pub proof fn no_lift_is_well_judged_where_a_stop_is(attempt: Attempt, job: Job) {
+  require attempt.job() == job
+
+  claim if Decision.stop(job).verdict() == :well_judged { attempt.verdict() != :well_judged }
 }

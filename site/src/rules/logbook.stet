@@ -76,8 +76,7 @@ pub spec fn Logbook.priority(self, index: Int) -> Int {
 
 // A drill's priority on the list once this many lifts had been made, or 0 if it wasn't listed.
 spec fn Logbook.listed_priority(self, drill: Drill, lifts: Int) -> Int {
-  if lifts <= 0 { return 0 }
-  newest = @decisions[lifts - 1]
+  newest = @decisions.get(lifts - 1) else return 0
   if not is_try_at(newest, drill) { return @listed_priority(drill, lifts - 1) }
   if newest.verdict() == :well_judged { return 0 }
   if newest is :lift(attempt) { attempt.priority() } else { @listed_priority(drill, lifts - 1) }
@@ -109,23 +108,55 @@ pub fn Logbook.review_list(self) -> List<Entry> {
   kept = @priorities_kept_by_stops()
   var entries = List<Entry>()
   for index in @latest_tries() {
+    invariant every entry in entries { entry.priority == @priority(entry.number - 1) }
+
     decision = @decisions[index]
     if decision.verdict() == :well_judged { continue }
     priority = match decision {
       :lift(attempt) => attempt.priority()
-      :stop(job) => kept.get(job) else 0
+      :stop(job) => {
+        prove job.can_be_rigged()
+        prove (kept.get(job) else 0) == @listed_priority(Drill.of_job(job), @decisions.size)
+        proof later_lifts_change_nothing(self, index, @decisions.size)
+        prove @listed_priority(Drill.of_job(job), index + 1)
+          == @listed_priority(Drill.of_job(job), index)
+        kept.get(job) else 0
+      }
     }
 
+    prove priority == @priority(index)
     entries.push(Entry { number: index + 1, decision, priority })
   }
 
   entries.sorted_by(entry => -entry.priority)
 }
 
+// A drill stays listed as its latest try left it.
+proof fn later_lifts_change_nothing(logbook: Logbook, index: Int, lifts: Int) {
+  require logbook.is_latest_try(index), index < lifts <= logbook.decisions.size
+
+  spec drill = logbook.decisions[index].drill()
+  claim logbook.listed_priority(drill, lifts) == logbook.listed_priority(drill, index + 1)
+
+  if lifts > index + 1 { later_lifts_change_nothing(logbook, index, lifts - 1) }
+}
+
 // A stop only passes a priority on, so this is what each job's latest lift left it with.
 fn Logbook.priorities_kept_by_stops(self) -> Map<Job, Int> {
+  claim every job: Job {
+    if job.can_be_rigged() {
+      (result.get(job) else 0) == @listed_priority(Drill.of_job(job), @decisions.size)
+    }
+  }
+
   var kept = Map<Job, Int>()
-  for decision in @decisions {
+  for index, decision in @decisions {
+    invariant every job: Job {
+      if job.can_be_rigged() {
+        (kept.get(job) else 0) == @listed_priority(Drill.of_job(job), index)
+      }
+    }
+
     if decision is :lift(attempt) and attempt.job() is some(job) {
       kept[job] = if attempt.verdict() == :well_judged { 0 } else { attempt.priority() }
     }
@@ -142,6 +173,32 @@ pub proof fn low_guess_stays_listed(logbook: Logbook, index: Int, side: Side) {
   claim if logbook.review_list() returns list {
     if logbook.decisions[index] is :lift(attempt) and attempt.miss(side) < 0 {
       any entry in list { entry.number == index + 1 }
+    }
+  }
+}
+
+// Or one who guessed low on a job that can be rigged, and then sank that guess by stopping the job,
+// however often.
+pub proof fn stops_never_bury_a_low_guess(
+  logbook: Logbook,
+  index: Int,
+  low: Attempt,
+  job: Job,
+  side: Side,
+  last: Int,
+) {
+  require 0 <= index < last, logbook.is_latest_try(last)
+  require logbook.decisions[index] == :lift(low), low.job() == job, low.miss(side) < 0
+  require logbook.decisions[last] == :stop(job), job.can_be_rigged()
+  require every later in index + 1..last {
+    if is_try_at(logbook.decisions[later], Drill.of_job(job)) {
+      logbook.decisions[later] is :stop(_)
+    }
+  }
+
+  claim if logbook.review_list() returns list {
+    any entry in list {
+      entry.number == last + 1 and entry.priority == low.priority()
     }
   }
 }

@@ -2,6 +2,7 @@
 import json { Json }
 import ./attempt { Attempt, OnJob }
 import ./job { Pair, SlingLength }
+import ./logbook { is_try_at }
 import ./rigging { HookPosition, Rig, Side }
 import ./scoring { Estimate }
 import ./syllabus { Lesson }
@@ -41,6 +42,26 @@ pub fn Plan.is_too_high(self) -> Bool {
 
 // The lift that this plan would make, if it's whole and can be lifted.
 pub fn Plan.attempt(self) -> Attempt? {
+  spec drill = @lesson.drill
+  spec is_rigged = if drill.is_job {
+    @pair() is some(pair) and pair.hook().1 <= drill.rise
+  } else {
+    @hook_x is not none
+  }
+
+  claim (result is not none)
+    == (is_rigged and @left_estimate is not none and @right_estimate is not none)
+
+  // It's a try at the drill that was set, so a job can't be lifted as an ordinary load.
+  claim if result is some(made) { is_try_at(:lift(made), drill) }
+
+  // No job is ever lifted with the hook above its headroom.
+  claim if result is some(made) and drill.is_job {
+    made.rig.rise <= drill.rise and made.on_job?.pair == @pair()
+  }
+
+  claim never panics
+
   if @is_too_high() { return none }
   on_job = if @lesson.drill.job() is some(job) {
     OnJob { headroom: job.headroom, pair: try @pair() }
