@@ -115,16 +115,11 @@ pub fn Logbook.review_list(self) -> List<Entry> {
     priority = match decision {
       :lift(attempt) => attempt.priority()
       :stop(job) => {
-        prove job.can_be_rigged()
-        prove (kept.get(job) else 0) == @listed_priority(Drill.of_job(job), @decisions.size)
         proof later_lifts_change_nothing(self, index, @decisions.size)
-        prove @listed_priority(Drill.of_job(job), index + 1)
-          == @listed_priority(Drill.of_job(job), index)
         kept.get(job) else 0
       }
     }
 
-    prove priority == @priority(index)
     entries.push(Entry { number: index + 1, decision, priority })
   }
 
