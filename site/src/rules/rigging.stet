@@ -1,5 +1,5 @@
-// How a load hangs from a hook by two slings. The slings are cut to reach the hook wherever it's
-// placed, and don't stretch, so the hook, slings and skid swing as one rigid piece.
+// How a load hangs from a hook by two slings. The slings reach the hook wherever it is,
+// and don't stretch, so the hook, slings and skid swing as one rigid piece.
 import json { Json }
 import ./geometry { Point, Turn }
 import ./load { Load, eye_height, half_span }
