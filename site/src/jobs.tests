@@ -241,3 +241,14 @@ test "a second try at a job that another tab has just stopped can't be lifted or
   expect tab.is_visible("This job was just tried. Make another lift before you try it again.")
   expect not tab.is_visible("Stop the job") and text_of(tab, ".review .lift strong") == "Lift 3"
 }
+
+// These two buttons are in the same place, one after the other.
+test "a double click neither skips a stop's debrief nor stops the next job" {
+  tab = open_job(opening_job(210))
+  tab.resize(1400, 1100)
+  tab.double_click("Stop the job")
+  expect text_of(tab, ".verdict h3") == "Could be rigged"
+  wait(1s)
+  tab.double_click("Rig a job")
+  expect text_of(tab, "#lift-title") == "Lift 2" and tab.is_visible("Stop the job")
+}
