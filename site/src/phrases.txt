@@ -80,9 +80,6 @@ A crew would re-rig the {} sling. At {}° from the horizontal, it’s under {}°
 {} m
 Headroom
 
-# picture/skid.stet
-kg
-
 # picture/tackle.stet
 translate({} {})
 {} · {}°
@@ -200,6 +197,10 @@ Enter a pull from 1 to 99,999 kg.
 
 # rules/syllabus.stet
 some habit always has a ticket
+
+# rules/weight_unit.stet
+kg
+t
 
 # saved_logbook.stet
 logbook
