@@ -6,6 +6,7 @@ import ./plan_form { PlanForm }
 import ./review_list { ReviewList }
 import ./saved_logbook
 import ./saved_plan
+import ./saved_unit
 import ./session
 import ./stage { Stage }
 import ./track_record { TrackRecord }
@@ -13,8 +14,14 @@ import ./track_record { TrackRecord }
 claim before saved_logbook.erase() { dialog.confirm returned true }
 
 // Only a lift, a stop or an erase can change the saved logbook, and so take a miss off the review
-// list. saved_plan.keep has its own claim, that it writes nothing but the plan.
-claim never uses Storage.set except [saved_logbook.add, saved_logbook.erase, saved_plan.keep]
+// list. saved_plan.keep and saved_unit.choose each claim to write nothing but their own key.
+claim never uses Storage.set except [
+  saved_logbook.add,
+  saved_logbook.erase,
+  saved_plan.keep,
+  saved_unit.choose,
+]
+
 claim never uses saved_logbook.add except [session.lift, session.stop_job]
 
 // The browser's own `local_storage` would be a way around those claims.

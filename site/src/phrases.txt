@@ -208,6 +208,9 @@ logbook
 # saved_plan.stet
 plan
 
+# saved_unit.stet
+weight_unit
+
 # session.stet
 lift-title
 stage
@@ -222,6 +225,7 @@ The balance point hangs under the hook
 ? kg
 A skid with pad eyes 4.8 m apart. {}{}
 The headroom is {}.
+Weights in
 
 # track_record.stet
 Your lifts, habits and review list will be gone from this browser.

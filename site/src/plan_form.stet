@@ -5,6 +5,7 @@ import ./rules/job { Job, locker }
 import ./rules/motion
 import ./rules/rigging { Side, hook_reach, least_angle, level_degrees }
 import ./rules/scoring { Estimate, largest_estimate }
+import ./saved_unit
 import ./session
 import ./wording
 
@@ -105,9 +106,9 @@ view Figures() {
   <div class="figures">
     <ul>
       for i, part in session.rig.load.parts key i {
-        <li>"{part.kind.label} " <b>{wording.kilograms(part.kg)}</b></li>
+        <li>"{part.kind.label} " <b>{wording.weight(part.kg, saved_unit.value)}</b></li>
       }
-      <li>"Total weight " <b>{wording.kilograms(session.rig.load.total())}</b></li>
+      <li>"Total weight " <b>{wording.weight(session.rig.load.total(), saved_unit.value)}</b></li>
     </ul>
     if session.is_hook_placed {
       <ul>

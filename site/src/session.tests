@@ -99,6 +99,9 @@ test "no button drops any part of a plan without a yes" {
   for button in buttons {
     tab.click(css("button", text: button))
     tab.press("escape")
+
+    // This one rewords the weights, so they're put back before the screens are compared.
+    if button == "t" { tab.click("kg") }
     expect tab.screen() == before
   }
 

@@ -45,12 +45,27 @@
   pointer-events: none;
 }
 
+.unit-choice {
+  position: absolute;
+  bottom: 0.6rem;
+  left: 1.25rem;
+  display: flex;
+  align-items: center;
+  gap: 0.6rem;
+  background: none;
+}
+
+.unit-choice span { color: #b5c8d8; font-size: 0.8rem }
+.unit-choice button { min-width: 2.75rem }
+.unit-choice button[aria-pressed="true"] { background: white; color: var(--night) }
+
 /* The ropes can reach a narrow stage’s top corners, so there the gauges stand below the picture. */
 @container (max-width: 46rem) {
   .gauge { position: relative; inset: auto; grid-area: 2 / 1; margin: 0 1.25rem 0.6rem }
   .gross { justify-self: start }
   .tilt { justify-self: end }
   .angle-note { max-width: calc(100% - 13rem) }
+  .unit-choice { position: relative; inset: auto; justify-self: start; margin: 0 1.25rem 0.75rem }
 }
 
 @media (max-width: 32rem) {

@@ -5,6 +5,8 @@ import ./picture/tackle { DragHint, Hook, Sling, SlingTag, moved_to }
 import ./rules/geometry { Point }
 import ./rules/motion { Pose }
 import ./rules/rigging { Side }
+import ./rules/weight_unit { WeightUnit }
+import ./saved_unit
 import ./session
 import ./viewport { Viewport, sky_height, width }
 import ./wording
@@ -16,6 +18,7 @@ fn skid_transform(pose: Pose) -> Text {
 
 pub view Stage() {
   live load = session.rig.load
+  live unit = saved_unit.value
   live pose = motion.pose(session.rig, session.progress)
   live camera = motion.camera(session.rig, session.progress, F64(width), F64(sky_height))
 
@@ -26,7 +29,7 @@ pub view Stage() {
   }
 
   <div id="stage" class="stage">
-    <Viewport label="A skid with pad eyes 4.8 m apart. {wording.describe(@load)}{@headroom}">
+    <Viewport label="A skid with pad eyes 4.8 m apart. {wording.describe(@load, @unit)}{@headroom}">
       <Seascape/>
       <g transform="translate({@camera.shift.to_fixed(1)} 0) scale({@camera.zoom.to_fixed(4)})">
         <Deck/>
@@ -35,7 +38,7 @@ pub view Stage() {
           if session.job is some(job) { <HeadroomMark headroom={job.headroom}/> }
         }
         <g id="skid" transform={skid_transform(@pose)}>
-          <Skid load={@load}/>
+          <Skid load={@load} unit={@unit}/>
           if not session.is_planning {
             <BalanceMark at={@load.balance_point()}/>
           }
@@ -46,7 +49,7 @@ pub view Stage() {
     </Viewport>
     <dl class="gauge gross">
       <dt>"Total weight"</dt>
-      <dd>{wording.kilograms(@load.total())}</dd>
+      <dd>{wording.weight(@load.total(), @unit)}</dd>
     </dl>
     if session.is_lifted {
       <dl class="gauge tilt">
@@ -55,6 +58,24 @@ pub view Stage() {
       </dl>
     }
     <small class="angle-note">"Sling angles are from the horizontal"</small>
+    <UnitChoice/>
+  </div>
+}
+
+view UnitChoice() {
+  <div class="unit-choice dark" role="group" aria-label="Weights in">
+    <span>"Weights in"</span>
+    <div class="segmented">
+      for unit in WeightUnit.all {
+        <button
+          type="button"
+          aria-pressed={unit == saved_unit.value}
+          on.click={saved_unit.choose(unit)}
+        >
+          {unit.symbol}
+        </button>
+      }
+    </div>
   </div>
 }
 

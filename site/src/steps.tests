@@ -55,8 +55,12 @@ pub fn open_tab_well_after(attempts: List<Attempt>) -> BrowserTab {
 
 // A tab that has just been set this job, after these lifts and stops.
 pub fn open_job(job: Job, after: List<Decision> = []) -> BrowserTab {
-  lesson = Lesson { drill: Drill.of_job(job), purpose: :testing(:visual_middle) }
-  tab = open_blank_tab()
+  open_drill(Drill.of_job(job), after: after)
+}
+
+pub fn open_drill(drill: Drill, after: List<Decision> = [], browser: Str = "tab") -> BrowserTab {
+  lesson = Lesson { drill, purpose: :testing(:visual_middle) }
+  tab = open_blank_tab(browser: browser)
   tab.store(:local, "logbook", json.encode(Logbook { decisions: after }))
   tab.store(:session, "plan", json.encode(Plan { lesson }))
   tab.visit("/")

@@ -1,7 +1,11 @@
 // How figures are written, wherever they're shown.
 import ./rules/load { Load }
+import ./rules/weight_unit { WeightUnit }
 
 pub fn kilograms(kg: Int) -> Text { "{kg.with_commas()} kg" }
+
+// A part's weight or a load's total, where the trainee chooses the unit.
+pub fn weight(kg: Size, unit: WeightUnit) -> Text { "{unit.figure(kg)} {unit.symbol}" }
 
 pub fn meters(centimeters: F64) -> Text { "{(centimeters.abs().round() / 100.0).to_fixed(2)} m" }
 
@@ -19,8 +23,10 @@ pub fn place(x: F64) -> Text {
 }
 
 // What the picture of a load shows, for someone who can't see it.
-pub fn describe(load: Load) -> Text {
-  load.parts.map(part => "{part.kind.label}, {kilograms(part.kg)}, {place(F64(part.x))}.").join(" ")
+pub fn describe(load: Load, unit: WeightUnit) -> Text {
+  load.parts
+    .map(part => "{part.kind.label}, {weight(part.kg, unit)}, {place(F64(part.x))}.")
+    .join(" ")
 }
 
 expect place(-72.0) == "0.72 m left of the middle"

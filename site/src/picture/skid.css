@@ -12,9 +12,9 @@ text { text-anchor: middle }
 
 .thumbnail { flex: none; width: 6.5rem; height: auto; border-radius: 6px; background: var(--night) }
 
-/* A phone draws the picture small, so the figures take the room that their unit had. */
+/* A phone draws the picture small, so the figures take the room that “kg” had. A “t” stays. */
 @media (max-width: 32rem) {
   .name { font-size: 16px }
   .weight { font-size: 22px; translate: 0 2px }
-  .unit { display: none }
+  .unit.kilograms { display: none }
 }

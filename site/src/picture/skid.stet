@@ -3,14 +3,19 @@ import ./equipment { Equipment, drawn_height }
 import ../rules/geometry { Point }
 import ../rules/load { Load, Part, eye_height, floor_height, half_span }
 import ../rules/rigging { Side }
+import ../rules/weight_unit { WeightUnit }
 
 const rail_height = eye_height - 12
 
-pub view Skid(load: Load) {
+pub view Skid(load: Load, unit: WeightUnit) {
   <Frame/>
   for i, part in load.parts key i {
     <g class="part" transform="translate({part.x} 0)">
-      if part.kind == :frame { <FrameLabel part={part}/> } else { <LabeledPart part={part}/> }
+      if part.kind == :frame {
+        <FrameLabel part={part} unit={unit}/>
+      } else {
+        <LabeledPart part={part} unit={unit}/>
+      }
     </g>
   }
 }
@@ -50,23 +55,25 @@ view Frame() {
   />
 }
 
-view FrameLabel(part: Part) {
+view FrameLabel(part: Part, unit: WeightUnit) {
   <g transform="translate(0 {-rail_height - 9})">
     <rect class="plate" x="-60" y="-12" width="120" height="24" rx="4"/>
     <text class="name" x="-33" y="5">{part.kind.label}</text>
-    <text class="weight" x="22" y="5.5">
-      {part.kg.with_commas()}<tspan class="unit">" kg"</tspan>
-    </text>
+    <text class="weight" x="22" y="5.5"><Weight part={part} unit={unit}/></text>
   </g>
 }
 
-view LabeledPart(part: Part) {
+view LabeledPart(part: Part, unit: WeightUnit) {
   <g transform="translate(0 {-floor_height})">
     <Equipment kind={part.kind}/>
     <text class="name" y={-drawn_height(part.kind) - 6}>{part.kind.label}</text>
   </g>
   <rect class="plate" x="-39" y="-25.5" width="78" height="23" rx="4"/>
-  <text class="weight" y="-8.5">{part.kg.with_commas()}<tspan class="unit">" kg"</tspan></text>
+  <text class="weight" y="-8.5"><Weight part={part} unit={unit}/></text>
+}
+
+view Weight(part: Part, unit: WeightUnit) {
+  {unit.figure(part.kg)}<tspan class="unit {unit.name}">" {unit.symbol}"</tspan>
 }
 
 // The quartered circle that marks a center of gravity.
