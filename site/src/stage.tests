@@ -183,3 +183,20 @@ test "a hook that's placed at 1 m hangs over the ruler's 1 m" {
   expect tab.texts(css(".ruler text")) == ["2 m", "1 m", "0", "1 m", "2 m"]
   expect center(tab, ".ruler text:nth-of-type(4)").x.is_near(center(tab, ".hook .link").x, 1.0)
 }
+
+test "at any size, the choice of unit is inside the stage and clear of its words and its load" {
+  set_time_limit(120s)
+  tab = open_still_tab()
+  if each(false, true) { lift(tab, -160, 1000, 900) }
+  for pixels in [340, 390, 740, 790, 890, 900, 1220, 1900] {
+    for height in [400, 1100] {
+      tab.resize(pixels, height)
+      (frame, choice) = (tab.bounding_box(css("#stage")), tab.bounding_box(css(".unit-choice")))
+      expect frame.x <= choice.x and choice.x + choice.width <= frame.x + frame.width
+      expect frame.y <= choice.y and choice.y + choice.height <= frame.y + frame.height
+
+      others = tab.bounding_boxes(css("#picture text, #skid, .gauge, .angle-note"))
+      expect (pixels, height, others.count(box => box.overlaps(choice))) == (pixels, height, 0)
+    }
+  }
+}

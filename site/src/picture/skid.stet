@@ -57,9 +57,9 @@ view Frame() {
 
 view FrameLabel(part: Part, unit: WeightUnit) {
   <g transform="translate(0 {-rail_height - 9})">
-    <rect class="plate" x="-60" y="-12" width="120" height="24" rx="4"/>
-    <text class="name" x="-33" y="5">{part.kind.label}</text>
-    <text class="weight" x="22" y="5.5"><Weight part={part} unit={unit}/></text>
+    <rect class="plate" x="-68" y="-12" width="136" height="24" rx="4"/>
+    <text class="name" x="-39" y="5">{part.kind.label}</text>
+    <text class="weight" x="27" y="5.5"><Weight part={part} unit={unit}/></text>
   </g>
 }
 

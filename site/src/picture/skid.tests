@@ -3,11 +3,12 @@
 import random
 import test_tabs { BoundingBox, BrowserTab, css, wait }
 import ../rules/attempt { Attempt }
+import ../rules/drill { Drill }
 import ../rules/habits { Habit }
 import ../rules/load { Kind }
 import ../rules/rigging { Rig }
 import ../rules/yard
-import ../steps { kilograms_in, lift, open_tab_well_after }
+import ../steps { kilograms_in, lift, open_drill, open_tab_well_after }
 
 with test_tabs
 
@@ -97,6 +98,16 @@ fn expect_true_picture(rig: Rig) {
   expect (eyes.measure(mark) - balance).length() < 0.5
   expect (eyes.measure(hook) - Point { x: F64(rig.hook_x), y: F64(190 + rig.rise) }).length() < 0.5
   expect center(mark).x.is_near(center(hook).x, 0.5) and center(mark).y > center(hook).y
+
+  tab.click("t")
+  expect tab.texts(css("#skid .weight, .gross dd")).map(tonnes_as_kilograms)
+    == weights + [weights.sum()]
+}
+
+type Tonnes = Decimal(3)
+
+fn tonnes_as_kilograms(label: Str) -> Int {
+  (Tonnes.read(label.replace(" t", "")) else panic("that isn't a weight in tonnes")).units
 }
 
 // A generated Rig would open the browser 200 times, so the next two tests use a few seeds.
@@ -120,4 +131,55 @@ test "loads of 1 to 12 random parts are drawn with their totals, and hang under 
 
   (hook_x, rise) = (rng.between(-160, 160), rng.between(100, 300))
   expect_true_picture(Rig { load: Load { parts }, hook_x, rise })
+}
+
+// Each weight is within its plate, and no label touches another, a sling's tag or the balance mark.
+fn expect_clear_labels(tab: BrowserTab) {
+  for unit in ["kg", "t"] {
+    tab.click(unit)
+    for pixels in [340, 390, 520, 1280] {
+      tab.resize(pixels, 800)
+      plates = tab.bounding_boxes(css("#skid .plate"))
+      expect plates.size == tab.count(css(".part"))
+      for i, weight in tab.bounding_boxes(css("#skid .weight")) {
+        expect plates[i].x <= weight.x and weight.x + weight.width <= plates[i].x + plates[i].width
+        expect plates.count(plate => plate.overlaps(plates[i])) == 1
+      }
+
+      labels = tab.bounding_boxes(css("#skid text"))
+      drawn = tab.bounding_boxes(css("#skid text, .tag, .balance"))
+      expect labels.size == 2 * plates.size
+      expect labels.all(label => drawn.count(other => other.overlaps(label)) == 1)
+    }
+  }
+}
+
+// The lift is a level one, since the boxes around tilted labels overlap where the labels don't.
+fn expect_clear_labels_on_deck_and_aloft(drill: Drill) {
+  tab = open_drill(drill)
+  expect_clear_labels(tab)
+  lift(tab, drill.load.balance_point().x.round().to_int_clamped(), 1, 1)
+  wait(3s)
+  expect_clear_labels(tab)
+}
+
+test "in either unit, the labels of the loads that the page builds are clear" {
+  set_time_limit(120s)
+  var rng = random.new(each(0..2))
+  expect_clear_labels_on_deck_and_aloft(
+    yard.build(Habit.all[each(0..Habit.all.size)], 100, edit rng)
+  )
+}
+
+test "so are the longest labels, on parts that stand as close as the page ever puts them" {
+  set_time_limit(120s)
+  kg = each(650, 1450, 4999)
+  parts: List<Part> = [
+    Part { kind: :frame, x: 0, kg },
+    Part { kind: :full_tank, x: -130, kg },
+    Part { kind: :cabinet, x: -45, kg },
+    Part { kind: :pump, x: 40, kg },
+    Part { kind: :valve_block, x: 125, kg },
+  ]
+  expect_clear_labels_on_deck_and_aloft(Drill { load: Load { parts }, rise: 100 })
 }
