@@ -1,6 +1,6 @@
 // The picture of the lift.
 import ./picture/scenery { Deck, HeadroomMark, Ruler, Seascape }
-import ./picture/skid { BalanceMark, Skid }
+import ./picture/skid { Skid }
 import ./picture/tackle { DragHint, Hook, Sling, SlingTag, moved_to }
 import ./rules/geometry { Point }
 import ./rules/motion { Pose }
@@ -19,6 +19,7 @@ fn skid_transform(pose: Pose) -> Text {
 pub view Stage() {
   live load = session.rig.load
   live unit = saved_unit.value
+  live mark = if session.is_planning { none } else { some(@load.balance_point()) }
   live pose = motion.pose(session.rig, session.progress)
   live camera = motion.camera(session.rig, session.progress, F64(width), F64(sky_height))
 
@@ -38,10 +39,7 @@ pub view Stage() {
           if session.job is some(job) { <HeadroomMark headroom={job.headroom}/> }
         }
         <g id="skid" transform={skid_transform(@pose)}>
-          <Skid load={@load} unit={@unit}/>
-          if not session.is_planning {
-            <BalanceMark at={@load.balance_point()}/>
-          }
+          <Skid load={@load} unit={@unit} mark={@mark}/>
         </g>
         <Tackle pose={@pose}/>
       </g>

@@ -6,18 +6,22 @@ import ../rules/rigging { Side }
 import ../rules/weight_unit { WeightUnit }
 
 const rail_height = eye_height - 12
+const mark_radius = 22.0
+const half_name_width = 45.0
 
-pub view Skid(load: Load, unit: WeightUnit) {
+// `mark` is the balance point, once that's shown.
+pub view Skid(load: Load, unit: WeightUnit, mark: Point?) {
   <Frame/>
   for i, part in load.parts key i {
     <g class="part" transform="translate({part.x} 0)">
       if part.kind == :frame {
         <FrameLabel part={part} unit={unit}/>
       } else {
-        <LabeledPart part={part} unit={unit}/>
+        <LabeledPart part={part} unit={unit} mark={mark}/>
       }
     </g>
   }
+  if mark is some(at) { <BalanceMark at={at}/> }
 }
 
 // A small picture of a load, with no labels.
@@ -63,13 +67,21 @@ view FrameLabel(part: Part, unit: WeightUnit) {
   </g>
 }
 
-view LabeledPart(part: Part, unit: WeightUnit) {
+view LabeledPart(part: Part, unit: WeightUnit, mark: Point?) {
   <g transform="translate(0 {-floor_height})">
     <Equipment kind={part.kind}/>
-    <text class="name" y={-drawn_height(part.kind) - 6}>{part.kind.label}</text>
+    <text class="name" y={-height_under_name(part, mark) - 6.0}>{part.kind.label}</text>
   </g>
   <rect class="plate" x="-39" y="-25.5" width="78" height="23" rx="4"/>
   <text class="weight" y="-8.5"><Weight part={part} unit={unit}/></text>
+}
+
+// A name stands on its part, or on the balance mark where that would hide it.
+fn height_under_name(part: Part, mark: Point?) -> F64 {
+  top = F64(drawn_height(part.kind))
+  at = mark else return top
+  if (at.x - F64(part.x)).abs() > mark_radius + half_name_width { return top }
+  max(top, at.y + mark_radius - F64(floor_height))
 }
 
 view Weight(part: Part, unit: WeightUnit) {
@@ -77,9 +89,9 @@ view Weight(part: Part, unit: WeightUnit) {
 }
 
 // The quartered circle that marks a center of gravity.
-pub view BalanceMark(at: Point) {
+view BalanceMark(at: Point) {
   <g class="balance" transform="translate({at.x} {-at.y})">
-    <circle class="halo" r="22"/>
+    <circle class="halo" r={mark_radius}/>
     <circle r="13"/>
     <path d="M -13 0 h 26 a 13 13 0 0 1 -13 13 v -26 a 13 13 0 0 0 -13 13"/>
   </g>

@@ -5,7 +5,7 @@ import test_tabs { BoundingBox, BrowserTab, css, wait }
 import ../rules/attempt { Attempt }
 import ../rules/drill { Drill }
 import ../rules/habits { Habit }
-import ../rules/load { Kind }
+import ../rules/load { Kind, Position }
 import ../rules/rigging { Rig }
 import ../rules/yard
 import ../steps { kilograms_in, lift, open_drill, open_tab_well_after }
@@ -182,4 +182,29 @@ test "so are the longest labels, on parts that stand as close as the page ever p
     Part { kind: :valve_block, x: 125, kg },
   ]
   expect_clear_labels_on_deck_and_aloft(Drill { load: Load { parts }, rise: 100 })
+}
+
+// The small part stands `x` from the middle, and the load balances within 20 cm of the middle.
+fn drill_around(kind: Kind, x: Position) -> Drill {
+  parts: List<Part> = [
+    Part { kind: :frame, x: 0, kg: 650 },
+    Part { kind: :full_tank, x: -140, kg: 900 },
+    Part { kind, x, kg: 650 },
+    Part { kind: :pump, x: 135, kg: 750 },
+  ]
+  Drill { load: Load { parts }, rise: 130 }
+}
+
+test "the balance mark doesn't hide the name of a small part that it falls on or beside" {
+  set_time_limit(120s)
+  (kind, x) = each((Kind.ballast, -10), (Kind.gearbox, -45), (Kind.valve_block, 50))
+  expect_clear_labels_on_deck_and_aloft(drill_around(kind, x))
+}
+
+test "a name only moves once the mark is shown, so it doesn't give the balance point away" {
+  name = css(".part:has(.ballast) .name")
+  tab = open_drill(drill_around(:ballast, -10))
+  expect tab.attribute(name, "y") == "-40"
+  lift(tab, 0, 1, 1)
+  expect tab.attribute(name, "y") != "-40"
 }
