@@ -61,6 +61,8 @@ pub view Stage() {
 }
 
 view UnitChoice() {
+  claim never uses Storage.set except [saved_unit.choose]
+
   <div class="unit-choice dark" role="group" aria-label="Weights in">
     <span>"Weights in"</span>
     <div class="segmented">
