@@ -1,5 +1,68 @@
 # Reviews
 
+## 2027-01-09, at 0e8183a
+
+I looked where the review below didn't, and found two bugs. The code hasn't changed since that review,
+so its bug and its questions still stand.
+
+### Bug 1: a trainee who's 10% low on every shallow load is told "No sign of it"
+
+- **Input:** from a first visit, make 40 lifts by Next load, each with the hook over the balance point.
+  Where the hook is under 2 m above the pad eyes, which is just the loads built for shallow slings,
+  enter 90% of each true pull. On all the others, enter the true pulls, rounded up.
+- **Right answer:** the card "Underrating shallow slings" shows at least "Some sign". SPEC.md says that
+  the page learns this habit, and this trainee has it every time and makes no other mistake.
+- **What it did:** all 26 shallow lifts, second looks included, were "Pull underestimated", and the
+  other 14 were "Well judged". Once tested, the card had a green "No sign of it" after every lift, and
+  no debrief gave the tip about slanted slings. Six more runs, some of them 3% or 5% over on the other
+  loads, went the same way. The habit's share of new loads did rise, from a third to 38–46%.
+
+### Bug 2: a double click on one estimate can overwrite the other
+
+- **Input:** a first visit in a window of 800 by 900 pixels, with the hook 0.72 m left, and estimates
+  of 1500 and 1200. With the focus in neither field, scroll 360 pixels from the top, so that Left
+  sling's field is at the foot of the window. Double-click its number to select it. Then change it to
+  1600, and take the weight.
+- **Right answer:** the right estimate is still 1200, and the lift is "Well judged", as it is after a
+  single click. The trainee never pointed at the right sling's field or slider.
+- **What it did:** the page jumped between the two clicks, and the right estimate became 3760, with no
+  notice. The lift was logged as "Pull overestimated", with a priority of 2,625.
+- It depends on where the field is in the window: 4 of 23 places near the foot did it. A job does it
+  with no scrolling at 1,280 by 580. A double tap on an emulated phone of 390 by 800, scrolled 320
+  pixels, gave 3410.
+- In the same way, a double click on Next load, Rig a job or Try again can put an estimate, such as
+  5760, in the new load's blank form. None of those logged a lift or a stop.
+
+### For the owner to decide
+
+1. **Should the page's own rule of thumb be low?** The shallow slings card says 1.4 times the share at
+   45°, and 1.15 at 60°. Both are rounded down, though trainees are told to round up. On a level
+   2,100 kg load, a 45° sling's share was 827 kg. The card gives 1,158 kg and the pull was 1,169 kg, so
+   the lift was "Close, but low" and went on the review list.
+2. **Should an estimate typed in tonnes be taken as kilograms?** 1.7 is refused, but with t chosen a
+   trainee who rounds that up to 2 is scored for 2 kg. On the first load, 2 and 2 have a priority of
+   8,193. In four runs, one such lift on a shallow load made that habit "Some sign" or "Strong".
+3. **Should Try again cancel the second look at a worse miss?** README.md allows it. With lift 1 listed
+   at 4,098 for a low guess, I tried lift 2 again, a high guess at 1,190, as the fifth lift. Lift 1
+   then wasn't set until lift 10.
+4. **Should a tap on the words under the picture move the hook?** On a phone, a tap on the total weight,
+   just above the choice of unit, moved a placed hook from 0.72 to 1.60 m left.
+5. **Is a high contrast mode wanted?** With forced colors, the chart is blank, Result and the habit
+   cards lose their bars, and a light theme doesn't show which unit is chosen. The drill still works.
+
+### What I tried
+
+All of it was in Chromium, on the site that `stet release` builds. I found nothing else wrong.
+
+- 14 simulated trainees for 45 lifts each, with one habit, two, none, or another mistake. Those who
+  wholly ignore the balance point, a small part or the slant were each given the right habit.
+- On those 630 lifts, Result's sentence about the hook and Working's steps 2 and 3, against a separate
+  model and their own printed figures. Also 150 What if trials, out to the sliders' ends, and the
+  chart's bars.
+- A lift, a job and both dialogs by keyboard alone, and 15 ways of typing an estimate key by key.
+- Double clicks on the fields and on the buttons that scroll the page, at many heights in the window.
+  A drag let go outside the picture, a pinch, a pan while zoomed, and near misses of the unit's buttons.
+
 ## 2027-01-08, at c003e93
 
 I found one small bug, on touch screens. I found no wrong weight, pull, verdict or priority.
