@@ -1,8 +1,13 @@
 import test_tabs { css, open_tab, wait }
+import ./rules/attempt { Attempt }
+import ./rules/decision { Decision }
+import ./rules/drill { Drill }
 import ./rules/load { Load, Part }
 import ./rules/rigging { Rig }
-import ./rules/samples { attempt_by, even_attempt, gearbox_load, lopsided_load }
-import ./steps { lift, open_tab_after }
+import ./rules/samples {
+  attempt_by, even_attempt, gearbox_load, heavy_attempt, lopsided_load, opening_attempt,
+}
+import ./steps { lift, open_drill, open_tab_after, open_tab_with }
 
 with test_tabs
 
@@ -53,6 +58,28 @@ test "whichever habits have been tested, a card gives a real chance or says what
       expect text.ends_with("% of new loads") and not text.starts_with("0")
     }
   }
+}
+
+test "three shallow loads that are 10% low each get the tip, and show the habit until it's broken" {
+  load = heavy_attempt(1, 1).rig.load
+  var made: List<Decision> = [:lift(opening_attempt(1600, 1200))]
+  for (rise, left, right) in [(130, 3400, 3100), (140, 3200, 2900), (150, 3100, 2700)] {
+    tab = open_drill(Drill { load, rise }, after: made)
+    lift(tab, -45, left, right)
+    wait(3s)
+    expect tab.has_text(css(".debrief"), "Slanted slings also pull against each other.")
+    tab.close()
+
+    attempt = heavy_attempt(left, right)
+    made.push(:lift(Attempt { ..attempt, rig: Rig { ..attempt.rig, rise } }))
+  }
+
+  shown = open_tab_with(made)
+  expect shown.texts(css(".habit .badge"))[2] == "Some sign"
+  expect shown.texts(css(".review .priority")) == ["2,361", "2,328", "2,265"]
+
+  for rise in 151..=160 { made.push(:lift(attempt_by(none, load, rise))) }
+  expect open_tab_with(made).texts(css(".habit .badge"))[2] == "No sign of it"
 }
 
 test "a lean is put into words by its size" {
