@@ -65,6 +65,10 @@ fn miss(attempt: Attempt, habit: Habit) -> F64 {
 // The habits that this one lift looks like. The hook is only blamed if the load tilted, and then on
 // the nearer of its two lures.
 pub fn signs(attempt: Attempt) -> List<Habit> {
+  claim if attempt.rig.rise < 200 and attempt.is_far_under(:left) and attempt.is_far_under(:right) {
+    result.has(:shallow_slings)
+  }
+
   likely = Habit.all.filter(habit => resembles(attempt, habit))
   nearest = likely.filter(habit => habit.moves_hook()).min_by(habit => mismatch(attempt, habit))
   hook_sign = if is_level(attempt.rig.tilt()) { none } else { nearest }
@@ -109,6 +113,15 @@ fn fit(clues: [Clue]) -> List<F64> {
 
 // The attempts are given oldest first.
 pub fn learn(attempts: [Attempt]) -> Profile {
+  // The harm would be reassuring a trainee who keeps guessing low on shallow slings. After three
+  // such loads in a row the card has some sign, whatever came before, between or after them.
+  spec shallow = attempts.filter(it => it.rig.rise < 200)
+  spec keeps_guessing_low = shallow.size >= 3 and every index in shallow.size - 3..shallow.size {
+    shallow[index].is_far_under(:left) and shallow[index].is_far_under(:right)
+  }
+
+  claim if keeps_guessing_low { result.shallow_slings is some(lean) and lean >= 20 }
+
   var clues = List<Clue>()
   for age, attempt in attempts[max(attempts.size - lifts_remembered, 0)..].reversed() {
     clues.push(clue(attempt, [:visual_middle, :small_parts], fading.powi(age)))

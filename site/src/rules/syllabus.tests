@@ -1,3 +1,4 @@
+import ./attempt { Attempt }
 import ./samples {
   attempt_by, heavy_job, job_attempt, low_job_attempt, missing_by, opening_attempt, opening_job,
 }
@@ -29,6 +30,58 @@ test "the drill finds a trainee's habit, and builds most of its loads for it" {
 
   new_loads = purposes.count(purpose => purpose is :testing(_))
   expect purposes.count(purpose => purpose == :testing(habit)) * 2 > new_loads
+}
+
+// A lift with the hook over the balance point, and this percent of each pull, rounded down.
+fn lift_at(drill: Drill, percent: Int) -> Attempt {
+  exact = attempt_by(none, drill.load, drill.rise)
+  Attempt {
+    ..exact,
+    left_estimate: exact.left_estimate * percent / 100,
+    right_estimate: exact.right_estimate * percent / 100,
+  }
+}
+
+type LowPercent = Int where 10 <= it <= 94
+type WellJudgedPercent = Int where 100 <= it <= 115
+
+fn expect_low_trainee_is_told(low: LowPercent, otherwise: WellJudgedPercent, seed: Int) {
+  var logbook = Logbook {}, shallow_loads = 0
+  for lift in 0..40 {
+    lesson = next_lesson(logbook, seed * 1000 + lift)
+    is_shallow = lesson.drill.rise < 200
+    attempt = lift_at(lesson.drill, if is_shallow { low } else { otherwise })
+    logbook.decisions.push(:lift(attempt))
+    if is_shallow and lesson.purpose is :testing(_) { shallow_loads += 1 }
+    expect habits.signs(attempt).has(:shallow_slings) == is_shallow
+    if shallow_loads >= 3 { expect (logbook.profile().shallow_slings else 0) >= 20 }
+  }
+
+  expect shallow_loads >= 3
+}
+
+test "a trainee who's 10% low on shallow loads is told, even if they're high on the others" {
+  expect_low_trainee_is_told(90, each(100, 112), each(0..3))
+}
+
+test "however low a trainee is on shallow loads, they're told from the third on" (
+  low: LowPercent,
+  otherwise: WellJudgedPercent,
+  seed: u16,
+) {
+  set_time_limit(120s)
+  expect_low_trainee_is_told(low, otherwise, seed)
+}
+
+test "a trainee who's always well judged is never said to underrate shallow slings" {
+  (percent, seed) = (each(100, 112, 115), each(0..3))
+  var logbook = Logbook {}
+  for lift in 0..40 {
+    attempt = lift_at(next_lesson(logbook, seed * 1000 + lift).drill, percent)
+    logbook.decisions.push(:lift(attempt))
+    expect attempt.verdict() == :well_judged and habits.signs(attempt) == []
+    expect (logbook.profile().shallow_slings else 0) == 0
+  }
 }
 
 test "the chances follow the leans" {
