@@ -56,7 +56,9 @@ pub spec fn Attempt.miss(self, side: Side) -> Int {
   }
 }
 
-pub spec fn Attempt.is_far_under(self, side: Side) -> Bool { @miss(side) * 100 < @rig.pull(side) * -5 }
+pub spec fn Attempt.is_far_under(self, side: Side) -> Bool {
+  @miss(side) * 100 < @rig.pull(side) * -5
+}
 
 spec fn Attempt.is_far_over(self, side: Side) -> Bool { @miss(side) * 100 > @rig.pull(side) * 15 }
 

@@ -1,6 +1,6 @@
 // Learns a trainee's habits from their misses. Each habit would cause a known miss on a given load,
 // which is called its lure. A trainee's lean is how much of that lure shows up in their real
-// misses.
+// misses. Shallow slings are also watched for a smaller miss that keeps being made.
 import math
 import ./attempt { Attempt }
 import ./rigging { is_level }
@@ -25,6 +25,16 @@ const hook_unit = 60.0
 
 // A lift doesn't test a habit if its lure is smaller than this, since that's an ordinary slip.
 const least_lure = 0.5
+
+// A load is shallow if its hook is fewer centimeters than this above the pad eyes.
+const shallow_rise = 200
+
+// Each shallow load that's underrated adds this to a steady lean. With fading, it takes three to
+// reach `least_sign`, and no number of them makes the habit strong.
+const steady_step = 8.0
+
+// A habit's card shows no sign of a smaller lean than this.
+const least_sign = 20
 
 pub type Percent = Int where 0 <= it <= 100
 
@@ -62,6 +72,12 @@ fn miss(attempt: Attempt, habit: Habit) -> F64 {
   F64(shortfall) / F64(attempt.rig.load.total())
 }
 
+fn is_shallow(attempt: Attempt) -> Bool { attempt.rig.rise < shallow_rise }
+
+fn is_under_on_both(attempt: Attempt) -> Bool {
+  attempt.reading(:left).accuracy() == :under and attempt.reading(:right).accuracy() == :under
+}
+
 // The habits that this one lift looks like. The hook is only blamed if the load tilted, and then on
 // the nearer of its two lures.
 pub fn signs(attempt: Attempt) -> List<Habit> {
@@ -76,6 +92,7 @@ pub fn signs(attempt: Attempt) -> List<Habit> {
 }
 
 fn resembles(attempt: Attempt, habit: Habit) -> Bool {
+  if habit == :shallow_slings and is_shallow(attempt) and is_under_on_both(attempt) { return true }
   size = lure(attempt, habit).abs()
   size >= least_lure / 2.0 and mismatch(attempt, habit) < size * 0.6
 }
@@ -111,16 +128,38 @@ fn fit(clues: [Clue]) -> List<F64> {
   leans
 }
 
+// Whether the last `count` attempts before `end` were all over 5% under on both slings.
+spec fn ends_low(attempts: [Attempt], end: Int, count: Int) -> Bool {
+  end >= count and every index in end - count..end {
+    attempts[index].is_far_under(:left) and attempts[index].is_far_under(:right)
+  }
+}
+
+// A trainee who allows for most of the slant, but never enough, shows too little of the lure for
+// `fit`, and rounding up on other loads hides even that. So this only looks at the shallow loads,
+// and counts how often they were underrated, and not by how much.
+fn steady_lean(shallow: [Attempt]) -> Percent {
+  claim if ends_low(shallow, shallow.size, 3) { result >= least_sign }
+
+  var lean = 0.0
+  for done, attempt in shallow {
+    invariant 0.0 <= lean <= 54.0
+    invariant if ends_low(shallow, done, 1) { lean >= 7.9 }
+    invariant if ends_low(shallow, done, 2) { lean >= 14.7 }
+    invariant if ends_low(shallow, done, 3) { lean >= 20.4 }
+
+    lean = lean * fading + if is_under_on_both(attempt) { steady_step } else { 0.0 }
+  }
+
+  lean.round().to_int_clamped(0, 100)
+}
+
 // The attempts are given oldest first.
 pub fn learn(attempts: [Attempt]) -> Profile {
   // The harm would be reassuring a trainee who keeps guessing low on shallow slings. After three
   // such loads in a row the card has some sign, whatever came before, between or after them.
   spec shallow = attempts.filter(it => it.rig.rise < 200)
-  spec keeps_guessing_low = shallow.size >= 3 and every index in shallow.size - 3..shallow.size {
-    shallow[index].is_far_under(:left) and shallow[index].is_far_under(:right)
-  }
-
-  claim if keeps_guessing_low { result.shallow_slings is some(lean) and lean >= 20 }
+  claim if ends_low(shallow, shallow.size, 3) { result.shallow_slings is some(lean) and lean >= 20 }
 
   var clues = List<Clue>()
   for age, attempt in attempts[max(attempts.size - lifts_remembered, 0)..].reversed() {
@@ -129,10 +168,12 @@ pub fn learn(attempts: [Attempt]) -> Profile {
   }
 
   leans = fit(clues)
+  fitted = lean_if_tested(clues, leans, :shallow_slings)
+  steady = steady_lean(attempts.filter(is_shallow))
   Profile {
     visual_middle: lean_if_tested(clues, leans, :visual_middle),
     small_parts: lean_if_tested(clues, leans, :small_parts),
-    shallow_slings: lean_if_tested(clues, leans, :shallow_slings),
+    shallow_slings: if steady >= least_sign { max(steady, fitted else 0) } else { fitted },
   }
 }
 

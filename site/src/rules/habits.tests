@@ -1,4 +1,7 @@
-import ./samples { attempt_by, even_attempt, gearbox_load, lopsided_attempt, lopsided_load }
+import ./samples {
+  attempt_by, even_attempt, gearbox_load, heavy_attempt, lopsided_attempt, lopsided_load,
+  opening_attempt,
+}
 
 fn one_of_each(habit: Habit?) -> List<Attempt> {
   [
@@ -41,6 +44,17 @@ test "one mistyped pull doesn't hide a habit" {
   habitual = attempt_by(:shallow_slings, lopsided_load(), 110)
   mistyped = Attempt { ..habitual, left_estimate: 99_999 }
   expect (learn([habitual, habitual, habitual, mistyped]).shallow_slings else 0) > 25
+}
+
+test "a steady miss on shallow loads is told from one slip, and outlasts any run of other loads" {
+  (low, steep) = (heavy_attempt(3606, 3305), opening_attempt(1825, 1320))
+  expect signs(low) == [:shallow_slings] and signs(heavy_attempt(3607, 3305)) == []
+  expect (learn([low]).shallow_slings else 100) < 20
+
+  // That's 8 for the newest, and 0.85 times as much for each one before it.
+  others = List.filled(each(0, 5, 40), steep)
+  expect learn([low] + others + [low] + others + [low] + others).shallow_slings == 21
+  expect learn(List.filled(100, low)).shallow_slings == 53
 }
 
 test "a single lift shows the sign of its habit" {
