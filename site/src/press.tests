@@ -1,5 +1,6 @@
 import test_tabs { BrowserTab, css, open_blank_tab, wait }
-import ./steps { plan }
+import ./rules/geometry { Point }
+import ./steps { choose_slings, lift, plan }
 
 with test_tabs
 
@@ -47,6 +48,52 @@ test "a swipe that starts on a slider scrolls the page, and leaves the answer as
     expect answer(tab) == ["0.72 m left of the middle", "1600", "1200"]
     tab.click("Take the weight")
     expect tab.texts(css(".verdict h3")) == ["Well judged"]
+  }
+}
+
+type Screen = blank | answered | mistyped | job | what_if
+
+fn show(tab: BrowserTab, screen: Screen) {
+  match screen {
+    :blank => {}
+    :answered => plan(tab, -72, 1600, 1200)
+    :mistyped => tab.type("Right sling", "1.7")
+    :job => {
+      lift(tab, -72, 1600, 1200)
+      tab.click("Rig a job")
+      wait(1s)
+      choose_slings(tab, "2.90", "3.50")
+      tab.type("Left sling", "1600")
+    }
+    :what_if => {
+      lift(tab, -72, 1600, 1200)
+      tab.click("What if")
+    }
+  }
+
+  wait(1s)
+}
+
+// Where the window's top left corner is on the page.
+fn scrolled(tab: BrowserTab) -> Point { Point { y: -tab.bounding_box(css("body")).y } }
+
+// The controls are found and not listed, so that one which is added later is tried too.
+test "on any screen, a swipe that scrolls changes nothing, whichever control it starts on" {
+  set_time_limit(120s)
+  tab = open_phone()
+  show(tab, Screen.all[each(0..Screen.all.size)])
+  way = each(Point { y: -120.0 }, Point { x: 120.0, y: -120.0 }, Point { x: -50.0, y: 80.0 })
+  (before, page) = (tab.screen(), css("body"))
+  offset = scrolled(tab)
+  for box in tab.bounding_boxes(css(".drill input, .drill button, #picture")) {
+    start = offset + Point { x: box.x + box.width * 0.3, y: box.y + box.height / 2.0 }
+    tab.scroll_by(page, 0.0, start.y - 200.0 - scrolled(tab).y)
+    wait(1s)
+    from = scrolled(tab)
+    tab.finger_down(page, start.x, start.y)
+    tab.finger_move(page, start.x + way.x, start.y + way.y)
+    tab.finger_up()
+    expect scrolled(tab) != from and tab.screen() == before
   }
 }
 
