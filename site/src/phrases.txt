@@ -124,6 +124,9 @@ The hook goes where the slings meet
 Stop the job
 This job was just tried. Make another lift before you try it again.
 
+# press.stet
+mouse
+
 # review_list.stet
 lift
 Lift

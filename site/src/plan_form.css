@@ -2,7 +2,6 @@ form { display: grid; grid-template-rows: auto 1fr auto; gap: 1.5rem }
 section, #estimates { display: grid; align-content: start; gap: 0.5rem }
 h2, h3, p { margin: 0 }
 h3 { display: flex; align-items: center; gap: 0.6rem; font-size: 1rem }
-input[type="range"] { width: 100% }
 
 .step {
   display: grid;
@@ -33,7 +32,7 @@ input[type="range"] { width: 100% }
 .estimate { display: grid; grid-template-columns: 1fr 8rem; gap: 0.25rem 1rem; align-items: center }
 .estimate label { display: block; font-weight: 600 }
 .estimate .input input { min-width: 0; font-weight: 600; text-align: right }
-.estimate input[type="range"] { grid-column: 1 / -1; --ring: var(--sling) }
+.estimate .slider { grid-column: 1 / -1; --ring: var(--sling) }
 .estimate .input:has(:invalid) { border-color: var(--destructive) }
 
 /* The browser would only say what’s wrong on submit, and the button is disabled by then. */

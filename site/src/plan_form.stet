@@ -7,6 +7,7 @@ import ./rules/rigging { Side, hook_reach, least_angle, level_degrees }
 import ./rules/scoring { Estimate, largest_estimate }
 import ./saved_unit
 import ./session
+import ./slider { Slider }
 import ./wording
 
 // Asks first, if the trainee has begun an answer.
@@ -129,7 +130,12 @@ view EstimateField(side: Side) {
   // The slider's range depends on the weight alone, so that it gives nothing away.
   live most = 2 * session.rig.load.total()
 
-  <div class="estimate {side.name}" on.input={session.set_estimate(side, @estimate)}>
+  fn set(to: Estimate?) {
+    @estimate = to
+    session.set_estimate(side, to)
+  }
+
+  <div class="estimate {side.name}">
     <label class="sling-key" for="pull-{side.name}">"{side.label} sling"</label>
     <div class="input">
       <input
@@ -139,19 +145,22 @@ view EstimateField(side: Side) {
         aria-describedby="hint-{side.name}"
         value={edit @estimate}
         on.focus={show_figures()}
-        on.input={show_figures()}
+        on.input={
+          set(@estimate)
+          show_figures()
+        }
       />
       <span class="muted">"kg"</span>
     </div>
-    <input
-      type="range"
+    <Slider
+      class="slider"
       aria-label="{side.label} sling slider"
       tabindex="-1"
       min="0"
       max={@most}
       step="10"
-      value={Int(@estimate else 0)}
-      on.input={@estimate = Estimate.of(value)}
+      at={Int(@estimate else 0)}
+      on.slide={set(Estimate.of(value))}
     />
     <small id="hint-{side.name}">"Use digits only, from 1 to {largest_estimate}."</small>
   </div>
@@ -200,17 +209,15 @@ view HookSlider() {
     "Not placed yet"
   }
 
-  <input
-    type="range"
+  <Slider
     id="hook"
     aria-label="Hook position"
     aria-valuetext={@position}
     min={-hook_reach}
     max={hook_reach}
-    value={session.rig.hook_x}
-    on.input={session.place_hook(value)}
+    at={session.rig.hook_x}
+    on.slide={session.place_hook(value)}
     // Choosing the place where the hook is parked changes no value, so there's no input event.
-    on.pointerup={session.place_hook(session.rig.hook_x)}
     on.keydown={
       if event.key is "ArrowRight" | "ArrowUp" | "End" { session.place_hook(session.rig.hook_x) }
     }

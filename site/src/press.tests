@@ -10,6 +10,7 @@ fn open_phone() -> BrowserTab {
   tab.set_reduced_motion(true)
   tab.resize(390, 800)
   tab.visit("/")
+  tab.set_frame_rate(2)
   tab
 }
 
@@ -74,24 +75,23 @@ fn show(tab: BrowserTab, screen: Screen) {
   wait(1s)
 }
 
-// Where the window's top left corner is on the page.
-fn scrolled(tab: BrowserTab) -> Point { Point { y: -tab.bounding_box(css("body")).y } }
+fn scrolled(tab: BrowserTab) -> F64 { -tab.bounding_box(css("body")).y }
 
 // The controls are found and not listed, so that one which is added later is tried too.
 test "on any screen, a swipe that scrolls changes nothing, whichever control it starts on" {
   set_time_limit(120s)
   tab = open_phone()
   show(tab, Screen.all[each(0..Screen.all.size)])
-  way = each(Point { y: -120.0 }, Point { x: 120.0, y: -120.0 }, Point { x: -50.0, y: 80.0 })
+  way = each(Point { y: -120.0 }, Point { x: 110.0, y: -120.0 }, Point { x: -50.0, y: 80.0 })
   (before, page) = (tab.screen(), css("body"))
   offset = scrolled(tab)
   for box in tab.bounding_boxes(css(".drill input, .drill button, #picture")) {
-    start = offset + Point { x: box.x + box.width * 0.3, y: box.y + box.height / 2.0 }
-    tab.scroll_by(page, 0.0, start.y - 200.0 - scrolled(tab).y)
+    start = Point { x: box.x + box.width * 0.3, y: offset + box.y + box.height / 2.0 }
+    tab.scroll_by(page, 0.0, start.y - 200.0 - scrolled(tab))
     wait(1s)
     from = scrolled(tab)
     tab.finger_down(page, start.x, start.y)
-    tab.finger_move(page, start.x + way.x, start.y + way.y)
+    tab.finger_move(page, (start.x + way.x).clamp(1.0, 389.0), start.y + way.y)
     tab.finger_up()
     expect scrolled(tab) != from and tab.screen() == before
   }

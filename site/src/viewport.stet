@@ -1,5 +1,6 @@
 // The frame of the picture, in which a drag places the hook. Its units are centimeters, with the
 // middle of the skid at x = 0 and the deck at y = 0.
+import ./press
 import ./rules/rigging { HookPosition, hook_reach }
 import ./session
 
@@ -25,6 +26,7 @@ pub view Viewport(label: Str, children: view()) {
   }
 
   fn end_drag(event: PointerEvent) {
+    if press.is_stray { cancel_drag(event) }
     if @drag?.pointer == event.id { @drag = none }
   }
 

@@ -1,6 +1,7 @@
 // Lets the trainee move the hook with the load in the air, to get a feel for what changes.
 import ./rules/rigging { Rig, Side, hook_reach, least_rise }
 import ./session
+import ./slider { Slider }
 import ./wording { kilograms, meters }
 
 fn center_hook() {
@@ -16,26 +17,24 @@ pub view WhatIf() {
     <p class="muted">"Move the hook and watch the load follow. This isn’t scored."</p>
     <label>
       <span>"Hook position" <strong>{wording.place(F64(@rig.hook_x))}</strong></span>
-      <input
-        type="range"
+      <Slider
         aria-label="Trial hook position"
         aria-valuetext={wording.place(F64(@rig.hook_x))}
         min={-hook_reach}
         max={hook_reach}
-        value={@rig.hook_x}
-        on.input={session.try_out(Rig { ..@rig, hook_x: value })}
+        at={@rig.hook_x}
+        on.slide={session.try_out(Rig { ..@rig, hook_x: value })}
       />
     </label>
     <label>
       <span>"Hook height" <strong>"{meters(F64(@rig.rise))} above the pad eyes"</strong></span>
-      <input
-        type="range"
+      <Slider
         aria-label="Trial hook height"
         aria-valuetext={meters(F64(@rig.rise))}
         min={least_rise}
         max={session.plan.lesson.drill.highest_rise()}
-        value={@rig.rise}
-        on.input={session.try_out(Rig { ..@rig, rise: value })}
+        at={@rig.rise}
+        on.slide={session.try_out(Rig { ..@rig, rise: value })}
       />
     </label>
     <button on.click={center_hook()}>"Put the hook over the balance point"</button>
