@@ -120,3 +120,58 @@ test "a tap on the hook's slider can place the hook just where it was parked" {
   tab.finger_up()
   expect answer(tab) == ["1.60 m right of the middle", "", ""]
 }
+
+// A window of this size, which is a phone's if it's narrow enough.
+fn open_window(width: Int, height: Int) -> BrowserTab {
+  tab = if width < 500 { open_phone() } else { steps.open_still_tab() }
+  tab.resize(width, height)
+  tab.set_frame_rate(2)
+  tab
+}
+
+// Presses a point of the window twice. The second press lands on whatever is there by then.
+fn press_twice(tab: BrowserTab, spot: Point, is_finger: Bool) {
+  page = css("body")
+  if not is_finger {
+    tab.point_at(page, spot.x, spot.y + scrolled(tab))
+    tab.double_click(page)
+    return
+  }
+
+  for drift in [0.0, 3.0] {
+    tab.finger_down(page, spot.x + drift, spot.y + scrolled(tab))
+    tab.finger_up()
+    wait(120ms)
+  }
+}
+
+// A point this far along a control, from 0 at its left edge to 1 at its right.
+fn along(tab: BrowserTab, target: Str, share: F64) -> Point {
+  box = tab.bounding_box(target)
+  Point { x: box.x + box.width * share, y: box.y + box.height / 2.0 }
+}
+
+test "a double click on an estimate at the foot of the window leaves the other as it was" {
+  (width, height) = each((800, 900), (390, 800))
+  tab = open_window(width, height)
+  plan(tab, -72, 1500, 1200)
+  tab.focus(css("#lift-title"))
+  scroll_to(tab, "Left sling", F64(height) - 20.0)
+  press_twice(tab, along(tab, "Left sling", 0.7), width < 500)
+  expect answer(tab) == ["0.72 m left of the middle", "1500", "1200"]
+    and tab.is_focused("Left sling")
+
+  wait(1s)
+  tab.type("Left sling", "1600")
+  tab.click("Take the weight")
+  expect tab.texts(css(".verdict h3")) == ["Well judged"]
+}
+
+test "a double click on Next load sets one load, with a blank answer" {
+  (width, height) = each((800, 900), (1280, 720), (390, 800))
+  tab = open_window(width, height)
+  lift(tab, -72, 1600, 1200)
+  scroll_to(tab, "Next load", F64(height) / 2.0)
+  press_twice(tab, along(tab, "Next load", 0.5), width < 500)
+  expect tab.texts(css("#lift-title")) == ["Lift 2"] and answer(tab) == ["Not placed yet", "", ""]
+}
