@@ -129,6 +129,12 @@ fn open_window(width: Int, height: Int) -> BrowserTab {
   tab
 }
 
+fn tap(tab: BrowserTab, spot: Point) {
+  tab.finger_down(css("body"), spot.x, spot.y + scrolled(tab))
+  tab.finger_up()
+  wait(120ms)
+}
+
 // Presses a point of the window twice. The second press lands on whatever is there by then.
 fn press_twice(tab: BrowserTab, spot: Point, is_finger: Bool) {
   page = css("body")
@@ -138,11 +144,8 @@ fn press_twice(tab: BrowserTab, spot: Point, is_finger: Bool) {
     return
   }
 
-  for drift in [0.0, 3.0] {
-    tab.finger_down(page, spot.x + drift, spot.y + scrolled(tab))
-    tab.finger_up()
-    wait(120ms)
-  }
+  tap(tab, spot)
+  tap(tab, spot + Point { x: 3.0 })
 }
 
 // A point this far along a control, from 0 at its left edge to 1 at its right.
@@ -174,4 +177,81 @@ test "a double click on Next load sets one load, with a blank answer" {
   scroll_to(tab, "Next load", F64(height) / 2.0)
   press_twice(tab, along(tab, "Next load", 0.5), width < 500)
   expect tab.texts(css("#lift-title")) == ["Lift 2"] and answer(tab) == ["Not placed yet", "", ""]
+}
+
+type Button = next_load | rig_a_job | try_again | discard | cancel | erase
+
+// Brings up the button, and returns its label.
+fn offer(tab: BrowserTab, button: Button) -> Text {
+  lift(tab, 0, 1000, 900)
+  if button == :next_load { return "Next load" }
+  if button == :rig_a_job { return "Rig a job" }
+  tab.press_in("Next load", "enter")
+  lift(tab, 0, 1000, 900)
+  if button == :try_again { return "Try again: lift 1" }
+  tab.press_in("Next load", "enter")
+  plan(tab, -72, 1600, 1200)
+  tab.press_in(if button == :erase { "Erase my logbook" } else { "Try again: lift 1" }, "enter")
+  match button {
+    :erase => "Erase"
+    :cancel => "Cancel"
+    else => "Discard"
+  }
+}
+
+test "wherever a button is in the window, a double click on it adds nothing to the answer" {
+  set_time_limit(120s)
+  (width, height) = each((1280, 720), (800, 900), (390, 800))
+  button = Button.all[each(0..Button.all.size)]
+  tab = open_window(width, height)
+  label = offer(tab, button)
+
+  // A dialog's buttons stay where they are.
+  if button is :next_load | :rig_a_job | :try_again {
+    scroll_to(tab, label, F64(height) * each(0.3, 0.55, 0.8, 0.9))
+  }
+
+  saved = tab.stored(:local, "logbook")
+  press_twice(tab, along(tab, label, 0.5), width < 500)
+  expect tab.stored(:local, "logbook") == saved or button == :erase
+  expect answer(tab) == match button {
+    :rig_a_job => ["The hook goes where the slings meet", "", ""]
+    :cancel => ["0.72 m left of the middle", "1600", "1200"]
+    else => ["Not placed yet", "", ""]
+  }
+
+  expect tab.count(css(".locker [aria-pressed=true]")) == 0
+}
+
+test "wherever a field or its label is in the window, a double click on it keeps the answer" {
+  set_time_limit(120s)
+  (width, height) = each((1280, 580), (800, 900), (390, 800))
+  tab = open_window(width, height)
+  show(tab, each(Screen.answered, Screen.job))
+  before = tab.screen()
+  for target in ["Left sling", "Right sling", css(".estimate.left label")] {
+    for y in [20.0, 60.0, F64(height) - 60.0, F64(height) - 20.0] {
+      tab.focus(css("#lift-title"))
+      scroll_to(tab, target, y)
+      press_twice(tab, along(tab, target, 0.7), width < 500)
+      expect tab.screen() == before
+    }
+  }
+}
+
+test "the second tap of a double tap changes nothing, even if it drifts along a control" {
+  tab = open_phone()
+  target = each("Hook position", "Left sling slider", css("#stage"), "Left sling of 2.90 m")
+  show(tab, if target == "Left sling of 2.90 m" { :job } else { :answered })
+  scroll_to(tab, target, 400.0)
+  spot = along(tab, target, if target == "Left sling of 2.90 m" { 0.9 } else { 0.6 })
+  tap(tab, spot)
+  before = tab.screen()
+  tap(tab, spot + Point { x: 18.0 })
+  expect tab.screen() == before
+
+  // Later on, the same tap is a tap of its own.
+  wait(1s)
+  tap(tab, spot + Point { x: 18.0 })
+  expect tab.screen() != before
 }
