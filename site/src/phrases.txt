@@ -106,6 +106,7 @@ Not placed yet
 Hook position
 ArrowRight
 ArrowUp
+Tab
 End
 from the horizontal
 estimates

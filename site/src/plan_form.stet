@@ -1,5 +1,6 @@
 // The trainee's plan for a lift: a place for the hook, and an estimate for each sling.
 import widgets/dialog
+import ./press
 import ./rules/attempt { heavier_side }
 import ./rules/job { Job, locker }
 import ./rules/motion
@@ -144,7 +145,8 @@ view EstimateField(side: Side) {
         autocomplete="off"
         aria-describedby="hint-{side.name}"
         value={edit @estimate}
-        on.focus={show_figures()}
+        // A click mustn't scroll, or the field would be gone from under a second one.
+        on.keyup={if event.key == "Tab" { show_figures() }}
         on.input={
           set(@estimate)
           show_figures()
@@ -184,7 +186,10 @@ view Locker(job: Job) {
             type="button"
             aria-label="{side.label} sling of {wording.meters(F64(length))}"
             aria-pressed={session.plan.sling(side) == length}
-            on.click={session.choose_sling(side, length)}
+            // A click that's made by a key has no count.
+            on.click={
+              if event.click_count == 0 or not press.is_stray { session.choose_sling(side, length) }
+            }
           >
             {wording.meters(F64(length))}
           </button>

@@ -3,11 +3,17 @@
 import browser
 import ./rules/geometry { Point }
 
-// A finger is dragging once it has gone this many pixels further sideways than up or down. If the
+// A press is dragging once it has gone this many pixels further sideways than up or down. If the
 // browser were going to scroll, it would have begun by then.
-const finger_slack = 24.0
+const drag_slack = 24.0
 
-// A finger is undecided until it lifts, drags or scrolls. A stray press only counts if it drags.
+// The browser counts a mouse's clicks, but a slider hears no count of taps. So a touch is the
+// second of a double tap if it's this soon after a tap, and this many pixels from it or fewer.
+const double_tap_time = 500ms
+const double_tap_reach = 30.0
+
+// A finger is undecided until it lifts, drags or scrolls. A stray press is the second of a double
+// click or tap, or one that stops the page from coasting, and only counts if it goes on to drag.
 type Intent = meant | undecided | stray | scrolling
 
 var intent = Intent.meant
@@ -22,7 +28,7 @@ pub live is_in_doubt = @is_down and not @is_meant
 
 fn is_mouse(event: browser.PointerEvent) -> Bool { event.pointer_type == "mouse" }
 
-fn place(event: browser.PointerEvent) -> Point { Point { x: event.client_x, y: event.client_y } }
+fn place(event: MouseEvent) -> Point { Point { x: event.client_x, y: event.client_y } }
 
 fn begin(event: browser.PointerEvent) {
   if not event.is_primary { return }
@@ -30,9 +36,28 @@ fn begin(event: browser.PointerEvent) {
   if is_mouse(event) {
     @intent = :meant
   } else {
-    @intent = :undecided
+    @intent = if is_second_tap(event) { :stray } else { :undecided }
     @origin = place(event)
   }
+
+  wait_for_second_tap.stop()
+}
+
+action wait_for_second_tap() {
+  restart if running
+
+  await sleep(double_tap_time)
+}
+
+fn is_second_tap(event: browser.PointerEvent) -> Bool {
+  wait_for_second_tap.running and (place(event) - @origin).length() <= double_tap_reach
+}
+
+// A tap is followed by a mouse's events too, but only once the finger is up.
+fn notice_second_click(event: MouseEvent) {
+  if not @is_down or event.detail < 2 { return }
+  @intent = :stray
+  @origin = place(event)
 }
 
 // The browser doesn't let a page cancel a touch that stops it from coasting after a swipe.
@@ -43,21 +68,26 @@ fn notice_coasting(event: TouchEvent) {
 fn follow(event: browser.PointerEvent) {
   if not event.is_primary or not @is_in_doubt or @intent == :scrolling { return }
   way = place(event) - @origin
-  if way.x.abs() > way.y.abs() + finger_slack { @intent = :meant }
+  if way.x.abs() > way.y.abs() + drag_slack { @intent = :meant }
 }
 
 fn release(event: browser.PointerEvent) {
   if not event.is_primary { return }
   @is_down = false
+  if not @is_meant and not is_mouse(event) { wait_for_second_tap() }
   if @intent == :undecided { @intent = :meant }
 }
 
 // These capture, so that they've run by the time that a control hears the same event.
 task watch {
   window.on_pointerdown(event => begin(event), capture: true)
+  window.on_mousedown(event => notice_second_click(event), capture: true)
   window.on_touchstart(event => notice_coasting(event), capture: true, passive: false)
   window.on_pointermove(event => follow(event), capture: true)
   window.on_pointerup(event => release(event), capture: true)
+
+  // Two taps with a key between them aren't a double tap.
+  window.on_keydown(_ => wait_for_second_tap.stop(), capture: true)
 
   // A slider goes on following a finger that the browser has taken over, until the touch ends.
   window.on_pointercancel(event => if not is_mouse(event) { @intent = :scrolling }, capture: true)

@@ -135,17 +135,18 @@ fn tap(tab: BrowserTab, spot: Point) {
   wait(120ms)
 }
 
-// Presses a point of the window twice. The second press lands on whatever is there by then.
-fn press_twice(tab: BrowserTab, spot: Point, is_finger: Bool) {
-  page = css("body")
-  if not is_finger {
-    tab.point_at(page, spot.x, spot.y + scrolled(tab))
-    tab.double_click(page)
-    return
+// The second press lands on whatever is at that point of the window by then.
+fn press_twice(tab: BrowserTab, target: Str, share: F64, is_finger: Bool) {
+  (box, spot) = (tab.bounding_box(target), along(tab, target, share))
+  if is_finger {
+    tab.finger_down(target, spot.x - box.x, spot.y - box.y)
+    tab.finger_up()
+    wait(120ms)
+    tap(tab, spot + Point { x: 3.0 })
+  } else {
+    tab.point_at(target, spot.x - box.x, spot.y - box.y)
+    tab.double_click(target)
   }
-
-  tap(tab, spot)
-  tap(tab, spot + Point { x: 3.0 })
 }
 
 // A point this far along a control, from 0 at its left edge to 1 at its right.
@@ -160,7 +161,7 @@ test "a double click on an estimate at the foot of the window leaves the other a
   plan(tab, -72, 1500, 1200)
   tab.focus(css("#lift-title"))
   scroll_to(tab, "Left sling", F64(height) - 20.0)
-  press_twice(tab, along(tab, "Left sling", 0.7), width < 500)
+  press_twice(tab, "Left sling", 0.7, width < 500)
   expect answer(tab) == ["0.72 m left of the middle", "1500", "1200"]
     and tab.is_focused("Left sling")
 
@@ -175,7 +176,7 @@ test "a double click on Next load sets one load, with a blank answer" {
   tab = open_window(width, height)
   lift(tab, -72, 1600, 1200)
   scroll_to(tab, "Next load", F64(height) / 2.0)
-  press_twice(tab, along(tab, "Next load", 0.5), width < 500)
+  press_twice(tab, "Next load", 0.5, width < 500)
   expect tab.texts(css("#lift-title")) == ["Lift 2"] and answer(tab) == ["Not placed yet", "", ""]
 }
 
@@ -212,7 +213,7 @@ test "wherever a button is in the window, a double click on it adds nothing to t
   }
 
   saved = tab.stored(:local, "logbook")
-  press_twice(tab, along(tab, label, 0.5), width < 500)
+  press_twice(tab, label, 0.5, width < 500)
   expect tab.stored(:local, "logbook") == saved or button == :erase
   expect answer(tab) == match button {
     :rig_a_job => ["The hook goes where the slings meet", "", ""]
@@ -233,7 +234,7 @@ test "wherever a field or its label is in the window, a double click on it keeps
     for y in [20.0, 60.0, F64(height) - 60.0, F64(height) - 20.0] {
       tab.focus(css("#lift-title"))
       scroll_to(tab, target, y)
-      press_twice(tab, along(tab, target, 0.7), width < 500)
+      press_twice(tab, target, 0.7, width < 500)
       expect tab.screen() == before
     }
   }
@@ -254,4 +255,23 @@ test "the second tap of a double tap changes nothing, even if it drifts along a 
   wait(1s)
   tap(tab, spot + Point { x: 18.0 })
   expect tab.screen() != before
+}
+
+test "a drag that starts straight after a tap still moves a slider" {
+  tab = open_phone()
+  slider = "Right sling slider"
+  scroll_to(tab, slider, 600.0)
+  box = tab.bounding_box(slider)
+  tap(tab, along(tab, slider, 0.2))
+  tab.finger_down(slider, box.width * 0.2, box.height / 2.0)
+  tab.finger_move(slider, box.width / 2.0, box.height / 2.0)
+  tab.finger_up()
+  expect tab.value("Right sling") == "2000"
+}
+
+test "on a narrow screen, the Tab key brings the figures into sight with an estimate" {
+  tab = open_window(390, 800)
+  tab.press_in("Hook position", "tab")
+  box = tab.bounding_box(css("#estimates"))
+  expect tab.is_focused("Left sling") and 0.0 <= box.y and box.y + box.height <= 800.0
 }

@@ -20,14 +20,20 @@ pub view Viewport(label: Str, children: view()) {
   }
 
   fn follow_drag(event: PointerEvent) {
-    if @drag?.pointer != event.id { return }
+    if @drag?.pointer != event.id or press.is_stray { return }
     x = (event.x / event.width - 0.5) * F64(width)
     session.place_hook(x.round().to_int_clamped(-hook_reach, hook_reach))
   }
 
   fn end_drag(event: PointerEvent) {
-    if press.is_stray { cancel_drag(event) }
-    if @drag?.pointer == event.id { @drag = none }
+    if @drag?.pointer != event.id { return }
+    undo_if_stray()
+    @drag = none
+  }
+
+  // Some presses are only found to be stray once they've placed the hook.
+  fn undo_if_stray() {
+    if press.is_stray and @drag is some(drag) { session.place_hook(drag.hook_before) }
   }
 
   // The browser cancels a touch that turns out to be a scroll, and that shouldn't move the hook.
@@ -45,6 +51,7 @@ pub view Viewport(label: Str, children: view()) {
     role="img"
     aria-label={label}
     on.pointerdown={start_drag(event)}
+    on.mousedown={undo_if_stray()}
     on.pointermove={follow_drag(event)}
     on.pointerup={end_drag(event)}
     on.pointercancel={cancel_drag(event)}
