@@ -3,7 +3,7 @@ import ./rules/attempt { Attempt }
 import ./rules/decision { Decision }
 import ./rules/drill { Drill }
 import ./rules/load { Load, Part }
-import ./rules/rigging { Rig }
+import ./rules/rigging { Rig, Side }
 import ./rules/samples {
   attempt_by, even_attempt, gearbox_load, heavy_attempt, lopsided_load, opening_attempt,
 }
@@ -123,4 +123,35 @@ test "the advice on shallow slings gives the pulls that the page scores" {
   (x, rise, factor) = each((-140, 173, 1.15), (0, 240, 1.4), (20, 150, 2.0))
   rig = Rig { load: Load { parts: [Part { kind: :motor, x, kg: 2000 }] }, hook_x: x, rise }
   expect (F64(rig.pull(:left)) / rig.share(:left)).is_near(factor, 0.02)
+}
+
+// What the card says to allow for a sling at 30°, 45° or 60°, in hundredths of its share. Whoever
+// changes the card's words has to change this to match.
+fn advised_percent(angle: Int) -> Int? {
+  expect remedy(:shallow_slings)
+    == "At 60° from the horizontal a sling pulls 1.15 times its share, at 45° it’s 1.4, and at 30° it’s double."
+  match angle {
+    30 => 200
+    45 => 140
+    60 => 115
+    else => none
+  }
+}
+
+test "a trainee who follows the card on shallow slings is well judged" {
+  parts: List<Part> = [
+    Part { kind: :frame, x: 0, kg: 500 },
+    Part { kind: :motor, x: -100, kg: 800 },
+    Part { kind: :pump, x: 100, kg: 800 },
+  ]
+  (rise, angle, pull, low) = each((240, 45, 1485, 1470), (136, 30, 2130, 2100))
+  rig = Rig { load: Load { parts }, hook_x: 0, rise }
+  for side in Side.all {
+    expect (rig.sling_angle(side), rig.share(side), rig.pull(side)) == (angle, 1050.0, pull)
+  }
+
+  estimate = 1050 * (advised_percent(angle) else 0) / 100
+  expect Attempt { rig, left_estimate: estimate, right_estimate: estimate }.verdict()
+    == :well_judged
+  expect Attempt { rig, left_estimate: low, right_estimate: low }.verdict() == :close_but_low
 }
