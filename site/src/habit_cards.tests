@@ -3,7 +3,7 @@ import ./rules/attempt { Attempt }
 import ./rules/decision { Decision }
 import ./rules/drill { Drill }
 import ./rules/load { Load, Part }
-import ./rules/rigging { Rig, Side }
+import ./rules/rigging { HookPosition, Rig, Side, least_rise, most_rise }
 import ./rules/samples {
   attempt_by, even_attempt, gearbox_load, heavy_attempt, lopsided_load, opening_attempt,
 }
@@ -154,4 +154,19 @@ test "a trainee who follows the card on shallow slings is well judged" {
   expect Attempt { rig, left_estimate: estimate, right_estimate: estimate }.verdict()
     == :well_judged
   expect Attempt { rig, left_estimate: low, right_estimate: low }.verdict() == :close_but_low
+}
+
+// A tag is rounded, so a sling that's tagged 30° may be as shallow as 29.5°.
+test "over any load's balance point, the card is never low for a tagged angle, nor too high" (
+  load: Load,
+) {
+  hook_x = HookPosition.of(load.balance_point().x.round().to_int_clamped()) else return
+  for rise in least_rise..=most_rise {
+    rig = Rig { load, hook_x, rise }
+    for side in Side.all {
+      percent = advised_percent(rig.sling_angle(side)) else continue
+      allowed = F64(percent) / 100.0
+      expect rig.slant_factor(side) <= allowed <= rig.slant_factor(side) * 1.15
+    }
+  }
 }
