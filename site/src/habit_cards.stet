@@ -20,7 +20,7 @@ table strength(lean: Percent?) -> Strength {
 table remedy(habit: Habit) -> Str {
   :visual_middle  => "Size isn’t weight. Add up weight × distance from the middle for each side, and move the hook toward the larger."
   :small_parts    => "Read every label. A small block at the end of a skid has a long lever."
-  :shallow_slings => "At 60° from the horizontal a sling pulls 1.15 times its share, at 45° it’s 1.4, and at 30° it’s double."
+  :shallow_slings => "At 30° from the horizontal a sling pulls about double its share. To round up, allow 2.1 times at 30°, 1.5 at 45° and 1.2 at 60°."
 }
 
 pub view HabitCards() {

@@ -115,27 +115,25 @@ test "on any load, the advice leads toward the balance point" (load: Load) {
   expect (advised < 0, advised > 0) == (balance < 0.0, balance > 0.0)
 }
 
-test "the advice on shallow slings gives the pulls that the page scores" {
-  expect remedy(:shallow_slings)
-    == "At 60° from the horizontal a sling pulls 1.15 times its share, at 45° it’s 1.4, and at 30° it’s double."
-
-  // Each hook is over the balance point, with the left sling at one of those three angles.
-  (x, rise, factor) = each((-140, 173, 1.15), (0, 240, 1.4), (20, 150, 2.0))
-  rig = Rig { load: Load { parts: [Part { kind: :motor, x, kg: 2000 }] }, hook_x: x, rise }
-  expect (F64(rig.pull(:left)) / rig.share(:left)).is_near(factor, 0.02)
-}
-
 // What the card says to allow for a sling at 30°, 45° or 60°, in hundredths of its share. Whoever
 // changes the card's words has to change this to match.
 fn advised_percent(angle: Int) -> Int? {
   expect remedy(:shallow_slings)
-    == "At 60° from the horizontal a sling pulls 1.15 times its share, at 45° it’s 1.4, and at 30° it’s double."
+    == "At 30° from the horizontal a sling pulls about double its share. To round up, allow 2.1 times at 30°, 1.5 at 45° and 1.2 at 60°."
   match angle {
-    30 => 200
-    45 => 140
-    60 => 115
+    30 => 210
+    45 => 150
+    60 => 120
     else => none
   }
+}
+
+test "the advice on shallow slings gives the pulls that the page scores, rounded up" {
+  // Each hook is over the balance point, with the left sling at one of those three angles.
+  (x, rise, angle, factor) = each((-140, 173, 60, 1.15), (0, 240, 45, 1.4), (20, 150, 30, 2.0))
+  rig = Rig { load: Load { parts: [Part { kind: :motor, x, kg: 2000 }] }, hook_x: x, rise }
+  expect (F64(rig.pull(:left)) / rig.share(:left)).is_near(factor, 0.02)
+  expect F64(rig.pull(:left) * 100) <= rig.share(:left) * F64(advised_percent(angle) else 0)
 }
 
 test "a trainee who follows the card on shallow slings is well judged" {
