@@ -100,3 +100,21 @@ test "those figures aren't repeated where the picture is beside the form" {
     expect tab.is_visible(css(".figures")) == is_below
   }
 }
+
+const limits = "Give each pull in kilograms, from 100 to 99,999."
+
+test "an estimate under 100 can't be lifted in either unit, and the form says what to give" {
+  tab = open_tab("/")
+  tab.click(each("t", "kg"))
+  (left, right) = each((2, 2), (1600, 99), (0, 1200))
+  plan(tab, -72, left, right)
+  tab.press_in("Right sling", "enter")
+  expect tab.is_disabled("Take the weight") and tab.is_visible(limits)
+  expect tab.stored(:local, "logbook") is none
+
+  plan(tab, -72, 100, 100)
+  expect not tab.is_visible(limits)
+  tab.click("Take the weight")
+  expect tab.texts(css(".review .lift, .review .priority"))
+    == ["Lift 1 Pull underestimated", "7,605"]
+}
