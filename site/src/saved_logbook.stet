@@ -21,7 +21,11 @@ fn read_logbook(text: Str) -> Logbook? {
   json.decode_strict<Logbook>(text) catch _ { return none }
 }
 
-pub fn add(decision: Decision) { @slot.change(it => it.decisions.push(decision)) }
+pub fn add(decision: Decision) {
+  proved require decision.is_in_kilograms()
+
+  @slot.change(it => it.decisions.push(decision))
+}
 
 pub fn erase() {
   // Storage keeps spare copies under keys such as "logbook.unread". And a browser that refuses to

@@ -117,6 +117,8 @@ pub fn try_out(rig: Rig?) {
 
 // A decision is logged before it's judged, so a reload can't take back a bad one.
 fn log(made: Decision) {
+  proved require made.is_in_kilograms()
+
   saved_logbook.add(made)
   @decision = made
   @logged_as = @logbook.decisions.size

@@ -15,6 +15,14 @@ pub fn Decision.drill(self) -> Drill {
   }
 }
 
+// The harm would be scoring a pull that was meant in tonnes as a few kilograms. Every new decision
+// has to meet this, though an older logbook may hold some that don't.
+pub spec fn Decision.is_in_kilograms(self) -> Bool {
+  if self is :lift(attempt) {
+    attempt.left_estimate >= 100 and attempt.right_estimate >= 100
+  }
+}
+
 pub fn Decision.verdict(self) -> Verdict {
   // A stop is well judged just when no pair in the locker works.
   claim if self is :stop(job) {

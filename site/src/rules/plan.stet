@@ -49,8 +49,11 @@ pub fn Plan.attempt(self) -> Attempt? {
     @hook_x is not none
   }
 
-  claim (result is not none)
-    == (is_rigged and @left_estimate is not none and @right_estimate is not none)
+  spec is_estimated = (@left_estimate else 0) >= 100 and (@right_estimate else 0) >= 100
+  claim (result is not none) == (is_rigged and is_estimated)
+  claim if result is some(made) {
+    made.left_estimate == @left_estimate and made.right_estimate == @right_estimate
+  }
 
   // It's a try at the drill that was set, so a job can't be lifted as an ordinary load.
   claim if result is some(made) { is_try_at(:lift(made), drill) }
