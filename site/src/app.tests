@@ -137,7 +137,7 @@ test "every screen fits a phone" {
   tab = open_tab("/")
   tab.resize(340, 700)
   expect not tab.overflows_horizontally(css("html"))
-  lift(tab, 0, 99_999, 1)
+  lift(tab, 0, 99_999, 100)
   wait(3s)
   for topic in ["Working", "What if", "Result"] {
     tab.click(topic)

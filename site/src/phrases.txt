@@ -101,7 +101,8 @@ Enter a pull for both slings.
 Your call: both slings carry the same.
 Your call: the {} sling carries more.
 {} sling slider
-Use digits only, from 1 to {}.
+Use digits only, from {} to {}.
+Give each pull in kilograms, from 100 to 99,999.
 Not placed yet
 Hook position
 ArrowRight
@@ -197,7 +198,7 @@ Right
 a sling's pull is always finite
 
 # rules/scoring.stet
-Enter a pull from 1 to 99,999 kg.
+Give each pull in kilograms, from 100 to 99,999.
 
 # rules/syllabus.stet
 some habit always has a ticket

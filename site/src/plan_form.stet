@@ -5,11 +5,13 @@ import ./rules/attempt { heavier_side }
 import ./rules/job { Job, locker }
 import ./rules/motion
 import ./rules/rigging { Side, hook_reach, least_angle, level_degrees }
-import ./rules/scoring { Estimate, largest_estimate }
+import ./rules/scoring { Estimate, largest_estimate, least_estimate }
 import ./saved_unit
 import ./session
 import ./slider { Slider }
 import ./wording
+
+const estimate_limits = "Give each pull in kilograms, from 100 to 99,999."
 
 // Asks first, if the trainee has begun an answer.
 pub fn may_discard_plan() -> Bool {
@@ -59,6 +61,7 @@ pub view PlanForm() {
     </section>
     <section>
       <p class="prediction" role="status">{prediction(@left, @right)}</p>
+      <p class="prediction refusal">{estimate_limits}</p>
       if session.is_too_soon {
         <button type="button" class="primary large" on.click={ask_for_next_load()}>
           "Next load"
@@ -82,6 +85,8 @@ fn prediction(left: Estimate?, right: Estimate?) -> Text {
 
     return "This load was just lifted. Make another lift before you try it again."
   }
+
+  if session.plan.has_small_estimate() { return estimate_limits }
 
   if not session.is_hook_placed {
     return if session.job is none {
@@ -164,7 +169,9 @@ view EstimateField(side: Side) {
       at={Int(@estimate else 0)}
       on.slide={set(Estimate.of(value))}
     />
-    <small id="hint-{side.name}">"Use digits only, from 1 to {largest_estimate}."</small>
+    <small id="hint-{side.name}">
+      "Use digits only, from {least_estimate} to {largest_estimate}."
+    </small>
   </div>
 }
 

@@ -33,7 +33,7 @@ test "an estimate can be typed as the labels are written, or set by its slider" 
   expect tab.texts(css(".tag .pull")) == ["1,500?", "1,250?"]
 }
 
-const hint = "Use digits only, from 1 to 99999."
+const hint = "Use digits only, from 100 to 99999."
 
 test "a Norwegian browser can't take 1,500 as a pull, and the form says what to type" {
   tab = open_blank_tab()
@@ -117,4 +117,23 @@ test "an estimate under 100 can't be lifted in either unit, and the form says wh
   tab.click("Take the weight")
   expect tab.texts(css(".review .lift, .review .priority"))
     == ["Lift 1 Pull underestimated", "7,605"]
+}
+
+test "a slider can't get round that, and the form says so before the hook is placed" {
+  tab = open_tab("/")
+  tab.type(each("Left sling slider", "Right sling slider"), "90")
+  expect tab.texts(css(".prediction")) == [limits]
+  tab.type("Hook position", "-72")
+  for field in ["Left sling", "Right sling"] {
+    if tab.value(field) == "" { tab.type(field, "1200") }
+  }
+
+  expect tab.is_disabled("Take the weight") and tab.texts(css(".prediction")) == [limits]
+}
+
+test "an estimate that's typed in tonnes gets the hint, and is asked for in kilograms" {
+  tab = open_tab("/")
+  plan(tab, -72, 1600, 1200)
+  tab.type("Left sling", "1.7")
+  expect tab.is_visible(hint) and tab.texts(css(".prediction")) == [limits]
 }

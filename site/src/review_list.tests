@@ -103,7 +103,7 @@ test "the newest lift can't be tried again until another has been made, and its 
   tab.reload()
   expect is_only_row_held_back(tab)
 
-  lift(tab, 0, 1, 1)
+  lift(tab, 0, 100, 100)
   expect tab.has_text(css(".review tr", showing: "Lift 2"), not_yet)
   expect not tab.has_text(css(".review tr", showing: "Lift 1"), not_yet)
   tab.click("Try again: lift 1")
@@ -191,11 +191,12 @@ test "a new lift keeps all of a long logbook, and the page lists every miss in i
   tab = open_tab_after(attempts)
   tab.set_frame_rate(2)
   tab.click("Try again: lift 120")
-  lift(tab, -60, 1, 2)
+  lift(tab, -60, 100, 99_999)
   wait(3s)
   saved = json.decode<Logbook>(tab.stored(:local, "logbook") else "")
-  expect saved
-    == logbook_of(attempts + [Attempt { ..attempts[119], left_estimate: 1, right_estimate: 2 }])
+  expect saved == logbook_of(
+    attempts + [Attempt { ..attempts[119], left_estimate: 100, right_estimate: 99_999 }]
+  )
 
   var listed = tab.texts(css(".review .lift strong"))
   for _ in 0..4 {
@@ -210,9 +211,9 @@ test "a new lift is added to a logbook of thousands, and changes nothing else in
   attempts = List.filled(2000, lopsided_attempt(0, 1000, 900)) + [opening_attempt(1587, 1148)]
   tab = open_tab_after(attempts)
   tab.click("Try again: lift 2000")
-  lift(tab, -60, 1, 2)
+  lift(tab, -60, 100, 200)
   saved = json.decode<Logbook>(tab.stored(:local, "logbook") else "")
-  expect saved == logbook_of(attempts + [lopsided_attempt(-60, 1, 2)])
+  expect saved == logbook_of(attempts + [lopsided_attempt(-60, 100, 200)])
 }
 
 test "the page sets the highest on the list as the fifth lift" {

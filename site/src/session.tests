@@ -165,7 +165,7 @@ test "by no way of trying a load again can its answer be copied from the lift ju
   if has_pressed { tab.click("Try again: lift 1") }
 
   other.click("Try again: lift 1")
-  steps.lift(other, -45, 1, 1)
+  steps.lift(other, -45, 100, 100)
   wait(3s)
   press_if_offered(tab, "Discard")
 
@@ -187,7 +187,7 @@ test "a second try that another tab has just made says so, and offers the next l
   (tab, other) = (open_tab_well_after([heavy_attempt(1, 1)]), open_tab("/"))
   for it in [tab, other] { it.click("Try again: lift 1") }
   plan(tab, -45, 3800, 3500)
-  steps.lift(other, -45, 1, 1)
+  steps.lift(other, -45, 100, 100)
   expect tab.is_visible("This load was just lifted. Make another lift before you try it again.")
   tab.click("Next load")
   tab.click("Cancel")
@@ -297,4 +297,22 @@ test "a logbook and a plan from before there were jobs open as they did, and tak
   tab.click("Take the weight")
   tab.reload()
   expect tab.texts(css(".totals dd")) == ["3 of 3", "2 of 3"]
+}
+
+test "a saved lift with estimates under 100 opens and scores as it did" {
+  attempts = [samples.opening_attempt(2, 2)]
+  tab = open_blank_tab()
+  tab.store(:local, "logbook", each(json.encode(logbook_of(attempts)), steps.old_logbook(attempts)))
+  tab.visit("/")
+  expect title(tab) == "Lift 2" and tab.count(css(".alert")) == 0
+  expect tab.texts(css(".review .lift, .review .priority"))
+    == ["Lift 1 Pull underestimated", "8,193"]
+}
+
+test "a plan with an estimate under 100 outlasts a reload, and still can't be lifted" {
+  tab = open_tab("/")
+  plan(tab, -72, 2, 1200)
+  tab.reload()
+  expect tab.value("Left sling") == "2" and tab.is_visible("0.72 m left of the middle")
+  expect tab.is_disabled("Take the weight")
 }

@@ -95,7 +95,8 @@ test "with t chosen, an estimate is still in kilograms" {
   plan(tab, -76, 1700, 1200)
   expect text_of(tab, ".estimate .input span") == "kg | kg"
   tab.type("Left sling", "1.7")
-  expect tab.is_disabled("Take the weight") and tab.is_visible("Use digits only, from 1 to 99999.")
+  expect tab.is_disabled("Take the weight")
+    and tab.is_visible("Use digits only, from 100 to 99999.")
 
   lift(tab, -76, 1700, 1200)
   wait(3s)

@@ -75,7 +75,7 @@ test "every kind of part is drawn where it stands, on the deck and in the review
 // Lifts a load, and weighs it from its picture alone.
 fn expect_true_picture(rig: Rig) {
   tab = open_load(rig)
-  lift(tab, rig.hook_x, 1, 1)
+  lift(tab, rig.hook_x, 100, 100)
   wait(3s)
 
   weights = tab.texts(css("#skid .weight")).map(kilograms_in)
@@ -158,7 +158,7 @@ fn expect_clear_labels(tab: BrowserTab) {
 fn expect_clear_labels_on_deck_and_aloft(drill: Drill) {
   tab = open_drill(drill)
   expect_clear_labels(tab)
-  lift(tab, drill.load.balance_point().x.round().to_int_clamped(), 1, 1)
+  lift(tab, drill.load.balance_point().x.round().to_int_clamped(), 100, 100)
   wait(3s)
   expect_clear_labels(tab)
 }
@@ -205,6 +205,6 @@ test "a name only moves once the mark is shown, so it doesn't give the balance p
   name = css(".part:has(.ballast) .name")
   tab = open_drill(drill_around(:ballast, -10))
   expect tab.attribute(name, "y") == "-40"
-  lift(tab, 0, 1, 1)
+  lift(tab, 0, 100, 100)
   expect tab.attribute(name, "y") != "-40"
 }

@@ -4,7 +4,7 @@ import ./attempt { Attempt, OnJob }
 import ./job { Pair, SlingLength }
 import ./logbook { is_try_at }
 import ./rigging { HookPosition, Rig, Side }
-import ./scoring { Estimate }
+import ./scoring { Estimate, least_estimate }
 import ./syllabus { Lesson }
 
 // The trainee places the hook on an ordinary load, and chooses the slings on a job.
@@ -40,6 +40,10 @@ pub fn Plan.is_too_high(self) -> Bool {
   @rig() is some(rig) and rig.rise > @lesson.drill.highest_rise()
 }
 
+pub fn Plan.has_small_estimate(self) -> Bool {
+  Side.all.any(side => @estimate(side) is some(kg) and kg < least_estimate)
+}
+
 // The lift that this plan would make, if it's whole and can be lifted.
 pub fn Plan.attempt(self) -> Attempt? {
   spec drill = @lesson.drill
@@ -65,7 +69,7 @@ pub fn Plan.attempt(self) -> Attempt? {
 
   claim never panics
 
-  if @is_too_high() { return none }
+  if @is_too_high() or @has_small_estimate() { return none }
   on_job = if @lesson.drill.job() is some(job) {
     OnJob { headroom: job.headroom, pair: try @pair() }
   } else {

@@ -1,12 +1,16 @@
 // How one estimate of a sling's pull is judged. Guessing low is the dangerous mistake, since it
 // leads to a sling that's too weak, so every rule here is harder on it than on guessing high.
 
+// A smaller estimate was likely meant in tonnes, so it can't be lifted.
+pub const least_estimate = 100
 pub const largest_estimate = 99_999
 pub const underestimate_factor = 3
 pub const percent_allowed_over = 15
 const percent_slightly_under = 5
 
-pub type Estimate = Int where 1 <= it <= largest_estimate, "Enter a pull from 1 to 99,999 kg."
+// This goes below `least_estimate`, since a half-typed answer does, and so may an older saved lift.
+pub type Estimate = Int
+  where 1 <= it <= largest_estimate, "Give each pull in kilograms, from 100 to 99,999."
 
 // Only `close` is good enough, and it starts at the true pull.
 pub type Accuracy = under | slightly_under | close | over

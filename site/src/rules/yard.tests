@@ -1,7 +1,7 @@
 import ./habits { signs }
 import ./rigging { HookPosition, Rig, Side, hook_reach }
 import ./samples { attempt_by }
-import ./scoring { Estimate }
+import ./scoring { largest_estimate, least_estimate }
 
 fn built(habit: Habit, lean: Percent, seed: Int) -> Drill {
   var rng = random.new(seed)
@@ -66,7 +66,7 @@ test "wherever the hook is put, a built load's true pulls can be entered" (
 ) {
   drill = built(habit, lean, seed)
   rig = Rig { load: drill.load, hook_x, rise: drill.rise }
-  for side in Side.all { expect Estimate.of(rig.pull(side)) is not none }
+  for side in Side.all { expect least_estimate <= rig.pull(side) <= largest_estimate }
 }
 
 fn built_job(habit: Habit, lean: Percent, seed: Int) -> Job {
