@@ -1,13 +1,16 @@
+import json
 import test_tabs { css, open_tab, wait }
 import ./rules/attempt { Attempt }
 import ./rules/decision { Decision }
-import ./rules/drill { Drill }
+import ./rules/drill { Drill, opening_drill }
 import ./rules/load { Load, Part }
+import ./rules/logbook { Logbook }
 import ./rules/rigging { HookPosition, Rig, Side, least_rise, most_rise }
 import ./rules/samples {
   attempt_by, even_attempt, gearbox_load, heavy_attempt, lopsided_load, opening_attempt,
+  opening_job,
 }
-import ./steps { lift, open_drill, open_tab_after, open_tab_with }
+import ./steps { lift, lift_job, open_drill, open_job, open_tab_after, open_tab_with }
 
 with test_tabs
 
@@ -80,6 +83,49 @@ test "three shallow loads that are 10% low each get the tip, and show the habit 
 
   for rise in 151..=160 { made.push(:lift(attempt_by(none, load, rise))) }
   expect open_tab_with(made).texts(css(".habit .badge"))[2] == "No sign of it"
+}
+
+test "a lift that's over 5% low on both slings only gets the tip if its hook is under 2 m up" {
+  (rise, right, pulls, priority, tips) = each(
+    (199, 1220, "1,701 kg | 1,302 kg", "609", 1),
+    (200, 1220, "1,698 kg | 1,297 kg", "585", 0),
+    (199, 1320, "1,701 kg | 1,302 kg", "381", 0),
+  )
+  tab = open_drill(Drill { load: opening_drill().load, rise })
+  lift(tab, -72, 1580, right)
+  wait(3s)
+  expect tab.texts(css(".tag .pull, .verdict h3, .review .priority")).join(" | ")
+    == "{pulls} | Pull underestimated | {priority}"
+  expect tab.texts(css(".tag .angle")) == ["Left · 50°", "Right · 33°"]
+  expect tab.count(css(".tip")) == tips and tab.count(css(".re-rig")) == 0
+  expect tab.count(css(".tip", showing: "Slanted slings")) == tips
+}
+
+test "one good lift among the low ones puts off the sign, but doesn't wipe it out" {
+  var made = List<Decision>()
+  for rise in 195..=199 {
+    tab = open_drill(Drill { load: opening_drill().load, rise }, after: made)
+    if rise == 197 { lift(tab, -72, 1750, 1350) } else { lift(tab, -72, 1580, 1220) }
+    wait(3s)
+    expect tab.texts(css(".verdict h3"))
+      == [if rise == 197 { "Well judged" } else { "Pull underestimated" }]
+    expect tab.texts(css(".habit .badge"))[2]
+      == if rise == 199 { "Some sign" } else { "No sign of it" }
+    made = json.decode<Logbook>(tab.stored(:local, "logbook") else "").decisions
+    tab.close()
+  }
+}
+
+test "a job's lift gets the tip on slanted slings, but tests no habit" {
+  tab = open_job(opening_job(210))
+  lift_job(tab, ("2.60", "3.50"), 1650, 1250)
+  expect tab.texts(css(".tag .pull, .verdict h3, .review .priority"))
+    == ["1,792 kg", "1,369 kg", "Pull underestimated", "783"]
+  expect tab.texts(css(".re-rig, .tip")) == [
+    "A crew would re-rig the right sling. At 29° from the horizontal, it’s under 30°.",
+    "Slanted slings also pull against each other. These pulled 3,161 kg between them to hold up 2,000 kg.",
+  ]
+  expect tab.texts(css(".habit .badge")) == List.filled(3, "Not tested yet")
 }
 
 test "a lean is put into words by its size" {

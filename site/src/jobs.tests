@@ -35,6 +35,15 @@ test "the form gives the limits, and the picture gives the headroom" {
   expect tab.name_of(css("#picture")).ends_with("of the middle. The headroom is 2.10 m.")
 }
 
+test "until both slings are chosen, the hook waits at the headroom, with both slings slack" {
+  headroom = each(170, 260)
+  tab = open_job(opening_job(headroom))
+  if each(false, true) { tab.click("Right sling of 3.20 m") }
+  expect tab.attribute(css(".hook"), "transform") == "translate(160.0 -{190 + headroom}.0)"
+  expect tab.count(css(".slack")) == 2 and tab.count(css(".tag, .hint")) == 0
+  expect text_of(tab, ".prediction") == "Start by choosing both slings."
+}
+
 test "the one pair that works is well judged, and the debrief names it" {
   tab = open_job(opening_job(210))
   choose_slings(tab, "2.60", "3.80")

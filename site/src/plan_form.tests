@@ -1,5 +1,6 @@
 import test_tabs { css, open_blank_tab, open_tab }
-import ./steps { plan }
+import ./rules/samples { opening_job }
+import ./steps { choose_slings, open_job, plan }
 
 with test_tabs
 
@@ -136,4 +137,47 @@ test "an estimate that's typed in tonnes gets the hint, and is asked for in kilo
   plan(tab, -72, 1600, 1200)
   tab.type("Left sling", "1.7")
   expect tab.is_visible(hint) and tab.texts(css(".prediction")) == [limits]
+}
+
+test "on a job, a refused estimate is named before a pair that's too high, and doesn't bar a stop" {
+  tab = open_job(opening_job(210))
+  choose_slings(tab, "3.80", "3.80")
+  for (left, right, message, hints) in [
+    ("1700", "1300", "This pair can’t be lifted: the hook is above the headroom.", 0),
+    ("1700", "lots", limits, 1),
+    ("50", "1300", limits, 0),
+  ] {
+    tab.type("Left sling", left)
+    tab.type("Right sling", right)
+    expect tab.texts(css(".prediction")) == [message] and tab.is_disabled("Take the weight")
+    expect tab.texts(css(".estimate.left small")) == []
+    expect tab.texts(css(".estimate.right small")) == List<Text>.filled(hints, hint)
+  }
+
+  tab.click("Stop the job")
+  expect tab.texts(css(".verdict h3, .review .priority")) == ["Could be rigged", "0"]
+}
+
+test "a slider's left end clears its estimate, and a slider replaces text that was refused" {
+  tab = open_tab("/")
+  plan(tab, -72, 1600, 1200)
+  tab.type("Left sling slider", "0")
+  expect tab.value("Left sling") == "" and not tab.is_visible(hint)
+  expect tab.texts(css(".tag.left .pull, .prediction")) == ["? kg", "Enter a pull for both slings."]
+
+  tab.type("Left sling", "1600")
+  tab.type("Right sling", "1.7")
+  tab.type("Right sling slider", "1200")
+  expect tab.value("Right sling") == "1200" and not tab.is_visible(hint)
+  expect tab.texts(css(".prediction")) == ["Your call: the left sling carries more."]
+  expect tab.is_enabled("Take the weight")
+}
+
+// Stet itself empties the field, and the page hears no event from it.
+test "when choosing a sling takes refused text out of its field, the form stops refusing it" {
+  tab = open_job(opening_job(210))
+  tab.type("Right sling", "lots")
+  tab.click("Left sling of 2.60 m")
+  expect tab.value("Right sling") == "" and not tab.is_visible(hint)
+  expect tab.texts(css(".prediction")) == ["Start by choosing both slings."]
 }

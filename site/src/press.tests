@@ -1,6 +1,7 @@
 import test_tabs { BrowserTab, css, open_blank_tab, wait }
 import ./rules/geometry { Point }
-import ./steps { choose_slings, lift, plan }
+import ./rules/samples { opening_job }
+import ./steps { choose_slings, lift, open_job, plan }
 
 with test_tabs
 
@@ -267,6 +268,27 @@ test "a drag that starts straight after a tap still moves a slider" {
   tab.finger_move(slider, box.width / 2.0, box.height / 2.0)
   tab.finger_up()
   expect tab.value("Right sling") == "2000"
+}
+
+test "after a double click on a sling, the keys still choose one" {
+  tab = open_job(opening_job(210))
+  chosen = css(`.locker [aria-pressed="true"]`)
+  tab.double_click("Left sling of 2.60 m")
+  expect tab.texts(chosen) == ["2.60 m"]
+  for (key, length) in [("space", "2.90 m"), ("enter", "3.20 m")] {
+    tab.press("tab")
+    tab.press(key)
+    expect tab.texts(chosen) == [length]
+  }
+
+  expect tab.is_visible("Take the weight") and tab.count(css(".totals")) == 0
+}
+
+test "after a double click on a slider, the keys still move it" {
+  tab = open_window(1280, 720)
+  tab.double_click("Hook position")
+  tab.press_in("Hook position", "home")
+  expect answer(tab) == ["1.60 m left of the middle", "", ""]
 }
 
 test "on a narrow screen, the Tab key brings the figures into sight with an estimate" {

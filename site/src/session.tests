@@ -316,3 +316,55 @@ test "a plan with an estimate under 100 outlasts a reload, and still can't be li
   expect tab.value("Left sling") == "2" and tab.is_visible("0.72 m left of the middle")
   expect tab.is_disabled("Take the weight")
 }
+
+const opening_load_text =
+  `{"parts":[{"kind":"frame","x":0,"kg":500},{"kind":"motor","x":-160,"kg":1100},`
+    + `{"kind":"pipes","x":-20,"kg":150},{"kind":"empty_tank","x":140,"kg":250}]}`
+
+// The text of a logbook or a plan, with the opening load in place of each LOAD.
+fn with_load(text: Str) -> Text { text.replace("LOAD", opening_load_text) }
+
+test "a logbook and a plan with jobs open as they did, and are saved in the same form" {
+  on_job = `{"lift":{"rig":{"load":LOAD,"hook_x":-57,"rise":185},"left_estimate":1700,`
+    + `"right_estimate":1400,"on_job":{"headroom":220,"pair":{"left":260,"right":350}}}}`
+  stop = `{"stop":{"load":LOAD,"headroom":220}}`
+  ordinary = `{"lift":{"rig":{"load":LOAD,"hook_x":-72,"rise":220},"left_estimate":1600,`
+    + `"right_estimate":1250}}`
+  opened = `{"stet_version":2,"decisions":[` + "{on_job},{stop},{ordinary}"
+  begun = `{"lesson":{"drill":{"load":LOAD,"rise":220,"is_job":true},"purpose":{"second_look":2}},`
+    + `"left_sling":260,"right_sling":380,"left_estimate":1700`
+  tab = open_blank_tab()
+  tab.store(:local, "logbook", with_load(opened + "]}"))
+  tab.store(:session, "plan", with_load(begun + "}"))
+  tab.visit("/")
+  expect tab.count(css(".alert")) == 0 and tab.value("Left sling") == "1700"
+  expect tab.texts(css(`.headroom text, #lift-title, .purpose, .locker [aria-pressed="true"]`))
+    == ["Headroom", "2.20 m", "Lift 4", "Second look at lift 2", "2.60 m", "3.80 m"]
+  rows = css(".review .lift strong, .review .lift small, .review .priority")
+  expect tab.texts(rows) == ["Lift 2", "Could be rigged", "307", "Lift 3", "Close, but low", "143"]
+
+  tab.type("Right sling", "1300")
+  expect tab.stored(:session, "plan") == with_load(begun + `,"right_estimate":1300}`)
+  tab.click("Take the weight")
+  wait(3s)
+  expect tab.texts(css(".verdict h3")) == ["Well judged"]
+  expect tab.texts(rows) == ["Lift 3", "Close, but low", "143"]
+
+  made = `{"lift":{"rig":{"load":LOAD,"hook_x":-80,"rise":205},"left_estimate":1700,`
+    + `"right_estimate":1300,"on_job":{"headroom":220,"pair":{"left":260,"right":380}}}}`
+  expect tab.stored(:local, "logbook") == with_load("{opened},{made}]" + "}")
+}
+
+test "a saved plan can have any rise on an ordinary load, but only a headroom on a job" {
+  (is_job, is_read) = each((false, true), (true, false))
+  lesson = `{"lesson":{"drill":{"load":LOAD,"rise":225,"is_job":`
+    + "{is_job}"
+    + `},"purpose":{"testing":"small_parts"}}`
+  tab = open_blank_tab()
+  tab.store(:session, "plan", with_load(lesson + `,"left_estimate":1700}`))
+  tab.visit("/")
+  expect (tab.value("Left sling") == "1700") == is_read
+
+  tab.type("Left sling", "1600")
+  expect (tab.stored(:session, "plan") == with_load(lesson + `,"left_estimate":1600}`)) == is_read
+}
