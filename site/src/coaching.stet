@@ -4,7 +4,7 @@ import ./rules/habits { Habit }
 import ./wording { kilograms, meters, place }
 
 pub fn tip(attempt: Attempt, habit: Habit) -> Text {
-  load = attempt.rig.load
+  load = attempt.rig().load
   balance = load.balance_point().x
   match habit {
     :visual_middle => {
@@ -20,7 +20,7 @@ pub fn tip(attempt: Attempt, habit: Habit) -> Text {
         + "moves the balance point by {meters(balance - load.balance_of_bulky_parts())}."
     }
     :shallow_slings => {
-      together = attempt.rig.total_pull()
+      together = attempt.rig().total_pull()
       "Slanted slings also pull against each other. These pulled {kilograms(together)} between them "
         + "to hold up {kilograms(load.total())}."
     }

@@ -23,7 +23,7 @@ pub view Debrief(decision: Decision) {
       <h3 tabindex="-1" autofocus>{@verdict.label}</h3>
       <p>{@verdict.advice}</p>
     </header>
-    if decision.drill().job() is some(job) { <WorkingPairs job={job}/> }
+    if decision.drill() is :job(job) { <WorkingPairs job={job}/> }
     match decision {
       :lift(attempt) => <Topics attempt={attempt}/>
       :stop(job) => <p class="stopped">
@@ -57,7 +57,7 @@ view Topics(attempt: Attempt) {
   <tabs.Panel id="debrief">
     match @topic {
       :outcome => <Outcome attempt={attempt}/>
-      :working => <Working rig={attempt.rig}/>
+      :working => <Working rig={attempt.rig()}/>
       :what_if => <WhatIf/>
     }
   </tabs.Panel>

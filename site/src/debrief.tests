@@ -1,6 +1,8 @@
 import test_tabs { css, open_tab, wait }
 import ./rules/rigging { Rig }
-import ./rules/samples { attempt_by, even_attempt, gearbox_load, heavy_attempt }
+import ./rules/samples {
+  attempt_by, even_attempt, even_load, gearbox_load, heavy_attempt, ordinary_attempt,
+}
 import ./steps { lift, open_still_tab, open_tab_well_after, plan }
 
 with test_tabs
@@ -125,8 +127,7 @@ test "an ordinary load keeps its verdict on a shallow sling, but Result says to 
 
 test "Result names each sling that's under 30°, and no other" {
   (rise, remarks) = each((135, 2), (136, 0))
-  even = even_attempt(1, 1)
-  tab = open_tab_well_after([Attempt { ..even, rig: Rig { ..even.rig, rise } }])
+  tab = open_tab_well_after([ordinary_attempt(Rig { load: even_load(), hook_x: 0, rise }, 1, 1)])
   tab.click("Try again: lift 1")
   lift(tab, 0, 1300, 1300)
   wait(3s)

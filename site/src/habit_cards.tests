@@ -1,14 +1,12 @@
 import json
 import test_tabs { css, open_tab, wait }
-import ./rules/attempt { Attempt }
 import ./rules/decision { Decision }
-import ./rules/drill { Drill, opening_drill }
 import ./rules/load { Load, Part }
 import ./rules/logbook { Logbook }
 import ./rules/rigging { HookPosition, Rig, Side, least_rise, most_rise }
 import ./rules/samples {
-  attempt_by, even_attempt, gearbox_load, heavy_attempt, lopsided_load, opening_attempt,
-  opening_job,
+  attempt_by, even_load, gearbox_load, heavy_load, lopsided_load, opening_attempt, opening_job,
+  opening_load, ordinary_attempt, ordinary_drill,
 }
 import ./steps { lift, lift_job, open_drill, open_job, open_tab_after, open_tab_with }
 
@@ -50,7 +48,7 @@ test "whichever habits have been tested, a card gives a real chance or says what
   lifts = [
     attempt_by(:visual_middle, lopsided_load(), 260),
     attempt_by(:small_parts, gearbox_load(), 260),
-    attempt_by(:shallow_slings, even_attempt(1, 1).rig.load, 110),
+    attempt_by(:shallow_slings, even_load(), 110),
   ]
   tab = open_tab_after(lifts.filter(_ => each(false, true)))
   is_untested = tab.texts(css(".habit .badge")).map(badge => badge == "Not tested yet")
@@ -64,17 +62,16 @@ test "whichever habits have been tested, a card gives a real chance or says what
 }
 
 test "three shallow loads that are 10% low each get the tip, and show the habit until it's broken" {
-  load = heavy_attempt(1, 1).rig.load
+  load = heavy_load()
   var made: List<Decision> = [:lift(opening_attempt(1600, 1200))]
   for (rise, left, right) in [(130, 3400, 3100), (140, 3200, 2900), (150, 3100, 2700)] {
-    tab = open_drill(Drill { load, rise }, after: made)
+    tab = open_drill(ordinary_drill(load, rise), after: made)
     lift(tab, -45, left, right)
     wait(3s)
     expect tab.has_text(css(".debrief"), "Slanted slings also pull against each other.")
     tab.close()
 
-    attempt = heavy_attempt(left, right)
-    made.push(:lift(Attempt { ..attempt, rig: Rig { ..attempt.rig, rise } }))
+    made.push(:lift(ordinary_attempt(Rig { load, hook_x: -45, rise }, left, right)))
   }
 
   shown = open_tab_with(made)
@@ -91,7 +88,7 @@ test "a lift that's over 5% low on both slings only gets the tip if its hook is 
     (200, 1220, "1,698 kg | 1,297 kg", "585", 0),
     (199, 1320, "1,701 kg | 1,302 kg", "381", 0),
   )
-  tab = open_drill(Drill { load: opening_drill().load, rise })
+  tab = open_drill(ordinary_drill(opening_load(), rise))
   lift(tab, -72, 1580, right)
   wait(3s)
   expect tab.texts(css(".tag .pull, .verdict h3, .review .priority")).join(" | ")
@@ -104,7 +101,7 @@ test "a lift that's over 5% low on both slings only gets the tip if its hook is 
 test "one good lift among the low ones puts off the sign, but doesn't wipe it out" {
   var made = List<Decision>()
   for rise in 195..=199 {
-    tab = open_drill(Drill { load: opening_drill().load, rise }, after: made)
+    tab = open_drill(ordinary_drill(opening_load(), rise), after: made)
     if rise == 197 { lift(tab, -72, 1750, 1350) } else { lift(tab, -72, 1580, 1220) }
     wait(3s)
     expect tab.texts(css(".verdict h3"))
@@ -195,9 +192,8 @@ test "a trainee who follows the card on shallow slings is well judged" {
   }
 
   estimate = 1050 * (advised_percent(angle) else 0) / 100
-  expect Attempt { rig, left_estimate: estimate, right_estimate: estimate }.verdict()
-    == :well_judged
-  expect Attempt { rig, left_estimate: low, right_estimate: low }.verdict() == :close_but_low
+  expect ordinary_attempt(rig, estimate, estimate).verdict() == :well_judged
+  expect ordinary_attempt(rig, low, low).verdict() == :close_but_low
 }
 
 // A tag is rounded, so a sling that's tagged 30° may be as shallow as 29.5°.

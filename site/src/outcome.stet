@@ -10,13 +10,13 @@ import ./wording { kilograms }
 pub view Outcome(attempt: Attempt) {
   <div class="outcome">
     <ul class="findings">
-      <Finding is_good={is_level(attempt.rig.tilt())} text={hook_finding(attempt)}/>
+      <Finding is_good={is_level(attempt.rig().tilt())} text={hook_finding(attempt)}/>
       <Finding is_good={attempt.call() != :wrong} text={call_finding(attempt)}/>
     </ul>
     for side in Side.all {
-      if attempt.rig.is_shallow(side) {
+      if attempt.rig().is_shallow(side) {
         <p class="re-rig">
-          "A crew would re-rig the {side.name} sling. At {attempt.rig.sling_angle(side)}° from the horizontal, it’s under {least_angle}°."
+          "A crew would re-rig the {side.name} sling. At {attempt.rig().sling_angle(side)}° from the horizontal, it’s under {least_angle}°."
         </p>
       }
     }
@@ -45,11 +45,11 @@ fn hook_finding(attempt: Attempt) -> Text {
 
   (hook_side, low_side) = if miss > 0.0 { ("right", "left") } else { ("left", "right") }
   "Your hook was {wording.meters(miss)} {hook_side} of the balance point, "
-    + "so the {low_side} end hung {wording.degrees(attempt.rig.tilt())} low."
+    + "so the {low_side} end hung {wording.degrees(attempt.rig().tilt())} low."
 }
 
 fn call_finding(attempt: Attempt) -> Text {
-  side = heavier_side(attempt.rig.pull(:left), attempt.rig.pull(:right)) else Side.left
+  side = heavier_side(attempt.rig().pull(:left), attempt.rig().pull(:right)) else Side.left
   match attempt.call() {
     :correct => "The {side.name} sling carried more, as you called it."
     :wrong => "The {side.name} sling carried more, which wasn’t your call."
@@ -59,7 +59,7 @@ fn call_finding(attempt: Attempt) -> Text {
 
 // Both bars have one scale, with room for the larger pull and for any sensible estimate.
 fn bar_scale(attempt: Attempt) -> Int {
-  max(attempt.rig.pull(:left), attempt.rig.pull(:right)) * 14 / 10 + 1
+  max(attempt.rig().pull(:left), attempt.rig().pull(:right)) * 14 / 10 + 1
 }
 
 view SlingResult(side: Side, reading: Reading, scale: Int) {

@@ -197,6 +197,9 @@ Left
 Right
 a sling's pull is always finite
 
+# rules/saved_forms.stet
+rise
+
 # rules/scoring.stet
 Give each pull in kilograms, from 100 to 99,999.
 

@@ -69,17 +69,17 @@ view Cell(entry: Entry, field: Str) {
 
   match field {
     "lift" => <span class="lift">
-      <Thumbnail load={@drill.load}/>
+      <Thumbnail load={@drill.load()}/>
       <span>
         <strong>"Lift {entry.number}"</strong><small>{entry.decision.verdict().label}</small>
-        if @drill.job() is some(job) {
+        if @drill is :job(job) {
           <span class="job">"Job, {wording.meters(F64(job.headroom))} headroom"</span>
         }
       </span>
     </span>
     "left" | "right" | "tilt" => match entry.decision {
       :lift(attempt) if field == "tilt" => <span class="tilt">
-        {wording.degrees(attempt.rig.tilt())}
+        {wording.degrees(attempt.rig().tilt())}
       </span>
       :lift(attempt) => <Miss
         reading={attempt.reading(if field == "left" { :left } else { :right })}

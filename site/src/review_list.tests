@@ -1,12 +1,11 @@
 import json
 import test_tabs { BrowserTab, css, open_tab, wait }
 import ./rules/attempt { Attempt }
-import ./rules/drill
 import ./rules/logbook { Logbook }
 import ./rules/rigging { Rig }
 import ./rules/samples {
-  heavy_attempt, heavy_job, job_attempt, low_job_attempt, opening_job, logbook_of, lopsided_attempt,
-  lopsided_load, missing_by, opening_attempt,
+  heavy_attempt, heavy_job, logbook_of, lopsided_attempt, lopsided_load, low_job_attempt,
+  missing_by, opening_attempt, opening_load, ordinary_attempt,
 }
 import ./steps { lift, lift_and_go_on, open_tab_after, open_tab_well_after, open_tab_with, plan }
 
@@ -16,11 +15,8 @@ const nothing = "Nothing to review. Any load that you misjudge will wait for you
 
 test "an underestimate is listed above an equal overestimate that came before it" {
   // The opening load's pulls are 1,587 and 1,148 kg, and the sample's are 1,627 and 1,162 kg.
-  rig = Rig { load: drill.opening_drill().load, hook_x: -72, rise: 240 }
-  tab = open_tab_after([
-    Attempt { rig, left_estimate: 1987, right_estimate: 1148 },
-    lopsided_attempt(0, 1627, 762),
-  ])
+  rig = Rig { load: opening_load(), hook_x: -72, rise: 240 }
+  tab = open_tab_after([ordinary_attempt(rig, 1987, 1148), lopsided_attempt(0, 1627, 762)])
   expect tab.texts(css(".review .lift strong")) == ["Lift 2", "Lift 1"]
   expect tab.texts(css(".review .lift small")) == ["Pull underestimated", "Pull overestimated"]
   expect tab.texts(css(".review .miss")) == ["Exact", "400 kg under", "400 kg over", "Exact"]
@@ -144,11 +140,10 @@ test "on a phone, no word of a verdict is broken across lines" {
 }
 
 test "a long list is in pages, with the highest priority on the first" {
-  attempts = List.filled_by(30, i => Attempt {
-    rig: Rig { load: lopsided_load(), hook_x: -60, rise: 250 - 5 * i },
-    left_estimate: 100,
-    right_estimate: 100,
-  })
+  attempts = List.filled_by(
+    30,
+    i => ordinary_attempt(Rig { load: lopsided_load(), hook_x: -60, rise: 250 - 5 * i }, 100, 100),
+  )
 
   tab = open_tab_after(attempts)
   expect tab.texts(css(".review .lift strong")) == List.filled_by(25, i => "Lift {30 - i}")
@@ -158,11 +153,10 @@ test "a long list is in pages, with the highest priority on the first" {
 
 // Each lift has shallower slings than the one before, and so is further under.
 fn misses(count: Int) -> List<Attempt> {
-  List.filled_by(count, i => Attempt {
-    rig: Rig { load: lopsided_load(), hook_x: -60, rise: 219 - i },
-    left_estimate: 100,
-    right_estimate: 100,
-  })
+  List.filled_by(
+    count,
+    i => ordinary_attempt(Rig { load: lopsided_load(), hook_x: -60, rise: 219 - i }, 100, 100),
+  )
 }
 
 test "choosing to see every row on one page can be undone" {
@@ -217,11 +211,16 @@ test "a new lift is added to a logbook of thousands, and changes nothing else in
 }
 
 test "the page sets the highest on the list as the fifth lift" {
-  tab = open_tab_after(List.filled_by(4, i => Attempt {
-    rig: Rig { load: lopsided_load(), hook_x: -60, rise: 240 + i },
-    left_estimate: if i == 1 { 1160 } else { 1960 },
-    right_estimate: 1200,
-  }))
+  tab = open_tab_after(
+    List.filled_by(
+      4,
+      i => ordinary_attempt(
+        Rig { load: lopsided_load(), hook_x: -60, rise: 240 + i },
+        if i == 1 { 1160 } else { 1960 },
+        1200,
+      ),
+    )
+  )
 
   expect tab.texts(css("#lift-title, .purpose")) == ["Lift 5", "Second look at lift 2"]
 }

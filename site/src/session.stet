@@ -3,7 +3,7 @@ import ./rules/decision { Decision }
 import ./rules/job { SlingLength }
 import ./rules/logbook { Entry }
 import ./rules/plan { Plan }
-import ./rules/rigging { HookPosition, Rig, Side, hook_reach }
+import ./rules/rigging { HookPosition, Rig, Side }
 import ./rules/scoring { Estimate }
 import ./rules/syllabus { Lesson }
 import ./saved_logbook
@@ -29,17 +29,14 @@ pub var progress = 0.0
 // A rig that the trainee is trying out after the lift, which the picture shows in its place.
 var trial: Rig? = none
 
-// Until the trainee has moved the hook, it waits at the end of its reach, since starting it at the
-// middle would teach the very habit that the drill looks for.
-live planned = @plan.rig()
-  else Rig { load: @plan.lesson.drill.load, hook_x: hook_reach, rise: @plan.lesson.drill.rise }
+live planned = @plan.rig() else @plan.lesson.drill.parked_rig()
 
 pub live rig = @trial else @planned
 
 // This is none on an ordinary load.
-pub live job = @plan.lesson.drill.job()
+pub live job = if @plan.lesson.drill is :job(set) { some(set) } else { none }
 
-pub live is_hook_placed = @plan.rig() is not none
+pub live is_hook_placed = @plan.setup() is not none
 pub live can_move_hook = @is_planning and @job is none
 pub live is_planning = @decision is none
 pub live is_lifted = @decision is some(:lift(_))

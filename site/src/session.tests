@@ -1,6 +1,6 @@
 import json
 import test_tabs { BrowserTab, css, open_blank_tab, open_tab, wait }
-import ./rules/samples { logbook_of, even_attempt, heavy_attempt, lopsided_attempt }
+import ./rules/samples { even_attempt, heavy_attempt, logbook_of, lopsided_attempt }
 import ./steps { kilograms_in, lift_and_go_on, open_tab_well_after, plan }
 
 with test_tabs

@@ -55,7 +55,7 @@ pub fn open_tab_well_after(attempts: List<Attempt>) -> BrowserTab {
 
 // A tab that has just been set this job, after these lifts and stops.
 pub fn open_job(job: Job, after: List<Decision> = []) -> BrowserTab {
-  open_drill(Drill.of_job(job), after: after)
+  open_drill(:job(job), after: after)
 }
 
 pub fn open_drill(drill: Drill, after: List<Decision> = [], browser: Str = "tab") -> BrowserTab {

@@ -3,7 +3,7 @@ import test_tabs { BrowserTab, css, open_blank_tab, open_tab, role, wait }
 import ./rules/drill { Drill, opening_drill }
 import ./rules/job { Job }
 import ./rules/load { Load, Part }
-import ./rules/samples { lopsided_attempt }
+import ./rules/samples { lopsided_attempt, ordinary_drill }
 import ./steps { choose_slings, lift, lift_job, open_drill, open_job, open_tab_after, plan }
 
 with test_tabs
@@ -16,7 +16,7 @@ fn round_drill() -> Drill {
     Part { kind: :pipes, x: -20, kg: 200 },
     Part { kind: :empty_tank, x: 140, kg: 200 },
   ]
-  Drill { load: Load { parts }, rise: 240 }
+  ordinary_drill(Load { parts }, 240)
 }
 
 // The ticket's load D.
@@ -146,8 +146,8 @@ test "whenever t is chosen, all else goes as it does in a browser where it never
   (drill, ending) = each(
     (round_drill(), "Take the weight"),
     (opening_drill(), "Take the weight"),
-    (Drill.of_job(round_job()), "Take the weight"),
-    (Drill.of_job(round_job()), "Stop the job"),
+    (Drill.job(round_job()), "Take the weight"),
+    (Drill.job(round_job()), "Stop the job"),
   )
   (tab, plain) = (open_drill(drill), open_drill(drill, browser: "plain"))
   moment = each(0..4)
@@ -155,7 +155,7 @@ test "whenever t is chosen, all else goes as it does in a browser where it never
     if step == moment { tab.click("t") }
     for it in [tab, plain] {
       match step {
-        0 if drill.is_job => {
+        0 if drill is :job(_) => {
           choose_slings(it, "2.90", "3.50")
           for field in ["Left sling", "Right sling"] { it.type(field, "2500") }
         }

@@ -1,6 +1,6 @@
 import json
 import test_tabs { BrowserTab, TabStorageArea, css, open_blank_tab, open_tab, role, wait }
-import ./rules/samples { logbook_of, even_attempt, lopsided_attempt, opening_job }
+import ./rules/samples { even_attempt, logbook_of, lopsided_attempt, opening_job }
 import ./steps { lift, open_tab_after, open_tab_with }
 
 with test_tabs

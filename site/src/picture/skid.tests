@@ -2,13 +2,13 @@
 // view or style sheet.
 import random
 import test_tabs { BoundingBox, BrowserTab, css, wait }
-import ../rules/attempt { Attempt }
 import ../rules/drill { Drill }
 import ../rules/habits { Habit }
 import ../rules/load { Kind, Position }
 import ../rules/rigging { Rig }
 import ../rules/yard
 import ../steps { kilograms_in, lift, open_drill, open_tab_well_after }
+import ../rules/samples { ordinary_attempt, ordinary_drill }
 
 with test_tabs
 
@@ -46,7 +46,7 @@ fn places(tab: BrowserTab, drawing: Str, selector: Str) -> List<Int> {
 
 // The page sets any load that's been misjudged, as a second look.
 fn open_load(rig: Rig) -> BrowserTab {
-  tab = open_tab_well_after([Attempt { rig, left_estimate: 1, right_estimate: 99_999 }])
+  tab = open_tab_well_after([ordinary_attempt(rig, 1, 99_999)])
   tab.set_frame_rate(2)
   tab.click("Try again: lift 1")
   tab
@@ -114,9 +114,9 @@ fn tonnes_as_kilograms(label: Str) -> Int {
 test "the loads that the page builds are drawn with their totals, and hang under the hook" {
   set_time_limit(120s)
   var rng = random.new(each(0..3))
-  drill =
+  built =
     yard.build(each(Habit.visual_middle, Habit.small_parts, Habit.shallow_slings), 50, edit rng)
-  expect_true_picture(Rig { load: drill.load, hook_x: rng.between(-160, 160), rise: drill.rise })
+  expect_true_picture(built.rig(rng.between(-160, 160)))
 }
 
 test "loads of 1 to 12 random parts are drawn with their totals, and hang under the hook" {
@@ -158,7 +158,7 @@ fn expect_clear_labels(tab: BrowserTab) {
 fn expect_clear_labels_on_deck_and_aloft(drill: Drill) {
   tab = open_drill(drill)
   expect_clear_labels(tab)
-  lift(tab, drill.load.balance_point().x.round().to_int_clamped(), 100, 100)
+  lift(tab, drill.load().balance_point().x.round().to_int_clamped(), 100, 100)
   wait(3s)
   expect_clear_labels(tab)
 }
@@ -167,7 +167,7 @@ test "in either unit, the labels of the loads that the page builds are clear" {
   set_time_limit(120s)
   var rng = random.new(each(0..2))
   expect_clear_labels_on_deck_and_aloft(
-    yard.build(Habit.all[each(0..Habit.all.size)], 100, edit rng)
+    :ordinary(yard.build(Habit.all[each(0..Habit.all.size)], 100, edit rng))
   )
 }
 
@@ -181,7 +181,7 @@ test "so are the longest labels, on parts that stand as close as the page ever p
     Part { kind: :pump, x: 40, kg },
     Part { kind: :valve_block, x: 125, kg },
   ]
-  expect_clear_labels_on_deck_and_aloft(Drill { load: Load { parts }, rise: 100 })
+  expect_clear_labels_on_deck_and_aloft(ordinary_drill(Load { parts }, 100))
 }
 
 // The small part stands `x` from the middle, and the load balances within 20 cm of the middle.
@@ -192,7 +192,7 @@ fn drill_around(kind: Kind, x: Position) -> Drill {
     Part { kind, x, kg: 650 },
     Part { kind: :pump, x: 135, kg: 750 },
   ]
-  Drill { load: Load { parts }, rise: 130 }
+  ordinary_drill(Load { parts }, 130)
 }
 
 test "the balance mark doesn't hide the name of a small part that it falls on or beside" {

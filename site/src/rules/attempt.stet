@@ -1,28 +1,19 @@
 // One lift by a trainee: where they put the hook, what they estimated, and how that turned out.
-import json { Json }
-import ./job { Headroom, Job, Pair }
 import ./rigging { Rig, Side, is_level }
+import ./saved_forms { SavedAttempt }
 import ./scoring { Estimate, Reading }
+import ./setup { Setup }
 
 const even_percent = 3
 
-// What a job's lift has that an ordinary one doesn't.
-pub data OnJob { headroom: Headroom, pair: Pair }
-pub OnJob is Json
+// No job is ever lifted with the hook above its headroom.
+pub data Attempt { setup: Setup, left_estimate: Estimate, right_estimate: Estimate }
+  where not setup.is_too_high()
 
-// No job is ever lifted with the hook above its headroom, or anywhere but where its slings meet.
-fn OnJob.allows(self, rig: Rig) -> Bool {
-  rig.rise <= @headroom and (rig.hook_x, rig.rise) == @pair.hook()
+pub Attempt is StandIn {
+  fn stand_in(self) -> SavedAttempt { SavedAttempt.of(self) }
+  fn from_stand_in(take saved: SavedAttempt) -> Attempt? { saved.into_attempt() }
 }
-
-pub data Attempt {
-  rig: Rig,
-  left_estimate: Estimate,
-  right_estimate: Estimate,
-  on_job: OnJob? = none,
-} where on_job?.allows(rig) else true
-
-pub Attempt is Json
 
 // A verdict is about the trainee's prediction, and never about the lift. There's no case that
 // approves one, and the best that can be earned still says so.
@@ -40,27 +31,30 @@ pub table Verdict | label: Str            | advice: Str {
 // Whether the trainee picked the sling that carries more.
 pub type Call = correct | wrong | too_close_to_call
 
-pub fn Attempt.job(self) -> Job? { Job { load: @rig.load, headroom: (try @on_job).headroom } }
+pub fn Attempt.rig(self) -> Rig { @setup.rig() }
 
-pub fn Attempt.reading(self, side: Side) -> Reading {
+pub fn Attempt.reading(self, side: Side) -> Reading { @reading_on(@rig(), side) }
+
+// A job's rig has to be worked out from its slings, so code that reads both sides does that once.
+fn Attempt.reading_on(self, rig: Rig, side: Side) -> Reading {
   estimate = if side == :left { @left_estimate } else { @right_estimate }
-  Reading { estimate, pull: @rig.pull(side) }
+  Reading { estimate, pull: rig.pull(side) }
 }
 
 // The claims below take a miss from here and not from `reading`, and spell out their own limits, so
 // that they don't share a slip with the code.
 pub spec fn Attempt.miss(self, side: Side) -> Int {
   match side {
-    :left => @left_estimate - @rig.pull(:left)
-    :right => @right_estimate - @rig.pull(:right)
+    :left => @left_estimate - @rig().pull(:left)
+    :right => @right_estimate - @rig().pull(:right)
   }
 }
 
 pub spec fn Attempt.is_far_under(self, side: Side) -> Bool {
-  @miss(side) * 100 < @rig.pull(side) * -5
+  @miss(side) * 100 < @rig().pull(side) * -5
 }
 
-spec fn Attempt.is_far_over(self, side: Side) -> Bool { @miss(side) * 100 > @rig.pull(side) * 15 }
+spec fn Attempt.is_far_over(self, side: Side) -> Bool { @miss(side) * 100 > @rig().pull(side) * 15 }
 
 spec fn cost(miss: Int) -> Int { max(-3 * miss, miss) }
 
@@ -68,31 +62,33 @@ pub fn Attempt.priority(self) -> Int {
   claim result == cost(@miss(:left)) + cost(@miss(:right))
   claim never panics
 
-  @reading(:left).priority() + @reading(:right).priority()
+  rig = @rig()
+  @reading_on(rig, :left).priority() + @reading_on(rig, :right).priority()
 }
 
 // How far right of the balance point the hook was, in centimeters.
-pub fn Attempt.hook_miss(self) -> F64 { F64(@rig.hook_x) - @rig.load.balance_point().x }
+pub fn Attempt.hook_miss(self) -> F64 { F64(@rig().hook_x) - @rig().load.balance_point().x }
 
 pub fn Attempt.verdict(self) -> Verdict {
   spec is_under = @is_far_under(:left) or @is_far_under(:right)
   spec is_over = @is_far_over(:left) or @is_far_over(:right)
-  spec is_shallow = @on_job is not none and any side: Side { @rig.sling_angle(side) < 30 }
-  spec is_near = is_level(@rig.tilt()) and not is_shallow and not is_under and not is_over
+  spec is_shallow = @setup is :job(_, _) and any side: Side { @rig().sling_angle(side) < 30 }
+  spec is_near = is_level(@rig().tilt()) and not is_shallow and not is_under and not is_over
   spec is_low = @miss(:left) < 0 or @miss(:right) < 0
   claim (result == :underestimated) == is_under
-  claim (result == :tilted) == (not is_under and not is_level(@rig.tilt()))
-  claim (result == :too_shallow) == (not is_under and is_level(@rig.tilt()) and is_shallow)
+  claim (result == :tilted) == (not is_under and not is_level(@rig().tilt()))
+  claim (result == :too_shallow) == (not is_under and is_level(@rig().tilt()) and is_shallow)
   claim (result == :wrong_call) == (is_near and @call() == :wrong)
   claim (result == :close_but_low) == (is_near and @call() != :wrong and is_low)
   claim (result == :well_judged) == (is_near and @call() != :wrong and not is_low)
   claim never panics
 
-  left = @reading(:left).accuracy()
-  right = @reading(:right).accuracy()
+  rig = @rig()
+  left = @reading_on(rig, :left).accuracy()
+  right = @reading_on(rig, :right).accuracy()
   if left == :under or right == :under { return :underestimated }
-  if not is_level(@rig.tilt()) { return :tilted }
-  if @on_job is not none and @rig.has_shallow_sling() { return :too_shallow }
+  if not is_level(rig.tilt()) { return :tilted }
+  if @setup is :job(_, _) and rig.has_shallow_sling() { return :too_shallow }
   if left == :over or right == :over { return :overestimated }
   if @call() == :wrong { return :wrong_call }
   if left == :slightly_under or right == :slightly_under { return :close_but_low }
@@ -106,14 +102,15 @@ pub fn heavier_side(left: Int, right: Int) -> Side? {
 
 pub fn Attempt.call(self) -> Call {
   // A call is right just when the larger estimate is on the sling that pulls over 3% more.
-  spec is_left_heavier = @rig.pull(:right) * 100 < @rig.pull(:left) * 97
-  spec is_right_heavier = @rig.pull(:left) * 100 < @rig.pull(:right) * 97
+  spec is_left_heavier = @rig().pull(:right) * 100 < @rig().pull(:left) * 97
+  spec is_right_heavier = @rig().pull(:left) * 100 < @rig().pull(:right) * 97
   claim (result == :too_close_to_call) == (not is_left_heavier and not is_right_heavier)
   claim if is_left_heavier { (result == :correct) == (@left_estimate > @right_estimate) }
   claim if is_right_heavier { (result == :correct) == (@right_estimate > @left_estimate) }
   claim never panics
 
-  (left, right) = (@rig.pull(:left), @rig.pull(:right))
+  rig = @rig()
+  (left, right) = (rig.pull(:left), rig.pull(:right))
   if (left - right).abs() * 100 <= max(left, right) * even_percent { return :too_close_to_call }
   predicted = heavier_side(@left_estimate, @right_estimate)
   if predicted == heavier_side(left, right) { :correct } else { :wrong }
@@ -127,13 +124,16 @@ pub proof fn wrong_call_is_never_well_judged(attempt: Attempt) {
 // Two lifts differ only in that one sling was underestimated in the first, and overestimated by as
 // much in the second.
 pub spec fn are_equal_misses(low: Attempt, high: Attempt, side: Side) -> Bool {
-  pull = low.rig.pull(side)
+  pull = low.rig().pull(side)
   (under, over, is_other_same) = match side {
     :left => (low.left_estimate, high.left_estimate, low.right_estimate == high.right_estimate)
     :right => (low.right_estimate, high.right_estimate, low.left_estimate == high.left_estimate)
   }
 
-  identical(low.rig, high.rig) and is_other_same and under < pull and pull - under == over - pull
+  identical(low.rig(), high.rig())
+    and is_other_same
+    and under < pull
+    and pull - under == over - pull
 }
 
 pub proof fn underestimated_lift_outranks_overestimated(low: Attempt, high: Attempt, side: Side) {

@@ -1,6 +1,6 @@
 import json
 import ./load { Load, Part }
-import ./samples { heavy_attempt, job_attempt, lopsided_attempt, opening_job }
+import ./samples { heavy_attempt, job_attempt, lopsided_attempt, opening_job, ordinary_attempt }
 
 test "a level lift with close estimates is well judged" {
   expect lopsided_attempt(-60, 1600, 1201).verdict() == :well_judged
@@ -47,7 +47,7 @@ test "nobody is marked wrong when the pulls are nearly even" {
   load = Load { parts: [Part { kind: :motor, x: 2, kg: 1000 }] }
   rig = Rig { load, hook_x: 2, rise: 240 }
   expect rig.pull(:left) < rig.pull(:right)
-  expect Attempt { rig, left_estimate: 720, right_estimate: 700 }.call() == :too_close_to_call
+  expect ordinary_attempt(rig, 720, 700).call() == :too_close_to_call
 }
 
 test "a tilt either way is level up to the last one that's shown as 3.0°" {
@@ -71,12 +71,12 @@ test "a job's lift is judged as any other, with shallow slings between a tilt an
 
 test "a job's lift that's both tilted and shallow is called tilted" {
   attempt = job_attempt(opening_job(210), (260, 260), 9000, 9000)
-  expect attempt.rig.has_shallow_sling() and attempt.verdict() == :tilted
+  expect attempt.rig().has_shallow_sling() and attempt.verdict() == :tilted
 }
 
 test "a shallow sling doesn't change an ordinary load's verdict" {
   on_job = job_attempt(opening_job(210), (260, 350), 1800, 1400)
-  expect Attempt { ..on_job, on_job: none }.verdict() == :well_judged
+  expect Attempt { ..on_job, setup: :ordinary(on_job.rig()) }.verdict() == :well_judged
 }
 
 test "a saved lift can't be read if its hook is above the headroom, or off its slings" {

@@ -9,9 +9,8 @@ pub Decision is Json
 
 pub fn Decision.drill(self) -> Drill {
   match self {
-    :lift(attempt) if attempt.job() is some(job) => Drill.of_job(job)
-    :lift(attempt) => Drill { load: attempt.rig.load, rise: attempt.rig.rise }
-    :stop(job) => Drill.of_job(job)
+    :lift(attempt) => attempt.setup.drill()
+    :stop(job) => :job(job)
   }
 }
 
@@ -44,7 +43,7 @@ pub fn Decision.verdict(self) -> Verdict {
 
 // The harm would be praising a trainee for lifting a job that they should have stopped.
 pub proof fn no_lift_is_well_judged_where_a_stop_is(attempt: Attempt, job: Job) {
-  require attempt.job() == job
+  require attempt.setup.drill() == :job(job)
 
   claim if Decision.stop(job).verdict() == :well_judged { attempt.verdict() != :well_judged }
 }

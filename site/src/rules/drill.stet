@@ -1,25 +1,41 @@
-// A drill is the question that a trainee is set: a load, and how high the hook is above it.
-import json { Json }
-import ./job { Headroom, Job }
+// A drill is the question that a trainee is set.
+import ./job { Job }
 import ./load { Load, Part }
-import ./rigging { Rise, most_rise }
+import ./rigging { HookPosition, Rig, Rise, hook_reach, most_rise }
+import ./saved_forms { SavedDrill }
 
-// On a job, `rise` is the headroom, and the slings decide how much of it the hook takes.
-pub data Drill { load: Load, rise: Rise, is_job: Bool = false }
-  where not is_job or Headroom.of(rise) is not none
+pub type Drill = ordinary(OrdinaryLoad) | job(Job)
 
-pub Drill is Json
+// The hook's height is given, and the slings are cut to reach it wherever the trainee places it.
+pub data OrdinaryLoad { load: Load, rise: Rise }
 
-pub fn Drill.of_job(job: Job) -> Drill {
-  Drill { load: job.load, rise: job.headroom, is_job: true }
+pub fn OrdinaryLoad.rig(self, hook_x: HookPosition) -> Rig {
+  Rig { load: @load, hook_x, rise: @rise }
 }
 
-pub fn Drill.job(self) -> Job? {
-  if @is_job { Job { load: @load, headroom: @rise } } else { none }
+pub fn Drill.load(self) -> read Load {
+  match self {
+    :ordinary(ordinary) => ordinary.load
+    :job(job) => job.load
+  }
 }
 
 pub fn Drill.highest_rise(self) -> Rise {
-  if @is_job { @rise } else { most_rise }
+  if self is :job(job) { job.headroom } else { most_rise }
+}
+
+// Until the hook has a place, it waits at the end of its reach, since starting it at the middle
+// would teach the very habit that the drill looks for. On a job, it waits as high as it may go.
+pub fn Drill.parked_rig(self) -> Rig {
+  match self {
+    :ordinary(ordinary) => ordinary.rig(hook_reach)
+    :job(job) => Rig { load: job.load, hook_x: hook_reach, rise: job.headroom }
+  }
+}
+
+pub Drill is StandIn {
+  fn stand_in(self) -> SavedDrill { SavedDrill.of(self) }
+  fn from_stand_in(take saved: SavedDrill) -> Drill? { saved.into_drill() }
 }
 
 // Everyone starts with this one, whose numbers are round enough to work out in the head.
@@ -30,5 +46,5 @@ pub fn opening_drill() -> Drill {
     Part { kind: :pipes, x: -20, kg: 150 },
     Part { kind: :empty_tank, x: 140, kg: 250 },
   ]
-  Drill { load: Load { parts }, rise: 240 }
+  :ordinary(OrdinaryLoad { load: Load { parts }, rise: 240 })
 }

@@ -57,22 +57,22 @@ fn Habit.moves_hook(self) -> Bool { self != :shallow_slings }
 
 // The miss that someone who had only this habit would make.
 fn lure(attempt: Attempt, habit: Habit) -> F64 {
-  load = attempt.rig.load
+  load = attempt.rig().load
   match habit {
     :visual_middle => -load.balance_point().x / hook_unit
     :small_parts => (load.balance_of_bulky_parts() - load.balance_point().x) / hook_unit
-    :shallow_slings => F64(attempt.rig.total_pull() - load.total()) / F64(load.total())
+    :shallow_slings => F64(attempt.rig().total_pull() - load.total()) / F64(load.total())
   }
 }
 
 // The trainee's real miss, of the kind that this habit would cause.
 fn miss(attempt: Attempt, habit: Habit) -> F64 {
   if habit.moves_hook() { return attempt.hook_miss() / hook_unit }
-  shortfall = attempt.rig.total_pull() - attempt.left_estimate - attempt.right_estimate
-  F64(shortfall) / F64(attempt.rig.load.total())
+  shortfall = attempt.rig().total_pull() - attempt.left_estimate - attempt.right_estimate
+  F64(shortfall) / F64(attempt.rig().load.total())
 }
 
-fn is_shallow(attempt: Attempt) -> Bool { attempt.rig.rise < shallow_rise }
+fn is_shallow(attempt: Attempt) -> Bool { attempt.rig().rise < shallow_rise }
 
 fn is_under_on_both(attempt: Attempt) -> Bool {
   attempt.reading(:left).accuracy() == :under and attempt.reading(:right).accuracy() == :under
@@ -81,13 +81,15 @@ fn is_under_on_both(attempt: Attempt) -> Bool {
 // The habits that this one lift looks like. The hook is only blamed if the load tilted, and then on
 // the nearer of its two lures.
 pub fn signs(attempt: Attempt) -> List<Habit> {
-  claim if attempt.rig.rise < 200 and attempt.is_far_under(:left) and attempt.is_far_under(:right) {
+  claim if attempt.rig().rise < 200
+      and attempt.is_far_under(:left)
+      and attempt.is_far_under(:right) {
     result.has(:shallow_slings)
   }
 
   likely = Habit.all.filter(habit => resembles(attempt, habit))
   nearest = likely.filter(habit => habit.moves_hook()).min_by(habit => mismatch(attempt, habit))
-  hook_sign = if is_level(attempt.rig.tilt()) { none } else { nearest }
+  hook_sign = if is_level(attempt.rig().tilt()) { none } else { nearest }
   likely.filter(habit => habit == hook_sign or not habit.moves_hook())
 }
 
@@ -158,7 +160,7 @@ fn steady_lean(shallow: [Attempt]) -> Percent {
 pub fn learn(attempts: [Attempt]) -> Profile {
   // The harm would be reassuring a trainee who keeps guessing low on shallow slings. After three
   // such loads in a row the card has some sign, whatever came before, between or after them.
-  spec shallow = attempts.filter(it => it.rig.rise < 200)
+  spec shallow = attempts.filter(it => it.rig().rise < 200)
   claim if ends_low(shallow, shallow.size, 3) { result.shallow_slings is some(lean) and lean >= 20 }
 
   var clues = List<Clue>()

@@ -38,7 +38,7 @@ pub fn Logbook.was_just_lifted(self, drill: Drill) -> Bool {
 pub fn Logbook.profile(self) -> Profile {
   var first_tries = Map<Drill, Attempt>()
   for decision in @decisions {
-    if decision is :lift(attempt) and attempt.on_job is none {
+    if decision is :lift(attempt) and attempt.setup is :ordinary(_) {
       _ = first_tries.get_or_insert(decision.drill(), attempt)
     }
   }
@@ -49,10 +49,11 @@ pub fn Logbook.profile(self) -> Profile {
 // This doesn't use `Decision.drill`, so that it also checks what that takes for the same load.
 pub spec fn is_try_at(decision: Decision, drill: Drill) -> Bool {
   match decision {
-    :lift(attempt) => attempt.rig.load == drill.load
-      and drill.is_job == (attempt.on_job is not none)
-      and drill.rise == (attempt.on_job?.headroom else attempt.rig.rise)
-    :stop(job) => job.load == drill.load and drill.is_job and drill.rise == job.headroom
+    :lift(attempt) => match attempt.setup {
+      :ordinary(rig) => drill is :ordinary(set) and set.load == rig.load and set.rise == rig.rise
+      :job(job, _) => drill == :job(job)
+    }
+    :stop(job) => drill == :job(job)
   }
 }
 
@@ -70,7 +71,7 @@ pub spec fn Logbook.needs_review(self, index: Int) -> Bool {
 pub spec fn Logbook.priority(self, index: Int) -> Int {
   match @decisions[index] {
     :lift(attempt) => attempt.priority()
-    :stop(job) => @listed_priority(Drill.of_job(job), index)
+    :stop(job) => @listed_priority(:job(job), index)
   }
 }
 
@@ -140,19 +141,17 @@ proof fn later_lifts_change_nothing(logbook: Logbook, index: Int, lifts: Int) {
 fn Logbook.priorities_kept_by_stops(self) -> Map<Job, Int> {
   claim every job: Job {
     if job.can_be_rigged() {
-      (result.get(job) else 0) == @listed_priority(Drill.of_job(job), @decisions.size)
+      (result.get(job) else 0) == @listed_priority(:job(job), @decisions.size)
     }
   }
 
   var kept = Map<Job, Int>()
   for index, decision in @decisions {
     invariant every job: Job {
-      if job.can_be_rigged() {
-        (kept.get(job) else 0) == @listed_priority(Drill.of_job(job), index)
-      }
+      if job.can_be_rigged() { (kept.get(job) else 0) == @listed_priority(:job(job), index) }
     }
 
-    if decision is :lift(attempt) and attempt.job() is some(job) {
+    if decision is :lift(attempt) and attempt.setup is :job(job, _) {
       kept[job] = if attempt.verdict() == :well_judged { 0 } else { attempt.priority() }
     }
   }
@@ -183,18 +182,39 @@ pub proof fn stops_never_bury_a_low_guess(
   last: Int,
 ) {
   require 0 <= index < last, logbook.is_latest_try(last)
-  require logbook.decisions[index] == :lift(low), low.job() == job, low.miss(side) < 0
+  require logbook.decisions[index] == :lift(low), low.setup.drill() == :job(job), low.miss(side) < 0
   require logbook.decisions[last] == :stop(job), job.can_be_rigged()
   require every later in index + 1..last {
-    if is_try_at(logbook.decisions[later], Drill.of_job(job)) {
-      logbook.decisions[later] is :stop(_)
-    }
+    if is_try_at(logbook.decisions[later], :job(job)) { logbook.decisions[later] is :stop(_) }
   }
 
   claim if logbook.review_list() returns list {
     any entry in list {
       entry.number == last + 1 and entry.priority == low.priority()
     }
+  }
+
+  stops_pass_a_priority_on(logbook, index, low, job, last)
+}
+
+proof fn stops_pass_a_priority_on(
+  logbook: Logbook,
+  index: Int,
+  low: Attempt,
+  job: Job,
+  count: Int,
+) {
+  require 0 <= index < count <= logbook.decisions.size, job.can_be_rigged()
+  require logbook.decisions[index] == :lift(low), low.setup.drill() == :job(job)
+  require low.verdict() != :well_judged
+  require every later in index + 1..count {
+    if is_try_at(logbook.decisions[later], :job(job)) { logbook.decisions[later] is :stop(_) }
+  }
+
+  claim logbook.listed_priority(:job(job), count) == low.priority()
+
+  if count > index + 1 {
+    stops_pass_a_priority_on(logbook, index, low, job, count - 1)
   }
 }
 

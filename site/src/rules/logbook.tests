@@ -1,6 +1,6 @@
 import ./samples {
-  logbook_of, heavy_attempt, heavy_job, job_attempt, lopsided_attempt, low_job_attempt, missing_by,
-  opening_attempt, opening_job,
+  heavy_attempt, heavy_job, job_attempt, logbook_of, lopsided_attempt, low_job_attempt, missing_by,
+  opening_attempt, opening_job, ordinary_attempt,
 }
 
 fn ranking(attempts: List<Attempt>) -> List<(Int, Int)> {
@@ -72,8 +72,7 @@ test "a job is its load and headroom, whichever slings were chosen" {
 
 test "a job isn't the ordinary load whose hook is at its headroom, or where its slings met" {
   job_lift = job_attempt(opening_job(240), (260, 380), 1663, 1275)
-  ordinary =
-    each(opening_attempt(1587, 1148), Attempt { ..job_lift, left_estimate: 1664, on_job: none })
+  ordinary = each(opening_attempt(1587, 1148), ordinary_attempt(job_lift.rig(), 1664, 1275))
   expect ranking([job_lift, ordinary]) == [(1, 3)]
 }
 

@@ -1,10 +1,11 @@
 // The lesson that a trainee has been set, and as much of their answer as they've given.
 import json { Json }
-import ./attempt { Attempt, OnJob }
+import ./attempt { Attempt }
 import ./job { Pair, SlingLength }
 import ./logbook { is_try_at }
 import ./rigging { HookPosition, Rig, Side }
 import ./scoring { Estimate, least_estimate }
+import ./setup { Setup }
 import ./syllabus { Lesson }
 
 // The trainee places the hook on an ordinary load, and chooses the slings on a job.
@@ -30,15 +31,16 @@ pub fn Plan.sling(self, side: Side) -> SlingLength? {
 pub fn Plan.pair(self) -> Pair? { Pair { left: try @left_sling, right: try @right_sling } }
 
 // This is none until the hook has a place, which may be above a job's headroom.
-pub fn Plan.rig(self) -> Rig? {
-  drill = @lesson.drill
-  if drill.is_job { return (try @pair()).rig(drill.load) }
-  Rig { load: drill.load, hook_x: try @hook_x, rise: drill.rise }
+pub fn Plan.setup(self) -> Setup? {
+  match @lesson.drill {
+    :ordinary(ordinary) => Setup.ordinary(ordinary.rig(try @hook_x))
+    :job(job) => Setup.job(job, try @pair())
+  }
 }
 
-pub fn Plan.is_too_high(self) -> Bool {
-  @rig() is some(rig) and rig.rise > @lesson.drill.highest_rise()
-}
+pub fn Plan.rig(self) -> Rig? { @setup()?.rig() }
+
+pub fn Plan.is_too_high(self) -> Bool { @setup()?.is_too_high() else false }
 
 pub fn Plan.has_small_estimate(self) -> Bool {
   Side.all.any(side => @estimate(side) is some(kg) and kg < least_estimate)
@@ -47,8 +49,8 @@ pub fn Plan.has_small_estimate(self) -> Bool {
 // The lift that this plan would make, if it's whole and can be lifted.
 pub fn Plan.attempt(self) -> Attempt? {
   spec drill = @lesson.drill
-  spec is_rigged = if drill.is_job {
-    @pair() is some(pair) and pair.hook().1 <= drill.rise
+  spec is_rigged = if drill is :job(job) {
+    @pair() is some(pair) and pair.hook().1 <= job.headroom
   } else {
     @hook_x is not none
   }
@@ -63,24 +65,17 @@ pub fn Plan.attempt(self) -> Attempt? {
   claim if result is some(made) { is_try_at(:lift(made), drill) }
 
   // No job is ever lifted with the hook above its headroom.
-  claim if result is some(made) and drill.is_job {
-    made.rig.rise <= drill.rise and made.on_job?.pair == @pair()
+  claim if result is some(made) and drill is :job(job) {
+    made.rig().rise <= job.headroom and made.setup is :job(_, pair) and pair == @pair()
   }
 
   claim never panics
 
   if @is_too_high() or @has_small_estimate() { return none }
-  on_job = if @lesson.drill.job() is some(job) {
-    OnJob { headroom: job.headroom, pair: try @pair() }
-  } else {
-    none
-  }
-
   Attempt {
-    rig: try @rig(),
+    setup: try @setup(),
     left_estimate: try @left_estimate,
     right_estimate: try @right_estimate,
-    on_job,
   }
 }
 

@@ -1,11 +1,9 @@
 import ./load { Part }
-import ./samples { lopsided_load }
-
-fn bare_frame() -> Load { Load { parts: [Part { kind: :frame, x: 0, kg: 1200 }] } }
+import ./samples { even_load, lopsided_load }
 
 test "an even load hangs level, and each sling pulls more than half of it" {
   // Each sling is the long side of a 3-4-5 triangle, so it pulls 5/3 of its 600 kg.
-  rig = Rig { load: bare_frame(), hook_x: 0, rise: 180 }
+  rig = Rig { load: even_load(), hook_x: 0, rise: 180 }
   expect rig.tilt() == 0.0
   expect (rig.pull(:left), rig.pull(:right)) == (1000, 1000)
 }
@@ -75,8 +73,8 @@ test "on the lightest load, a sling that's taut can show no pull" {
 test "a sling is shallow if it settles at under 30°, in whole degrees" {
   // These slings are at 29.4° and 29.5°.
   (low, high) = (
-    Rig { load: bare_frame(), hook_x: 0, rise: 135 },
-    Rig { load: bare_frame(), hook_x: 0, rise: 136 },
+    Rig { load: even_load(), hook_x: 0, rise: 135 },
+    Rig { load: even_load(), hook_x: 0, rise: 136 },
   )
   for side in Side.all {
     expect low.sling_angle(side) == 29 and low.is_shallow(side)

@@ -1,7 +1,7 @@
 // Loads with round numbers, for tests whose answers are worked out by hand.
-import ./attempt { Attempt, OnJob }
+import ./attempt { Attempt }
 import ./decision { Decision }
-import ./drill { opening_drill }
+import ./drill { Drill, OrdinaryLoad, opening_drill }
 import ./habits { Habit }
 import ./job { Headroom, Job, Pair, SlingLength }
 import ./load { Load, Part }
@@ -33,17 +33,42 @@ pub fn gearbox_load() -> Load {
   }
 }
 
+// It weighs 2,000 kg, and balances 72 cm left of the middle.
+pub fn opening_load() -> Load { opening_drill().load() }
+
+// It's a bare frame of 1,200 kg.
+pub fn even_load() -> Load { Load { parts: [Part { kind: :frame, x: 0, kg: 1200 }] } }
+
+// It weighs 3,550 kg, and balances 45 cm left of the middle.
+pub fn heavy_load() -> Load {
+  Load {
+    parts: [
+      Part { kind: :frame, x: 0, kg: 550 },
+      Part { kind: :full_tank, x: -165, kg: 1200 },
+      Part { kind: :motor, x: -50, kg: 800 },
+      Part { kind: :pump, x: 55, kg: 750 },
+      Part { kind: :pipes, x: 155, kg: 250 },
+    ],
+  }
+}
+
+pub fn ordinary_drill(load: Load, rise: Rise) -> Drill { :ordinary(OrdinaryLoad { load, rise }) }
+
+pub fn ordinary_attempt(rig: Rig, left: Estimate, right: Estimate) -> Attempt {
+  Attempt { setup: :ordinary(rig), left_estimate: left, right_estimate: right }
+}
+
 // A lift of the lopsided load, with the hook 240 cm above the pad eyes. The pulls are 1,563 and
 // 1,201 kg with the hook at -60, and 1,627 and 1,162 kg with it at 0.
 pub fn lopsided_attempt(hook_x: HookPosition, left: Estimate, right: Estimate) -> Attempt {
   rig = Rig { load: lopsided_load(), hook_x, rise: 240 }
-  Attempt { rig, left_estimate: left, right_estimate: right }
+  ordinary_attempt(rig, left, right)
 }
 
 // A level lift whose left estimate is off by `miss`. Each rise makes it a different drill.
 pub fn missing_by(miss: Int, rise: Rise) -> Attempt {
   rig = Rig { load: lopsided_load(), hook_x: -60, rise }
-  Attempt { rig, left_estimate: rig.pull(:left) + miss, right_estimate: rig.pull(:right) }
+  ordinary_attempt(rig, rig.pull(:left) + miss, rig.pull(:right))
 }
 
 // What a trainee does who has just this habit, or none, and otherwise gets everything right.
@@ -60,39 +85,30 @@ pub fn attempt_by(habit: Habit?, load: Load, rise: Rise) -> Attempt {
     pull.to_int_clamped(1, 99_999)
   })
 
-  Attempt { rig, left_estimate: estimates[0], right_estimate: estimates[1] }
+  ordinary_attempt(rig, estimates[0], estimates[1])
 }
 
 // A lift of a bare frame, whose slings both pull 1,000 kg.
 pub fn even_attempt(left: Estimate, right: Estimate) -> Attempt {
-  load = Load { parts: [Part { kind: :frame, x: 0, kg: 1200 }] }
-  Attempt { rig: Rig { load, hook_x: 0, rise: 180 }, left_estimate: left, right_estimate: right }
+  ordinary_attempt(Rig { load: even_load(), hook_x: 0, rise: 180 }, left, right)
 }
 
 // A level lift of the opening load, whose pulls are 1,587 and 1,148 kg.
 pub fn opening_attempt(left: Estimate, right: Estimate) -> Attempt {
-  rig = Rig { load: opening_drill().load, hook_x: -72, rise: 240 }
-  Attempt { rig, left_estimate: left, right_estimate: right }
+  rig = Rig { load: opening_load(), hook_x: -72, rise: 240 }
+  ordinary_attempt(rig, left, right)
 }
 
 // A level lift on shallow slings, whose pulls are 3,796 and 3,480 kg.
 pub fn heavy_attempt(left: Estimate, right: Estimate) -> Attempt {
-  parts: List<Part> = [
-    Part { kind: :frame, x: 0, kg: 550 },
-    Part { kind: :full_tank, x: -165, kg: 1200 },
-    Part { kind: :motor, x: -50, kg: 800 },
-    Part { kind: :pump, x: 55, kg: 750 },
-    Part { kind: :pipes, x: 155, kg: 250 },
-  ]
-  rig = Rig { load: Load { parts }, hook_x: -45, rise: 130 }
-  Attempt { rig, left_estimate: left, right_estimate: right }
+  ordinary_attempt(Rig { load: heavy_load(), hook_x: -45, rise: 130 }, left, right)
 }
 
 // With 2.10 m of headroom, only slings of 2.60 and 3.80 m work on this, and with 2.00 m none do.
-pub fn opening_job(headroom: Headroom) -> Job { Job { load: opening_drill().load, headroom } }
+pub fn opening_job(headroom: Headroom) -> Job { Job { load: opening_load(), headroom } }
 
 // With 2.10 m of headroom, two pairs work on this, and with 1.80 m none do.
-pub fn heavy_job(headroom: Headroom) -> Job { Job { load: heavy_attempt(1, 1).rig.load, headroom } }
+pub fn heavy_job(headroom: Headroom) -> Job { Job { load: heavy_load(), headroom } }
 
 pub fn job_attempt(
   job: Job,
@@ -102,8 +118,7 @@ pub fn job_attempt(
 ) -> Attempt {
   pair = Pair { left: slings.0, right: slings.1 }
   if not job.has_room_for(pair) { panic("that pair can't be lifted") }
-  on_job = OnJob { headroom: job.headroom, pair }
-  Attempt { rig: pair.rig(job.load), left_estimate: left, right_estimate: right, on_job }
+  Attempt { setup: :job(job, pair), left_estimate: left, right_estimate: right }
 }
 
 // This is 92 kg under on the left and 31 kg over on the right, so its priority is 307.

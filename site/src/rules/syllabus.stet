@@ -76,7 +76,7 @@ pub fn next_lesson(logbook: Logbook, seed: Int, wants_job: Bool = false) -> Less
   }
 
   // Anything else is of the kind that was asked for.
-  claim if result.purpose is :testing(_) { result.drill.is_job == wants_job }
+  claim if result.purpose is :testing(_) { (result.drill is :job(_)) == wants_job }
 
   if logbook.decisions.is_empty() and not wants_job {
     return Lesson { drill: opening_drill(), purpose: :testing(:visual_middle) }
@@ -91,9 +91,9 @@ pub fn next_lesson(logbook: Logbook, seed: Int, wants_job: Bool = false) -> Less
   habit = draw_habit(profile, edit rng)
   lean = profile.lean(habit) else 0
   drill = if wants_job {
-    Drill.of_job(yard.build_job(habit, lean, edit rng))
+    Drill.job(yard.build_job(habit, lean, edit rng))
   } else {
-    yard.build(habit, lean, edit rng)
+    Drill.ordinary(yard.build(habit, lean, edit rng))
   }
 
   Lesson { drill, purpose: :testing(habit) }

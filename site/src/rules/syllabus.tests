@@ -1,6 +1,12 @@
 import ./attempt { Attempt }
+import ./rigging { Rise }
 import ./samples {
   attempt_by, heavy_job, job_attempt, low_job_attempt, missing_by, opening_attempt, opening_job,
+}
+
+fn rise_of(drill: Drill) -> Rise {
+  :ordinary(ordinary) = drill else panic("only an ordinary load is set with its hook's height")
+  ordinary.rise
 }
 
 // Plays as a trainee with one habit, or none, and returns the logbook with what each load was for.
@@ -9,7 +15,7 @@ fn play(habit: Habit?, lifts: Int, seed: Int) -> (Logbook, List<Purpose>) {
   for lift in 0..lifts {
     lesson = next_lesson(logbook, seed * 1000 + lift)
     purposes.push(lesson.purpose)
-    logbook.decisions.push(:lift(attempt_by(habit, lesson.drill.load, lesson.drill.rise)))
+    logbook.decisions.push(:lift(attempt_by(habit, lesson.drill.load(), rise_of(lesson.drill))))
   }
 
   (logbook, purposes)
@@ -34,7 +40,7 @@ test "the drill finds a trainee's habit, and builds most of its loads for it" {
 
 // A lift with the hook over the balance point, and this percent of each pull, rounded down.
 fn lift_at(drill: Drill, percent: Int) -> Attempt {
-  exact = attempt_by(none, drill.load, drill.rise)
+  exact = attempt_by(none, drill.load(), rise_of(drill))
   Attempt {
     ..exact,
     left_estimate: exact.left_estimate * percent / 100,
@@ -49,7 +55,7 @@ fn expect_low_trainee_is_told(low: LowPercent, otherwise: WellJudgedPercent, see
   var logbook = Logbook {}, shallow_loads = 0
   for lift in 0..40 {
     lesson = next_lesson(logbook, seed * 1000 + lift)
-    is_shallow = lesson.drill.rise < 200
+    is_shallow = rise_of(lesson.drill) < 200
     attempt = lift_at(lesson.drill, if is_shallow { low } else { otherwise })
     logbook.decisions.push(:lift(attempt))
     if is_shallow and lesson.purpose is :testing(_) { shallow_loads += 1 }
@@ -124,7 +130,7 @@ fn second_looks(misses: [Int]) -> List<(Int, Int)> {
     var rise = 200 + index
     if next_lesson(logbook, 0).purpose is :second_look(number) {
       looks.push((index + 1, number))
-      rise = logbook.decisions[number - 1].drill().rise
+      rise = rise_of(logbook.decisions[number - 1].drill())
     }
 
     logbook.decisions.push(:lift(missing_by(miss, rise)))
@@ -175,19 +181,19 @@ test "only a trainee who underrates shallow slings is set the shallowest" {
   seed = each(0..3)
   (habitual, _) = play(:shallow_slings, 20, seed)
   (accurate, _) = play(none, 20, seed)
-  expect habitual.decisions.any(it => it.drill().rise < 120)
-  expect accurate.decisions.all(it => it.drill().rise >= 130)
+  expect habitual.decisions.any(it => rise_of(it.drill()) < 120)
+  expect accurate.decisions.all(it => rise_of(it.drill()) >= 130)
 }
 
 test "a new lesson is of the kind that was asked for, and for the same habit either way" {
   (logbook, _) = play(:small_parts, each(1, 3, 7), 0)
   seed = each(0..5)
   (load, job) = (next_lesson(logbook, seed), next_lesson(logbook, seed, wants_job: true))
-  expect not load.drill.is_job and job.drill.is_job and load.purpose == job.purpose
+  expect load.drill is :ordinary(_) and job.drill is :job(_) and load.purpose == job.purpose
 }
 
 test "a job can be asked for after another tab has erased the logbook" {
-  expect next_lesson(Logbook {}, 0, wants_job: true).drill.is_job
+  expect next_lesson(Logbook {}, 0, wants_job: true).drill is :job(_)
 }
 
 test "a second look that's due comes first, at a job or not, and stops count toward it" {
@@ -202,7 +208,7 @@ test "a second look that's due comes first, at a job or not, and stops count tow
     ],
   }
 
-  drill = if number == 2 { Drill.of_job(opening_job(210)) } else { opening_drill() }
+  drill = if number == 2 { Drill.job(opening_job(210)) } else { opening_drill() }
   expect next_lesson(logbook, 0, wants_job: wants_job)
     == Lesson { drill, purpose: :second_look(number) }
 }

@@ -1,7 +1,7 @@
 // Builds loads that tempt a given habit. It assembles many at random, and keeps the one that fits
 // best.
 import random { Rng }
-import ./drill { Drill }
+import ./drill { OrdinaryLoad }
 import ./habits { Habit, Percent }
 import ./job { Job, headrooms }
 import ./load { Kind, Load, Part, half_span }
@@ -28,23 +28,23 @@ table weight_range(kind: Kind) -> (Int, Int) {
 }
 
 // The stronger the trainee's lean, the further the habit would lead them astray on this load.
-pub fn build(habit: Habit, lean: Percent, edit rng: Rng) -> Drill {
+pub fn build(habit: Habit, lean: Percent, edit rng: Rng) -> OrdinaryLoad {
   match habit {
     :visual_middle => {
       offset = F64(rng.between(45, 65) + lean * 30 / 100)
       load = best_load(edit rng, false, it => (it.balance_point().x.abs() - offset).abs())
-      Drill { load, rise: 10 * rng.between(22, 29) }
+      OrdinaryLoad { load, rise: 10 * rng.between(22, 29) }
     }
     :small_parts => {
       shift = F64(rng.between(40, 55) + lean * 20 / 100)
       load = best_load(edit rng, true, it => small_part_misfit(it, shift))
-      Drill { load, rise: 10 * rng.between(22, 29) }
+      OrdinaryLoad { load, rise: 10 * rng.between(22, 29) }
     }
     :shallow_slings => {
       offset = F64(rng.between(25, 60))
       has_small_part = rng.chance(0.3)
       load = best_load(edit rng, has_small_part, it => (it.balance_point().x.abs() - offset).abs())
-      Drill { load, rise: 10 * rng.between(13, 16) - lean * 30 / 100 }
+      OrdinaryLoad { load, rise: 10 * rng.between(13, 16) - lean * 30 / 100 }
     }
   }
 }

@@ -1,9 +1,9 @@
 import ./habits { signs }
-import ./rigging { HookPosition, Rig, Side, hook_reach }
+import ./rigging { HookPosition, Side, hook_reach }
 import ./samples { attempt_by }
 import ./scoring { largest_estimate, least_estimate }
 
-fn built(habit: Habit, lean: Percent, seed: Int) -> Drill {
+fn built(habit: Habit, lean: Percent, seed: Int) -> OrdinaryLoad {
   var rng = random.new(seed)
   build(habit, lean, edit rng)
 }
@@ -49,10 +49,10 @@ test "a stronger habit gets loads on which it costs more" {
   expect strong > mild * 1.2
 }
 
-fn cost(habit: Habit, drill: Drill) -> F64 {
+fn cost(habit: Habit, drill: OrdinaryLoad) -> F64 {
   attempt = attempt_by(habit, drill.load, drill.rise)
   if habit == :shallow_slings {
-    attempt.rig.slant_factor(:left) - 1.0
+    attempt.rig().slant_factor(:left) - 1.0
   } else {
     attempt.hook_miss().abs()
   }
@@ -65,7 +65,7 @@ test "wherever the hook is put, a built load's true pulls can be entered" (
   hook_x: HookPosition,
 ) {
   drill = built(habit, lean, seed)
-  rig = Rig { load: drill.load, hook_x, rise: drill.rise }
+  rig = drill.rig(hook_x)
   for side in Side.all { expect least_estimate <= rig.pull(side) <= largest_estimate }
 }
 
