@@ -102,7 +102,7 @@ Your call: both slings carry the same.
 Your call: the {} sling carries more.
 {} sling slider
 Use digits only, from {} to {}.
-Give each pull in kilograms, from 100 to 99,999.
+Give each pull in kilograms, from {} to {}.
 Not placed yet
 Hook position
 ArrowRight
@@ -111,6 +111,7 @@ Tab
 End
 from the horizontal
 estimates
+form :invalid
 You haven’t finished this job yet. Your slings and estimates will be lost.
 Choose the slings
 Start by choosing both slings.
@@ -199,9 +200,6 @@ a sling's pull is always finite
 
 # rules/saved_forms.stet
 rise
-
-# rules/scoring.stet
-Give each pull in kilograms, from 100 to 99,999.
 
 # rules/syllabus.stet
 some habit always has a ticket

@@ -29,9 +29,6 @@ h3 { display: flex; align-items: center; gap: 0.6rem; font-size: 1rem }
   text-align: center;
 }
 
-/* The plan has no estimate for text such as 0 or 1.7, so only the field knows that it was refused. */
-form:has(:invalid) .prediction:not(.refusal), form:not(:has(:invalid)) .refusal { display: none }
-
 .estimate { display: grid; grid-template-columns: 1fr 8rem; gap: 0.25rem 1rem; align-items: center }
 .estimate label { display: block; font-weight: 600 }
 .estimate .input input { min-width: 0; font-weight: 600; text-align: right }

@@ -11,7 +11,9 @@ import ./session
 import ./slider { Slider }
 import ./wording
 
-const estimate_limits = "Give each pull in kilograms, from 100 to 99,999."
+const estimate_limits = "Give each pull in kilograms, from {least_estimate.with_commas()} to {largest_estimate.with_commas()}."
+
+const refused_field = "form :invalid"
 
 // Asks first, if the trainee has begun an answer.
 pub fn may_discard_plan() -> Bool {
@@ -32,9 +34,18 @@ action ask_for_next_load() {
 }
 
 pub view PlanForm() {
-  live left = session.plan.left_estimate
-  live right = session.plan.right_estimate
   live is_ready = session.plan.attempt() is not none
+
+  // Text such as 0 or 1.7 never reaches the plan, so only its field knows that it was refused.
+  var has_refused_text = false
+
+  // A field's own events wouldn't do, since Stet may empty it at a click on a button.
+  task watch_fields {
+    loop {
+      await Window.wait_for_match(refused_field)
+      @has_refused_text = not Window.find(refused_field, "").is_empty()
+    }
+  }
 
   <form on.submit={session.lift()}>
     <section>
@@ -60,8 +71,7 @@ pub view PlanForm() {
       </div>
     </section>
     <section>
-      <p class="prediction" role="status">{prediction(@left, @right)}</p>
-      <p class="prediction refusal">{estimate_limits}</p>
+      <p class="prediction" role="status">{prediction(@has_refused_text)}</p>
       if session.is_too_soon {
         <button type="button" class="primary large" on.click={ask_for_next_load()}>
           "Next load"
@@ -77,7 +87,9 @@ pub view PlanForm() {
 }
 
 // Says what's still missing from the plan, or else what it predicts.
-fn prediction(left: Estimate?, right: Estimate?) -> Text {
+fn prediction(has_refused_text: Bool) -> Text {
+  if has_refused_text { return estimate_limits }
+
   if session.is_too_soon {
     if session.job is not none {
       return "This job was just tried. Make another lift before you try it again."
@@ -100,7 +112,8 @@ fn prediction(left: Estimate?, right: Estimate?) -> Text {
     return "This pair can’t be lifted: the hook is above the headroom."
   }
 
-  (some(left_kg), some(right_kg)) = (left, right) else return "Enter a pull for both slings."
+  (some(left_kg), some(right_kg)) = (session.plan.left_estimate, session.plan.right_estimate)
+    else return "Enter a pull for both slings."
   side = heavier_side(left_kg, right_kg) else return "Your call: both slings carry the same."
   "Your call: the {side.name} sling carries more."
 }

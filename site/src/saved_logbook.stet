@@ -22,7 +22,7 @@ fn read_logbook(text: Str) -> Logbook? {
 }
 
 pub fn add(decision: Decision) {
-  proved require decision.is_in_kilograms()
+  proved require decision.has_no_small_estimate()
 
   @slot.change(it => it.decisions.push(decision))
 }

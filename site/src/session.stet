@@ -114,7 +114,7 @@ pub fn try_out(rig: Rig?) {
 
 // A decision is logged before it's judged, so a reload can't take back a bad one.
 fn log(made: Decision) {
-  proved require made.is_in_kilograms()
+  proved require made.has_no_small_estimate()
 
   saved_logbook.add(made)
   @decision = made

@@ -15,8 +15,9 @@ pub fn Decision.drill(self) -> Drill {
 }
 
 // The harm would be scoring a pull that was meant in tonnes as a few kilograms. Every new decision
-// has to meet this, though an older logbook may hold some that don't.
-pub spec fn Decision.is_in_kilograms(self) -> Bool {
+// has to meet this, though an older logbook may hold some that don't. The limit is spelled out, so
+// that a slip in `least_estimate` would be caught.
+pub spec fn Decision.has_no_small_estimate(self) -> Bool {
   if self is :lift(attempt) {
     attempt.left_estimate >= 100 and attempt.right_estimate >= 100
   }

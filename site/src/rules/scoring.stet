@@ -8,9 +8,9 @@ pub const underestimate_factor = 3
 pub const percent_allowed_over = 15
 const percent_slightly_under = 5
 
-// This goes below `least_estimate`, since a half-typed answer does, and so may an older saved lift.
-pub type Estimate = Int
-  where 1 <= it <= largest_estimate, "Give each pull in kilograms, from 100 to 99,999."
+// Any pull that can be typed or saved. A half-typed one may be under `least_estimate`, and so may
+// one in an older logbook, so that limit is on the plan that's lifted and not on this type.
+pub type Estimate = Int where 1 <= it <= largest_estimate
 
 // Only `close` is good enough, and it starts at the true pull.
 pub type Accuracy = under | slightly_under | close | over
