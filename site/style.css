@@ -27,6 +27,9 @@
   vertical-align: middle;
 }
 
+/* Where the hook is, under its slider or the locker. */
+.position { font-weight: 600; text-align: center }
+
 .well_judged { --tone: var(--success); --tone-soft: var(--success-soft) }
 .tilted, .too_shallow, .overestimated, .wrong_call, .close_but_low, .could_be_rigged {
   --tone: var(--warning);

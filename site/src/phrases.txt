@@ -44,6 +44,22 @@ Left {} and right {}
 The slings have no ratings, and naming a pair doesn’t approve a real lift.
 You stopped the job, so the load stays on deck. Its balance point is {}.
 
+# discard.stet
+You haven’t lifted this load yet. Your hook position and estimates will be lost.
+Discard your answer?
+Discard
+You haven’t finished this job yet. Your slings and estimates will be lost.
+
+# estimate_fields.stet
+{} sling slider
+Use digits only, from {} to {}.
+Tab
+estimates
+.estimate :invalid
+
+# figures.stet
+from the horizontal
+
 # habit_cards.stet
 Not tested yet
 untested
@@ -60,6 +76,16 @@ Your habits
 The drill learns these from your misses, and builds more loads, and harder ones, for the strongest.
 Untested habits come first
 {}% of new loads
+
+# locker.stet
+The drill’s limits: the hook at most {} above the pad eyes,
+the load within {}° of level,
+and both slings at {}° or more from the horizontal once it hangs.
+{} sling’s length
+{} sling of {}
+Hook {}, {} up
+, which is above the {} of headroom
+The hook goes where the slings meet
 
 # outcome.stet
 Green marks the range to aim for, from the true pull to {}% over.
@@ -86,9 +112,6 @@ translate({} {})
 ← Drag the hook
 
 # plan_form.stet
-You haven’t lifted this load yet. Your hook position and estimates will be lost.
-Discard your answer?
-Discard
 Place the hook
 Put it over the point where you think the load balances.
 Estimate each sling’s pull
@@ -100,30 +123,15 @@ Start by placing the hook.
 Enter a pull for both slings.
 Your call: both slings carry the same.
 Your call: the {} sling carries more.
-{} sling slider
-Use digits only, from {} to {}.
 Give each pull in kilograms, from {} to {}.
 Not placed yet
 Hook position
 ArrowRight
 ArrowUp
-Tab
 End
-from the horizontal
-estimates
-form :invalid
-You haven’t finished this job yet. Your slings and estimates will be lost.
 Choose the slings
 Start by choosing both slings.
 This pair can’t be lifted: the hook is above the headroom.
-The drill’s limits: the hook at most {} above the pad eyes,
-the load within {}° of level,
-and both slings at {}° or more from the horizontal once it hangs.
-{} sling’s length
-{} sling of {}
-Hook {}, {} up
-, which is above the {} of headroom
-The hook goes where the slings meet
 Stop the job
 This job was just tried. Make another lift before you try it again.
 

@@ -1,9 +1,9 @@
 // The loads that need another look. The order is the rule's, so the columns can't be sorted.
 import fields
 import extra/data_table
+import ./discard { may_discard_plan }
 import ./outcome { Miss }
 import ./picture/skid { Thumbnail }
-import ./plan_form
 import ./rules/logbook { Entry }
 import ./rules/rigging { least_angle, level_degrees }
 import ./rules/scoring { percent_allowed_over, underestimate_factor }
@@ -18,7 +18,7 @@ Row is fields.Fields
 action ask_to_try_again(entry: Entry) {
   skip if running
 
-  if await plan_form.may_discard_plan() { session.try_again(entry) }
+  if await may_discard_plan() { session.try_again(entry) }
 }
 
 pub view ReviewList() {
