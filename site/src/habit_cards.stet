@@ -1,5 +1,5 @@
 // What the drill has learned about the trainee, and what it's doing about it.
-import ./rules/habits { Habit, Percent }
+import ./rules/habits { Habit, Percent, least_sign, least_strong }
 import ./rules/syllabus
 import ./session
 
@@ -10,11 +10,10 @@ table Strength | label: Str       | tone: Literal {
   strong       | "Strong"         | "danger"
 }
 
-table strength(lean: Percent?) -> Strength {
-  none          => :untested
-  some(0..=19)  => :no_sign
-  some(20..=54) => :some_sign
-  else          => :strong
+fn strength(lean: Percent?) -> Strength {
+  percent = lean else return :untested
+  if percent < least_sign { return :no_sign }
+  if percent < least_strong { :some_sign } else { :strong }
 }
 
 table remedy(habit: Habit) -> Str {

@@ -61,7 +61,7 @@ test "whichever habits have been tested, a card gives a real chance or says what
   }
 }
 
-test "three shallow loads that are 10% low each get the tip, and show the habit until it's broken" {
+test "three lifts under a low hook that are 10% low each get the tip, and show the habit until it's broken" {
   load = heavy_load()
   var made: List<Decision> = [:lift(opening_attempt(1600, 1200))]
   for (rise, left, right) in [(130, 3400, 3100), (140, 3200, 2900), (150, 3100, 2700)] {

@@ -46,7 +46,7 @@ test "one mistyped pull doesn't hide a habit" {
   expect (learn([habitual, habitual, habitual, mistyped]).shallow_slings else 0) > 25
 }
 
-test "a steady miss on shallow loads is told from one slip, and outlasts any run of other loads" {
+test "a steady miss under a low hook is told from one slip, and outlasts any run of other loads" {
   (low, steep) = (heavy_attempt(3606, 3305), opening_attempt(1825, 1320))
   expect signs(low) == [:shallow_slings] and signs(heavy_attempt(3607, 3305)) == []
   expect (learn([low]).shallow_slings else 100) < 20

@@ -52,25 +52,25 @@ type LowPercent = Int where 10 <= it <= 94
 type WellJudgedPercent = Int where 100 <= it <= 115
 
 fn expect_low_trainee_is_told(low: LowPercent, otherwise: WellJudgedPercent, seed: Int) {
-  var logbook = Logbook {}, shallow_loads = 0
+  var logbook = Logbook {}, low_hooks = 0
   for lift in 0..40 {
     lesson = next_lesson(logbook, seed * 1000 + lift)
-    is_shallow = rise_of(lesson.drill) < 200
-    attempt = lift_at(lesson.drill, if is_shallow { low } else { otherwise })
+    has_low_hook = rise_of(lesson.drill) < 200
+    attempt = lift_at(lesson.drill, if has_low_hook { low } else { otherwise })
     logbook.decisions.push(:lift(attempt))
-    if is_shallow and lesson.purpose is :testing(_) { shallow_loads += 1 }
-    expect habits.signs(attempt).has(:shallow_slings) == is_shallow
-    if shallow_loads >= 3 { expect (logbook.profile().shallow_slings else 0) >= 20 }
+    if has_low_hook and lesson.purpose is :testing(_) { low_hooks += 1 }
+    expect habits.signs(attempt).has(:shallow_slings) == has_low_hook
+    if low_hooks >= 3 { expect (logbook.profile().shallow_slings else 0) >= 20 }
   }
 
-  expect shallow_loads >= 3
+  expect low_hooks >= 3
 }
 
-test "a trainee who's 10% low on shallow loads is told, even if they're high on the others" {
+test "a trainee who's 10% low under a low hook is told, even if they're high on the others" {
   expect_low_trainee_is_told(90, each(100, 112), each(0..3))
 }
 
-test "however low a trainee is on shallow loads, they're told from the third on" (
+test "however low a trainee is under a low hook, they're told from the third on" (
   low: LowPercent,
   otherwise: WellJudgedPercent,
   seed: u16,
