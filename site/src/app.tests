@@ -1,6 +1,6 @@
 import test_tabs { BrowserTab, css, open_tab, role, wait }
-import ./rules/samples { heavy_attempt, lopsided_attempt, opening_job }
-import ./steps { lift, lift_and_go_on, lift_job, open_job, open_tab_after, open_tab_well_after }
+import ./rules/samples { heavy_load, lifts_of, lopsided_attempt, opening_job, ordinary_drill }
+import ./steps { choose_slings, lift, lift_and_go_on, lift_job, open_page }
 
 with test_tabs
 
@@ -58,19 +58,18 @@ test "no verdict approves a lift, even for a perfect prediction" {
 
 // The opening load's pulls are too far apart for close estimates to call the wrong sling.
 test "nor does the verdict on a wrong call" {
-  tab = open_tab_well_after([heavy_attempt(1, 1)])
-  tab.click("Try again: lift 1")
+  tab = open_page(drill: ordinary_drill(heavy_load(), 130))
   lift(tab, -45, 3800, 3900)
   wait(3s)
   expect tab.texts(css(".verdict h3")) == ["Wrong sling called"] and approves_nothing(tab)
 }
 
 test "nothing about a job, its pairs or a stop approves a lift" {
-  tab = open_job(opening_job(each(200, 210)))
+  tab = open_page(drill: :job(opening_job(each(200, 210))))
   always(
     () => approves_nothing(tab),
     () => {
-      steps.choose_slings(tab, "3.80", "3.80")
+      choose_slings(tab, "3.80", "3.80")
       if each(false, true) {
         tab.click("Stop the job")
       } else {
@@ -115,8 +114,7 @@ test "there's no field for a real load, or for what a sling can take" {
 
 test "random use never breaks the page, or gets a lift approved" {
   set_time_limit(120s)
-  tab = open_tab("/")
-  tab.set_frame_rate(2)
+  tab = open_page()
   for _ in 0..each(0, 1, 4) { lift_and_go_on(tab, 0, 1000, 900) }
   lift(tab, 20, 2000, 2000)
   tab.run_random_steps(50)
@@ -126,8 +124,8 @@ test "random use never breaks the page, or gets a lift approved" {
 
 test "nor does random use of a job" {
   set_time_limit(120s)
-  tab = open_job(opening_job(210))
-  steps.choose_slings(tab, "2.60", "3.80")
+  tab = open_page(drill: :job(opening_job(210)))
+  choose_slings(tab, "2.60", "3.80")
   tab.run_random_steps(40)
   tab.press("escape")
   expect approves_nothing(tab)
@@ -146,8 +144,9 @@ test "every screen fits a phone" {
 }
 
 test "the Tab key brings up every tooltip on every screen" {
-  tab = open_tab_after([lopsided_attempt(-60, 1600, 1200), lopsided_attempt(0, 1000, 900)])
-  tab.set_frame_rate(2)
+  tab = open_page(after: lifts_of([
+    lopsided_attempt(-60, 1600, 1200), lopsided_attempt(0, 1000, 900),
+  ]))
   topic = each("", "Result", "Working", "What if")
   if not topic.is_empty() {
     lift(tab, 0, 1000, 900)

@@ -1,9 +1,6 @@
 import test_tabs { css, open_tab, wait }
-import ./rules/rigging { Rig }
-import ./rules/samples {
-  attempt_by, even_attempt, even_load, gearbox_load, heavy_attempt, ordinary_attempt,
-}
-import ./steps { lift, open_still_tab, open_tab_well_after, plan }
+import ./rules/samples { even_load, gearbox_load, heavy_load, ordinary_drill }
+import ./steps { lift, open_page, plan }
 
 with test_tabs
 
@@ -53,8 +50,7 @@ test "an estimate is only shown in green from its pull to 15% over, whatever the
   (side, pull) = each(("left", left), ("right", right))
   most_over = pull * 15 / 100
   miss = each(-pull / 20, -1, 0, most_over, most_over + 1)
-  tab = open_tab("/")
-  tab.set_frame_rate(2)
+  tab = open_page()
   if side == "left" {
     lift(tab, hook_x, left + miss, right)
   } else {
@@ -68,7 +64,7 @@ test "an estimate is only shown in green from its pull to 15% over, whatever the
 }
 
 test "on the screen, each bar's green band starts at the true pull" {
-  tab = open_still_tab()
+  tab = open_page(is_still: true)
   lift(tab, -72, 1550, 1100)
   for side in ["left", "right"] {
     (fill, band) = (tab.bounding_box(css(".{side} .fill")), tab.bounding_box(css(".{side} .band")))
@@ -87,7 +83,7 @@ test "a hook that's too far left drops the right end" {
 }
 
 test "a double click on the lift button doesn't skip the debrief that appears under it" {
-  tab = open_still_tab()
+  tab = open_page(is_still: true)
   tab.resize(1400, 1100)
   plan(tab, 0, 1000, 900)
   tab.double_click("Take the weight")
@@ -98,8 +94,7 @@ test "a double click on the lift button doesn't skip the debrief that appears un
 }
 
 test "a load that's heavy on the right names the right sling" {
-  tab = open_tab_well_after([attempt_by(:small_parts, gearbox_load(), 240)])
-  tab.click("Try again: lift 1")
+  tab = open_page(drill: ordinary_drill(gearbox_load(), 240))
   lift(tab, 21, 1700, 1900)
   wait(3s)
   expect tab.is_visible("The right sling carried more, as you called it.")
@@ -107,16 +102,14 @@ test "a load that's heavy on the right names the right sling" {
 }
 
 test "no call is wrong when the slings carry the same" {
-  tab = open_tab_well_after([even_attempt(1, 1)])
-  tab.click("Try again: lift 1")
+  tab = open_page(drill: ordinary_drill(even_load(), 180))
   lift(tab, 0, 1100, 1000)
   wait(3s)
   expect tab.texts(css(".findings .good")).last() == "The slings carried nearly the same."
 }
 
 test "an ordinary load keeps its verdict on a shallow sling, but Result says to re-rig that" {
-  tab = open_tab_well_after([heavy_attempt(1, 1)])
-  tab.click("Try again: lift 1")
+  tab = open_page(drill: ordinary_drill(heavy_load(), 130))
   lift(tab, -45, 3900, 3600)
   wait(3s)
   expect tab.texts(css(".verdict h3")) == ["Well judged"]
@@ -127,8 +120,7 @@ test "an ordinary load keeps its verdict on a shallow sling, but Result says to 
 
 test "Result names each sling that's under 30°, and no other" {
   (rise, remarks) = each((135, 2), (136, 0))
-  tab = open_tab_well_after([ordinary_attempt(Rig { load: even_load(), hook_x: 0, rise }, 1, 1)])
-  tab.click("Try again: lift 1")
+  tab = open_page(drill: ordinary_drill(even_load(), rise))
   lift(tab, 0, 1300, 1300)
   wait(3s)
   expect tab.count(css(".re-rig")) == remarks

@@ -5,10 +5,10 @@ import ./rules/load { Load, Part }
 import ./rules/logbook { Logbook }
 import ./rules/rigging { HookPosition, Rig, Side, least_rise, most_rise }
 import ./rules/samples {
-  attempt_by, even_load, gearbox_load, heavy_load, lopsided_load, opening_attempt, opening_job,
-  opening_load, ordinary_attempt, ordinary_drill,
+  attempt_by, even_load, gearbox_load, heavy_load, lifts_of, lopsided_load, opening_attempt,
+  opening_job, opening_load, ordinary_attempt, ordinary_drill,
 }
-import ./steps { lift, lift_job, open_drill, open_job, open_tab_after, open_tab_with }
+import ./steps { lift, lift_job, open_page }
 
 with test_tabs
 
@@ -24,11 +24,11 @@ test "a new trainee has no habits, and one lift tests only the first" {
 }
 
 test "each card has its own habit's strength and chance" {
-  tab = open_tab_after([
+  tab = open_page(after: lifts_of([
     attempt_by(none, lopsided_load(), 260),
     attempt_by(none, lopsided_load(), 110),
     attempt_by(:small_parts, gearbox_load(), 260),
-  ])
+  ]))
   expect tab.texts(css(".habit h3"))[1] == "Overlooking heavy small parts"
   expect tab.texts(css(".habit .badge")) == ["No sign of it", "Strong", "No sign of it"]
 
@@ -50,7 +50,7 @@ test "whichever habits have been tested, a card gives a real chance or says what
     attempt_by(:small_parts, gearbox_load(), 260),
     attempt_by(:shallow_slings, even_load(), 110),
   ]
-  tab = open_tab_after(lifts.filter(_ => each(false, true)))
+  tab = open_page(after: lifts_of(lifts.filter(_ => each(false, true))))
   is_untested = tab.texts(css(".habit .badge")).map(badge => badge == "Not tested yet")
   for i, text in tab.texts(css(".habit small")) {
     if is_untested.has(true) and not is_untested[i] {
@@ -65,7 +65,7 @@ test "three lifts under a low hook that are 10% low each get the tip, and show t
   load = heavy_load()
   var made: List<Decision> = [:lift(opening_attempt(1600, 1200))]
   for (rise, left, right) in [(130, 3400, 3100), (140, 3200, 2900), (150, 3100, 2700)] {
-    tab = open_drill(ordinary_drill(load, rise), after: made)
+    tab = open_page(drill: ordinary_drill(load, rise), after: made)
     lift(tab, -45, left, right)
     wait(3s)
     expect tab.has_text(css(".debrief"), "Slanted slings also pull against each other.")
@@ -74,12 +74,12 @@ test "three lifts under a low hook that are 10% low each get the tip, and show t
     made.push(:lift(ordinary_attempt(Rig { load, hook_x: -45, rise }, left, right)))
   }
 
-  shown = open_tab_with(made)
+  shown = open_page(after: made)
   expect shown.texts(css(".habit .badge"))[2] == "Some sign"
   expect shown.texts(css(".review .priority")) == ["2,361", "2,328", "2,265"]
 
   for rise in 151..=160 { made.push(:lift(attempt_by(none, load, rise))) }
-  expect open_tab_with(made).texts(css(".habit .badge"))[2] == "No sign of it"
+  expect open_page(after: made).texts(css(".habit .badge"))[2] == "No sign of it"
 }
 
 test "a lift that's over 5% low on both slings only gets the tip if its hook is under 2 m up" {
@@ -88,7 +88,7 @@ test "a lift that's over 5% low on both slings only gets the tip if its hook is 
     (200, 1220, "1,698 kg | 1,297 kg", "585", 0),
     (199, 1320, "1,701 kg | 1,302 kg", "381", 0),
   )
-  tab = open_drill(ordinary_drill(opening_load(), rise))
+  tab = open_page(drill: ordinary_drill(opening_load(), rise))
   lift(tab, -72, 1580, right)
   wait(3s)
   expect tab.texts(css(".tag .pull, .verdict h3, .review .priority")).join(" | ")
@@ -101,7 +101,7 @@ test "a lift that's over 5% low on both slings only gets the tip if its hook is 
 test "one good lift among the low ones puts off the sign, but doesn't wipe it out" {
   var made = List<Decision>()
   for rise in 195..=199 {
-    tab = open_drill(ordinary_drill(opening_load(), rise), after: made)
+    tab = open_page(drill: ordinary_drill(opening_load(), rise), after: made)
     if rise == 197 { lift(tab, -72, 1750, 1350) } else { lift(tab, -72, 1580, 1220) }
     wait(3s)
     expect tab.texts(css(".verdict h3"))
@@ -114,7 +114,7 @@ test "one good lift among the low ones puts off the sign, but doesn't wipe it ou
 }
 
 test "a job's lift gets the tip on slanted slings, but tests no habit" {
-  tab = open_job(opening_job(210))
+  tab = open_page(drill: :job(opening_job(210)))
   lift_job(tab, ("2.60", "3.50"), 1650, 1250)
   expect tab.texts(css(".tag .pull, .verdict h3, .review .priority"))
     == ["1,792 kg", "1,369 kg", "Pull underestimated", "783"]

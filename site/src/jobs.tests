@@ -2,8 +2,10 @@
 import json
 import test_tabs { BrowserTab, css, open_tab, wait }
 import ./rules/logbook { Logbook }
-import ./rules/samples { heavy_job, job_attempt, low_job_attempt, opening_attempt, opening_job }
-import ./steps { choose_slings, lift, lift_job, open_job, open_tab_with }
+import ./rules/samples {
+  heavy_job, job_attempt, low_job_attempt, opening_attempt, opening_job, well_judged_lift,
+}
+import ./steps { choose_slings, expect_figures_in_sight, lift, lift_job, open_page }
 
 with test_tabs
 
@@ -27,7 +29,7 @@ test "a debrief offers a job, which has a headroom and no slings chosen" {
 }
 
 test "the form gives the limits, and the picture gives the headroom" {
-  tab = open_job(opening_job(210))
+  tab = open_page(drill: :job(opening_job(210)))
   expect text_of(tab, ".drill-limits")
     == "The drill’s limits: the hook at most 2.10 m above the pad eyes, the load within 3° of level, "
       + "and both slings at 30° or more from the horizontal once it hangs."
@@ -37,7 +39,7 @@ test "the form gives the limits, and the picture gives the headroom" {
 
 test "until both slings are chosen, the hook waits at the headroom, with both slings slack" {
   headroom = each(170, 260)
-  tab = open_job(opening_job(headroom))
+  tab = open_page(drill: :job(opening_job(headroom)))
   if each(false, true) { tab.click("Right sling of 3.20 m") }
   expect tab.attribute(css(".hook"), "transform") == "translate(160.0 -{190 + headroom}.0)"
   expect tab.count(css(".slack")) == 2 and tab.count(css(".tag, .hint")) == 0
@@ -45,7 +47,7 @@ test "until both slings are chosen, the hook waits at the headroom, with both sl
 }
 
 test "the one pair that works is well judged, and the debrief names it" {
-  tab = open_job(opening_job(210))
+  tab = open_page(drill: :job(opening_job(210)))
   choose_slings(tab, "2.60", "3.80")
   expect text_of(tab, ".position") == "Hook 0.80 m left of the middle, 2.05 m up"
   expect tab.attribute(css(".hook"), "transform") == "translate(-80.0 -395.0)"
@@ -70,7 +72,7 @@ test "a job's lift gets its verdict and its priority" {
     (210, "3.50", 1700, 1400, "Pull underestimated | 2.8° | 307"),
     (200, "3.50", 1792, 1369, "Slings too shallow | 2.8° | 0"),
   )
-  tab = open_job(opening_job(headroom))
+  tab = open_page(drill: :job(opening_job(headroom)))
   lift_job(tab, ("2.60", right_sling), left, right)
   expect text_of(tab, ".verdict h3, .review .tilt, .review .priority") == row
   expect tab.has_text(css(".pairs"), "no pair works") == (headroom == 200)
@@ -79,7 +81,7 @@ test "a job's lift gets its verdict and its priority" {
 }
 
 test "a pair that's above the headroom can't be lifted, but one that's exactly at it can" {
-  tab = open_job(opening_job(210))
+  tab = open_page(drill: :job(opening_job(210)))
   choose_slings(tab, "2.90", "3.80")
   tab.type("Left sling", "1721")
   tab.type("Right sling", "1241")
@@ -94,7 +96,7 @@ test "a pair that's above the headroom can't be lifted, but one that's exactly a
 }
 
 test "the debrief names every pair that works" {
-  tab = open_job(heavy_job(260))
+  tab = open_page(drill: :job(heavy_job(260)))
   lift_job(tab, ("2.90", "3.80"), 9000, 9000)
   expect text_of(tab, ".verdict h3, .tilt dd") == "3.1° | Load tilted"
   expect tab.texts(css(".pairs p, .pairs li")) == [
@@ -106,7 +108,7 @@ test "the debrief names every pair that works" {
 }
 
 test "What if can't raise a job's hook above its headroom" {
-  tab = open_job(opening_job(210))
+  tab = open_page(drill: :job(opening_job(210)))
   lift_job(tab, ("2.60", "3.80"), 1700, 1300)
   tab.click("What if")
   tab.press_in("Trial hook height", "end")
@@ -115,7 +117,7 @@ test "What if can't raise a job's hook above its headroom" {
 }
 
 test "on the screen, the hook can't be dragged, and a pair at the headroom puts it on the mark" {
-  tab = open_job(opening_job(210))
+  tab = open_page(drill: :job(opening_job(210)))
   choose_slings(tab, "2.90", "3.50")
   tab.point_at(css("#picture"), 100.0, -300.0)
   tab.pointer_down()
@@ -126,9 +128,9 @@ test "on the screen, the hook can't be dragged, and a pair at the headroom puts 
 }
 
 test "on a phone, a job's weights and angles stay in sight while either estimate is typed" {
-  tab = open_job(heavy_job(210))
+  tab = open_page(drill: :job(heavy_job(210)))
   choose_slings(tab, "2.90", "3.50")
-  steps.expect_figures_in_sight(tab, [
+  expect_figures_in_sight(tab, [
     "Frame 550 kg", "Full tank 1,200 kg", "Motor 800 kg", "Pump 750 kg", "Pipes 250 kg",
     "Total weight 3,550 kg", "Left 46°", "Right 37°", "from the horizontal",
   ])
@@ -137,7 +139,7 @@ test "on a phone, a job's weights and angles stay in sight while either estimate
 }
 
 test "stopping a job that can't be rigged is well judged, counts as a lift, and makes no call" {
-  tab = open_job(opening_job(200), after: [:lift(opening_attempt(1587, 1148))])
+  tab = open_page(drill: :job(opening_job(200)), after: [well_judged_lift()])
   expect text_of(tab, ".totals dd") == "1 of 1 | 1 of 1" and tab.count(css(".balance")) == 0
   tab.click("Stop the job")
   expect tab.is_focused(css(".verdict h3")) and text_of(tab, ".totals dd") == "1 of 1 | 2 of 2"
@@ -153,7 +155,7 @@ test "stopping a job that can't be rigged is well judged, counts as a lift, and 
 }
 
 test "a job can be stopped at any point before the weight is taken, and its load stays on deck" {
-  tab = open_job(opening_job(210))
+  tab = open_page(drill: :job(opening_job(210)))
   steps_taken = each(0..4)
   if steps_taken >= 1 { tab.click("Left sling of 2.60 m") }
   if steps_taken >= 2 { choose_slings(tab, each("2.60", "3.80"), "3.80") }
@@ -173,7 +175,7 @@ test "a job can be stopped at any point before the weight is taken, and its load
 
 test "neither an ordinary load nor a job that's in the air can be stopped" {
   expect not open_tab("/", browser: "new").is_visible("Stop the job")
-  tab = open_job(opening_job(210))
+  tab = open_page(drill: :job(opening_job(210)))
   choose_slings(tab, "2.60", "3.80")
   tab.type("Left sling", "1700")
   tab.type("Right sling", "1300")
@@ -185,13 +187,13 @@ test "neither an ordinary load nor a job that's in the air can be stopped" {
 // Another tab makes a well judged lift, so that the newest row can be tried again.
 fn try_again_later(tab: BrowserTab, number: Int) {
   var logbook = json.decode<Logbook>(tab.stored(:local, "logbook") else "")
-  logbook.decisions.push(:lift(opening_attempt(1587, 1148)))
+  logbook.decisions.push(well_judged_lift())
   tab.store(:local, "logbook", json.encode(logbook))
   tab.click("Try again: lift {number}")
 }
 
 test "stops can't bury a low guess, a well judged lift clears it, and no try changes the habits" {
-  tab = open_job(opening_job(210), after: [:lift(opening_attempt(1587, 1148))])
+  tab = open_page(drill: :job(opening_job(210)), after: [well_judged_lift()])
   habits = text_of(tab, ".habit")
   lift_job(tab, ("2.60", "3.50"), 1700, 1400)
   for number in [2, 4] {
@@ -208,7 +210,7 @@ test "stops can't bury a low guess, a well judged lift clears it, and no try cha
 }
 
 test "either button sets a second look at a job, and a reload keeps its chosen sling" {
-  tab = open_job(heavy_job(180), after: [
+  tab = open_page(drill: :job(heavy_job(180)), after: [
     :lift(opening_attempt(1487, 1148)),
     :lift(low_job_attempt()),
     :lift(job_attempt(opening_job(200), (260, 350), 1792, 1369)),
@@ -228,7 +230,9 @@ test "either button sets a second look at a job, and a reload keeps its chosen s
 }
 
 test "Try again asks before it drops a chosen sling" {
-  tab = open_job(heavy_job(210), after: [:lift(low_job_attempt()), :stop(opening_job(200))])
+  tab = open_page(drill: :job(heavy_job(210)), after: [
+    :lift(low_job_attempt()), :stop(opening_job(200)),
+  ])
   tab.click("Right sling of 3.20 m")
   tab.click("Try again: lift 1")
   expect tab.is_visible(
@@ -239,7 +243,7 @@ test "Try again asks before it drops a chosen sling" {
 }
 
 test "a second try at a job that another tab has just stopped can't be lifted or stopped" {
-  tab = open_tab_with([:lift(low_job_attempt()), :stop(opening_job(200))])
+  tab = open_page(after: [:lift(low_job_attempt()), :stop(opening_job(200))])
   other = open_tab("/")
   for it in [tab, other] { it.click("Try again: lift 1") }
   choose_slings(tab, "2.60", "3.80")
@@ -253,7 +257,7 @@ test "a second try at a job that another tab has just stopped can't be lifted or
 
 // These two buttons are in the same place, one after the other.
 test "a double click neither skips a stop's debrief nor stops the next job" {
-  tab = open_job(opening_job(210))
+  tab = open_page(drill: :job(opening_job(210)))
   tab.resize(1400, 1100)
   tab.double_click("Stop the job")
   expect text_of(tab, ".verdict h3") == "Could be rigged"

@@ -1,6 +1,6 @@
 import test_tabs { css, open_blank_tab, open_tab }
 import ./rules/samples { opening_job }
-import ./steps { choose_slings, open_job, plan }
+import ./steps { choose_slings, expect_figures_in_sight, open_page, plan }
 
 with test_tabs
 
@@ -87,7 +87,7 @@ test "the form says to round up before anything is typed" {
 test "on a phone, the weights and angles stay in sight while either estimate is typed" {
   tab = open_tab("/")
   tab.type("Hook position", "-60")
-  steps.expect_figures_in_sight(tab, [
+  expect_figures_in_sight(tab, [
     "Frame 500 kg", "Motor 1,100 kg", "Pipes 150 kg", "Empty tank 250 kg", "Total weight 2,000 kg",
     "Left 53°", "Right 39°", "from the horizontal",
   ])
@@ -140,7 +140,7 @@ test "an estimate that's typed in tonnes gets the hint, and is asked for in kilo
 }
 
 test "on a job, a refused estimate is named before a pair that's too high, and doesn't bar a stop" {
-  tab = open_job(opening_job(210))
+  tab = open_page(drill: :job(opening_job(210)))
   choose_slings(tab, "3.80", "3.80")
   for (left, right, message, hints) in [
     ("1700", "1300", "This pair can’t be lifted: the hook is above the headroom.", 0),
@@ -175,7 +175,7 @@ test "a slider's left end clears its estimate, and a slider replaces text that w
 
 // Stet itself empties the field, and the page hears no event from it.
 test "when choosing a sling takes refused text out of its field, the form stops refusing it" {
-  tab = open_job(opening_job(210))
+  tab = open_page(drill: :job(opening_job(210)))
   tab.type("Right sling", "lots")
   tab.click("Left sling of 2.60 m")
   expect tab.value("Right sling") == "" and not tab.is_visible(hint)

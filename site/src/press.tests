@@ -1,17 +1,20 @@
-import test_tabs { BrowserTab, css, open_blank_tab, wait }
+import test_tabs { BrowserTab, css, wait }
 import ./rules/geometry { Point }
 import ./rules/samples { opening_job }
-import ./steps { choose_slings, lift, open_job, plan }
+import ./steps { choose_slings, lift, open_page, plan }
 
 with test_tabs
 
-fn open_phone() -> BrowserTab {
-  tab = open_blank_tab()
-  tab.add_touch_screen()
-  tab.set_reduced_motion(true)
-  tab.resize(390, 800)
-  tab.visit("/")
-  tab.set_frame_rate(2)
+table Device | width: Int | height: Int | has_touch: Bool {
+  phone      | 390        | 800         | true
+  upright    | 800        | 900         | false
+  laptop     | 1280       | 720         | false
+  low_window | 1280       | 580         | false
+}
+
+fn open_on(device: Device) -> BrowserTab {
+  tab = open_page(is_still: true, has_touch: device.has_touch)
+  tab.resize(device.width, device.height)
   tab
 }
 
@@ -35,7 +38,7 @@ fn touch(tab: BrowserTab, slider: Str, x: F64) {
 }
 
 test "a swipe that starts on a slider scrolls the page, and leaves the answer as it was" {
-  tab = open_phone()
+  tab = open_on(:phone)
   is_blank = each(false, true)
   if not is_blank { plan(tab, -72, 1600, 1200) }
   slider = each("Right sling slider", "Left sling slider", "Hook position")
@@ -81,7 +84,7 @@ fn scrolled(tab: BrowserTab) -> F64 { -tab.bounding_box(css("body")).y }
 // The controls are found and not listed, so that one which is added later is tried too.
 test "on any screen, a swipe that scrolls changes nothing, whichever control it starts on" {
   set_time_limit(120s)
-  tab = open_phone()
+  tab = open_on(:phone)
   show(tab, Screen.all[each(0..Screen.all.size)])
   way = each(Point { y: -120.0 }, Point { x: 110.0, y: -120.0 }, Point { x: -50.0, y: 80.0 })
   (before, page) = (tab.screen(), css("body"))
@@ -99,7 +102,7 @@ test "on any screen, a swipe that scrolls changes nothing, whichever control it 
 }
 
 test "a tap on a slider sets it, and so does a drag along it, as it goes" {
-  tab = open_phone()
+  tab = open_on(:phone)
   plan(tab, -72, 1600, 1200)
   slider = "Right sling slider"
   touch(tab, slider, 95.0)
@@ -115,19 +118,11 @@ test "a tap on a slider sets it, and so does a drag along it, as it goes" {
 }
 
 test "a tap on the hook's slider can place the hook just where it was parked" {
-  tab = open_phone()
+  tab = open_on(:phone)
   box = tab.bounding_box("Hook position")
   touch(tab, "Hook position", box.x + box.width - 6.0)
   tab.finger_up()
   expect answer(tab) == ["1.60 m right of the middle", "", ""]
-}
-
-// A window of this size, which is a phone's if it's narrow enough.
-fn open_window(width: Int, height: Int) -> BrowserTab {
-  tab = if width < 500 { open_phone() } else { steps.open_still_tab() }
-  tab.resize(width, height)
-  tab.set_frame_rate(2)
-  tab
 }
 
 fn tap(tab: BrowserTab, spot: Point) {
@@ -157,12 +152,12 @@ fn along(tab: BrowserTab, target: Str, share: F64) -> Point {
 }
 
 test "a double click on an estimate at the foot of the window leaves the other as it was" {
-  (width, height) = each((800, 900), (390, 800))
-  tab = open_window(width, height)
+  device = each(Device.upright, Device.phone)
+  tab = open_on(device)
   plan(tab, -72, 1500, 1200)
   tab.focus(css("#lift-title"))
-  scroll_to(tab, "Left sling", F64(height) - 20.0)
-  press_twice(tab, "Left sling", 0.7, width < 500)
+  scroll_to(tab, "Left sling", F64(device.height) - 20.0)
+  press_twice(tab, "Left sling", 0.7, device.has_touch)
   expect answer(tab) == ["0.72 m left of the middle", "1500", "1200"]
     and tab.is_focused("Left sling")
 
@@ -173,11 +168,11 @@ test "a double click on an estimate at the foot of the window leaves the other a
 }
 
 test "a double click on Next load sets one load, with a blank answer" {
-  (width, height) = each((800, 900), (1280, 720), (390, 800))
-  tab = open_window(width, height)
+  device = each(Device.upright, Device.laptop, Device.phone)
+  tab = open_on(device)
   lift(tab, -72, 1600, 1200)
-  scroll_to(tab, "Next load", F64(height) / 2.0)
-  press_twice(tab, "Next load", 0.5, width < 500)
+  scroll_to(tab, "Next load", F64(device.height) / 2.0)
+  press_twice(tab, "Next load", 0.5, device.has_touch)
   expect tab.texts(css("#lift-title")) == ["Lift 2"] and answer(tab) == ["Not placed yet", "", ""]
 }
 
@@ -203,18 +198,18 @@ fn offer(tab: BrowserTab, button: Button) -> Text {
 
 test "wherever a button is in the window, a double click on it adds nothing to the answer" {
   set_time_limit(120s)
-  (width, height) = each((1280, 720), (800, 900), (390, 800))
+  device = each(Device.laptop, Device.upright, Device.phone)
   button = Button.all[each(0..Button.all.size)]
-  tab = open_window(width, height)
+  tab = open_on(device)
   label = offer(tab, button)
 
   // A dialog's buttons stay where they are.
   if button is :next_load | :rig_a_job | :try_again {
-    scroll_to(tab, label, F64(height) * each(0.3, 0.55, 0.8, 0.9))
+    scroll_to(tab, label, F64(device.height) * each(0.3, 0.55, 0.8, 0.9))
   }
 
   saved = tab.stored(:local, "logbook")
-  press_twice(tab, label, 0.5, width < 500)
+  press_twice(tab, label, 0.5, device.has_touch)
   expect tab.stored(:local, "logbook") == saved or button == :erase
   expect answer(tab) == match button {
     :rig_a_job => ["The hook goes where the slings meet", "", ""]
@@ -227,22 +222,22 @@ test "wherever a button is in the window, a double click on it adds nothing to t
 
 test "wherever a field or its label is in the window, a double click on it keeps the answer" {
   set_time_limit(120s)
-  (width, height) = each((1280, 580), (800, 900), (390, 800))
-  tab = open_window(width, height)
+  device = each(Device.low_window, Device.upright, Device.phone)
+  tab = open_on(device)
   show(tab, each(Screen.answered, Screen.job))
   before = tab.screen()
   for target in ["Left sling", "Right sling", css(".estimate.left label")] {
-    for y in [20.0, 60.0, F64(height) - 60.0, F64(height) - 20.0] {
+    for y in [20.0, 60.0, F64(device.height) - 60.0, F64(device.height) - 20.0] {
       tab.focus(css("#lift-title"))
       scroll_to(tab, target, y)
-      press_twice(tab, target, 0.7, width < 500)
+      press_twice(tab, target, 0.7, device.has_touch)
       expect tab.screen() == before
     }
   }
 }
 
 test "the second tap of a double tap changes nothing, even if it drifts along a control" {
-  tab = open_phone()
+  tab = open_on(:phone)
   target = each("Hook position", "Left sling slider", css("#stage"), "Left sling of 2.90 m")
   show(tab, if target == "Left sling of 2.90 m" { :job } else { :answered })
   scroll_to(tab, target, 400.0)
@@ -259,7 +254,7 @@ test "the second tap of a double tap changes nothing, even if it drifts along a 
 }
 
 test "a drag that starts straight after a tap still moves a slider" {
-  tab = open_phone()
+  tab = open_on(:phone)
   slider = "Right sling slider"
   scroll_to(tab, slider, 600.0)
   box = tab.bounding_box(slider)
@@ -271,7 +266,7 @@ test "a drag that starts straight after a tap still moves a slider" {
 }
 
 test "after a double click on a sling, the keys still choose one" {
-  tab = open_job(opening_job(210))
+  tab = open_page(drill: :job(opening_job(210)))
   chosen = css(`.locker [aria-pressed="true"]`)
   tab.double_click("Left sling of 2.60 m")
   expect tab.texts(chosen) == ["2.60 m"]
@@ -285,14 +280,14 @@ test "after a double click on a sling, the keys still choose one" {
 }
 
 test "after a double click on a slider, the keys still move it" {
-  tab = open_window(1280, 720)
+  tab = open_on(:laptop)
   tab.double_click("Hook position")
   tab.press_in("Hook position", "home")
   expect answer(tab) == ["1.60 m left of the middle", "", ""]
 }
 
 test "on a narrow screen, the Tab key brings the figures into sight with an estimate" {
-  tab = open_window(390, 800)
+  tab = open_on(:phone)
   tab.press_in("Hook position", "tab")
   box = tab.bounding_box(css("#estimates"))
   expect tab.is_focused("Left sling") and 0.0 <= box.y and box.y + box.height <= 800.0

@@ -4,10 +4,10 @@ import ./rules/attempt { Attempt }
 import ./rules/logbook { Logbook }
 import ./rules/rigging { Rig }
 import ./rules/samples {
-  heavy_attempt, heavy_job, logbook_of, lopsided_attempt, lopsided_load, low_job_attempt,
-  missing_by, opening_attempt, opening_load, ordinary_attempt,
+  heavy_attempt, heavy_job, lifts_of, logbook_of, lopsided_attempt, lopsided_load, low_job_attempt,
+  missing_by, opening_attempt, opening_load, ordinary_attempt, well_judged_lift,
 }
-import ./steps { lift, lift_and_go_on, open_tab_after, open_tab_well_after, open_tab_with, plan }
+import ./steps { lift, lift_and_go_on, open_page, plan }
 
 with test_tabs
 
@@ -16,7 +16,10 @@ const nothing = "Nothing to review. Any load that you misjudge will wait for you
 test "an underestimate is listed above an equal overestimate that came before it" {
   // The opening load's pulls are 1,587 and 1,148 kg, and the sample's are 1,627 and 1,162 kg.
   rig = Rig { load: opening_load(), hook_x: -72, rise: 240 }
-  tab = open_tab_after([ordinary_attempt(rig, 1987, 1148), lopsided_attempt(0, 1627, 762)])
+  tab = open_page(after: lifts_of([
+    ordinary_attempt(rig, 1987, 1148),
+    lopsided_attempt(0, 1627, 762),
+  ]))
   expect tab.texts(css(".review .lift strong")) == ["Lift 2", "Lift 1"]
   expect tab.texts(css(".review .lift small")) == ["Pull underestimated", "Pull overestimated"]
   expect tab.texts(css(".review .miss")) == ["Exact", "400 kg under", "400 kg over", "Exact"]
@@ -34,8 +37,7 @@ test "a lift is listed if it's even a kilogram low, and then isn't counted as we
     (1507, 1148, "Pull underestimated", "240"),
     (1586, 1328, "Pull overestimated", "183"),
   )
-  tab = open_tab("/")
-  tab.set_frame_rate(2)
+  tab = open_page()
   lift(tab, -72, left, right)
   wait(3s)
   expect tab.texts(css(".verdict h3")) == [verdict]
@@ -44,7 +46,7 @@ test "a lift is listed if it's even a kilogram low, and then isn't counted as we
 }
 
 test "in a saved logbook, 180 kg under a large pull is listed above 180 kg over a small one" {
-  tab = open_tab_after([opening_attempt(1587, 1328), heavy_attempt(3616, 3480)])
+  tab = open_page(after: lifts_of([opening_attempt(1587, 1328), heavy_attempt(3616, 3480)]))
   expect tab.texts(css(".review .lift strong")) == ["Lift 2", "Lift 1"]
   expect tab.texts(css(".review .lift small")) == ["Close, but low", "Pull overestimated"]
   expect tab.texts(css(".review .priority")) == ["540", "180"]
@@ -57,7 +59,7 @@ test "close estimates that call the wrong sling, or neither, keep a load on the 
     (3900, 3900, "Wrong sling called", "524"),
     (3900, 3600, "", ""),
   )
-  tab = open_tab_after([heavy_attempt(left, right)])
+  tab = open_page(after: [:lift(heavy_attempt(left, right))])
   expect tab.texts(css(".review .lift small")).join(" ") == verdict
   expect tab.texts(css(".review .priority")).join(" ") == priority
   expect tab.texts(css(".totals dd"))
@@ -88,8 +90,7 @@ fn is_only_row_held_back(tab: BrowserTab) -> Bool {
 }
 
 test "the newest lift can't be tried again until another has been made, and its row says so" {
-  tab = open_tab("/")
-  tab.set_frame_rate(2)
+  tab = open_page()
   lift(tab, -72, 1000, 1000)
   expect is_only_row_held_back(tab)
   wait(3s)
@@ -107,7 +108,7 @@ test "the newest lift can't be tried again until another has been made, and its 
 }
 
 test "trying a load again while one is still swinging leaves it on the deck" {
-  tab = open_tab_after([lopsided_attempt(0, 1000, 900)])
+  tab = open_page(after: [:lift(lopsided_attempt(0, 1000, 900))])
   lift(tab, 0, 1000, 900)
   wait(1s)
   tab.click("Try again: lift 1")
@@ -117,7 +118,7 @@ test "trying a load again while one is still swinging leaves it on the deck" {
 }
 
 test "trying a load again asks before it drops a plan" {
-  tab = open_tab_well_after([lopsided_attempt(0, 1000, 900)])
+  tab = open_page(after: [:lift(lopsided_attempt(0, 1000, 900)), well_judged_lift()])
   plan(tab, 20, 1234, 1111)
   tab.click("Try again: lift 1")
   expect tab.count(css("dialog[open]")) == 1
@@ -131,7 +132,7 @@ test "trying a load again asks before it drops a plan" {
 }
 
 test "on a phone, no word of a verdict is broken across lines" {
-  tab = open_tab_after([lopsided_attempt(0, 1000, 900)])
+  tab = open_page(after: [:lift(lopsided_attempt(0, 1000, 900))])
   tab.resize(each(340, 360, 390), 740)
 
   // "Pull underestimated" has two words, so it needs at most two lines.
@@ -145,7 +146,7 @@ test "a long list is in pages, with the highest priority on the first" {
     i => ordinary_attempt(Rig { load: lopsided_load(), hook_x: -60, rise: 250 - 5 * i }, 100, 100),
   )
 
-  tab = open_tab_after(attempts)
+  tab = open_page(after: lifts_of(attempts))
   expect tab.texts(css(".review .lift strong")) == List.filled_by(25, i => "Lift {30 - i}")
   tab.click("Next page")
   expect tab.texts(css(".review .lift strong")) == List.filled_by(5, i => "Lift {5 - i}")
@@ -160,7 +161,7 @@ fn misses(count: Int) -> List<Attempt> {
 }
 
 test "choosing to see every row on one page can be undone" {
-  tab = open_tab_after(misses(30))
+  tab = open_page(after: lifts_of(misses(30)))
   tab.type("Rows per page", "50")
   expect tab.count(css(".review .lift")) == 30 and tab.is_visible("Rows per page")
   tab.type("Rows per page", "25")
@@ -169,7 +170,7 @@ test "choosing to see every row on one page can be undone" {
 
 test "for any length of list, every choice of rows per page leaves the chooser in use" {
   length = each(26, 50, 51, 100)
-  tab = open_tab_after(misses(length))
+  tab = open_page(after: lifts_of(misses(length)))
   sizes = tab.texts(css(".review option"))
   for size in sizes {
     tab.type("Rows per page", size)
@@ -182,8 +183,7 @@ test "for any length of list, every choice of rows per page leaves the chooser i
 
 test "a new lift keeps all of a long logbook, and the page lists every miss in it" {
   attempts = misses(120) + [opening_attempt(1587, 1148)]
-  tab = open_tab_after(attempts)
-  tab.set_frame_rate(2)
+  tab = open_page(after: lifts_of(attempts))
   tab.click("Try again: lift 120")
   lift(tab, -60, 100, 99_999)
   wait(3s)
@@ -203,7 +203,7 @@ test "a new lift keeps all of a long logbook, and the page lists every miss in i
 
 test "a new lift is added to a logbook of thousands, and changes nothing else in it" {
   attempts = List.filled(2000, lopsided_attempt(0, 1000, 900)) + [opening_attempt(1587, 1148)]
-  tab = open_tab_after(attempts)
+  tab = open_page(after: lifts_of(attempts))
   tab.click("Try again: lift 2000")
   lift(tab, -60, 100, 200)
   saved = json.decode<Logbook>(tab.stored(:local, "logbook") else "")
@@ -211,14 +211,16 @@ test "a new lift is added to a logbook of thousands, and changes nothing else in
 }
 
 test "the page sets the highest on the list as the fifth lift" {
-  tab = open_tab_after(
-    List.filled_by(
-      4,
-      i => ordinary_attempt(
-        Rig { load: lopsided_load(), hook_x: -60, rise: 240 + i },
-        if i == 1 { 1160 } else { 1960 },
-        1200,
-      ),
+  tab = open_page(
+    after: lifts_of(
+      List.filled_by(
+        4,
+        i => ordinary_attempt(
+          Rig { load: lopsided_load(), hook_x: -60, rise: 240 + i },
+          if i == 1 { 1160 } else { 1960 },
+          1200,
+        ),
+      )
     )
   )
 
@@ -235,12 +237,14 @@ test "a second look waits for the lift just made, if that alone has the highest 
     ([-100][..], "Second look at lift 2"),
   )
   history = [0, 300, 0][..] + later
-  tab = open_tab_after(List.filled_by(history.size, i => missing_by(history[i], 200 + i)))
+  tab = open_page(
+    after: lifts_of(List.filled_by(history.size, i => missing_by(history[i], 200 + i)))
+  )
   expect tab.texts(css(".purpose")).join("") == badge
 }
 
 test "a job's row says so, and a stop's has no misses or tilt" {
-  tab = open_tab_with([
+  tab = open_page(after: [
     :lift(low_job_attempt()), :lift(opening_attempt(1487, 1148)), :stop(heavy_job(190)),
   ])
   expect tab.texts(css(".review tbody tr")) == [

@@ -1,7 +1,9 @@
 import json
 import test_tabs { BrowserTab, css, open_blank_tab, open_tab, wait }
-import ./rules/samples { even_attempt, heavy_attempt, logbook_of, lopsided_attempt }
-import ./steps { kilograms_in, lift_and_go_on, open_tab_well_after, plan }
+import ./rules/samples {
+  even_attempt, heavy_attempt, logbook_of, lopsided_attempt, opening_attempt, well_judged_lift,
+}
+import ./steps { kilograms_in, lift_and_go_on, old_logbook, open_page, plan }
 
 with test_tabs
 
@@ -19,8 +21,7 @@ test "the next load is a new one, with a blank plan" {
 }
 
 test "on every load that's set, the labels add up to the total" {
-  tab = open_tab("/")
-  tab.set_frame_rate(2)
+  tab = open_page()
   for _ in 0..12 {
     expect labels(tab).sum(kilograms_in) == kilograms_in(tab.texts(css(".gross dd"))[0])
     lift_and_go_on(tab, 0, 1000, 900)
@@ -83,8 +84,7 @@ fn make(tab: BrowserTab, move: Move) {
 
 test "however a plan was begun, a reload changes nothing on the page" {
   set_time_limit(120s)
-  tab = open_tab_well_after([lopsided_attempt(0, 1000, 900)])
-  tab.set_frame_rate(2)
+  tab = open_page(after: [:lift(lopsided_attempt(0, 1000, 900)), well_judged_lift()])
   for _ in 0..2 { make(tab, Move.all[each(0..Move.all.size)]) }
   before = tab.screen()
   tab.reload()
@@ -92,7 +92,7 @@ test "however a plan was begun, a reload changes nothing on the page" {
 }
 
 test "no button drops any part of a plan without a yes" {
-  tab = open_tab_well_after([lopsided_attempt(0, 1000, 900)])
+  tab = open_page(after: [:lift(lopsided_attempt(0, 1000, 900)), well_judged_lift()])
   make(tab, each(Move.place_hook, Move.type_left, Move.slide_right))
   before = tab.screen()
   buttons = tab.texts(css("button:enabled"))
@@ -122,7 +122,7 @@ test "two tabs share a logbook, and neither loses its plan or its lift" {
 }
 
 test "a second look stops naming its lift once another tab has erased it" {
-  tab = open_tab_well_after([lopsided_attempt(0, 1000, 900)])
+  tab = open_page(after: [:lift(lopsided_attempt(0, 1000, 900)), well_judged_lift()])
   tab.click("Try again: lift 1")
   expect tab.is_visible("Second look at lift 1")
 
@@ -137,8 +137,8 @@ test "a second look stops naming its lift once another tab has erased it" {
 }
 
 test "whatever another tab saves, a second look only names a lift of the load that's shown" {
-  (same, other) = (lopsided_attempt(0, 1000, 900), even_attempt(1, 1))
-  tab = open_tab_well_after([other, same])
+  (same, other) = (lopsided_attempt(0, 1000, 900), even_attempt(500, 500))
+  tab = open_page(after: [:lift(other), :lift(same), well_judged_lift()])
   tab.click("Try again: lift 2")
   attempts = List.filled_by(each(0..4), _ => each(same, other))
   tab.store(:local, "logbook", json.encode(logbook_of(attempts)))
@@ -155,9 +155,8 @@ fn press_if_offered(tab: BrowserTab, label: Str) {
 
 test "by no way of trying a load again can its answer be copied from the lift just made" {
   set_time_limit(120s)
-  tab = open_tab_well_after([heavy_attempt(1, 1)])
-  other = open_tab("/")
-  for it in [tab, other] { it.set_frame_rate(2) }
+  tab = open_page(after: [:lift(heavy_attempt(1000, 900)), well_judged_lift()])
+  other = open_page()
 
   // This tab has done nothing, or begun a try at the load, or is being asked whether to.
   (has_plan, has_pressed) = each((false, false), (false, true), (true, true))
@@ -184,7 +183,8 @@ test "by no way of trying a load again can its answer be copied from the lift ju
 }
 
 test "a second try that another tab has just made says so, and offers the next load" {
-  (tab, other) = (open_tab_well_after([heavy_attempt(1, 1)]), open_tab("/"))
+  (tab, other) =
+    (open_page(after: [:lift(heavy_attempt(1000, 900)), well_judged_lift()]), open_tab("/"))
   for it in [tab, other] { it.click("Try again: lift 1") }
   plan(tab, -45, 3800, 3500)
   steps.lift(other, -45, 100, 100)
@@ -231,7 +231,7 @@ test "the page says that a logbook couldn't be read, until the next lift is made
 test "however a logbook is damaged, the page either has its lift or says that it couldn't be read" {
   set_time_limit(120s)
   attempts = [even_attempt(1000, 900)]
-  sound = each(json.encode(logbook_of(attempts)), steps.old_logbook(attempts))
+  sound = each(json.encode(logbook_of(attempts)), old_logbook(attempts))
   tab = open_tab("/")
   var damaged: List<Text> = [
     "null",
@@ -300,9 +300,9 @@ test "a logbook and a plan from before there were jobs open as they did, and tak
 }
 
 test "a saved lift with estimates under 100 opens and scores as it did" {
-  attempts = [samples.opening_attempt(2, 2)]
+  attempts = [opening_attempt(2, 2)]
   tab = open_blank_tab()
-  tab.store(:local, "logbook", each(json.encode(logbook_of(attempts)), steps.old_logbook(attempts)))
+  tab.store(:local, "logbook", each(json.encode(logbook_of(attempts)), old_logbook(attempts)))
   tab.visit("/")
   expect title(tab) == "Lift 2" and tab.count(css(".alert")) == 0
   expect tab.texts(css(".review .lift, .review .priority"))

@@ -1,5 +1,5 @@
-import test_tabs { BrowserTab, css, open_blank_tab, open_tab, wait }
-import ./steps { lift, open_still_tab }
+import test_tabs { BrowserTab, css, open_tab, wait }
+import ./steps { lift, open_page, plan }
 
 with test_tabs
 
@@ -33,7 +33,7 @@ test "the slider moves the hook, and each sling's tag gives its angle" {
 const angle_note = "Sling angles are from the horizontal"
 
 test "after a lift on a phone, the page says what the sling angles are measured from" {
-  tab = open_still_tab()
+  tab = open_page(is_still: true)
   tab.resize(390, 800)
   lift(tab, -160, 1000, 900)
   expect tab.is_visible(angle_note)
@@ -41,7 +41,7 @@ test "after a lift on a phone, the page says what the sling angles are measured 
 
 test "wherever a sling's angle is given, so is what it's measured from" {
   tab = open_tab("/")
-  steps.plan(tab, 0, 1000, 900)
+  plan(tab, 0, 1000, 900)
   if each(false, true) {
     tab.click("Take the weight")
     wait(3s)
@@ -52,9 +52,7 @@ test "wherever a sling's angle is given, so is what it's measured from" {
 }
 
 test "a touch that's interrupted puts the hook back, and a second finger is ignored" {
-  tab = open_blank_tab()
-  tab.add_touch_screen()
-  tab.visit("/")
+  tab = open_page(has_touch: true)
   tab.type("Hook position", "20")
   tab.finger_down(css(picture), -100.0, -400.0)
   tab.finger_down(css(picture), 100.0, -300.0, finger: 2)
@@ -83,7 +81,7 @@ fn center(tab: BrowserTab, selector: Str) -> Point {
 
 test "on the screen, the balance mark ends up under the hook, and the slings on their pad eyes" {
   hook_x = each(-140, 0, 160)
-  tab = open_still_tab()
+  tab = open_page(is_still: true)
   expect tab.count(css(".balance")) == 0
   lift(tab, hook_x, 1000, 900)
   (mark, hook) = (center(tab, ".balance .halo"), center(tab, ".hook .link"))
@@ -99,7 +97,7 @@ test "on the screen, the balance mark ends up under the hook, and the slings on 
 }
 
 test "a trial moves the hook, the slings and the load together" {
-  tab = open_still_tab()
+  tab = open_page(is_still: true)
   lift(tab, 0, 1000, 900)
   tab.click("What if")
   tab.type("Trial hook position", each("-160", "110"))
@@ -112,7 +110,7 @@ test "a trial moves the hook, the slings and the load together" {
 }
 
 test "the picture's warning is inside its frame, on a phone too" {
-  tab = open_still_tab()
+  tab = open_page(is_still: true)
   tab.resize(each(340, 1400), 800)
   lift(tab, -160, 1000, 900)
   (frame, warning) = (tab.bounding_box(css("#stage")), tab.bounding_box(css(".stencil")))
@@ -145,7 +143,7 @@ test "at any width, the hook at either end is clear of both gauges, on the deck 
   set_time_limit(120s)
   tab = open_tab("/")
   tab.set_frame_rate(4)
-  steps.plan(tab, each(-160, 160), 1000, 900)
+  plan(tab, each(-160, 160), 1000, 900)
   expect_clear_at_every_width(tab)
   tab.click("Take the weight")
   for time in [250ms, 500ms, 3s] {
@@ -156,7 +154,7 @@ test "at any width, the hook at either end is clear of both gauges, on the deck 
 }
 
 test "the hook can't be dragged once the load is in the air" {
-  tab = open_still_tab()
+  tab = open_page(is_still: true)
   lift(tab, 0, 1000, 900)
   tab.point_at(css(picture), -72.0, -400.0)
   tab.pointer_down()
@@ -165,8 +163,8 @@ test "the hook can't be dragged once the load is in the air" {
 }
 
 test "a drag that outlasts its load doesn't move the next load's hook" {
-  tab = open_still_tab()
-  steps.plan(tab, 0, 1000, 900)
+  tab = open_page(is_still: true)
+  plan(tab, 0, 1000, 900)
   tab.point_at(css(picture), -72.0, -400.0)
   tab.pointer_down()
   tab.press_in("Right sling", "enter")
@@ -186,7 +184,7 @@ test "a hook that's placed at 1 m hangs over the ruler's 1 m" {
 
 test "at any size, the choice of unit is inside the stage and clear of its words and its load" {
   set_time_limit(120s)
-  tab = open_still_tab()
+  tab = open_page(is_still: true)
   if each(false, true) { lift(tab, -160, 1000, 900) }
   for pixels in [340, 390, 740, 790, 890, 900, 1220, 1900] {
     for height in [400, 1100] {

@@ -4,17 +4,34 @@ import test_tabs { BoundingBox, BrowserTab, css, open_blank_tab, wait }
 import ./rules/attempt { Attempt }
 import ./rules/decision { Decision }
 import ./rules/drill { Drill }
-import ./rules/job { Job }
 import ./rules/logbook { Logbook }
 import ./rules/plan { Plan }
 import ./rules/syllabus { Lesson }
-import ./rules/samples { logbook_of, opening_attempt }
 
-// A tab whose lifts settle at once.
-pub fn open_still_tab() -> BrowserTab {
-  tab = open_blank_tab()
-  tab.set_reduced_motion(true)
+// Opens the page `after` these lifts and stops, with `drill` set in place of the one that the page
+// would choose. On a still page, a lift settles at once. Any other draws just two frames a second,
+// which makes waiting cheap, so a test that watches the swing uses test_tabs' own `open_tab`.
+pub fn open_page(
+  drill: Drill? = none,
+  after: List<Decision> = [],
+  is_still: Bool = false,
+  has_touch: Bool = false,
+  browser: Str = "tab",
+) -> BrowserTab {
+  tab = open_blank_tab(browser: browser)
+  if has_touch { tab.add_touch_screen() }
+  if is_still { tab.set_reduced_motion(true) }
+  if not after.is_empty() {
+    tab.store(:local, "logbook", json.encode(Logbook { decisions: after }))
+  }
+
+  if drill is some(set) {
+    lesson = Lesson { drill: set, purpose: :testing(:visual_middle) }
+    tab.store(:session, "plan", json.encode(Plan { lesson }))
+  }
+
   tab.visit("/")
+  tab.set_frame_rate(2)
   tab
 }
 
@@ -34,38 +51,6 @@ pub fn lift_and_go_on(tab: BrowserTab, hook_x: Int, left: Int, right: Int) {
   lift(tab, hook_x, left, right)
   wait(3s)
   tab.click("Next load")
-}
-
-// A tab for a trainee who has already made these lifts.
-pub fn open_tab_after(attempts: List<Attempt>) -> BrowserTab {
-  open_tab_with(logbook_of(attempts).decisions)
-}
-
-pub fn open_tab_with(decisions: List<Decision>) -> BrowserTab {
-  tab = open_blank_tab()
-  tab.store(:local, "logbook", json.encode(Logbook { decisions }))
-  tab.visit("/")
-  tab
-}
-
-// The same with a well judged lift after them, so that any of their loads can be tried again.
-pub fn open_tab_well_after(attempts: List<Attempt>) -> BrowserTab {
-  open_tab_after(attempts + [opening_attempt(1587, 1148)])
-}
-
-// A tab that has just been set this job, after these lifts and stops.
-pub fn open_job(job: Job, after: List<Decision> = []) -> BrowserTab {
-  open_drill(:job(job), after: after)
-}
-
-pub fn open_drill(drill: Drill, after: List<Decision> = [], browser: Str = "tab") -> BrowserTab {
-  lesson = Lesson { drill, purpose: :testing(:visual_middle) }
-  tab = open_blank_tab(browser: browser)
-  tab.store(:local, "logbook", json.encode(Logbook { decisions: after }))
-  tab.store(:session, "plan", json.encode(Plan { lesson }))
-  tab.visit("/")
-  tab.set_frame_rate(2)
-  tab
 }
 
 // The lengths are in meters, such as "2.60".

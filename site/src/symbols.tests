@@ -2,8 +2,8 @@
 // may draw, and someone has to look at a symbol before they add it there.
 import test_tabs { BrowserTab, css, open_tab, wait }
 import ./rules/attempt { Verdict }
-import ./rules/samples { heavy_attempt, opening_job }
-import ./steps { lift, lift_job, open_job, open_tab_well_after }
+import ./rules/samples { heavy_load, opening_job, ordinary_drill }
+import ./steps { lift, lift_job, open_page }
 
 const sources: [(Str, Str)] = embed "../src/"
 const style_sheet: Str = embed "../style.css"
@@ -70,7 +70,7 @@ fn open_tab_earning(verdict: Verdict) -> BrowserTab {
     :close_but_low => (-45, 3795, 3480)
     :well_judged => (-45, 3796, 3480)
     :too_shallow | :could_be_rigged => {
-      tab = open_job(opening_job(210))
+      tab = open_page(drill: :job(opening_job(210)))
       if verdict == :too_shallow {
         lift_job(tab, ("2.60", "3.50"), 1800, 1400)
       } else {
@@ -81,9 +81,7 @@ fn open_tab_earning(verdict: Verdict) -> BrowserTab {
     }
   }
 
-  tab = open_tab_well_after([heavy_attempt(1, 1)])
-  tab.set_frame_rate(2)
-  tab.click("Try again: lift 1")
+  tab = open_page(drill: ordinary_drill(heavy_load(), 130))
   lift(tab, hook_x, left, right)
   wait(3s)
   tab

@@ -4,7 +4,9 @@ import ./rules/drill { Drill, opening_drill }
 import ./rules/job { Job }
 import ./rules/load { Load, Part }
 import ./rules/samples { lopsided_attempt, ordinary_drill }
-import ./steps { choose_slings, lift, lift_job, open_drill, open_job, open_tab_after, plan }
+import ./steps {
+  choose_slings, expect_figures_in_sight, lift, lift_and_go_on, lift_job, open_page, plan,
+}
 
 with test_tabs
 
@@ -39,8 +41,8 @@ fn chosen(tab: BrowserTab) -> Text { text_of(tab, `.unit-choice [aria-pressed="t
 fn weights(tab: BrowserTab) -> Text { text_of(tab, ".part .weight, .gross dd") }
 
 test "kg is chosen on a first visit, and with a logbook from before there was a choice" {
-  tab = open_drill(
-    round_drill(),
+  tab = open_page(
+    drill: round_drill(),
     after: List.filled(each(0, 1), :lift(lopsided_attempt(0, 1000, 900))),
   )
   expect tab.is_visible(role(:group, "Weights in")) and chosen(tab) == "kg"
@@ -48,7 +50,7 @@ test "kg is chosen on a first visit, and with a logbook from before there was a 
 }
 
 test "t puts the labels, the total and the description in tonnes, and kg puts them back" {
-  tab = open_drill(round_drill())
+  tab = open_page(drill: round_drill())
   before = (tab.screen(), weights(tab))
   tab.click("t")
   expect chosen(tab) == "t" and weights(tab) == "0.5 t | 1.1 t | 0.2 t | 0.2 t | 2.0 t"
@@ -70,7 +72,7 @@ test "the first load's labels add up in tonnes too, with a point in any language
 }
 
 test "choosing t keeps the plan, and the lift is still judged and worked out in kilograms" {
-  tab = open_drill(round_drill())
+  tab = open_page(drill: round_drill())
   plan(tab, -76, 1500, 1200)
   tab.click("t")
   expect ["Hook position", "Left sling", "Right sling"].map(field => tab.value(field))
@@ -90,7 +92,7 @@ test "choosing t keeps the plan, and the lift is still judged and worked out in 
 }
 
 test "with t chosen, an estimate is still in kilograms" {
-  tab = open_drill(round_drill())
+  tab = open_page(drill: round_drill())
   tab.click("t")
   plan(tab, -76, 1700, 1200)
   expect text_of(tab, ".estimate .input span") == "kg | kg"
@@ -104,13 +106,13 @@ test "with t chosen, an estimate is still in kilograms" {
 }
 
 test "on a phone, a job's labels and the figures by its estimates have their t" {
-  tab = open_job(round_job())
+  tab = open_page(drill: :job(round_job()))
   tab.resize(390, 800)
   choose_slings(tab, "2.90", "3.50")
   expect weights(tab) == "600 | 1,200 | 800 | 700 | 100 | 3,400 kg"
   tab.click("t")
   expect weights(tab) == "0.6 t | 1.2 t | 0.8 t | 0.7 t | 0.1 t | 3.4 t"
-  steps.expect_figures_in_sight(tab, [
+  expect_figures_in_sight(tab, [
     "Frame 0.6 t", "Full tank 1.2 t", "Motor 0.8 t", "Pump 0.7 t", "Pipes 0.1 t",
     "Total weight 3.4 t", "Left 46°", "Right 37°", "from the horizontal",
   ])
@@ -120,7 +122,7 @@ test "on a phone, a job's labels and the figures by its estimates have their t" 
 }
 
 test "a change of unit keeps a What if trial" {
-  tab = open_drill(round_drill())
+  tab = open_page(drill: round_drill())
   lift(tab, 0, 1500, 1200)
   wait(3s)
   tab.click("What if")
@@ -149,7 +151,7 @@ test "whenever t is chosen, all else goes as it does in a browser where it never
     (Drill.job(round_job()), "Take the weight"),
     (Drill.job(round_job()), "Stop the job"),
   )
-  (tab, plain) = (open_drill(drill), open_drill(drill, browser: "plain"))
+  (tab, plain) = (open_page(drill: drill), open_page(drill: drill, browser: "plain"))
   moment = each(0..4)
   for step in 0..6 {
     if step == moment { tab.click("t") }
@@ -175,8 +177,7 @@ test "whenever t is chosen, all else goes as it does in a browser where it never
 }
 
 test "t is still chosen after Next load, Rig a job, a reload and erasing the logbook" {
-  tab = open_tab("/")
-  tab.set_frame_rate(2)
+  tab = open_page()
   tab.click("t")
   for button in ["Next load", "Rig a job"] {
     lift(tab, 0, 1000, 900)
@@ -195,7 +196,7 @@ test "t is still chosen after Next load, Rig a job, a reload and erasing the log
 }
 
 test "a damaged choice is kg, with the whole logbook and no notice, and can be made again" {
-  tab = open_tab_after([lopsided_attempt(0, 1000, 900)])
+  tab = open_page(after: [:lift(lopsided_attempt(0, 1000, 900))])
   before = (tab.screen(), tab.stored(:local, "logbook"))
   tab.click("t")
   expect tab.stored(:local, "weight_unit") == `"tonnes"`
@@ -228,7 +229,7 @@ test "a choice that can't be saved holds until a reload" {
   tab.set_storage_full(true)
   tab.click(unsaved)
   expect chosen(tab) == unsaved
-  steps.lift_and_go_on(tab, 0, 1000, 900)
+  lift_and_go_on(tab, 0, 1000, 900)
   tab.click("Erase my logbook")
   tab.click("Erase")
   expect chosen(tab) == unsaved

@@ -1,17 +1,17 @@
 import json
 import test_tabs { BrowserTab, TabStorageArea, css, open_blank_tab, open_tab, role, wait }
-import ./rules/samples { even_attempt, logbook_of, lopsided_attempt, opening_job }
-import ./steps { lift, open_tab_after, open_tab_with }
+import ./rules/samples { even_attempt, lifts_of, logbook_of, lopsided_attempt, opening_job }
+import ./steps { lift, open_page }
 
 with test_tabs
 
 // The pulls in these lifts are 1,563 and 1,201 kg.
 fn open_record() -> BrowserTab {
-  open_tab_after([
+  open_page(after: lifts_of([
     lopsided_attempt(-60, 1600, 1201),
     lopsided_attempt(-60, 1250, 1561),
     lopsided_attempt(-60, 9000, 1201),
-  ])
+  ]))
 }
 
 test "the totals count right calls and well judged lifts" {
@@ -19,7 +19,7 @@ test "the totals count right calls and well judged lifts" {
 }
 
 test "a lift that was too close to call isn't counted as a call" {
-  tab = open_tab_after([even_attempt(1100, 1000), lopsided_attempt(-60, 1600, 1201)])
+  tab = open_page(after: lifts_of([even_attempt(1100, 1000), lopsided_attempt(-60, 1600, 1201)]))
   expect tab.texts(css(".totals dd")) == ["1 of 1", "2 of 2"]
 }
 
@@ -37,7 +37,9 @@ test "an underestimate is charted below the line, an overestimate above, and a w
 
 test "on the screen, a low estimate is charted below the green band, however small the miss" {
   misses = [-1, -7, -8, -60, -400, 0, 1, 150]
-  tab = open_tab_after(misses.map(miss => lopsided_attempt(-60, 1563 + miss, 1201 + miss)))
+  tab = open_page(
+    after: lifts_of(misses.map(miss => lopsided_attempt(-60, 1563 + miss, 1201 + miss)))
+  )
   (plot, band) = (tab.bounding_box(css(".plot")), tab.bounding_box(css(".plot .band")))
   exact = band.y + band.height
   expect exact.is_near(plot.y + plot.height / 2.0, 0.1)
@@ -63,7 +65,7 @@ test "tabbing to a lift in the chart gives its misses" {
 }
 
 test "the chart has the last twenty lifts" {
-  tab = open_tab_after(List.filled(23, lopsided_attempt(-60, 1600, 1200)))
+  tab = open_page(after: lifts_of(List.filled(23, lopsided_attempt(-60, 1600, 1200))))
   expect tab.texts(css(".column small")) == List.filled_by(20, i => "{i + 4}")
 }
 
@@ -131,7 +133,7 @@ test "whatever was saved, no estimate is left anywhere in the browser after eras
 
 test "a stop is numbered and counted, but makes no call and isn't charted" {
   attempt = lopsided_attempt(-60, 1600, 1201)
-  tab = open_tab_with([
+  tab = open_page(after: [
     :lift(attempt),
     :stop(opening_job(200)),
     :stop(opening_job(210)),

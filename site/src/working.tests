@@ -1,6 +1,6 @@
 import test_tabs { BrowserTab, css, open_tab, wait }
-import ./rules/samples { attempt_by, gearbox_load }
-import ./steps { lift, open_tab_well_after }
+import ./rules/samples { gearbox_load, ordinary_drill }
+import ./steps { lift, open_page }
 
 with test_tabs
 
@@ -28,8 +28,7 @@ test "the working adds up to the balance point and the pulls that were shown" {
 }
 
 test "a small heavy part is in the working and in the picture's description, on its own side" {
-  tab = open_tab_well_after([attempt_by(:small_parts, gearbox_load(), 240)])
-  tab.click("Try again: lift 1")
+  tab = open_page(drill: ordinary_drill(gearbox_load(), 240))
   expect tab.name_of(css("#picture")).ends_with("Gearbox, 1,000 kg, 1.20 m right of the middle.")
   lift(tab, 21, 1700, 1900)
   wait(3s)

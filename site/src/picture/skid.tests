@@ -7,7 +7,7 @@ import ../rules/habits { Habit }
 import ../rules/load { Kind, Position }
 import ../rules/rigging { Rig }
 import ../rules/yard
-import ../steps { kilograms_in, lift, open_drill, open_tab_well_after }
+import ../steps { kilograms_in, lift, open_page }
 import ../rules/samples { ordinary_attempt, ordinary_drill }
 
 with test_tabs
@@ -44,19 +44,12 @@ fn places(tab: BrowserTab, drawing: Str, selector: Str) -> List<Int> {
   boxes.map(box => eyes.measure(box).x.round().to_int_clamped())
 }
 
-// The page sets any load that's been misjudged, as a second look.
-fn open_load(rig: Rig) -> BrowserTab {
-  tab = open_tab_well_after([ordinary_attempt(rig, 1, 99_999)])
-  tab.set_frame_rate(2)
-  tab.click("Try again: lift 1")
-  tab
-}
-
 test "every kind of part is drawn where it stands, on the deck and in the review list" {
   set_time_limit(120s)
   direction = each(1, -1)
   parts = Kind.all.map(kind => Part { kind, x: direction * 20 * Int(kind), kg: 1000 + Int(kind) })
-  tab = open_load(Rig { load: Load { parts }, hook_x: 0, rise: 240 })
+  miss = ordinary_attempt(Rig { load: Load { parts }, hook_x: 0, rise: 240 }, 100, 100)
+  tab = open_page(drill: miss.setup.drill(), after: [:lift(miss)])
   for part in parts[1..] {
     drawing = ".equipment.{part.kind.name}"
     expect places(tab, "#skid", drawing) == [part.x]
@@ -74,7 +67,7 @@ test "every kind of part is drawn where it stands, on the deck and in the review
 
 // Lifts a load, and weighs it from its picture alone.
 fn expect_true_picture(rig: Rig) {
-  tab = open_load(rig)
+  tab = open_page(drill: ordinary_drill(rig.load, rig.rise))
   lift(tab, rig.hook_x, 100, 100)
   wait(3s)
 
@@ -156,7 +149,7 @@ fn expect_clear_labels(tab: BrowserTab) {
 
 // The lift is a level one, since the boxes around tilted labels overlap where the labels don't.
 fn expect_clear_labels_on_deck_and_aloft(drill: Drill) {
-  tab = open_drill(drill)
+  tab = open_page(drill: drill)
   expect_clear_labels(tab)
   lift(tab, drill.load().balance_point().x.round().to_int_clamped(), 100, 100)
   wait(3s)
@@ -203,7 +196,7 @@ test "the balance mark doesn't hide the name of a small part that it falls on or
 
 test "a name only moves once the mark is shown, so it doesn't give the balance point away" {
   name = css(".part:has(.ballast) .name")
-  tab = open_drill(drill_around(:ballast, -10))
+  tab = open_page(drill: drill_around(:ballast, -10))
   expect tab.attribute(name, "y") == "-40"
   lift(tab, 0, 100, 100)
   expect tab.attribute(name, "y") != "-40"

@@ -124,6 +124,12 @@ pub fn job_attempt(
 // This is 92 kg under on the left and 31 kg over on the right, so its priority is 307.
 pub fn low_job_attempt() -> Attempt { job_attempt(opening_job(210), (260, 350), 1700, 1400) }
 
-pub fn logbook_of(attempts: [Attempt]) -> Logbook {
-  Logbook { decisions: attempts.map(attempt => Decision.lift(attempt)) }
+// Only the newest lift can't be tried again, so this one is put after those that a test goes back
+// to.
+pub fn well_judged_lift() -> Decision { :lift(opening_attempt(1587, 1148)) }
+
+pub fn lifts_of(attempts: [Attempt]) -> List<Decision> {
+  attempts.map(attempt => Decision.lift(attempt))
 }
+
+pub fn logbook_of(attempts: [Attempt]) -> Logbook { Logbook { decisions: lifts_of(attempts) } }
