@@ -1,6 +1,8 @@
 import test_tabs { BrowserTab, css, open_tab, role, wait }
 import ./rules/samples { heavy_load, lifts_of, lopsided_attempt, opening_job, ordinary_drill }
-import ./steps { choose_slings, lift, lift_and_go_on, lift_job, open_page }
+import ./steps {
+  choose_slings, lift, lift_and_go_on, lift_job, open_page, start_lift, wait_to_settle,
+}
 
 with test_tabs
 
@@ -47,8 +49,8 @@ test "no verdict approves a lift, even for a perfect prediction" {
   )
   tab = open_tab("/")
   tab.set_frame_rate(4)
-  lift(tab, hook_x, left, 1148)
-  always(() => approves_nothing(tab), () => wait(3s))
+  start_lift(tab, hook_x, left, 1148)
+  always(() => approves_nothing(tab), () => wait_to_settle())
   expect tab.texts(css(".verdict h3")) == [verdict]
   for topic in ["Working", "What if", "Result"] {
     tab.click(topic)
@@ -60,7 +62,6 @@ test "no verdict approves a lift, even for a perfect prediction" {
 test "nor does the verdict on a wrong call" {
   tab = open_page(drill: ordinary_drill(heavy_load(), 130))
   lift(tab, -45, 3800, 3900)
-  wait(3s)
   expect tab.texts(css(".verdict h3")) == ["Wrong sling called"] and approves_nothing(tab)
 }
 
@@ -86,7 +87,6 @@ test "nothing about a job, its pairs or a stop approves a lift" {
 test "the best lift there can be is told just this" {
   tab = open_tab("/")
   lift(tab, -72, 1587, 1148)
-  wait(3s)
   expect tab.texts(css(".panel")) == [
     "Lift 1 The catch: off-center weight "
       + "Well judged Good practice, but it doesn’t approve a real lift. Result Working What if "
@@ -105,7 +105,6 @@ test "there's no field for a real load, or for what a sling can take" {
   // These are the hook's slider, and a box and a slider for each estimate.
   expect tab.count(fields) == 5
   lift(tab, -72, 1587, 1148)
-  wait(3s)
   for (topic, sliders) in [("Working", 0), ("What if", 2), ("Result", 0)] {
     tab.click(topic)
     expect tab.count(fields) == sliders
@@ -116,7 +115,7 @@ test "random use never breaks the page, or gets a lift approved" {
   set_time_limit(120s)
   tab = open_page()
   for _ in 0..each(0, 1, 4) { lift_and_go_on(tab, 0, 1000, 900) }
-  lift(tab, 20, 2000, 2000)
+  start_lift(tab, 20, 2000, 2000)
   tab.run_random_steps(50)
   tab.press("escape")
   expect approves_nothing(tab)
@@ -136,7 +135,6 @@ test "every screen fits a phone" {
   tab.resize(340, 700)
   expect not tab.overflows_horizontally(css("html"))
   lift(tab, 0, 99_999, 100)
-  wait(3s)
   for topic in ["Working", "What if", "Result"] {
     tab.click(topic)
     expect not tab.overflows_horizontally(css("html"))
@@ -150,7 +148,6 @@ test "the Tab key brings up every tooltip on every screen" {
   topic = each("", "Result", "Working", "What if")
   if not topic.is_empty() {
     lift(tab, 0, 1000, 900)
-    wait(3s)
     tab.click(topic)
   }
 

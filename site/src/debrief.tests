@@ -1,6 +1,6 @@
-import test_tabs { css, open_tab, wait }
+import test_tabs { css, open_tab }
 import ./rules/samples { even_load, gearbox_load, heavy_load, ordinary_drill }
-import ./steps { lift, open_page, plan }
+import ./steps { lift, open_page, plan, start_lift, wait_to_settle }
 
 with test_tabs
 
@@ -9,9 +9,9 @@ with test_tabs
 
 test "the debrief waits for the load to settle, and then takes the focus" {
   tab = open_tab("/")
-  lift(tab, -72, 1587, 1200)
+  start_lift(tab, -72, 1587, 1200)
   expect tab.is_visible("Taking the weight…") and not tab.is_visible("Well judged")
-  wait(3s)
+  wait_to_settle()
   expect tab.is_focused(css(".verdict h3", text: "Well judged"))
   expect tab.texts(css(".findings li")) == [
     "Your hook was right over the balance point.",
@@ -23,7 +23,6 @@ test "the debrief waits for the load to settle, and then takes the focus" {
 test "a poor lift gets each of its misses, in words and on the bars" {
   tab = open_tab("/")
   lift(tab, 0, 1000, 1400)
-  wait(3s)
   expect tab.texts(css(".verdict h3")) == ["Pull underestimated"]
   expect tab.texts(css(".findings li:not(.good)")) == [
     "Your hook was 0.72 m right of the balance point, so the left end hung 11.3° low.",
@@ -57,7 +56,6 @@ test "an estimate is only shown in green from its pull to 15% over, whatever the
     lift(tab, hook_x, left, right + miss)
   }
 
-  wait(3s)
   expect tab.count(css(".result.{side} .miss.success"))
     == if 0 <= miss <= most_over { 1 } else { 0 }
   expect tab.texts(css(".review .miss.success")).all(badge => not badge.contains("under"))
@@ -76,7 +74,6 @@ test "on the screen, each bar's green band starts at the true pull" {
 test "a hook that's too far left drops the right end" {
   tab = open_tab("/")
   lift(tab, -140, 1500, 1150)
-  wait(3s)
   expect tab.texts(css(".verdict h3")) == ["Load tilted"]
   expect tab.texts(css(".findings li:not(.good)"))
     == ["Your hook was 0.68 m left of the balance point, so the right end hung 10.7° low."]
@@ -96,7 +93,6 @@ test "a double click on the lift button doesn't skip the debrief that appears un
 test "a load that's heavy on the right names the right sling" {
   tab = open_page(drill: ordinary_drill(gearbox_load(), 240))
   lift(tab, 21, 1700, 1900)
-  wait(3s)
   expect tab.is_visible("The right sling carried more, as you called it.")
   expect tab.texts(css(".result strong")) == ["1,685 kg", "1,700 kg", "1,840 kg", "1,900 kg"]
 }
@@ -104,14 +100,12 @@ test "a load that's heavy on the right names the right sling" {
 test "no call is wrong when the slings carry the same" {
   tab = open_page(drill: ordinary_drill(even_load(), 180))
   lift(tab, 0, 1100, 1000)
-  wait(3s)
   expect tab.texts(css(".findings .good")).last() == "The slings carried nearly the same."
 }
 
 test "an ordinary load keeps its verdict on a shallow sling, but Result says to re-rig that" {
   tab = open_page(drill: ordinary_drill(heavy_load(), 130))
   lift(tab, -45, 3900, 3600)
-  wait(3s)
   expect tab.texts(css(".verdict h3")) == ["Well judged"]
   expect tab.texts(css(".tag .angle")) == ["Left · 34°", "Right · 25°"]
   expect tab.texts(css(".re-rig"))
@@ -122,6 +116,5 @@ test "Result names each sling that's under 30°, and no other" {
   (rise, remarks) = each((135, 2), (136, 0))
   tab = open_page(drill: ordinary_drill(even_load(), rise))
   lift(tab, 0, 1300, 1300)
-  wait(3s)
   expect tab.count(css(".re-rig")) == remarks
 }

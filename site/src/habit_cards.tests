@@ -1,14 +1,12 @@
-import json
-import test_tabs { css, open_tab, wait }
+import test_tabs { css, open_tab }
 import ./rules/decision { Decision }
 import ./rules/load { Load, Part }
-import ./rules/logbook { Logbook }
 import ./rules/rigging { HookPosition, Rig, Side, least_rise, most_rise }
 import ./rules/samples {
   attempt_by, even_load, gearbox_load, heavy_load, lifts_of, lopsided_load, opening_attempt,
   opening_job, opening_load, ordinary_attempt, ordinary_drill,
 }
-import ./steps { lift, lift_job, open_page }
+import ./steps { lift, lift_job, open_page, start_lift, stored_logbook }
 
 with test_tabs
 
@@ -18,7 +16,6 @@ test "a new trainee has no habits, and one lift tests only the first" {
 
   // The miss and the lure are both 1.2, so the lean is 1.44 / (1.44 + 0.6).
   lift(tab, 0, 1665, 1108)
-  wait(3s)
   expect tab.texts(css(".habit .badge")) == ["Strong", "Not tested yet", "Not tested yet"]
   expect (tab.attribute(css(".habit:first-child .gauge span"), "style") else "").contains("71%")
 }
@@ -38,7 +35,7 @@ test "each card has its own habit's strength and chance" {
 
 test "a strong habit's card says that untested habits come first" {
   tab = open_tab("/")
-  lift(tab, 0, 1665, 1108)
+  start_lift(tab, 0, 1665, 1108)
   expect tab.texts(css(".habit .badge"))[0] == "Strong"
   expect tab.texts(css(".habit small"))
     == ["Untested habits come first", "50% of new loads", "50% of new loads"]
@@ -67,7 +64,6 @@ test "three lifts under a low hook that are 10% low each get the tip, and show t
   for (rise, left, right) in [(130, 3400, 3100), (140, 3200, 2900), (150, 3100, 2700)] {
     tab = open_page(drill: ordinary_drill(load, rise), after: made)
     lift(tab, -45, left, right)
-    wait(3s)
     expect tab.has_text(css(".debrief"), "Slanted slings also pull against each other.")
     tab.close()
 
@@ -90,7 +86,6 @@ test "a lift that's over 5% low on both slings only gets the tip if its hook is 
   )
   tab = open_page(drill: ordinary_drill(opening_load(), rise))
   lift(tab, -72, 1580, right)
-  wait(3s)
   expect tab.texts(css(".tag .pull, .verdict h3, .review .priority")).join(" | ")
     == "{pulls} | Pull underestimated | {priority}"
   expect tab.texts(css(".tag .angle")) == ["Left · 50°", "Right · 33°"]
@@ -103,12 +98,11 @@ test "one good lift among the low ones puts off the sign, but doesn't wipe it ou
   for rise in 195..=199 {
     tab = open_page(drill: ordinary_drill(opening_load(), rise), after: made)
     if rise == 197 { lift(tab, -72, 1750, 1350) } else { lift(tab, -72, 1580, 1220) }
-    wait(3s)
     expect tab.texts(css(".verdict h3"))
       == [if rise == 197 { "Well judged" } else { "Pull underestimated" }]
     expect tab.texts(css(".habit .badge"))[2]
       == if rise == 199 { "Some sign" } else { "No sign of it" }
-    made = json.decode<Logbook>(tab.stored(:local, "logbook") else "").decisions
+    made = stored_logbook(tab).decisions
     tab.close()
   }
 }

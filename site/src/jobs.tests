@@ -1,27 +1,24 @@
 // Rigging jobs, from the button that sets one to its row on the review list.
-import json
 import test_tabs { BrowserTab, css, open_tab, wait }
-import ./rules/logbook { Logbook }
 import ./rules/samples {
   heavy_job, job_attempt, low_job_attempt, opening_attempt, opening_job, well_judged_lift,
 }
-import ./steps { choose_slings, expect_figures_in_sight, lift, lift_job, open_page }
+import ./steps {
+  choose_slings, estimate, expect_figures_in_sight, lift, lift_job, log_in_another_tab, open_page,
+  text_of, title, wait_to_settle,
+}
 
 with test_tabs
 
-fn text_of(tab: BrowserTab, selector: Str) -> Text { tab.texts(css(selector)).join(" | ") }
-
-fn chosen(tab: BrowserTab) -> Text { text_of(tab, `.locker [aria-pressed="true"]`) }
+fn chosen_slings(tab: BrowserTab) -> Text { text_of(tab, `.locker [aria-pressed="true"]`) }
 
 test "a debrief offers a job, which has a headroom and no slings chosen" {
   tab = open_tab("/")
   lift(tab, 0, 1000, 900)
-  wait(3s)
   tab.click("Rig a job")
-  expect text_of(tab, "#lift-title") == "Lift 2"
-    and tab.is_visible("Start by choosing both slings.")
+  expect title(tab) == "Lift 2" and tab.is_visible("Start by choosing both slings.")
   expect tab.count(css(".headroom")) == 1
-    and chosen(tab) == ""
+    and chosen_slings(tab) == ""
     and tab.is_disabled("Take the weight")
   for side in ["left", "right"] {
     expect text_of(tab, ".locker.{side} button") == "2.60 m | 2.90 m | 3.20 m | 3.50 m | 3.80 m"
@@ -83,8 +80,7 @@ test "a job's lift gets its verdict and its priority" {
 test "a pair that's above the headroom can't be lifted, but one that's exactly at it can" {
   tab = open_page(drill: :job(opening_job(210)))
   choose_slings(tab, "2.90", "3.80")
-  tab.type("Left sling", "1721")
-  tab.type("Right sling", "1241")
+  estimate(tab, 1721, 1241)
   tab.press_in("Right sling", "enter")
   expect tab.is_disabled("Take the weight") and tab.count(css(".totals")) == 0
   expect text_of(tab, ".position, .prediction")
@@ -151,7 +147,7 @@ test "stopping a job that can't be rigged is well judged, counts as a lift, and 
       + "Next load Rig a job"
 
   tab.reload()
-  expect text_of(tab, "#lift-title") == "Lift 3" and tab.is_visible("Not placed yet")
+  expect title(tab) == "Lift 3" and tab.is_visible("Not placed yet")
 }
 
 test "a job can be stopped at any point before the weight is taken, and its load stays on deck" {
@@ -165,7 +161,7 @@ test "a job can be stopped at any point before the weight is taken, and its load
   }
 
   tab.click("Stop the job")
-  wait(3s)
+  wait_to_settle()
   expect text_of(tab, ".verdict h3, .pairs li, .review .priority")
     == "Could be rigged | Left 2.60 m and right 3.80 m | 0"
   expect tab.attribute(css("#skid"), "transform") == "translate(0.0 0.0) rotate(0.000)"
@@ -177,8 +173,7 @@ test "neither an ordinary load nor a job that's in the air can be stopped" {
   expect not open_tab("/", browser: "new").is_visible("Stop the job")
   tab = open_page(drill: :job(opening_job(210)))
   choose_slings(tab, "2.60", "3.80")
-  tab.type("Left sling", "1700")
-  tab.type("Right sling", "1300")
+  estimate(tab, 1700, 1300)
   expect tab.is_visible("Stop the job")
   tab.press("enter")
   expect tab.is_visible("Taking the weight…") and not tab.is_visible("Stop the job")
@@ -186,9 +181,7 @@ test "neither an ordinary load nor a job that's in the air can be stopped" {
 
 // Another tab makes a well judged lift, so that the newest row can be tried again.
 fn try_again_later(tab: BrowserTab, number: Int) {
-  var logbook = json.decode<Logbook>(tab.stored(:local, "logbook") else "")
-  logbook.decisions.push(well_judged_lift())
-  tab.store(:local, "logbook", json.encode(logbook))
+  log_in_another_tab(tab, well_judged_lift())
   tab.click("Try again: lift {number}")
 }
 
@@ -198,7 +191,7 @@ test "stops can't bury a low guess, a well judged lift clears it, and no try cha
   lift_job(tab, ("2.60", "3.50"), 1700, 1400)
   for number in [2, 4] {
     try_again_later(tab, number)
-    expect chosen(tab) == "" and text_of(tab, ".habit") == habits
+    expect chosen_slings(tab) == "" and text_of(tab, ".habit") == habits
     tab.click("Stop the job")
     expect text_of(tab, ".review .lift strong, .review .lift small, .review .priority")
       == "Lift {number + 2} | Could be rigged | 307"
@@ -222,7 +215,7 @@ test "either button sets a second look at a job, and a reload keeps its chosen s
 
   tab.click(each("Next load", "Rig a job"))
   expect text_of(tab, ".headroom text, .purpose") == "Headroom | 2.10 m | Second look at lift 2"
-  expect chosen(tab) == ""
+  expect chosen_slings(tab) == ""
   tab.click("Left sling of 2.90 m")
   before = tab.screen()
   tab.reload()
@@ -239,7 +232,7 @@ test "Try again asks before it drops a chosen sling" {
     "You haven’t finished this job yet. Your slings and estimates will be lost."
   )
   tab.click("Cancel")
-  expect chosen(tab) == "3.20 m"
+  expect chosen_slings(tab) == "3.20 m"
 }
 
 test "a second try at a job that another tab has just stopped can't be lifted or stopped" {
@@ -247,8 +240,7 @@ test "a second try at a job that another tab has just stopped can't be lifted or
   other = open_tab("/")
   for it in [tab, other] { it.click("Try again: lift 1") }
   choose_slings(tab, "2.60", "3.80")
-  tab.type("Left sling", "1700")
-  tab.type("Right sling", "1300")
+  estimate(tab, 1700, 1300)
   other.click("Stop the job")
   tab.press_in("Right sling", "enter")
   expect tab.is_visible("This job was just tried. Make another lift before you try it again.")
@@ -263,5 +255,5 @@ test "a double click neither skips a stop's debrief nor stops the next job" {
   expect text_of(tab, ".verdict h3") == "Could be rigged"
   wait(1s)
   tab.double_click("Rig a job")
-  expect text_of(tab, "#lift-title") == "Lift 2" and tab.is_visible("Stop the job")
+  expect title(tab) == "Lift 2" and tab.is_visible("Stop the job")
 }

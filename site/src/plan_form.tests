@@ -1,13 +1,12 @@
 import test_tabs { css, open_blank_tab, open_tab }
 import ./rules/samples { opening_job }
-import ./steps { choose_slings, expect_figures_in_sight, open_page, plan }
+import ./steps { choose_slings, estimate, expect_figures_in_sight, open_page, plan }
 
 with test_tabs
 
 test "the load can't be lifted until the plan is whole, and the form says what's missing" {
   tab = open_tab("/")
-  tab.type("Left sling", "1500")
-  tab.type("Right sling", "1200")
+  estimate(tab, 1500, 1200)
   tab.press_in("Right sling", "enter")
   expect tab.is_visible("Start by placing the hook.") and tab.is_disabled("Take the weight")
 

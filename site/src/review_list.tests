@@ -1,13 +1,14 @@
-import json
 import test_tabs { BrowserTab, css, open_tab, wait }
 import ./rules/attempt { Attempt }
-import ./rules/logbook { Logbook }
 import ./rules/rigging { Rig }
 import ./rules/samples {
   heavy_attempt, heavy_job, lifts_of, logbook_of, lopsided_attempt, lopsided_load, low_job_attempt,
   missing_by, opening_attempt, opening_load, ordinary_attempt, well_judged_lift,
 }
-import ./steps { lift, lift_and_go_on, open_page, plan }
+import ./steps {
+  lift, lift_and_go_on, log_in_another_tab, open_page, plan, start_lift, stored_logbook,
+  wait_to_settle,
+}
 
 with test_tabs
 
@@ -39,7 +40,6 @@ test "a lift is listed if it's even a kilogram low, and then isn't counted as we
   )
   tab = open_page()
   lift(tab, -72, left, right)
-  wait(3s)
   expect tab.texts(css(".verdict h3")) == [verdict]
   expect tab.texts(css(".review .priority")).join(" ") == priorities
   expect tab.texts(css(".totals dd"))[1] == if priorities.is_empty() { "1 of 1" } else { "0 of 1" }
@@ -72,14 +72,10 @@ test "a load that's tried again and judged well leaves the list" {
   lift_and_go_on(tab, 0, 1000, 900)
   expect not tab.is_visible(nothing)
 
-  // Another tab makes a well judged lift in between.
-  var logbook = json.decode<Logbook>(tab.stored(:local, "logbook") else "")
-  logbook.decisions.push(:lift(heavy_attempt(3900, 3600)))
-  tab.store(:local, "logbook", json.encode(logbook))
+  log_in_another_tab(tab, :lift(heavy_attempt(3900, 3600)))
   tab.click("Try again: lift 1")
   expect tab.is_visible("Second look at lift 1") and tab.is_visible("Not placed yet")
   lift(tab, -72, 1600, 1200)
-  wait(3s)
   expect tab.is_visible("Well judged") and tab.is_visible(nothing)
 }
 
@@ -91,16 +87,16 @@ fn is_only_row_held_back(tab: BrowserTab) -> Bool {
 
 test "the newest lift can't be tried again until another has been made, and its row says so" {
   tab = open_page()
-  lift(tab, -72, 1000, 1000)
+  start_lift(tab, -72, 1000, 1000)
   expect is_only_row_held_back(tab)
-  wait(3s)
+  wait_to_settle()
   expect is_only_row_held_back(tab)
   tab.click("Next load")
   expect is_only_row_held_back(tab)
   tab.reload()
   expect is_only_row_held_back(tab)
 
-  lift(tab, 0, 100, 100)
+  start_lift(tab, 0, 100, 100)
   expect tab.has_text(css(".review tr", showing: "Lift 2"), not_yet)
   expect not tab.has_text(css(".review tr", showing: "Lift 1"), not_yet)
   tab.click("Try again: lift 1")
@@ -109,10 +105,10 @@ test "the newest lift can't be tried again until another has been made, and its 
 
 test "trying a load again while one is still swinging leaves it on the deck" {
   tab = open_page(after: [:lift(lopsided_attempt(0, 1000, 900))])
-  lift(tab, 0, 1000, 900)
+  start_lift(tab, 0, 1000, 900)
   wait(1s)
   tab.click("Try again: lift 1")
-  wait(3s)
+  wait_to_settle()
   expect tab.attribute(css("#skid"), "transform") == "translate(0.0 0.0) rotate(0.000)"
   expect tab.is_disabled("Take the weight")
 }
@@ -186,9 +182,7 @@ test "a new lift keeps all of a long logbook, and the page lists every miss in i
   tab = open_page(after: lifts_of(attempts))
   tab.click("Try again: lift 120")
   lift(tab, -60, 100, 99_999)
-  wait(3s)
-  saved = json.decode<Logbook>(tab.stored(:local, "logbook") else "")
-  expect saved == logbook_of(
+  expect stored_logbook(tab) == logbook_of(
     attempts + [Attempt { ..attempts[119], left_estimate: 100, right_estimate: 99_999 }]
   )
 
@@ -205,9 +199,8 @@ test "a new lift is added to a logbook of thousands, and changes nothing else in
   attempts = List.filled(2000, lopsided_attempt(0, 1000, 900)) + [opening_attempt(1587, 1148)]
   tab = open_page(after: lifts_of(attempts))
   tab.click("Try again: lift 2000")
-  lift(tab, -60, 100, 200)
-  saved = json.decode<Logbook>(tab.stored(:local, "logbook") else "")
-  expect saved == logbook_of(attempts + [lopsided_attempt(-60, 100, 200)])
+  start_lift(tab, -60, 100, 200)
+  expect stored_logbook(tab) == logbook_of(attempts + [lopsided_attempt(-60, 100, 200)])
 }
 
 test "the page sets the highest on the list as the fifth lift" {

@@ -3,11 +3,12 @@ import test_tabs { BrowserTab, css, open_blank_tab, open_tab, wait }
 import ./rules/samples {
   even_attempt, heavy_attempt, logbook_of, lopsided_attempt, opening_attempt, well_judged_lift,
 }
-import ./steps { kilograms_in, lift_and_go_on, old_logbook, open_page, plan }
+import ./steps {
+  kilograms_in, lift_and_go_on, old_logbook, open_page, plan, start_lift, take_the_weight, title,
+  wait_to_settle,
+}
 
 with test_tabs
-
-fn title(tab: BrowserTab) -> Text { tab.texts(css("#lift-title")).join("") }
 
 fn labels(tab: BrowserTab) -> List<Text> { tab.texts(css(".part .weight")) }
 
@@ -30,9 +31,9 @@ test "on every load that's set, the labels add up to the total" {
 
 test "a load's catch is only named once it has settled" {
   tab = open_tab("/")
-  steps.lift(tab, 0, 1000, 900)
+  start_lift(tab, 0, 1000, 900)
   expect tab.texts(css(".purpose")) == []
-  wait(3s)
+  wait_to_settle()
   expect tab.texts(css(".purpose")) == ["The catch: off-center weight"] and title(tab) == "Lift 1"
 }
 
@@ -111,10 +112,9 @@ test "no button drops any part of a plan without a yes" {
 test "two tabs share a logbook, and neither loses its plan or its lift" {
   (first, second) = (open_tab("/"), open_tab("/"))
   plan(second, -72, 1600, 1200)
-  steps.lift(first, 0, 1000, 900)
+  start_lift(first, 0, 1000, 900)
   second.reload()
-  second.click("Take the weight")
-  wait(3s)
+  take_the_weight(second)
   expect (title(first), title(second)) == ("Lift 1", "Lift 2")
   expect first.is_visible("Pull underestimated") and second.is_visible("Well judged")
   first.click("Next load")
@@ -132,7 +132,7 @@ test "a second look stops naming its lift once another tab has erased it" {
   expect title(tab) == "Lift 1" and not tab.is_visible("Second look at lift 1")
 
   // This load now becomes lift 1, and isn't a second look at itself.
-  steps.lift(tab, 0, 1000, 900)
+  start_lift(tab, 0, 1000, 900)
   expect title(tab) == "Lift 1" and not tab.is_visible("Second look at lift 1")
 }
 
@@ -165,7 +165,6 @@ test "by no way of trying a load again can its answer be copied from the lift ju
 
   other.click("Try again: lift 1")
   steps.lift(other, -45, 100, 100)
-  wait(3s)
   press_if_offered(tab, "Discard")
 
   copier = if each(false, true) { tab } else { other }
@@ -187,7 +186,7 @@ test "a second try that another tab has just made says so, and offers the next l
     (open_page(after: [:lift(heavy_attempt(1000, 900)), well_judged_lift()]), open_tab("/"))
   for it in [tab, other] { it.click("Try again: lift 1") }
   plan(tab, -45, 3800, 3500)
-  steps.lift(other, -45, 100, 100)
+  start_lift(other, -45, 100, 100)
   expect tab.is_visible("This load was just lifted. Make another lift before you try it again.")
   tab.click("Next load")
   tab.click("Cancel")
@@ -256,7 +255,7 @@ test "a first visit doesn't say that, and nor does one after Erase" {
   tab.store(:local, "logbook", "damaged")
   tab.visit("/")
   tab.set_storage_full(each(false, true))
-  steps.lift(tab, 0, 1000, 900)
+  start_lift(tab, 0, 1000, 900)
   expect not tab.is_visible(unreadable)
   tab.click("Erase my logbook")
   tab.click("Erase")
@@ -345,8 +344,7 @@ test "a logbook and a plan with jobs open as they did, and are saved in the same
 
   tab.type("Right sling", "1300")
   expect tab.stored(:session, "plan") == with_load(begun + `,"right_estimate":1300}`)
-  tab.click("Take the weight")
-  wait(3s)
+  take_the_weight(tab)
   expect tab.texts(css(".verdict h3")) == ["Well judged"]
   expect tab.texts(rows) == ["Lift 3", "Close, but low", "143"]
 

@@ -1,5 +1,5 @@
 import test_tabs { BrowserTab, css, open_tab, wait }
-import ./steps { lift, open_page, plan }
+import ./steps { center_of, lift, open_page, plan, start_lift, take_the_weight }
 
 with test_tabs
 
@@ -42,10 +42,7 @@ test "after a lift on a phone, the page says what the sling angles are measured 
 test "wherever a sling's angle is given, so is what it's measured from" {
   tab = open_tab("/")
   plan(tab, 0, 1000, 900)
-  if each(false, true) {
-    tab.click("Take the weight")
-    wait(3s)
-  }
+  if each(false, true) { take_the_weight(tab) }
 
   places = tab.texts(css("#stage, .habit")).filter(text => text.contains("°"))
   expect places.map(text => text.contains("from the horizontal")) == [true, true]
@@ -65,7 +62,7 @@ test "a touch that's interrupted puts the hook back, and a second finger is igno
 // The figures below are from solving the triangle of forces separately.
 test "the load swings, and then its tags show the true pulls" {
   tab = open_tab("/")
-  lift(tab, 0, 1000, 900)
+  start_lift(tab, 0, 1000, 900)
   wait(1s)
   expect tab.texts(css(".tag .pull")) == ["1,000?", "900?"]
   wait(2s)
@@ -74,22 +71,17 @@ test "the load swings, and then its tags show the true pulls" {
   expect tab.texts(css(".tag .angle")) == ["Left · 56°", "Right · 34°"]
 }
 
-fn center(tab: BrowserTab, selector: Str) -> Point {
-  box = tab.bounding_box(css(selector))
-  Point { x: box.x + box.width / 2.0, y: box.y + box.height / 2.0 }
-}
-
 test "on the screen, the balance mark ends up under the hook, and the slings on their pad eyes" {
   hook_x = each(-140, 0, 160)
   tab = open_page(is_still: true)
   expect tab.count(css(".balance")) == 0
   lift(tab, hook_x, 1000, 900)
-  (mark, hook) = (center(tab, ".balance .halo"), center(tab, ".hook .link"))
+  (mark, hook) = (center_of(tab, ".balance .halo"), center_of(tab, ".hook .link"))
   expect mark.x.is_near(hook.x, 0.5) and mark.y > hook.y
 
-  (left, right) = (center(tab, ".left .shackle"), center(tab, ".right .shackle"))
-  expect (left - center(tab, "#skid .left .eye")).length() < 0.5
-  expect (right - center(tab, "#skid .right .eye")).length() < 0.5
+  (left, right) = (center_of(tab, ".left .shackle"), center_of(tab, ".right .shackle"))
+  expect (left - center_of(tab, "#skid .left .eye")).length() < 0.5
+  expect (right - center_of(tab, "#skid .right .eye")).length() < 0.5
 
   // The load balances 72 cm left of the middle, so any hook to the right of that drops the left
   // end.
@@ -102,10 +94,11 @@ test "a trial moves the hook, the slings and the load together" {
   tab.click("What if")
   tab.type("Trial hook position", each("-160", "110"))
   tab.type("Trial hook height", each("100", "300"))
-  (mark, hook) = (center(tab, ".balance .halo"), center(tab, ".hook .link"))
+  (mark, hook) = (center_of(tab, ".balance .halo"), center_of(tab, ".hook .link"))
   expect mark.x.is_near(hook.x, 0.5) and mark.y > hook.y
   for side in ["left", "right"] {
-    expect (center(tab, ".{side} .shackle") - center(tab, "#skid .{side} .eye")).length() < 0.5
+    expect (center_of(tab, ".{side} .shackle") - center_of(tab, "#skid .{side} .eye")).length()
+      < 0.5
   }
 }
 
@@ -179,7 +172,8 @@ test "a hook that's placed at 1 m hangs over the ruler's 1 m" {
   tab = open_tab("/")
   tab.type("Hook position", "100")
   expect tab.texts(css(".ruler text")) == ["2 m", "1 m", "0", "1 m", "2 m"]
-  expect center(tab, ".ruler text:nth-of-type(4)").x.is_near(center(tab, ".hook .link").x, 1.0)
+  expect center_of(tab, ".ruler text:nth-of-type(4)").x
+    .is_near(center_of(tab, ".hook .link").x, 1.0)
 }
 
 test "at any size, the choice of unit is inside the stage and clear of its words and its load" {

@@ -4,6 +4,7 @@ import test_tabs { BoundingBox, BrowserTab, css, open_blank_tab, wait }
 import ./rules/attempt { Attempt }
 import ./rules/decision { Decision }
 import ./rules/drill { Drill }
+import ./rules/geometry { Point }
 import ./rules/logbook { Logbook }
 import ./rules/plan { Plan }
 import ./rules/syllabus { Lesson }
@@ -35,22 +36,15 @@ pub fn open_page(
   tab
 }
 
-pub fn plan(tab: BrowserTab, hook_x: Int, left: Int, right: Int) {
-  tab.press_in("Hook position", "end")
-  tab.type("Hook position", "{hook_x}")
+pub fn estimate(tab: BrowserTab, left: Int, right: Int) {
   tab.type("Left sling", "{left}")
   tab.type("Right sling", "{right}")
 }
 
-pub fn lift(tab: BrowserTab, hook_x: Int, left: Int, right: Int) {
-  plan(tab, hook_x, left, right)
-  tab.click("Take the weight")
-}
-
-pub fn lift_and_go_on(tab: BrowserTab, hook_x: Int, left: Int, right: Int) {
-  lift(tab, hook_x, left, right)
-  wait(3s)
-  tab.click("Next load")
+pub fn plan(tab: BrowserTab, hook_x: Int, left: Int, right: Int) {
+  tab.press_in("Hook position", "end")
+  tab.type("Hook position", "{hook_x}")
+  estimate(tab, left, right)
 }
 
 // The lengths are in meters, such as "2.60".
@@ -59,12 +53,55 @@ pub fn choose_slings(tab: BrowserTab, left: Str, right: Str) {
   tab.click("Right sling of {right} m")
 }
 
+pub fn wait_to_settle() { wait(3s) }
+
+pub fn take_the_weight(tab: BrowserTab) {
+  tab.click("Take the weight")
+  wait_to_settle()
+}
+
+// This leaves the load in midair. Every other way to lift waits for it to settle.
+pub fn start_lift(tab: BrowserTab, hook_x: Int, left: Int, right: Int) {
+  plan(tab, hook_x, left, right)
+  tab.click("Take the weight")
+}
+
+pub fn lift(tab: BrowserTab, hook_x: Int, left: Int, right: Int) {
+  plan(tab, hook_x, left, right)
+  take_the_weight(tab)
+}
+
 pub fn lift_job(tab: BrowserTab, slings: (Str, Str), left: Int, right: Int) {
   choose_slings(tab, slings.0, slings.1)
-  tab.type("Left sling", "{left}")
-  tab.type("Right sling", "{right}")
-  tab.click("Take the weight")
-  wait(3s)
+  estimate(tab, left, right)
+  take_the_weight(tab)
+}
+
+pub fn lift_and_go_on(tab: BrowserTab, hook_x: Int, left: Int, right: Int) {
+  lift(tab, hook_x, left, right)
+  tab.click("Next load")
+}
+
+pub fn stored_logbook(tab: BrowserTab) -> Logbook {
+  json.decode<Logbook>(tab.stored(:local, "logbook") else "")
+}
+
+pub fn log_in_another_tab(tab: BrowserTab, decision: Decision) {
+  var logbook = stored_logbook(tab)
+  logbook.decisions.push(decision)
+  tab.store(:local, "logbook", json.encode(logbook))
+}
+
+pub fn text_of(tab: BrowserTab, selector: Str) -> Text { tab.texts(css(selector)).join(" | ") }
+
+pub fn title(tab: BrowserTab) -> Text { text_of(tab, "#lift-title") }
+
+pub fn center(box: BoundingBox) -> Point {
+  Point { x: box.x + box.width / 2.0, y: box.y + box.height / 2.0 }
+}
+
+pub fn center_of(tab: BrowserTab, selector: Str) -> Point {
+  center(tab.bounding_box(css(selector)))
 }
 
 pub fn kilograms_in(label: Str) -> Int {

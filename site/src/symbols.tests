@@ -1,6 +1,6 @@
 // No real lift is ever approved by a symbol. As with phrases, symbols.txt lists all that the page
 // may draw, and someone has to look at a symbol before they add it there.
-import test_tabs { BrowserTab, css, open_tab, wait }
+import test_tabs { BrowserTab, css, open_tab }
 import ./rules/attempt { Verdict }
 import ./rules/samples { heavy_load, opening_job, ordinary_drill }
 import ./steps { lift, lift_job, open_page }
@@ -56,7 +56,6 @@ test "the page can only draw what's in symbols.txt, and that has nothing left ov
 test "a perfect lift's verdict is only words" with test_tabs {
   tab = open_tab("/")
   lift(tab, -72, 1587, 1148)
-  wait(3s)
   expect tab.texts(css(".verdict h3")) == ["Well judged"] and tab.count(css(".verdict *")) == 2
 }
 
@@ -83,7 +82,6 @@ fn open_tab_earning(verdict: Verdict) -> BrowserTab {
 
   tab = open_page(drill: ordinary_drill(heavy_load(), 130))
   lift(tab, hook_x, left, right)
-  wait(3s)
   tab
 }
 

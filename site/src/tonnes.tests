@@ -1,11 +1,12 @@
 // The choice of kilograms or tonnes: what it changes, what it leaves alone, and how it's kept.
-import test_tabs { BrowserTab, css, open_blank_tab, open_tab, role, wait }
+import test_tabs { BrowserTab, css, open_blank_tab, open_tab, role }
 import ./rules/drill { Drill, opening_drill }
 import ./rules/job { Job }
 import ./rules/load { Load, Part }
 import ./rules/samples { lopsided_attempt, ordinary_drill }
 import ./steps {
   choose_slings, expect_figures_in_sight, lift, lift_and_go_on, lift_job, open_page, plan,
+  start_lift, take_the_weight, text_of, wait_to_settle,
 }
 
 with test_tabs
@@ -33,9 +34,7 @@ fn round_job() -> Job {
   Job { load: Load { parts }, headroom: 210 }
 }
 
-fn text_of(tab: BrowserTab, selector: Str) -> Text { tab.texts(css(selector)).join(" | ") }
-
-fn chosen(tab: BrowserTab) -> Text { text_of(tab, `.unit-choice [aria-pressed="true"]`) }
+fn chosen_unit(tab: BrowserTab) -> Text { text_of(tab, `.unit-choice [aria-pressed="true"]`) }
 
 // Each part's label, and then the total.
 fn weights(tab: BrowserTab) -> Text { text_of(tab, ".part .weight, .gross dd") }
@@ -45,7 +44,7 @@ test "kg is chosen on a first visit, and with a logbook from before there was a 
     drill: round_drill(),
     after: List.filled(each(0, 1), :lift(lopsided_attempt(0, 1000, 900))),
   )
-  expect tab.is_visible(role(:group, "Weights in")) and chosen(tab) == "kg"
+  expect tab.is_visible(role(:group, "Weights in")) and chosen_unit(tab) == "kg"
   expect weights(tab) == "500 kg | 1,100 kg | 200 kg | 200 kg | 2,000 kg"
 }
 
@@ -53,7 +52,7 @@ test "t puts the labels, the total and the description in tonnes, and kg puts th
   tab = open_page(drill: round_drill())
   before = (tab.screen(), weights(tab))
   tab.click("t")
-  expect chosen(tab) == "t" and weights(tab) == "0.5 t | 1.1 t | 0.2 t | 0.2 t | 2.0 t"
+  expect chosen_unit(tab) == "t" and weights(tab) == "0.5 t | 1.1 t | 0.2 t | 0.2 t | 2.0 t"
   expect tab.name_of(css("#picture"))
     == "A skid with pad eyes 4.8 m apart. "
       + "Frame, 0.5 t, at the middle. Motor, 1.1 t, 1.60 m left of the middle. "
@@ -78,8 +77,7 @@ test "choosing t keeps the plan, and the lift is still judged and worked out in 
   expect ["Hook position", "Left sling", "Right sling"].map(field => tab.value(field))
     == ["-76", "1500", "1200"]
 
-  tab.click("Take the weight")
-  wait(3s)
+  take_the_weight(tab)
   expect text_of(tab, ".tag .pull, .verdict h3, .review .priority")
     == "1,595 kg | 1,130 kg | Pull underestimated | 355"
   expect ["95 kg under", "70 kg over"].all(miss => tab.has_text(css(".debrief"), miss))
@@ -101,7 +99,6 @@ test "with t chosen, an estimate is still in kilograms" {
     and tab.is_visible("Use digits only, from 100 to 99999.")
 
   lift(tab, -76, 1700, 1200)
-  wait(3s)
   expect text_of(tab, ".verdict h3") == "Well judged"
 }
 
@@ -124,12 +121,11 @@ test "on a phone, a job's labels and the figures by its estimates have their t" 
 test "a change of unit keeps a What if trial" {
   tab = open_page(drill: round_drill())
   lift(tab, 0, 1500, 1200)
-  wait(3s)
   tab.click("What if")
   tab.type("Trial hook position", "-76")
   for unit in ["t", "kg"] {
     tab.click(unit)
-    expect chosen(tab) == unit and tab.value("Trial hook position") == "-76"
+    expect chosen_unit(tab) == unit and tab.value("Trial hook position") == "-76"
     expect text_of(tab, ".tag .pull") == "1,595 kg | 1,130 kg"
   }
 }
@@ -163,7 +159,7 @@ test "whenever t is chosen, all else goes as it does in a browser where it never
         }
         0 => plan(it, -76, 1500, 1200)
         1 => it.click(ending)
-        2 => wait(3s)
+        2 => wait_to_settle()
         else => if ending == "Take the weight" {
           it.click(["Working", "What if", "Result"][step - 3])
         }
@@ -173,7 +169,8 @@ test "whenever t is chosen, all else goes as it does in a browser where it never
     expect the_rest(tab) == the_rest(plain)
   }
 
-  expect (chosen(tab), chosen(plain)) == ("t", "kg") and tab.count(css(".review .priority")) == 1
+  expect (chosen_unit(tab), chosen_unit(plain)) == ("t", "kg")
+    and tab.count(css(".review .priority")) == 1
 }
 
 test "t is still chosen after Next load, Rig a job, a reload and erasing the logbook" {
@@ -181,18 +178,17 @@ test "t is still chosen after Next load, Rig a job, a reload and erasing the log
   tab.click("t")
   for button in ["Next load", "Rig a job"] {
     lift(tab, 0, 1000, 900)
-    wait(3s)
     tab.click(button)
-    expect chosen(tab) == "t"
+    expect chosen_unit(tab) == "t"
   }
 
   tab.reload()
-  expect chosen(tab) == "t"
+  expect chosen_unit(tab) == "t"
   tab.click("Erase my logbook")
   tab.click("Erase")
-  expect chosen(tab) == "t"
+  expect chosen_unit(tab) == "t"
   tab.reload()
-  expect chosen(tab) == "t" and weights(tab) == "0.5 t | 1.1 t | 0.15 t | 0.25 t | 2.0 t"
+  expect chosen_unit(tab) == "t" and weights(tab) == "0.5 t | 1.1 t | 0.15 t | 0.25 t | 2.0 t"
 }
 
 test "a damaged choice is kg, with the whole logbook and no notice, and can be made again" {
@@ -207,11 +203,11 @@ test "a damaged choice is kg, with the whole logbook and no notice, and can be m
     is_heard: false,
   )
   tab.reload()
-  expect chosen(tab) == "kg" and (tab.screen(), tab.stored(:local, "logbook")) == before
+  expect chosen_unit(tab) == "kg" and (tab.screen(), tab.stored(:local, "logbook")) == before
 
   tab.click("t")
   tab.reload()
-  expect chosen(tab) == "t"
+  expect chosen_unit(tab) == "t"
 }
 
 test "a damaged logbook leaves the choice alone" {
@@ -219,7 +215,7 @@ test "a damaged logbook leaves the choice alone" {
   tab.click("t")
   tab.store(:local, "logbook", "damaged")
   tab.reload()
-  expect chosen(tab) == "t"
+  expect chosen_unit(tab) == "t"
 }
 
 test "a choice that can't be saved holds until a reload" {
@@ -228,25 +224,24 @@ test "a choice that can't be saved holds until a reload" {
   if saved == "t" { tab.click("t") }
   tab.set_storage_full(true)
   tab.click(unsaved)
-  expect chosen(tab) == unsaved
+  expect chosen_unit(tab) == unsaved
   lift_and_go_on(tab, 0, 1000, 900)
   tab.click("Erase my logbook")
   tab.click("Erase")
-  expect chosen(tab) == unsaved
+  expect chosen_unit(tab) == unsaved
   tab.reload()
-  expect chosen(tab) == saved
+  expect chosen_unit(tab) == saved
 }
 
 test "two tabs share the choice, and it undoes neither one's plan or lift" {
   (tab, other) = (open_tab("/"), open_tab("/"))
   plan(tab, -72, 1600, 1200)
-  lift(other, 0, 1000, 900)
+  start_lift(other, 0, 1000, 900)
   tab.click("t")
-  expect (chosen(tab), chosen(other)) == ("t", "t")
+  expect (chosen_unit(tab), chosen_unit(other)) == ("t", "t")
   other.click("kg")
-  expect (chosen(tab), chosen(other)) == ("kg", "kg")
+  expect (chosen_unit(tab), chosen_unit(other)) == ("kg", "kg")
 
-  tab.click("Take the weight")
-  wait(3s)
+  take_the_weight(tab)
   expect text_of(tab, "#lift-title, .verdict h3") == "Lift 2 | Well judged"
 }

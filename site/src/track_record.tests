@@ -1,7 +1,7 @@
 import json
 import test_tabs { BrowserTab, TabStorageArea, css, open_blank_tab, open_tab, role, wait }
 import ./rules/samples { even_attempt, lifts_of, logbook_of, lopsided_attempt, opening_job }
-import ./steps { lift, open_page }
+import ./steps { open_page, start_lift, wait_to_settle }
 
 with test_tabs
 
@@ -85,10 +85,10 @@ test "the logbook is only erased after a yes, and the drill then starts again" {
 
 test "erasing the logbook with a load in the air sets it down" {
   tab = open_tab("/")
-  lift(tab, 0, 1000, 900)
+  start_lift(tab, 0, 1000, 900)
   tab.click("Erase my logbook")
   tab.click("Erase")
-  wait(3s)
+  wait_to_settle()
   expect tab.is_visible("Not placed yet") and tab.count(css(".balance")) == 0
 }
 
@@ -96,7 +96,7 @@ test "erasing also removes a logbook that couldn't be read" {
   tab = open_blank_tab()
   tab.store(:local, "logbook", `{"attempts":[{"left_estimate":1234}]}`)
   tab.visit("/")
-  lift(tab, 0, 1000, 900)
+  start_lift(tab, 0, 1000, 900)
   expect tab.stored(:local, "logbook.unread") is not none
 
   tab.click("Erase my logbook")
@@ -117,7 +117,7 @@ test "whatever was saved, no estimate is left anywhere in the browser after eras
   tab = open_blank_tab()
   tab.store(:local, "logbook", each(sound, damaged, from_a_later_version))
   tab.visit("/")
-  lift(tab, 0, 4321, 900)
+  start_lift(tab, 0, 4321, 900)
   expect is_stored_anywhere(tab, "4321")
 
   tab.set_storage_full(each(false, true))
@@ -126,7 +126,7 @@ test "whatever was saved, no estimate is left anywhere in the browser after eras
   expect not is_stored_anywhere(tab, "4321") and tab.is_visible("Lift 1")
 
   tab.set_storage_full(false)
-  lift(tab, 0, 1000, 900)
+  start_lift(tab, 0, 1000, 900)
   tab.reload()
   expect not is_stored_anywhere(tab, "4321") and tab.is_visible("Lift 2")
 }

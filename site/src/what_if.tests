@@ -1,4 +1,4 @@
-import test_tabs { BrowserTab, css, open_tab, wait }
+import test_tabs { BrowserTab, css, open_tab }
 import ./steps { lift }
 
 with test_tabs
@@ -6,7 +6,6 @@ with test_tabs
 fn open_what_if() -> BrowserTab {
   tab = open_tab("/")
   lift(tab, 0, 1000, 900)
-  wait(3s)
   tab.click("What if")
   tab
 }

@@ -1,4 +1,4 @@
-import test_tabs { BrowserTab, css, open_tab, wait }
+import test_tabs { BrowserTab, css, open_tab }
 import ./rules/samples { gearbox_load, ordinary_drill }
 import ./steps { lift, open_page }
 
@@ -7,7 +7,6 @@ with test_tabs
 test "the working adds up to the balance point and the pulls that were shown" {
   tab = open_tab("/")
   lift(tab, 0, 1000, 900)
-  wait(3s)
   tab.click("Working")
   expect tab.texts(css(".working td")).chunks(4).map(cells => cells.join(" | ")) == [
     "Frame | 500 | 0.00 | 0",
@@ -31,7 +30,6 @@ test "a small heavy part is in the working and in the picture's description, on 
   tab = open_page(drill: ordinary_drill(gearbox_load(), 240))
   expect tab.name_of(css("#picture")).ends_with("Gearbox, 1,000 kg, 1.20 m right of the middle.")
   lift(tab, 21, 1700, 1900)
-  wait(3s)
   tab.click("Working")
   expect tab.texts(css(".working td")).chunks(4).map(cells => cells.join(" | ")) == [
     "Frame | 600 | 0.00 | 0",
@@ -45,7 +43,6 @@ test "a small heavy part is in the working and in the picture's description, on 
 fn open_working(hook_x: Int) -> BrowserTab {
   tab = open_tab("/")
   lift(tab, hook_x, 1000, 900)
-  wait(3s)
   tab.click("Working")
   tab
 }

@@ -1,20 +1,16 @@
 // These tests measure the picture in a real browser, so they see a part that's misplaced by any
 // view or style sheet.
 import random
-import test_tabs { BoundingBox, BrowserTab, css, wait }
+import test_tabs { BoundingBox, BrowserTab, css }
 import ../rules/drill { Drill }
 import ../rules/habits { Habit }
 import ../rules/load { Kind, Position }
 import ../rules/rigging { Rig }
 import ../rules/yard
-import ../steps { kilograms_in, lift, open_page }
+import ../steps { center, center_of, kilograms_in, lift, open_page, start_lift }
 import ../rules/samples { ordinary_attempt, ordinary_drill }
 
 with test_tabs
-
-fn center(box: BoundingBox) -> Point {
-  Point { x: box.x + box.width / 2.0, y: box.y + box.height / 2.0 }
-}
 
 // Where a drawing's pad eyes are on the screen. They're 480 cm apart and 190 cm up, which gives its
 // scale and its turn.
@@ -22,8 +18,8 @@ data PadEyes { left: Point, right: Point }
 
 fn pad_eyes(tab: BrowserTab, drawing: Str) -> PadEyes {
   PadEyes {
-    left: center(tab.bounding_box(css("{drawing} .left .eye"))),
-    right: center(tab.bounding_box(css("{drawing} .right .eye"))),
+    left: center_of(tab, "{drawing} .left .eye"),
+    right: center_of(tab, "{drawing} .right .eye"),
   }
 }
 
@@ -69,7 +65,6 @@ test "every kind of part is drawn where it stands, on the deck and in the review
 fn expect_true_picture(rig: Rig) {
   tab = open_page(drill: ordinary_drill(rig.load, rig.rise))
   lift(tab, rig.hook_x, 100, 100)
-  wait(3s)
 
   weights = tab.texts(css("#skid .weight")).map(kilograms_in)
   expect weights == rig.load.parts.map(part => part.kg)
@@ -152,7 +147,6 @@ fn expect_clear_labels_on_deck_and_aloft(drill: Drill) {
   tab = open_page(drill: drill)
   expect_clear_labels(tab)
   lift(tab, drill.load().balance_point().x.round().to_int_clamped(), 100, 100)
-  wait(3s)
   expect_clear_labels(tab)
 }
 
@@ -198,6 +192,6 @@ test "a name only moves once the mark is shown, so it doesn't give the balance p
   name = css(".part:has(.ballast) .name")
   tab = open_page(drill: drill_around(:ballast, -10))
   expect tab.attribute(name, "y") == "-40"
-  lift(tab, 0, 100, 100)
+  start_lift(tab, 0, 100, 100)
   expect tab.attribute(name, "y") != "-40"
 }
