@@ -1,7 +1,6 @@
 // Steps that the page tests share.
 import json
 import test_tabs { BoundingBox, BrowserTab, css, open_blank_tab, wait }
-import ./rules/attempt { Attempt }
 import ./rules/decision { Decision }
 import ./rules/drill { Drill }
 import ./rules/geometry { Point }
@@ -133,6 +132,3 @@ pub fn expect_figures_in_sight(tab: BrowserTab, figures: List<Text>) {
 fn is_in_window(box: BoundingBox, width: F64, height: F64) -> Bool {
   0.0 <= box.x and box.x + box.width <= width and 0.0 <= box.y and box.y + box.height <= height
 }
-
-// A logbook as it was saved before there were jobs.
-pub fn old_logbook(attempts: [Attempt]) -> Text { `{"attempts":` + json.encode(attempts) + "}" }

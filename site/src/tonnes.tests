@@ -11,7 +11,7 @@ import ./steps {
 
 with test_tabs
 
-// The ticket's load C.
+// Every part weighs a multiple of 100 kg, so each label in tonnes has one decimal place.
 fn round_drill() -> Drill {
   parts: List<Part> = [
     Part { kind: :frame, x: 0, kg: 500 },
@@ -22,7 +22,7 @@ fn round_drill() -> Drill {
   ordinary_drill(Load { parts }, 240)
 }
 
-// The ticket's load D.
+// So does every part of this job.
 fn round_job() -> Job {
   parts: List<Part> = [
     Part { kind: :frame, x: 0, kg: 600 },
