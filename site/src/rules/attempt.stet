@@ -59,6 +59,7 @@ spec fn Attempt.is_far_over(self, side: Side) -> Bool { @miss(side) * 100 > @rig
 spec fn cost(miss: Int) -> Int { max(-3 * miss, miss) }
 
 pub fn Attempt.priority(self) -> Int {
+  // So a miss that's under outranks the same miss over.
   claim result == cost(@miss(:left)) + cost(@miss(:right))
   claim never panics
 
@@ -80,6 +81,8 @@ pub fn Attempt.verdict(self) -> Verdict {
   claim (result == :too_shallow) == (not is_under and is_level(@rig().tilt()) and is_shallow)
   claim (result == :wrong_call) == (is_near and @call() == :wrong)
   claim (result == :close_but_low) == (is_near and @call() != :wrong and is_low)
+
+  // So neither a wrong call nor an estimate that's even a kilogram low is ever praised.
   claim (result == :well_judged) == (is_near and @call() != :wrong and not is_low)
   claim never panics
 
@@ -114,37 +117,4 @@ pub fn Attempt.call(self) -> Call {
   if (left - right).abs() * 100 <= max(left, right) * even_percent { return :too_close_to_call }
   predicted = heavier_side(@left_estimate, @right_estimate)
   if predicted == heavier_side(left, right) { :correct } else { :wrong }
-}
-
-// The harm would be praising a trainee who expected the more heavily loaded sling to carry less.
-pub proof fn wrong_call_is_never_well_judged(attempt: Attempt) {
-  claim if attempt.call() == :wrong { attempt.verdict() != :well_judged }
-}
-
-// Two lifts differ only in that one sling was underestimated in the first, and overestimated by as
-// much in the second.
-pub spec fn are_equal_misses(low: Attempt, high: Attempt, side: Side) -> Bool {
-  pull = low.rig().pull(side)
-  (under, over, is_other_same) = match side {
-    :left => (low.left_estimate, high.left_estimate, low.right_estimate == high.right_estimate)
-    :right => (low.right_estimate, high.right_estimate, low.left_estimate == high.left_estimate)
-  }
-
-  identical(low.rig(), high.rig())
-    and is_other_same
-    and under < pull
-    and pull - under == over - pull
-}
-
-pub proof fn underestimated_lift_outranks_overestimated(low: Attempt, high: Attempt, side: Side) {
-  claim if low.priority() returns low_priority {
-    if high.priority() returns high_priority {
-      if are_equal_misses(low, high, side) { low_priority > high_priority }
-    }
-  }
-
-  // The underestimate can't escape the review list, whether or not the overestimate is on it.
-  claim if low.verdict() returns low_verdict {
-    if are_equal_misses(low, high, side) { low_verdict != :well_judged }
-  }
 }

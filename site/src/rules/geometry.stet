@@ -27,7 +27,7 @@ pub fn Turn.apply(self, point: Point) -> Point {
 pub fn Turn.to_plumb(point: Point) -> Turn {
   require point.x.abs() <= 1000.0, -1000.0 <= point.y <= -50.0
 
-  claim result.apply(point).x.abs() <= 1e-9
+  claim result.apply(point).x.abs() <= 1e-11
   claim result.apply(point).y < 0.0
   claim (result.cosine * result.cosine + result.sine * result.sine - 1.0).abs() <= 1e-12
 

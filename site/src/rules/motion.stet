@@ -55,10 +55,11 @@ pub proof fn rests_with_balance_point_under_hook(rig: Rig, progress: F64) {
   require progress >= 1.0
 
   spec rest = pose(rig, progress)
-  claim (rest.place(rig.load.balance_point()).x - rest.hook.x).abs() <= 1e-8
+  claim (rest.place(rig.load.balance_point()).x - rest.hook.x).abs() <= 1e-10
   claim rest.place(rig.load.balance_point()).y < rest.hook.y
 }
 
+// A load that tipped the wrong way would teach a trainee to move the hook the wrong way.
 pub proof fn rests_with_heavy_end_low(rig: Rig, progress: F64) {
   require progress >= 1.0
 

@@ -40,25 +40,8 @@ pub fn Rig.hook(self) -> Point { Point { x: F64(@hook_x), y: F64(eye_height + @r
 pub fn Rig.settled_turn(self) -> Turn { Turn.to_plumb(@load.balance_point() - @hook()) }
 
 // Where a point of the load comes to rest, measured from the hook. The picture doesn't call this,
-// but motion.stet proves that what it does call agrees.
+// but motion.stet proves that what it does call agrees, and that the load hangs as it should.
 pub fn Rig.settled(self, point: Point) -> Point { @settled_turn().apply(point - @hook()) }
-
-pub proof fn settles_with_balance_point_under_hook(rig: Rig) {
-  claim rig.settled(rig.load.balance_point()).x.abs() <= 1e-9
-  claim rig.settled(rig.load.balance_point()).y < 0.0
-}
-
-// A load that tipped the wrong way would teach a trainee to move the hook the wrong way.
-pub proof fn heavy_end_hangs_low(rig: Rig) {
-  spec offset = rig.load.balance_point().x - F64(rig.hook_x)
-  claim if offset <= -0.01 {
-    rig.settled(Side.left.eye()).y < rig.settled(Side.right.eye()).y
-  }
-
-  claim if offset >= 0.01 {
-    rig.settled(Side.left.eye()).y > rig.settled(Side.right.eye()).y
-  }
-}
 
 // The tilt in degrees, which is positive when the left end hangs low.
 pub fn Rig.tilt(self) -> F64 { @settled_turn().degrees() }
