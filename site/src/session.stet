@@ -45,7 +45,7 @@ pub live is_debriefing = @is_settled or @decision is some(:stop(_))
 
 // Another tab may have lifted this load since it was set for a second look.
 pub live is_too_soon =
-  @plan.lesson.purpose is :second_look(_) and @logbook.was_just_lifted(@plan.lesson.drill)
+  @plan.lesson.purpose is :second_look(_) and @logbook.was_just_tried(@plan.lesson.drill)
 
 pub live lift_number = if @is_planning { @logbook.decisions.size + 1 } else { @logged_as }
 
@@ -82,7 +82,7 @@ pub fn next_load() { begin(draw_lesson(wants_job: false)) }
 
 pub fn next_job() { begin(draw_lesson(wants_job: true)) }
 
-pub fn can_try_again(entry: Entry) -> Bool { not @logbook.was_just_lifted(entry.decision.drill()) }
+pub fn can_try_again(entry: Entry) -> Bool { not @logbook.was_just_tried(entry.decision.drill()) }
 
 pub fn try_again(entry: Entry) {
   if can_try_again(entry) { begin(syllabus.second_look(entry)) }

@@ -44,34 +44,34 @@ pub fn second_look(entry: Entry) -> Lesson {
   Lesson { drill: entry.decision.drill(), purpose: :second_look(entry.number) }
 }
 
-// A lift that needs review, and that no other such lift outranks.
+// A decision that needs review, and that no other such decision outranks.
 spec fn is_highest(logbook: Logbook, index: Int) -> Bool {
   logbook.needs_review(index) and every other in 0..logbook.decisions.size {
     if logbook.needs_review(other) { logbook.priority(other) <= logbook.priority(index) }
   }
 }
 
-spec fn is_earlier_lift_highest(logbook: Logbook) -> Bool {
+spec fn is_earlier_one_highest(logbook: Logbook) -> Bool {
   any index in 0..logbook.decisions.size - 1 { is_highest(logbook, index) }
 }
 
 spec fn is_only_newest_highest(logbook: Logbook) -> Bool {
-  is_highest(logbook, logbook.decisions.size - 1) and not is_earlier_lift_highest(logbook)
+  is_highest(logbook, logbook.decisions.size - 1) and not is_earlier_one_highest(logbook)
 }
 
 // A second look that's due comes first, whichever kind of drill it's at or was asked for.
 pub fn next_lesson(logbook: Logbook, seed: Int, wants_job: Bool = false) -> Lesson {
-  // A second look falls due at every fifth lift, and stays due only while it has to wait.
-  spec lifts = logbook.decisions.size
-  spec last_fifth = (lifts + 1) / 5 * 5
+  // A second look falls due at every fifth decision, and stays due only while it has to wait.
+  spec decided = logbook.decisions.size
+  spec last_fifth = (decided + 1) / 5 * 5
   spec is_due = last_fifth > 0
-    and every made in last_fifth - 1..lifts { is_only_newest_highest(logbook.as_of(made)) }
-  claim (result.purpose is :second_look(_)) == (is_due and is_earlier_lift_highest(logbook))
+    and every made in last_fifth - 1..decided { is_only_newest_highest(logbook.as_of(made)) }
+  claim (result.purpose is :second_look(_)) == (is_due and is_earlier_one_highest(logbook))
 
-  // It's at the very load that it names, which has the highest priority and wasn't just lifted.
+  // It's at the very load that it names, which has the highest priority and wasn't just tried.
   claim if result.purpose is :second_look(number) {
     is_highest(logbook, number - 1)
-      and number != lifts
+      and number != decided
       and is_try_at(logbook.decisions[number - 1], result.drill)
   }
 
@@ -102,10 +102,10 @@ pub fn next_lesson(logbook: Logbook, seed: Int, wants_job: Bool = false) -> Less
 // What becomes of a second look that's due.
 type Review = skip | wait | look_at(Entry)
 
-// The lift that was just made can't be set, since its answer is still on the screen.
+// The drill that was just tried can't be set, since its answer is still on the screen.
 fn choose_review(logbook: Logbook) -> Review {
   claim (result is :wait) == is_only_newest_highest(logbook)
-  claim (result is :look_at(_)) == is_earlier_lift_highest(logbook)
+  claim (result is :look_at(_)) == is_earlier_one_highest(logbook)
 
   list = logbook.review_list()
   top = list.first() else return :skip
@@ -115,11 +115,12 @@ fn choose_review(logbook: Logbook) -> Review {
   :look_at(entry)
 }
 
-// Nothing is saved about a second look that's waiting, so this replays the lifts since it fell due.
+// Nothing is saved about a second look that's waiting, so this replays the decisions since it fell
+// due.
 fn is_second_look_due(logbook: Logbook) -> Bool {
-  lifts = logbook.decisions.size
-  if lifts + 1 < review_interval { return false }
-  for made in lifts - (lifts + 1) % review_interval..lifts {
+  decided = logbook.decisions.size
+  if decided + 1 < review_interval { return false }
+  for made in decided - (decided + 1) % review_interval..decided {
     if choose_review(logbook.as_of(made)) is not :wait { return false }
   }
 
