@@ -1,9 +1,13 @@
 // The choice of a job's slings.
 import ./press
-import ./rules/job { Job, locker }
+import ./rules/job { Job, SlingLength, locker }
 import ./rules/rigging { Side, least_angle, level_degrees }
 import ./session
 import ./wording
+
+fn choose(event: PointerEvent, side: Side, length: SlingLength) {
+  if press.counts(event.handle) == :yes { session.choose_sling(side, length) }
+}
 
 // Only the debrief tells which pairs work, so nothing here depends on how the load would hang.
 pub view Locker(job: Job) {
@@ -23,10 +27,7 @@ pub view Locker(job: Job) {
             type="button"
             aria-label="{side.label} sling of {wording.meters(F64(length))}"
             aria-pressed={session.plan.sling(side) == length}
-            // A click that's made by a key has no count.
-            on.click={
-              if event.click_count == 0 or not press.is_stray { session.choose_sling(side, length) }
-            }
+            on.click={choose(event, side, length)}
           >
             {wording.meters(F64(length))}
           </button>

@@ -137,6 +137,10 @@ This job was just tried. Make another lift before you try it again.
 
 # press.stet
 mouse
+pointercancel
+input
+click
+a handler asks about a press before it waits
 
 # review_list.stet
 lift

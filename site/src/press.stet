@@ -1,5 +1,5 @@
-// What the latest press of a finger or a mouse is for. A control hears of a press before that's
-// known, so each one that sets a value asks here first.
+// Whether a press of a finger or a mouse is meant to set a value. A control hears of a press before
+// that's known, so each one that sets a value asks `counts` in its handler, and follows the Answer.
 import browser
 import ./rules/geometry { Point }
 
@@ -20,11 +20,35 @@ var intent = Intent.meant
 var origin = Point {}
 var is_down = false
 
-pub live is_meant = @intent == :meant
-pub live is_stray = @intent == :stray
+// - `yes`: set the value. For a button, that's the whole rule, as in locker.stet.
+// - `not_yet`: ask again as the press ends. Meanwhile, keep the value back, as slider.stet does.
+//   Only show it early if it can be put back whole, as viewport.stet can the hook. A slider can't,
+//   since it may replace half-typed text.
+// - `no`: set nothing, and put back whatever this press has shown.
+pub type Answer = yes | not_yet | no
 
-// While no press is in doubt, a change may also come from a key or a screen reader.
-pub live is_in_doubt = @is_down and not @is_meant
+// A handler passes its `event.handle`.
+pub fn counts(handle: EventHandle) -> Answer {
+  event = browser.event_of(handle) else panic("a handler asks about a press before it waits")
+  if event.type == "pointercancel" { return :no }
+  if not is_from_press(event) { return :yes }
+  match @intent {
+    :meant => :yes
+    :undecided => :not_yet
+    :stray | :scrolling => :no
+  }
+}
+
+// A key or a screen reader can work a control too, whatever the latest press was for.
+fn is_from_press(event: Event) -> Bool {
+  match event.type {
+    "input" => @is_down
+
+    // A click that's made by a key has no count, and a scroll makes none at all.
+    "click" => event.as<UIEvent>()?.detail != 0 and @intent != :scrolling
+    else => true
+  }
+}
 
 fn is_mouse(event: browser.PointerEvent) -> Bool { event.pointer_type == "mouse" }
 
@@ -66,7 +90,7 @@ fn notice_coasting(event: TouchEvent) {
 }
 
 fn follow(event: browser.PointerEvent) {
-  if not event.is_primary or not @is_in_doubt or @intent == :scrolling { return }
+  if not event.is_primary or not @is_down or @intent is :meant | :scrolling { return }
   way = place(event) - @origin
   if way.x.abs() > way.y.abs() + drag_slack { @intent = :meant }
 }
@@ -74,7 +98,7 @@ fn follow(event: browser.PointerEvent) {
 fn release(event: browser.PointerEvent) {
   if not event.is_primary { return }
   @is_down = false
-  if not @is_meant and not is_mouse(event) { wait_for_second_tap() }
+  if @intent != :meant and not is_mouse(event) { wait_for_second_tap() }
   if @intent == :undecided { @intent = :meant }
 }
 

@@ -6,14 +6,14 @@ pub view Slider(at: Int, on.slide: Int, ...input) {
   // Where the press that's on the slider would leave it.
   var pressed_at: Int? = none
 
-  fn slide(to: Int) {
+  fn slide(event: TextEvent, to: Int) {
     if @pressed_at is not none { @pressed_at = to }
-    if not press.is_in_doubt { on.slide(to) }
+    if press.counts(event.handle) == :yes { on.slide(to) }
   }
 
   // A tap on the thumb causes no input event, but counts too, since that places a parked hook.
-  fn release() {
-    if @pressed_at is some(to) and press.is_meant { on.slide(to) }
+  fn release(event: PointerEvent) {
+    if @pressed_at is some(to) and press.counts(event.handle) == :yes { on.slide(to) }
     @pressed_at = none
   }
 
@@ -21,9 +21,9 @@ pub view Slider(at: Int, on.slide: Int, ...input) {
     type="range"
     value={at}
     on.pointerdown={@pressed_at = at}
-    on.input={slide(value)}
-    on.pointerup={release()}
-    on.pointercancel={@pressed_at = none}
+    on.input={slide(event, value)}
+    on.pointerup={release(event)}
+    on.pointercancel={release(event)}
     ...
   />
 }

@@ -20,28 +20,23 @@ pub view Viewport(label: Str, children: view()) {
   }
 
   fn follow_drag(event: PointerEvent) {
-    if @drag?.pointer != event.id or press.is_stray { return }
+    if @drag?.pointer != event.id or press.counts(event.handle) == :no { return }
     x = (event.x / event.width - 0.5) * F64(width)
     session.place_hook(x.round().to_int_clamped(-hook_reach, hook_reach))
   }
 
   fn end_drag(event: PointerEvent) {
     if @drag?.pointer != event.id { return }
-    undo_if_stray()
+    undo_if_unmeant(event)
     @drag = none
   }
 
-  // Some presses are only found to be stray once they've placed the hook.
-  fn undo_if_stray() {
-    if press.is_stray and @drag is some(drag) { session.place_hook(drag.hook_before) }
-  }
-
-  // The browser cancels a touch that turns out to be a scroll, and that shouldn't move the hook.
-  fn cancel_drag(event: PointerEvent) {
-    canceled = @drag else return
-    if canceled.pointer != event.id { return }
-    session.place_hook(canceled.hook_before)
-    @drag = none
+  // The hook follows a press from the start, which may then turn out to be a scroll or a second
+  // click.
+  fn undo_if_unmeant(event: PointerEvent) {
+    if @drag is some(drag) and press.counts(event.handle) == :no {
+      session.place_hook(drag.hook_before)
+    }
   }
 
   <svg
@@ -51,10 +46,10 @@ pub view Viewport(label: Str, children: view()) {
     role="img"
     aria-label={label}
     on.pointerdown={start_drag(event)}
-    on.mousedown={undo_if_stray()}
+    on.mousedown={undo_if_unmeant(event)}
     on.pointermove={follow_drag(event)}
     on.pointerup={end_drag(event)}
-    on.pointercancel={cancel_drag(event)}
+    on.pointercancel={end_drag(event)}
   >
     children()
   </svg>
