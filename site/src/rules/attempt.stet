@@ -79,6 +79,8 @@ pub fn Attempt.verdict(self) -> Verdict {
   claim (result == :underestimated) == is_under
   claim (result == :tilted) == (not is_under and not is_level(@rig().tilt()))
   claim (result == :too_shallow) == (not is_under and is_level(@rig().tilt()) and is_shallow)
+  claim (result == :overestimated)
+    == (not is_under and is_level(@rig().tilt()) and not is_shallow and is_over)
   claim (result == :wrong_call) == (is_near and @call() == :wrong)
   claim (result == :close_but_low) == (is_near and @call() != :wrong and is_low)
 

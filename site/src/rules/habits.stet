@@ -37,8 +37,8 @@ pub fn Profile.lean(self, habit: Habit) -> Percent? {
 
 // The habits that this one lift looks like.
 pub fn signs(attempt: Attempt) -> List<Habit> {
-  spec is_low_on_both = attempt.is_far_under(:left) and attempt.is_far_under(:right)
-  claim if attempt.rig().rise < 200 and is_low_on_both { result.has(:shallow_slings) }
+  spec is_under_on_both = attempt.is_far_under(:left) and attempt.is_far_under(:right)
+  claim if attempt.rig().rise < 200 and is_under_on_both { result.has(:shallow_slings) }
 
   var found = List<Habit>()
   if lures.hook_sign(attempt) is some(habit) { found.push(habit) }
