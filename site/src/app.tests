@@ -1,7 +1,8 @@
 import test_tabs { BrowserTab, css, open_tab, role, wait }
 import ./rules/samples { heavy_load, lifts_of, lopsided_attempt, opening_job, ordinary_drill }
 import ./steps {
-  choose_slings, lift, lift_and_go_on, lift_job, open_page, start_lift, wait_to_settle,
+  choose_slings, lift, lift_and_go_on, lift_job, open_page, plan, start_lift, take_the_weight,
+  text_of, wait_to_settle,
 }
 
 with test_tabs
@@ -82,6 +83,15 @@ test "nothing about a job, its pairs or a stop approves a lift" {
   expect tab.count(css(".pairs")) == 1
   expect tab.has_text(css(".pairs"), "doesn’t approve a real lift")
     == (tab.count(css(".pairs li")) > 0)
+}
+
+test "the first lift in README.md goes as it says" {
+  tab = open_page()
+  plan(tab, -72, 1600, 1200)
+  expect text_of(tab, ".gross dd, .position") == "2,000 kg | 0.72 m left of the middle"
+  take_the_weight(tab)
+  expect text_of(tab, ".tag .pull, .tilt dd, .verdict h3")
+    == "1,587 kg | 1,148 kg | 0.0° | Well judged"
 }
 
 test "the best lift there can be is told just this" {
