@@ -9,7 +9,7 @@ import ./rules/plan { Plan }
 import ./rules/syllabus { Lesson }
 
 // Opens the page `after` these lifts and stops, with `drill` set in place of the one that the page
-// would choose. On a still page, a lift settles at once. Any other draws just two frames a second,
+// would choose. On a still page, a lift settles at once. The page draws just two frames a second,
 // which makes waiting cheap, so a test that watches the swing uses test_tabs' own `open_tab`.
 pub fn open_page(
   drill: Drill? = none,

@@ -1,5 +1,5 @@
-// How a drill and a lift are written in the browser's storage. These forms are older than jobs, and
-// stay as they are so that whatever was saved still opens. Only reading and writing use them.
+// How a drill and a lift are written in the browser's storage. Jobs were fitted into these forms
+// later, and they stay so that whatever was saved still opens. Only reading and writing use them.
 import json { Json }
 import ./attempt { Attempt }
 import ./drill { Drill, OrdinaryLoad }
